@@ -2,9 +2,27 @@
 
 pub module
 
-import ./problem
+import ./problem as problems
+import ./tree as trees
 
-pub type Candidate = problem.Candidate
-pub type Test = problem.Test
-pub type Problem = problem.Problem
-pub type ProblemError = problem.ProblemError
+pub type Candidate = problems.Candidate
+pub type Test = problems.Test
+pub type Problem = problems.Problem
+pub type ProblemError = problems.ProblemError
+pub type Tree = trees.Tree
+pub type Question = trees.Question
+
+pub data Plan { tree: Tree }
+
+pub fn plan(problem: Problem) -> Plan {
+  everyone = List<Size>.filled_by(problem.candidates.size, candidate => candidate)
+  Plan { tree: trees.grow(problem, everyone, possible => first_useful_test(problem, possible)) }
+}
+
+fn first_useful_test(problem: Problem, possible: [Size]) -> Text {
+  for name, test in problem.tests {
+    if trees.splits(test, possible) { return name }
+  }
+
+  panic("no test splits these candidates")
+}

@@ -1,0 +1,57 @@
+// Lemmas for the claims on trees.
+
+part of rules
+
+pub proof fn leaf_is_sound(problem: Problem, names: List<Text>, possible: [Size]) {
+  require every _, test in problem.tests { not splits(test, possible) }
+  require names == possible.map(candidate => name_of(problem, candidate))
+  claim is_sound(problem, :leaf(names), possible)
+
+  prove every candidate in possible {
+    possible.filter(other => are_inseparable(problem, candidate, other)) == possible
+  } by {
+    filter_all(possible, other => are_inseparable(problem, candidate, other))
+  }
+}
+
+pub proof fn question_is_sound(problem: Problem, question: Question, test: Test, possible: [Size]) {
+  require problem.tests.get(question.test) == test and splits(test, possible)
+  require every candidate in possible {
+    candidate < test.outcomes.size and question.branches.has(test.outcomes[candidate])
+  }
+
+  require every outcome, next in question.branches {
+    giving(test, outcome, possible).size > 0
+      and is_sound(problem, next, giving(test, outcome, possible))
+  }
+
+  claim identifies(problem, :ask(question), possible)
+  claim asks_nothing_certain(problem, :ask(question), possible)
+
+  prove question.branches.size >= 2
+  prove every candidate in possible {
+    leaf_for(problem, :ask(question), candidate)
+      == possible
+        .filter(other => are_inseparable(problem, candidate, other))
+        .map(other => name_of(problem, other))
+  } by {
+    outcome = test.outcomes[candidate]
+    part = giving(test, outcome, possible)
+    prove part.has(candidate)
+    prove identifies(problem, question.branches[outcome], part)
+    inseparable_stay_together(problem, question.test, test, candidate, possible)
+  }
+}
+
+proof fn inseparable_stay_together(
+  problem: Problem,
+  name: Text,
+  test: Test,
+  candidate: Size,
+  possible: [Size],
+) {
+  require problem.tests.get(name) == test and candidate < test.outcomes.size
+  claim giving(test, test.outcomes[candidate], possible)
+      .filter(other => are_inseparable(problem, candidate, other))
+    == possible.filter(other => are_inseparable(problem, candidate, other))
+}

@@ -1,0 +1,63 @@
+// The rules in NOTES.md, as the terms that claims are written in. None of this is compiled. A
+// candidate is its position in the problem's list.
+
+part proofs/rules
+
+import ./problem { Problem, Test }
+import ./tree { Question, Tree }
+
+// The names in the leaf that truthful answers lead to. It's empty if they don't lead to a leaf.
+pub spec fn leaf_for(problem: Problem, tree: Tree, candidate: Int) -> [Text] {
+  match tree {
+    :leaf(names) => names
+    :ask(question) => {
+      test = problem.tests.get(question.test) else return []
+      outcome = test.outcomes.get(candidate) else return []
+      next = question.branches.get(outcome) else return []
+      leaf_for(problem, next, candidate)
+    }
+  }
+}
+
+pub spec fn are_inseparable(problem: Problem, a: Int, b: Int) -> Bool {
+  every _, test in problem.tests { test.outcomes.get(a) == test.outcomes.get(b) }
+}
+
+pub spec fn name_of(problem: Problem, candidate: Int) -> Text {
+  problem.candidates.get(candidate)?.name else ""
+}
+
+// Each candidate's answers lead to a leaf with exactly those that no test separates from it.
+pub spec fn identifies(problem: Problem, tree: Tree, possible: [Size]) -> Bool {
+  every candidate in possible {
+    leaf_for(problem, tree, candidate)
+      == possible
+        .filter(other => are_inseparable(problem, candidate, other))
+        .map(other => name_of(problem, other))
+  }
+}
+
+pub spec fn giving(test: Test, outcome: Text, possible: [Size]) -> [Size] {
+  possible.filter(candidate => test.outcomes.get(candidate) == outcome)
+}
+
+// Given the answers that lead to it, each question has two answers or more, and each of them is
+// true of some candidate.
+pub spec fn asks_nothing_certain(problem: Problem, tree: Tree, possible: [Size]) -> Bool {
+  :ask(question) = tree else return true
+  test = problem.tests.get(question.test) else return false
+  question.branches.size >= 2 and every outcome, next in question.branches {
+    giving(test, outcome, possible).size > 0
+      and asks_nothing_certain(problem, next, giving(test, outcome, possible))
+  }
+}
+
+pub spec fn is_sound(problem: Problem, tree: Tree, possible: [Size]) -> Bool {
+  identifies(problem, tree, possible) and asks_nothing_certain(problem, tree, possible)
+}
+
+pub spec fn splits(test: Test, possible: [Size]) -> Bool {
+  any a in possible {
+    any b in possible { test.outcomes.get(a) != test.outcomes.get(b) }
+  }
+}

@@ -1,0 +1,60 @@
+// Problems for the tests to plan.
+
+import questions { Candidate, Problem, Test }
+import random
+
+pub data Sample { candidates: List<Candidate>, tests: List<Test> }
+
+pub fn Sample.problem(self) -> Problem { Problem.new(@candidates, @tests) }
+
+// The candidates are named a, b, c and so on. Each test is its name, its cost, and a character for
+// each candidate's outcome.
+pub fn written(weights: [Int], tests: [(Str, Int, Str)]) -> Sample {
+  Sample {
+    candidates: List.filled_by(weights.size, at => {
+      Candidate { name: "{Char(u8('a' + at))}", weight: weights[at] }
+    }),
+    tests: tests.map(((name, cost, outcomes)) => {
+      Test { name, cost, outcomes: outcomes.char_list().map(outcome => "{outcome}") }
+    }),
+  }
+}
+
+// Small tables of few values, so that ties, zeros, twins and useless tests are all common.
+pub data Shape {
+  seed: u32,
+  candidates: Int,
+  tests: Int,
+  outcomes: Int,
+  max_weight: u8,
+  max_cost: u8,
+} where 1 <= candidates <= 8 and 0 <= tests <= 6 and 2 <= outcomes <= 4
+
+pub fn Shape.sample(self) -> Sample {
+  drawn(@seed, @candidates, @tests, @outcomes, @max_weight, @max_cost)
+}
+
+pub fn drawn(
+  seed: Int,
+  candidates: Size,
+  tests: Size,
+  outcomes: Int,
+  max_weight: Int,
+  max_cost: Int,
+) -> Sample {
+  var rng = random.new(seed)
+  Sample {
+    candidates: List.filled_by(candidates, at => {
+      Candidate { name: "c{at}", weight: rng.below(max_weight + 1) }
+    }),
+    tests: List.filled_by(tests, at => {
+      variety = 2 + rng.below(outcomes - 1)
+      cost = rng.below(max_cost + 1)
+      Test {
+        name: "t{at}",
+        cost,
+        outcomes: List.filled_by(candidates, _ => "{rng.below(variety)}"),
+      }
+    }),
+  }
+}
