@@ -29,15 +29,42 @@ ProblemError is Shown {
   }
 }
 
+pub data UnknownTest { test: Text }
+
+UnknownTest is Shown {
+  fn text(self) -> Text { "no test is named \"{@test}\"" }
+}
+
+// No candidate agrees with both this answer and the earlier ones.
+pub data ImpossibleAnswer { test: Text, outcome: Text }
+
+ImpossibleAnswer is Shown {
+  fn text(self) -> Text {
+    "no remaining candidate gives \"{@outcome}\" for \"{@test}\""
+  }
+}
+
 pub type Problem {
   pub readonly candidates: List<Candidate>,
-  // The key is the test's name.
+  // The positions of the candidates that agree with every answer so far, in order.
+  pub readonly possible: List<Size>,
+  // The tests that can be run, by name.
   pub readonly tests: Map<Text, Test>,
+  // These are kept because an answer may be recorded after its test has become unavailable.
+  unavailable: Map<Text, Test>,
 }
+  claim @possible.size > 0 and every candidate in @possible { candidate < @candidates.size }
   claim every _, test in @tests { test.outcomes.size == @candidates.size }
+  claim every name, _ in @unavailable { not @tests.has(name) }
 
 pub fn Problem.new(take candidates: List<Candidate>, take tests: List<Test>) -> Problem
     fails ProblemError {
+  claim if succeeds { result.candidates == old candidates }
+  claim if succeeds { result.possible == range_list(0, result.candidates.size) }
+  claim if succeeds {
+    every test in old tests { result.tests.get(test.name) == test }
+  }
+
   check_candidates(candidates)
   var tests_by_name = Map<Text, Test>()
   for test in take tests {
@@ -48,7 +75,47 @@ pub fn Problem.new(take candidates: List<Candidate>, take tests: List<Test>) -> 
   }
 
   if not costs_fit(candidates, tests_by_name) { fail ProblemError.too_large }
-  Problem { candidates, tests: tests_by_name }
+  possible = List<Size>.filled_by(candidates.size, candidate => candidate)
+  Problem { candidates, possible, tests: tests_by_name, unavailable: Map() }
+}
+
+// Rules out the candidates that would have given another outcome. Later plans start from here.
+pub fn Problem.record_answer(edit self, test: Str, outcome: Str)
+    fails UnknownTest | ImpossibleAnswer {
+  spec outcomes = (old self).outcomes_of(test)
+
+  claim fails == not (old @possible).any(candidate => outcomes.get(candidate) == outcome)
+  claim if succeeds {
+    @possible == (old @possible).filter(candidate => outcomes.get(candidate) == outcome)
+  }
+
+  claim identical(self, if fails { old self } else { Problem { ..old self, possible: @possible } })
+
+  answered = @tests.get(test) else @unavailable.get(test) else fail UnknownTest { test }
+  possible = @possible.filter(candidate => answered.outcomes[candidate] == outcome)
+  if possible.is_empty() { fail ImpossibleAnswer { test, outcome } }
+  @possible = possible
+}
+
+// Keeps later plans from asking for a test. Answers that were recorded still count.
+pub fn Problem.mark_unavailable(edit self, test: Str) fails UnknownTest {
+  claim fails == not ((old @tests).has(test) or (old @unavailable).has(test))
+  claim not @tests.has(test)
+  claim every other: Text {
+    other == test or @tests.get(other) == (old @tests).get(other)
+  }
+
+  claim @possible == old @possible and @candidates == old @candidates
+
+  if @unavailable.has(test) { return }
+  @unavailable[test] = @tests.get(test) else fail UnknownTest { test }
+  @tests.retain((name, _) => name != test)  // This keeps the order, which breaks ties.
+}
+
+// It's empty if there's no such test.
+spec fn Problem.outcomes_of(self, name: Str) -> [Text] {
+  if @tests.get(name) is some(test) { return test.outcomes }
+  if @unavailable.get(name) is some(test) { test.outcomes } else { [] }
 }
 
 fn check_candidates(candidates: [Candidate]) {

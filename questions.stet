@@ -9,14 +9,17 @@ pub type Candidate = problems.Candidate
 pub type Test = problems.Test
 pub type Problem = problems.Problem
 pub type ProblemError = problems.ProblemError
+pub type UnknownTest = problems.UnknownTest
+pub type ImpossibleAnswer = problems.ImpossibleAnswer
 pub type Tree = trees.Tree
 pub type Question = trees.Question
 
 pub data Plan { tree: Tree }
 
 pub fn plan(problem: Problem) -> Plan {
-  everyone = List<Size>.filled_by(problem.candidates.size, candidate => candidate)
-  Plan { tree: trees.grow(problem, everyone, possible => first_useful_test(problem, possible)) }
+  Plan {
+    tree: trees.grow(problem, problem.possible, possible => first_useful_test(problem, possible)),
+  }
 }
 
 fn first_useful_test(problem: Problem, possible: [Size]) -> Text {

@@ -5,6 +5,16 @@ import ./samples { Sample }
 
 pub fn everyone(sample: Sample) -> List<Int> { List.filled_by(sample.candidates.size, at => at) }
 
+// The same problem, as if only these candidates had been given.
+pub fn narrowed(sample: Sample, possible: [Int]) -> Sample {
+  Sample {
+    candidates: possible.map(candidate => sample.candidates[candidate]),
+    tests: sample.tests.map(test => {
+      Test { ..test, outcomes: possible.map(candidate => test.outcomes[candidate]) }
+    }),
+  }
+}
+
 fn test_named(sample: Sample, name: Str) -> Test {
   sample.tests.first_where(test => test.name == name) else panic("there's no test {name}")
 }
