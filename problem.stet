@@ -1,5 +1,7 @@
 // What the user knows: the candidates, the tests, and how each candidate responds to each test.
 
+import ./rules
+
 // A weight is a relative likelihood, such as how many times this fault has been seen.
 pub data Candidate { name: Text, weight: Int = 1 }
 
@@ -110,6 +112,16 @@ pub fn Problem.mark_unavailable(edit self, test: Str) fails UnknownTest {
   if @unavailable.has(test) { return }
   @unavailable[test] = @tests.get(test) else fail UnknownTest { test }
   @tests.retain((name, _) => name != test)  // This keeps the order, which breaks ties.
+}
+
+// The weights that plans use, by position. If only candidates of weight 0 are left, one of them is
+// still the answer, so they count as equally likely.
+internal fn Problem.weights(self) -> List<Int> {
+  claim result.size == @candidates.size
+  claim every candidate in @possible { result[candidate] == rules.weight_of(self, candidate) }
+
+  all_zero = @possible.all(candidate => @candidates[candidate].weight == 0)
+  @candidates.map(candidate => if all_zero { 1 } else { candidate.weight })
 }
 
 // It's empty if there's no such test.

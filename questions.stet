@@ -3,6 +3,7 @@
 pub module
 
 import ./problem as problems
+import ./rules
 import ./tree as trees
 
 pub type Candidate = problems.Candidate
@@ -14,12 +15,59 @@ pub type ImpossibleAnswer = problems.ImpossibleAnswer
 pub type Tree = trees.Tree
 pub type Question = trees.Question
 
-pub data Plan { tree: Tree }
+pub data Plan {
+  tree: Tree,
+  // Each group has two or more candidates that no available test separates.
+  inseparable: List<List<Text>>,
+  // The most that any candidate's path costs.
+  worst_cost: Int,
+  // Each candidate's weight times the cost of its path, added up.
+  weighted_cost: Int,
+  total_weight: Int,
+}
 
+pub fn Plan.average_cost(self) -> F64 { F64(@weighted_cost) / F64(@total_weight) }
+
+// Plans for the candidates that are still possible, with the tests that are still available.
 pub fn plan(problem: Problem) -> Plan {
-  Plan {
-    tree: trees.grow(problem, problem.possible, possible => first_useful_test(problem, possible)),
+  claim rules.identifies(problem, result.tree, problem.possible)
+  claim rules.asks_nothing_certain(problem, result.tree, problem.possible)
+  claim rules.lists_inseparable(problem, result.inseparable)
+  claim every candidate in problem.possible {
+    rules.cost_for(problem, result.tree, candidate) <= result.worst_cost
   }
+
+  claim any candidate in problem.possible {
+    rules.cost_for(problem, result.tree, candidate) == result.worst_cost
+  }
+
+  claim result.weighted_cost == problem.possible.sum(candidate => {
+    rules.weight_of(problem, candidate) * rules.cost_for(problem, result.tree, candidate)
+  })
+
+  claim result.total_weight
+    == problem.possible.sum(candidate => rules.weight_of(problem, candidate))
+
+  tree = trees.grow(problem, problem.possible, possible => first_useful_test(problem, possible))
+  proof rules.leaves_are_groups(problem, tree, problem.possible)
+  inseparable = trees.shared_leaves(tree)
+
+  weights = problem.weights()
+  var worst_cost = Int.min_value(), weighted_cost = 0, total_weight = 0
+  for at, candidate in problem.possible {
+    invariant if at == 0 {
+      worst_cost == Int.min_value()
+    } else {
+      any done in problem.possible[..at] { rules.cost_for(problem, tree, done) == worst_cost }
+    }
+
+    cost = trees.path_cost(problem, tree, candidate)
+    worst_cost = max(worst_cost, cost)
+    weighted_cost += weights[candidate] * cost
+    total_weight += weights[candidate]
+  }
+
+  Plan { tree, inseparable, worst_cost, weighted_cost, total_weight }
 }
 
 fn first_useful_test(problem: Problem, possible: [Size]) -> Text {

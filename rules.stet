@@ -27,13 +27,37 @@ pub spec fn name_of(problem: Problem, candidate: Int) -> Text {
   problem.candidates.get(candidate)?.name else ""
 }
 
+// The names of the candidates that no test separates from this one, including its own.
+pub spec fn group_of(problem: Problem, candidate: Int, possible: [Size]) -> [Text] {
+  possible
+    .filter(other => are_inseparable(problem, candidate, other))
+    .map(other => name_of(problem, other))
+}
+
 // Each candidate's answers lead to a leaf with exactly those that no test separates from it.
 pub spec fn identifies(problem: Problem, tree: Tree, possible: [Size]) -> Bool {
   every candidate in possible {
-    leaf_for(problem, tree, candidate)
-      == possible
-        .filter(other => are_inseparable(problem, candidate, other))
-        .map(other => name_of(problem, other))
+    leaf_for(problem, tree, candidate) == group_of(problem, candidate, possible)
+  }
+}
+
+// The list has every group of two or more, and nothing else.
+pub spec fn lists_inseparable(problem: Problem, groups: [List<Text>]) -> Bool {
+  (every candidate in problem.possible {
+    group_of(problem, candidate, problem.possible).size <= 1
+      or any group in groups { group == group_of(problem, candidate, problem.possible) }
+  })
+    and every group in groups {
+      group.size > 1 and any candidate in problem.possible {
+        group == group_of(problem, candidate, problem.possible)
+      }
+    }
+}
+
+pub spec fn has_leaf(tree: Tree, names: [Text]) -> Bool {
+  match tree {
+    :leaf(found) => found == names
+    :ask(question) => any _, next in question.branches { has_leaf(next, names) }
   }
 }
 
@@ -60,4 +84,18 @@ pub spec fn splits(test: Test, possible: [Size]) -> Bool {
   any a in possible {
     any b in possible { test.outcomes.get(a) != test.outcomes.get(b) }
   }
+}
+
+// What the tests cost along the path that truthful answers take.
+pub spec fn cost_for(problem: Problem, tree: Tree, candidate: Int) -> Int {
+  :ask(question) = tree else return 0
+  test = problem.tests.get(question.test) else return 0
+  outcome = test.outcomes.get(candidate) else return 0
+  next = question.branches.get(outcome) else return 0
+  test.cost + cost_for(problem, next, candidate)
+}
+
+pub spec fn weight_of(problem: Problem, candidate: Int) -> Int {
+  if every other in problem.possible { problem.candidates[other].weight == 0 } { return 1 }
+  problem.candidates.get(candidate)?.weight else 0
 }

@@ -61,6 +61,42 @@ pub fn splits(test: Test, possible: [Size]) -> Bool {
   possible.any(candidate => test.outcomes[candidate] != test.outcomes[possible[0]])
 }
 
+// Adds up the costs of the tests that one candidate's answers lead through.
+pub fn path_cost(problem: Problem, tree: Tree, candidate: Size) -> Int {
+  claim result == rules.cost_for(problem, tree, candidate)
+
+  :ask(question) = tree else return 0
+  test = problem.tests[question.test]
+  test.cost + path_cost(problem, question.branches[test.outcomes[candidate]], candidate)
+}
+
+// Returns the leaves that have more than one candidate.
+pub fn shared_leaves(tree: Tree) -> List<List<Text>> {
+  claim every names in result { names.size > 1 and rules.has_leaf(tree, names) }
+  claim every names: List<Text> {
+    if names.size > 1 and rules.has_leaf(tree, names) { result.has(names) }
+  }
+
+  match tree {
+    :leaf(names) => if names.size > 1 { [names] } else { [] }
+    :ask(question) => {
+      var leaves = List<List<Text>>()
+      for _, next in question.branches {
+        invariant every names in leaves { names.size > 1 and rules.has_leaf(tree, names) }
+        invariant every outcome, done in question.branches {
+          _rest.has(outcome) or every names: List<Text> {
+            if names.size > 1 and rules.has_leaf(done, names) { leaves.has(names) }
+          }
+        }
+
+        leaves.append(shared_leaves(next))
+      }
+
+      leaves
+    }
+  }
+}
+
 // Shows the tree as an outline, with a line for each answer.
 pub Tree is Shown {
   fn text(self) -> Text {

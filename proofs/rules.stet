@@ -55,3 +55,52 @@ proof fn inseparable_stay_together(
       .filter(other => are_inseparable(problem, candidate, other))
     == possible.filter(other => are_inseparable(problem, candidate, other))
 }
+
+// The leaves of a sound tree are exactly the groups of inseparable candidates.
+pub proof fn leaves_are_groups(problem: Problem, tree: Tree, possible: [Size]) {
+  require is_sound(problem, tree, possible) and possible.size > 0
+  claim every candidate in possible {
+    group_of(problem, candidate, possible).size == 0
+      or has_leaf(tree, group_of(problem, candidate, possible))
+  } by {
+    reaches_a_leaf(problem, tree, candidate)
+  }
+
+  claim every names: List<Text> {
+    if has_leaf(tree, names) {
+      any candidate in possible { names == group_of(problem, candidate, possible) }
+    }
+  } by {
+    leaf_is_reached(problem, tree, possible, names)
+  }
+}
+
+proof fn reaches_a_leaf(problem: Problem, tree: Tree, candidate: Int) {
+  claim leaf_for(problem, tree, candidate).size == 0
+    or has_leaf(tree, leaf_for(problem, tree, candidate))
+}
+
+proof fn leaf_is_reached(problem: Problem, tree: Tree, possible: [Size], names: [Text]) {
+  require asks_nothing_certain(problem, tree, possible) and possible.size > 0
+  require has_leaf(tree, names)
+  claim any candidate in possible { leaf_for(problem, tree, candidate) == names }
+
+  match tree {
+    :leaf(_) => prove leaf_for(problem, tree, possible[0]) == names
+    :ask(question) => {
+      test = problem.tests[question.test]
+      prove every outcome, next in question.branches {
+        if has_leaf(next, names) {
+          any candidate in possible { leaf_for(problem, tree, candidate) == names }
+        }
+      } by {
+        part = giving(test, outcome, possible)
+        leaf_is_reached(problem, next, part, names)
+        prove every candidate in part {
+          possible.has(candidate)
+            and leaf_for(problem, tree, candidate) == leaf_for(problem, next, candidate)
+        }
+      }
+    }
+  }
+}

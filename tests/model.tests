@@ -1,6 +1,6 @@
 // The spec's rules, written as plainly as possible. Nothing here calls the package's code.
 
-import questions { Test, Tree }
+import questions { Plan, Test, Tree }
 import ./samples { Sample }
 
 pub fn everyone(sample: Sample) -> List<Int> { List.filled_by(sample.candidates.size, at => at) }
@@ -20,14 +20,14 @@ fn test_named(sample: Sample, name: Str) -> Test {
 }
 
 // The names of the candidates that respond to every test as this one does.
-pub fn twins(sample: Sample, candidate: Int) -> List<Text> {
+fn twins(sample: Sample, candidate: Int) -> List<Text> {
   everyone(sample)
     .filter(other => sample.tests.all(test => test.outcomes[other] == test.outcomes[candidate]))
     .map(other => sample.candidates[other].name)
 }
 
 // Follows every path, keeping the candidates that agree with the answers so far.
-pub fn expect_sound(sample: Sample, tree: Tree, possible: [Int]) {
+fn expect_sound_tree(sample: Sample, tree: Tree, possible: [Int]) {
   expect not possible.is_empty()
   match tree {
     :leaf(names) => {
@@ -39,8 +39,36 @@ pub fn expect_sound(sample: Sample, tree: Tree, possible: [Int]) {
       expect question.branches.size >= 2
       expect possible.all(candidate => question.branches.has(outcomes[candidate]))
       for outcome, next in question.branches {
-        expect_sound(sample, next, possible.filter(candidate => outcomes[candidate] == outcome))
+        expect_sound_tree(
+          sample,
+          next,
+          possible.filter(candidate => outcomes[candidate] == outcome),
+        )
       }
     }
   }
+}
+
+fn cost_for(sample: Sample, tree: Tree, candidate: Int) -> Int {
+  :ask(question) = tree else return 0
+  test = test_named(sample, question.test)
+  test.cost + cost_for(sample, question.branches[test.outcomes[candidate]], candidate)
+}
+
+fn weight_of(sample: Sample, candidate: Int) -> Int {
+  if sample.candidates.all(other => other.weight == 0) { return 1 }
+  sample.candidates[candidate].weight
+}
+
+pub fn expect_sound(sample: Sample, plan: Plan) {
+  all = everyone(sample)
+  expect_sound_tree(sample, plan.tree, all)
+
+  groups = Set.of(all.map(candidate => twins(sample, candidate))).keys()
+  expect plan.inseparable.sorted() == groups.filter(group => group.size > 1).sorted()
+
+  costs = all.map(candidate => cost_for(sample, plan.tree, candidate))
+  expect plan.worst_cost == costs.max()
+  expect plan.weighted_cost == all.sum(candidate => weight_of(sample, candidate) * costs[candidate])
+  expect plan.total_weight == all.sum(candidate => weight_of(sample, candidate))
 }

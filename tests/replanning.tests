@@ -63,6 +63,6 @@ test "plans stay sound through any answers and breakdowns" (
     }
 
     left = model.narrowed(Sample { ..sample, tests: working }, possible)
-    model.expect_sound(left, plan(problem).tree, model.everyone(left))
+    model.expect_sound(left, plan(problem))
   }
 }

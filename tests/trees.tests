@@ -20,7 +20,19 @@ test "nothing is asked if no answer would help" {
   expect plan(written([1, 1], [("color", 0, "rr")]).problem()).tree == :leaf(["a", "b"])
 }
 
-test "every tree keeps the spec's rules" (shape: Shape) {
+test "every plan keeps the spec's rules" (shape: Shape) {
   sample = shape.sample()
-  model.expect_sound(sample, plan(sample.problem()).tree, model.everyone(sample))
+  model.expect_sound(sample, plan(sample.problem()))
+}
+
+test "a plan gives its costs, and names the candidates that can't be separated" {
+  found = plan(written([5, 2, 1, 0], [("color", 2, "rggg"), ("size", 10, "slss")]).problem())
+  expect found.worst_cost == 12 and found.weighted_cost == 46 and found.average_cost() == 5.75
+  expect found.inseparable == [["c", "d"]]
+}
+
+test "candidates that all weigh 0 count as equally likely" {
+  var problem = written([9, 0, 0], [("color", 1, "rgg"), ("size", 4, "sls")]).problem()
+  problem.record_answer("color", "g")
+  expect plan(problem).average_cost() == 4.0
 }
