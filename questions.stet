@@ -4,6 +4,8 @@ pub module
 
 import ./problem as problems
 import ./rules
+import ./search/goal as goals
+import ./search/search { Search }
 import ./tree as trees
 
 pub type Candidate = problems.Candidate
@@ -12,6 +14,7 @@ pub type Problem = problems.Problem
 pub type ProblemError = problems.ProblemError
 pub type UnknownTest = problems.UnknownTest
 pub type ImpossibleAnswer = problems.ImpossibleAnswer
+pub type Goal = goals.Goal
 pub type Tree = trees.Tree
 pub type Question = trees.Question
 
@@ -29,7 +32,7 @@ pub data Plan {
 pub fn Plan.average_cost(self) -> F64 { F64(@weighted_cost) / F64(@total_weight) }
 
 // Plans for the candidates that are still possible, with the tests that are still available.
-pub fn plan(problem: Problem) -> Plan {
+pub fn plan(problem: Problem, goal: Goal = :average) -> Plan {
   claim rules.identifies(problem, result.tree, problem.possible)
   claim rules.asks_nothing_certain(problem, result.tree, problem.possible)
   claim rules.lists_inseparable(problem, result.inseparable)
@@ -48,7 +51,8 @@ pub fn plan(problem: Problem) -> Plan {
   claim result.total_weight
     == problem.possible.sum(candidate => rules.weight_of(problem, candidate))
 
-  tree = trees.grow(problem, problem.possible, possible => first_useful_test(problem, possible))
+  search = Search.run(problem, goal)
+  tree = trees.grow(problem, problem.possible, possible => search.test_for(possible))
   proof rules.leaves_are_groups(problem, tree, problem.possible)
   inseparable = trees.shared_leaves(tree)
 
@@ -68,12 +72,4 @@ pub fn plan(problem: Problem) -> Plan {
   }
 
   Plan { tree, inseparable, worst_cost, weighted_cost, total_weight }
-}
-
-fn first_useful_test(problem: Problem, possible: [Size]) -> Text {
-  for name, test in problem.tests {
-    if trees.splits(test, possible) { return name }
-  }
-
-  panic("no test splits these candidates")
 }

@@ -1,4 +1,4 @@
-import questions { plan }
+import questions { Goal, plan }
 import ./model
 import ./samples { Shape, written }
 
@@ -20,9 +20,9 @@ test "nothing is asked if no answer would help" {
   expect plan(written([1, 1], [("color", 0, "rr")]).problem()).tree == :leaf(["a", "b"])
 }
 
-test "every plan keeps the spec's rules" (shape: Shape) {
+test "every plan keeps the spec's rules" (shape: Shape, goal: Goal) {
   sample = shape.sample()
-  model.expect_sound(sample, plan(sample.problem()))
+  model.expect_sound(sample, plan(sample.problem(), goal))
 }
 
 test "a plan gives its costs, and names the candidates that can't be separated" {
