@@ -1,2 +1,27 @@
 // What a plan makes as small as it can: the weighted average of the paths' costs, or the largest.
+// The search leaves out the average's division by the total weight, so its costs are exact.
 pub type Goal = average | worst_case
+
+// What a question adds to a tree's cost, if the candidates that get to it have this weight.
+internal fn Goal.question_cost(self, test_cost: Int, weight: Int) -> Int {
+  match self {
+    :average => test_cost * weight
+    :worst_case => test_cost
+  }
+}
+
+// What a question's branches cost together.
+internal fn Goal.combine(self, costs: [Int]) -> Int {
+  match self {
+    :average => costs.sum()
+    :worst_case => costs.max() else panic("a question has branches")
+  }
+}
+
+// What one branch has to cost less than, if they're to cost less than `limit` together.
+internal fn Goal.branch_limit(self, limit: Int, costs: [Int], branch: Size) -> Int {
+  match self {
+    :average => limit - (costs.sum() - costs[branch])
+    :worst_case => limit
+  }
+}

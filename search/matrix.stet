@@ -68,3 +68,5 @@ pub fn Matrix.groups_of(self, candidates: [Size]) -> List<Group> {
   set.dedup()
   set
 }
+
+pub fn Matrix.weight_of(self, set: [Group]) -> Int { set.sum(group => @weights[group]) }

@@ -1,20 +1,83 @@
-// Chooses the test to ask for each set of candidates.
+// Chooses the test to ask for each set of candidates, by a depth-first search over those sets. It
+// remembers what it learns about each one, and drops a test as soon as it can't beat the best.
 
 import ../problem { Problem }
 import ./goal { Goal }
-import ./matrix { Matrix }
-import ./splitter { Splitter }
+import ./matrix { Group, Matrix }
+import ./splitter { Choice, Splitter }
 
-pub type Search { matrix: Matrix }
+// `Problem.new` sees to it that every tree costs less than this.
+const unreachable = Int.max_value()
 
-pub fn Search.run(problem: Problem, goal: Goal) -> Search {
-  Search { matrix: Matrix.new(problem, goal) }
+// What's known about a set of two or more groups. It's solved when floor == best.
+data Entry {
+  // The first test of the best tree that has been found, and what that tree costs.
+  test: Size? = none,
+  best: Int = unreachable,
+  // No tree costs less.
+  floor: Int = 0,
 }
 
-// Names the test that gives the most information for its cost.
+pub type Search { goal: Goal, matrix: Matrix, splitter: Splitter, memo: Map<List<Group>, Entry> }
+
+pub fn Search.run(problem: Problem, goal: Goal) -> Search {
+  matrix = Matrix.new(problem, goal)
+  var search = Search { goal, splitter: Splitter.new(matrix), matrix, memo: Map() }
+  root = search.matrix.groups_of(problem.possible)
+  if root.size > 1 {
+    _ = search.solve(root, search.matrix.all_tests(), unreachable)
+  }
+
+  search
+}
+
+// Names the test to ask when the search's own tree has narrowed things to these candidates.
 pub fn Search.test_for(self, candidates: [Size]) -> Text {
-  var splitter = Splitter.new(@matrix)
-  choices = splitter.choices(@matrix, @matrix.groups_of(candidates), @matrix.all_tests())
-  choice = choices.min_by(choice => choice.price) else panic("no test splits these candidates")
-  @matrix.columns[choice.test].name
+  test = @memo[@matrix.groups_of(candidates)].test else panic("each set in the tree is solved")
+  @matrix.columns[test].name
+}
+
+// Returns the cost of the set's best tree if that's below `limit`. Otherwise it returns a floor
+// that's at least `limit`. `tests` has to include each way of splitting the set.
+fn Search.solve(edit self, set: [Group], tests: [Size], limit: Int) -> Int {
+  id = @memo.position_or_insert(set, Entry {})
+  var entry = @memo.value_at(id)
+  if entry.floor >= min(limit, entry.best) { return entry.floor }
+
+  var choices = @splitter.choices(@matrix, set, tests)
+
+  // A test that's useless for this set is useless for its parts.
+  useful = choices.map(choice => choice.test)
+  choices.sort_by(choice => choice.price)
+
+  var lowest = entry.best
+  for choice in choices {
+    target = min(limit, entry.best)
+    if entry.floor >= target { break }
+    cost = @cost_of(choice, set, useful, target)
+    if cost < target { entry = Entry { ..entry, test: choice.test, best: cost } }
+    lowest = min(lowest, cost)
+  }
+
+  entry.floor = max(entry.floor, lowest)
+  @memo.value_at(id) = entry
+  entry.floor
+}
+
+// The same as `solve`, for the trees that start with one test.
+fn Search.cost_of(edit self, choice: Choice, set: [Group], tests: [Size], limit: Int) -> Int {
+  question_cost = @goal.question_cost(choice.cost, @matrix.weight_of(set))
+  parts = @splitter.split(@matrix, set, choice.test)
+  parts_limit = limit - question_cost
+
+  // Each starts as a floor, and becomes exact if its part is solved.
+  var costs = parts.map(part => @memo.get(part)?.floor else 0)
+  for at, part in parts {
+    if @goal.combine(costs) >= parts_limit { break }
+    if part.size > 1 {
+      costs[at] = @solve(part, tests, @goal.branch_limit(parts_limit, costs, at))
+    }
+  }
+
+  question_cost + @goal.combine(costs)
 }

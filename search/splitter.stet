@@ -46,6 +46,16 @@ pub fn Splitter.choices(edit self, matrix: Matrix, set: [Group], tests: [Size]) 
   choices
 }
 
+// Returns the parts that a test splits a set into. The largest comes first, since it's the
+// likeliest to show that the test is a bad one.
+pub fn Splitter.split(edit self, matrix: Matrix, set: [Group], test: Size) -> List<List<Group>> {
+  @find_pattern(matrix.columns[test].outcomes, set)
+  var parts = List.filled(@outcomes.size, List<Group>())
+  for at, part in @pattern { parts[part].push(set[at]) }
+  parts.sort_by(part => -part.size)
+  parts
+}
+
 fn Splitter.find_pattern(edit self, outcomes: [u32], set: [Group]) {
   @pattern.clear()
   @outcomes.clear()

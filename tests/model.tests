@@ -1,6 +1,6 @@
 // The spec's rules, written as plainly as possible. Nothing here calls the package's code.
 
-import questions { Plan, Test, Tree }
+import questions { Goal, Plan, Test, Tree }
 import ./samples { Sample }
 
 pub fn everyone(sample: Sample) -> List<Int> { List.filled_by(sample.candidates.size, at => at) }
@@ -71,4 +71,26 @@ pub fn expect_sound(sample: Sample, plan: Plan) {
   expect plan.worst_cost == costs.max()
   expect plan.weighted_cost == all.sum(candidate => weight_of(sample, candidate) * costs[candidate])
   expect plan.total_weight == all.sum(candidate => weight_of(sample, candidate))
+}
+
+// Tries every tree. An average is multiplied by the total weight.
+pub fn least_cost(sample: Sample, goal: Goal, possible: [Int]) -> Int {
+  costs = sample.tests.filter_map(test => {
+    parts = possible.group_by(candidate => test.outcomes[candidate]).values()
+    if parts.size < 2 { return none }
+    below = parts.map(part => least_cost(sample, goal, part))
+    match goal {
+      :average => test.cost * possible.sum(candidate => weight_of(sample, candidate)) + below.sum()
+      :worst_case => test.cost + (below.max() else panic("there are parts"))
+    }
+  })
+
+  costs.min() else 0  // If no test splits them, there's nothing to pay.
+}
+
+pub fn cost(plan: Plan, goal: Goal) -> Int {
+  match goal {
+    :average => plan.weighted_cost
+    :worst_case => plan.worst_cost
+  }
 }

@@ -1,5 +1,6 @@
 import questions { Goal, plan }
-import ./samples { written }
+import ./model
+import ./samples { Shape, written }
 
 test "a likely candidate is checked first on average, but not for the worst case" {
   problem =
@@ -23,4 +24,30 @@ test "candidates of weight 0 are still split evenly" {
   ).problem()
 
   expect plan(problem).weighted_cost == 1 and plan(problem).worst_cost == 3
+}
+
+test "one dear test is chosen if it saves several cheap ones" {
+  problem = written(
+    [1, 1, 1, 1],
+    [("halves", 2, "nnyy"), ("is a", 9, "ynnn"), ("is c", 9, "nnyn"), ("scan", 10, "1234")],
+  ).problem()
+
+  found = plan(problem, each(Goal.all))
+  expect found.worst_cost == 10 and found.average_cost() == 10.0
+}
+
+test "no tree is cheaper than the plan" (shape: Shape, goal: Goal) {
+  sample = shape.sample()
+  found = plan(sample.problem(), goal)
+  expect model.cost(found, goal) == model.least_cost(sample, goal, model.everyone(sample))
+}
+
+test "the largest numbers that are accepted don't overflow" {
+  tests = [("is a", 1, "ynn"), ("is b", 0, "nyn"), ("is c", 0, "nny")]
+  heavy = written([Int.max_value() - 3, 1, 0], tests).problem()
+  expect plan(heavy, each(Goal.all)).worst_cost == 0
+
+  cost = Int.max_value() / 6
+  dear = written([1, 1, 1], [("is a", cost, "ynn"), ("is b", cost, "nyn")]).problem()
+  expect plan(dear, each(Goal.all)).weighted_cost == 5 * cost
 }
