@@ -2,6 +2,7 @@
 // remembers what it learns about each one, and drops a test as soon as it can't beat the best.
 
 import ../problem { Problem }
+import ./bounds { Bounds }
 import ./goal { Goal }
 import ./matrix { Group, Matrix }
 import ./splitter { Choice, Splitter }
@@ -48,13 +49,19 @@ fn Search.solve(edit self, set: [Group], tests: [Size], limit: Int) -> Int {
 
   // A test that's useless for this set is useless for its parts.
   useful = choices.map(choice => choice.test)
+  bounds = Bounds.new(@goal, choices)
+  entry.floor = max(entry.floor, bounds.floor(@matrix, set))
   choices.sort_by(choice => choice.price)
 
   var lowest = entry.best
   for choice in choices {
     target = min(limit, entry.best)
-    if entry.floor >= target { break }
-    cost = @cost_of(choice, set, useful, target)
+    if entry.floor >= target {
+      lowest = entry.floor
+      break
+    }
+
+    cost = @cost_of(choice, set, useful, bounds, target)
     if cost < target { entry = Entry { ..entry, test: choice.test, best: cost } }
     lowest = min(lowest, cost)
   }
@@ -65,13 +72,20 @@ fn Search.solve(edit self, set: [Group], tests: [Size], limit: Int) -> Int {
 }
 
 // The same as `solve`, for the trees that start with one test.
-fn Search.cost_of(edit self, choice: Choice, set: [Group], tests: [Size], limit: Int) -> Int {
+fn Search.cost_of(
+  edit self,
+  choice: Choice,
+  set: [Group],
+  tests: [Size],
+  bounds: Bounds,
+  limit: Int,
+) -> Int {
   question_cost = @goal.question_cost(choice.cost, @matrix.weight_of(set))
   parts = @splitter.split(@matrix, set, choice.test)
   parts_limit = limit - question_cost
 
   // Each starts as a floor, and becomes exact if its part is solved.
-  var costs = parts.map(part => @memo.get(part)?.floor else 0)
+  var costs = parts.map(part => @memo.get(part)?.floor else bounds.floor(@matrix, part))
   for at, part in parts {
     if @goal.combine(costs) >= parts_limit { break }
     if part.size > 1 {

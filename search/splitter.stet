@@ -3,7 +3,7 @@
 import ./matrix { Group, Matrix }
 
 // A test that splits a set. Its price is its cost for each unit of information that it gives.
-pub data Choice { test: Size, cost: Int, price: F64 }
+pub data Choice { test: Size, cost: Int, parts: Size, price: F64 }
 
 // In a price, each group weighs this much extra, so that groups of weight 0 are split evenly too.
 const extra_weight = 1.0 / 1024.0
@@ -40,7 +40,8 @@ pub fn Splitter.choices(edit self, matrix: Matrix, set: [Group], tests: [Size]) 
     part_weights.grow_to(@outcomes.size, 0.0)
     for at, part in @pattern { part_weights[part] += weights[at] }
     information = part_weights.sum(weight => weight * (total_weight / weight).ln())
-    choices.push(Choice { test, cost: column.cost, price: F64(column.cost) / information })
+    price = F64(column.cost) / information
+    choices.push(Choice { test, cost: column.cost, parts: @outcomes.size, price })
   }
 
   choices

@@ -1,4 +1,4 @@
-import questions { Goal, plan }
+import questions { Candidate, Goal, Problem, Test, plan }
 import ./model
 import ./samples { Shape, written }
 
@@ -50,4 +50,14 @@ test "the largest numbers that are accepted don't overflow" {
   cost = Int.max_value() / 6
   dear = written([1, 1, 1], [("is a", cost, "ynn"), ("is b", cost, "nyn")]).problem()
   expect plan(dear, each(Goal.all)).weighted_cost == 5 * cost
+}
+
+test "a number is guessed by halving" {
+  thresholds = List.filled_by(63, at => {
+    Test { name: "above {at}", outcomes: List.filled_by(64, number => "{number > at}") }
+  })
+
+  numbers = List.filled_by(64, number => Candidate { name: "{number}" })
+  found = plan(Problem.new(numbers, thresholds), each(Goal.all))
+  expect found.worst_cost == 6 and found.average_cost() == 6.0
 }
