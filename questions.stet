@@ -18,6 +18,9 @@ pub type Goal = goals.Goal
 pub type Tree = trees.Tree
 pub type Question = trees.Question
 
+// This takes about a second.
+pub const default_max_steps = 200_000_000
+
 pub data Plan {
   tree: Tree,
   // Each group has two or more candidates that no available test separates.
@@ -27,12 +30,16 @@ pub data Plan {
   // Each candidate's weight times the cost of its path, added up.
   weighted_cost: Int,
   total_weight: Int,
+  // True if the search showed that no tree does better at the goal. If it ran out of steps first,
+  // the tree still keeps every other rule.
+  is_optimal: Bool,
 }
 
 pub fn Plan.average_cost(self) -> F64 { F64(@weighted_cost) / F64(@total_weight) }
 
 // Plans for the candidates that are still possible, with the tests that are still available.
-pub fn plan(problem: Problem, goal: Goal = :average) -> Plan {
+// `max_steps` limits the time and memory that go into improving on the greedy tree.
+pub fn plan(problem: Problem, goal: Goal = :average, max_steps: Size = default_max_steps) -> Plan {
   claim rules.identifies(problem, result.tree, problem.possible)
   claim rules.asks_nothing_certain(problem, result.tree, problem.possible)
   claim rules.lists_inseparable(problem, result.inseparable)
@@ -51,7 +58,7 @@ pub fn plan(problem: Problem, goal: Goal = :average) -> Plan {
   claim result.total_weight
     == problem.possible.sum(candidate => rules.weight_of(problem, candidate))
 
-  search = Search.run(problem, goal)
+  search = Search.run(problem, goal, max_steps)
   tree = trees.grow(problem, problem.possible, possible => search.test_for(possible))
   proof rules.leaves_are_groups(problem, tree, problem.possible)
   inseparable = trees.shared_leaves(tree)
@@ -71,5 +78,12 @@ pub fn plan(problem: Problem, goal: Goal = :average) -> Plan {
     total_weight += weights[candidate]
   }
 
-  Plan { tree, inseparable, worst_cost, weighted_cost, total_weight }
+  Plan {
+    tree,
+    inseparable,
+    worst_cost,
+    weighted_cost,
+    total_weight,
+    is_optimal: search.is_optimal(),
+  }
 }

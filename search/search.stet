@@ -1,5 +1,9 @@
 // Chooses the test to ask for each set of candidates, by a depth-first search over those sets. It
 // remembers what it learns about each one, and drops a test as soon as it can't beat the best.
+//
+// It works in passes, so that it has a good tree whenever it has to stop. A pass only tries each
+// set's `width` most promising tests. The first has a width of 1, which makes the greedy tree, and
+// each of the others is twice as wide as the last.
 
 import ../problem { Problem }
 import ./bounds { Bounds }
@@ -10,23 +14,41 @@ import ./splitter { Choice, Splitter }
 // `Problem.new` sees to it that every tree costs less than this.
 const unreachable = Int.max_value()
 
-// What's known about a set of two or more groups. It's solved when floor == best.
+// A step is one look at one group. The bookkeeping for a test or a part takes about this many.
+const overhead_steps = 30
+
+// What's known about a set of two or more groups. Always, floor <= pass_floor <= best.
 data Entry {
-  // The first test of the best tree that has been found, and what that tree costs.
+  // The first test of the best tree that has been found, and what that tree cost then.
   test: Size? = none,
   best: Int = unreachable,
   // No tree costs less.
   floor: Int = 0,
+  // No tree that this pass can try costs less.
+  pass_floor: Int = 0,
 }
 
-pub type Search { goal: Goal, matrix: Matrix, splitter: Splitter, memo: Map<List<Group>, Entry> }
+fn Entry.is_solved(self) -> Bool { @floor == @best }
 
-pub fn Search.run(problem: Problem, goal: Goal) -> Search {
+data OutOfSteps {}
+
+pub type Search {
+  goal: Goal,
+  matrix: Matrix,
+  splitter: Splitter,
+  root: List<Group>,
+  memo: Map<List<Group>, Entry> = Map(),
+  width: Size = 1,
+  // There's no limit on the first pass, since there's no tree until it ends.
+  steps_left: Int? = none,
+}
+
+pub fn Search.run(problem: Problem, goal: Goal, max_steps: Size) -> Search {
   matrix = Matrix.new(problem, goal)
-  var search = Search { goal, splitter: Splitter.new(matrix), matrix, memo: Map() }
-  root = search.matrix.groups_of(problem.possible)
-  if root.size > 1 {
-    _ = search.solve(root, search.matrix.all_tests(), unreachable)
+  root = matrix.groups_of(problem.possible)
+  var search = Search { goal, splitter: Splitter.new(matrix), matrix, root }
+  if search.root.size > 1 {
+    search.run_passes(max_steps) catch OutOfSteps(_) {}  // The best tree so far is the answer.
   }
 
   search
@@ -34,41 +56,83 @@ pub fn Search.run(problem: Problem, goal: Goal) -> Search {
 
 // Names the test to ask when the search's own tree has narrowed things to these candidates.
 pub fn Search.test_for(self, candidates: [Size]) -> Text {
-  test = @memo[@matrix.groups_of(candidates)].test else panic("each set in the tree is solved")
-  @matrix.columns[test].name
+  @matrix.columns[@best_test(@matrix.groups_of(candidates))].name
 }
 
-// Returns the cost of the set's best tree if that's below `limit`. Otherwise it returns a floor
-// that's at least `limit`. `tests` has to include each way of splitting the set.
+// Whether the search has shown that no tree is cheaper than its own.
+pub fn Search.is_optimal(self) -> Bool { @root.size == 1 or @memo[@root].is_solved() }
+
+fn Search.best_test(self, set: [Group]) -> Size {
+  @memo[set].test else panic("each set in the tree has a test")
+}
+
+fn Search.run_passes(edit self, max_steps: Size) {
+  tests = @matrix.all_tests()
+  _ = @solve(@root, tests, unreachable)
+  @steps_left = max_steps
+  loop {
+    // Small sets go first, so that the steps are spread over the whole tree. This also improves
+    // the branches that have no effect on the worst case, which solving the root wouldn't.
+    open = @sets_in_tree().filter(set => not @memo[set].is_solved()).sorted_by(set => set.size)
+    if open.is_empty() { return }
+
+    @width = min(2 * @width, tests.size)
+    for _, edit entry in @memo { entry.pass_floor = entry.floor }
+    for set in open { _ = @solve(set, tests, unreachable) }
+  }
+}
+
+// Returns the sets that the best tree so far asks a question of.
+fn Search.sets_in_tree(edit self) -> List<List<Group>> {
+  var sets = List<List<Group>>(), waiting: List<List<Group>> = [@root]
+  while waiting.pop() is some(set) {
+    waiting.append(@splitter.split(@matrix, set, @best_test(set)).filter(part => part.size > 1))
+    sets.push(set)
+  }
+
+  sets
+}
+
+// Returns the cost of the set's best tree in this pass, if that's below `limit`. Otherwise it
+// returns a floor that's at least `limit`. `tests` has to include each way of splitting the set.
 fn Search.solve(edit self, set: [Group], tests: [Size], limit: Int) -> Int {
   id = @memo.position_or_insert(set, Entry {})
   var entry = @memo.value_at(id)
-  if entry.floor >= min(limit, entry.best) { return entry.floor }
+  if entry.pass_floor >= min(limit, entry.best) { return entry.pass_floor }
 
+  @spend(tests.size * (set.size + overhead_steps))
   var choices = @splitter.choices(@matrix, set, tests)
-
-  // A test that's useless for this set is useless for its parts.
-  useful = choices.map(choice => choice.test)
   bounds = Bounds.new(@goal, choices)
   entry.floor = max(entry.floor, bounds.floor(@matrix, set))
-  choices.sort_by(choice => choice.price)
+  entry.pass_floor = max(entry.pass_floor, entry.floor)
 
-  var lowest = entry.best
-  for choice in choices {
-    target = min(limit, entry.best)
-    if entry.floor >= target {
-      lowest = entry.floor
-      break
+  if entry.pass_floor < min(limit, entry.best) {
+    // A test that's useless for this set is useless for its parts.
+    useful = choices.map(choice => choice.test)
+
+    // The current test goes first, since its branches may have improved. So another one only
+    // replaces it by beating what it costs now.
+    choices.sort_by(choice => (entry.test != choice.test, choice.price))
+    var lowest = entry.best
+    for choice in choices.first_items(@width) {
+      target = min(limit, entry.best)
+      cost = @cost_of(choice, set, useful, bounds, target)
+      lowest = min(lowest, cost)
+      if cost < target {
+        entry = Entry { ..entry, test: choice.test, best: cost }
+        @memo.value_at(id) = entry  // The steps may run out on the next test.
+        if cost == entry.pass_floor { break }
+      }
     }
 
-    cost = @cost_of(choice, set, useful, bounds, target)
-    if cost < target { entry = Entry { ..entry, test: choice.test, best: cost } }
-    lowest = min(lowest, cost)
+    entry.pass_floor = max(entry.pass_floor, lowest)
+
+    // No subset has more choices than this set, so then the width has hidden nothing.
+    if choices.size <= @width { entry.floor = entry.pass_floor }
   }
 
-  entry.floor = max(entry.floor, lowest)
   @memo.value_at(id) = entry
-  entry.floor
+  entry.pass_floor
 }
 
 // The same as `solve`, for the trees that start with one test.
@@ -80,12 +144,13 @@ fn Search.cost_of(
   bounds: Bounds,
   limit: Int,
 ) -> Int {
+  @spend(3 * set.size + choice.parts * overhead_steps)
   question_cost = @goal.question_cost(choice.cost, @matrix.weight_of(set))
   parts = @splitter.split(@matrix, set, choice.test)
   parts_limit = limit - question_cost
 
   // Each starts as a floor, and becomes exact if its part is solved.
-  var costs = parts.map(part => @memo.get(part)?.floor else bounds.floor(@matrix, part))
+  var costs = parts.map(part => @memo.get(part)?.pass_floor else bounds.floor(@matrix, part))
   for at, part in parts {
     if @goal.combine(costs) >= parts_limit { break }
     if part.size > 1 {
@@ -94,4 +159,10 @@ fn Search.cost_of(
   }
 
   question_cost + @goal.combine(costs)
+}
+
+fn Search.spend(edit self, steps: Int) {
+  left = @steps_left else return
+  if steps > left { fail OutOfSteps {} }
+  @steps_left = left - steps
 }

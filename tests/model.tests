@@ -94,3 +94,17 @@ pub fn cost(plan: Plan, goal: Goal) -> Int {
     :worst_case => plan.worst_cost
   }
 }
+
+pub fn expect_cheapest_branches(sample: Sample, goal: Goal, tree: Tree, possible: [Int]) {
+  :ask(question) = tree else return
+  paid = match goal {
+    :average => possible.sum(one => weight_of(sample, one) * cost_for(sample, tree, one))
+    :worst_case => possible.map(one => cost_for(sample, tree, one)).max() else panic("it's sound")
+  }
+
+  expect paid == least_cost(sample, goal, possible)
+  outcomes = test_named(sample, question.test).outcomes
+  for outcome, next in question.branches {
+    expect_cheapest_branches(sample, goal, next, possible.filter(one => outcomes[one] == outcome))
+  }
+}

@@ -1,6 +1,6 @@
 import questions { Candidate, Goal, Problem, Test, plan }
 import ./model
-import ./samples { Shape, written }
+import ./samples { Shape, drawn, written }
 
 test "a likely candidate is checked first on average, but not for the worst case" {
   problem =
@@ -39,6 +39,7 @@ test "one dear test is chosen if it saves several cheap ones" {
 test "no tree is cheaper than the plan" (shape: Shape, goal: Goal) {
   sample = shape.sample()
   found = plan(sample.problem(), goal)
+  expect found.is_optimal
   expect model.cost(found, goal) == model.least_cost(sample, goal, model.everyone(sample))
 }
 
@@ -52,12 +53,45 @@ test "the largest numbers that are accepted don't overflow" {
   expect plan(dear, each(Goal.all)).weighted_cost == 5 * cost
 }
 
-test "a number is guessed by halving" {
+test "a number is guessed by halving, which the bounds alone show to be best" {
   thresholds = List.filled_by(63, at => {
     Test { name: "above {at}", outcomes: List.filled_by(64, number => "{number > at}") }
   })
 
   numbers = List.filled_by(64, number => Candidate { name: "{number}" })
-  found = plan(Problem.new(numbers, thresholds), each(Goal.all))
-  expect found.worst_cost == 6 and found.average_cost() == 6.0
+  found = plan(Problem.new(numbers, thresholds), each(Goal.all), max_steps: 0)
+  expect found.is_optimal and found.worst_cost == 6 and found.average_cost() == 6.0
+}
+
+test "a plan that's cut short is sound, and is only called optimal if it is" (
+  shape: Shape,
+  goal: Goal,
+  steps: u8,
+) {
+  sample = shape.sample()
+  found = plan(sample.problem(), goal, max_steps: Int(steps) * 20)
+  model.expect_sound(sample, found)
+  if found.is_optimal {
+    expect model.cost(found, goal) == model.least_cost(sample, goal, model.everyone(sample))
+  }
+}
+
+test "more steps never make a plan worse, and enough of them make it optimal" {
+  goal = each(Goal.all)
+  sample = drawn(each(0..6), 24, 10, 3, 50, 9)
+  plans = List.filled_by(13, power => plan(sample.problem(), goal, max_steps: 200 << power))
+  for found in plans { model.expect_sound(sample, found) }
+  expect plans.map(found => -model.cost(found, goal)).is_sorted()
+  expect not plans[0].is_optimal and plans[12].is_optimal
+}
+
+// So someone who's partway through a plan gains nothing by asking for a new one.
+test "each branch is the cheapest for its own candidates" (shape: Shape, goal: Goal) {
+  sample = shape.sample()
+  model.expect_cheapest_branches(
+    sample,
+    goal,
+    plan(sample.problem(), goal).tree,
+    model.everyone(sample),
+  )
 }
