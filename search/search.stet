@@ -112,9 +112,12 @@ fn Search.solve(edit self, set: [Group], tests: [Size], limit: Int) -> Int {
 
     // The current test goes first, since its branches may have improved. So another one only
     // replaces it by beating what it costs now.
-    choices.sort_by(choice => (entry.test != choice.test, choice.price))
+    choices.sort_by(choice => (entry.test != choice.test, choice.rank()))
+
+    // Learning something for free can't make the rest cost more.
+    width = if choices[0].cost == 0 { 1 } else { @width }
     var lowest = entry.best
-    for choice in choices.first_items(@width) {
+    for choice in choices.first_items(width) {
       target = min(limit, entry.best)
       cost = @cost_of(choice, set, useful, bounds, target)
       lowest = min(lowest, cost)

@@ -2,10 +2,14 @@
 
 import ./matrix { Group, Matrix }
 
-// A test that splits a set. Its price is its cost for each unit of information that it gives.
-pub data Choice { test: Size, cost: Int, parts: Size, price: F64 }
+// A test that splits a set. Its information is the answer's entropy times the set's weight.
+pub data Choice { test: Size, cost: Int, parts: Size, information: F64 }
 
-// In a price, each group weighs this much extra, so that groups of weight 0 are split evenly too.
+// A lower rank is more promising: the least cost for the information, or else the most information.
+pub fn Choice.rank(self) -> (F64, F64) { (F64(@cost) / @information, -@information) }
+
+// For information, each group weighs this much extra, so that groups of weight 0 are split evenly
+// too.
 const extra_weight = 1.0 / 1024.0
 
 const no_part = u32.max_value()
@@ -40,8 +44,7 @@ pub fn Splitter.choices(edit self, matrix: Matrix, set: [Group], tests: [Size]) 
     part_weights.grow_to(@outcomes.size, 0.0)
     for at, part in @pattern { part_weights[part] += weights[at] }
     information = part_weights.sum(weight => weight * (total_weight / weight).ln())
-    price = F64(column.cost) / information
-    choices.push(Choice { test, cost: column.cost, parts: @outcomes.size, price })
+    choices.push(Choice { test, cost: column.cost, parts: @outcomes.size, information })
   }
 
   choices

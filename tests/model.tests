@@ -108,3 +108,8 @@ pub fn expect_cheapest_branches(sample: Sample, goal: Goal, tree: Tree, possible
     expect_cheapest_branches(sample, goal, next, possible.filter(one => outcomes[one] == outcome))
   }
 }
+
+pub fn depth(tree: Tree) -> Int {
+  :ask(question) = tree else return 0
+  1 + (question.branches.map((_, next) => depth(next)).max() else panic("a question has branches"))
+}
