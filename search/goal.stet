@@ -18,10 +18,18 @@ internal fn Goal.combine(self, costs: [Int]) -> Int {
   }
 }
 
-// What one branch has to cost less than, if they're to cost less than `limit` together.
-internal fn Goal.branch_limit(self, limit: Int, costs: [Int], branch: Size) -> Int {
+// What they cost together once one of them has risen, if that was `total` before.
+internal fn Goal.raise(self, total: Int, before: Int, after: Int) -> Int {
   match self {
-    :average => limit - (costs.sum() - costs[branch])
+    :average => total - before + after
+    :worst_case => max(total, after)
+  }
+}
+
+// What one branch has to stay below for `total` to stay below `limit`, if it now counts for `cost`.
+internal fn Goal.branch_limit(self, limit: Int, total: Int, cost: Int) -> Int {
+  match self {
+    :average => limit - (total - cost)
     :worst_case => limit
   }
 }

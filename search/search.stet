@@ -152,16 +152,17 @@ fn Search.cost_of(
   parts = @splitter.split(@matrix, set, choice.test)
   parts_limit = limit - question_cost
 
-  // Each starts as a floor, and becomes exact if its part is solved.
-  var costs = parts.map(part => @memo.get(part)?.pass_floor else bounds.floor(@matrix, part))
+  // The total starts as a floor, and becomes exact as the parts are solved.
+  floors = parts.map(part => @memo.get(part)?.pass_floor else bounds.floor(@matrix, part))
+  var total = @goal.combine(floors)
   for at, part in parts {
-    if @goal.combine(costs) >= parts_limit { break }
-    if part.size > 1 {
-      costs[at] = @solve(part, tests, @goal.branch_limit(parts_limit, costs, at))
-    }
+    if total >= parts_limit { break }
+    if part.size == 1 { continue }
+    cost = @solve(part, tests, @goal.branch_limit(parts_limit, total, floors[at]))
+    total = @goal.raise(total, floors[at], cost)
   }
 
-  question_cost + @goal.combine(costs)
+  question_cost + total
 }
 
 fn Search.spend(edit self, steps: Int) {
