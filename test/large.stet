@@ -1,0 +1,92 @@
+// Times plans for problems of several shapes and sizes, and checks that each tree finds every
+// candidate. It exits with 1 if one doesn't, or if a problem that should be solved isn't.
+
+import questions { Candidate, Goal, Problem, Test, Tree, plan }
+import random
+
+data Case { title: Text, problem: Problem, should_be_solved: Bool = false }
+
+// A few candidates are common and most are rare, as faults are.
+fn candidates(count: Size) -> List<Candidate> {
+  List.filled_by(count, at => Candidate { name: "c{at}", weight: 1 + 100_000 / (at + 1) })
+}
+
+fn with_tests(count: Size, tests: Size, outcome: fn(Int, Int) -> Text) -> Problem {
+  Problem.new(
+    candidates(count),
+    List.filled_by(tests, test => {
+      outcomes = List.filled_by(count, candidate => outcome(test, candidate))
+      Test { name: "t{test}", cost: 1 + test * 7 % 10, outcomes }
+    }),
+  )
+}
+
+// Each test reads "normal" for this share of the candidates, and has 3 other outcomes.
+fn drawn(count: Size, tests: Size, normal: F64) -> Problem {
+  var rng = random.new(1)
+  with_tests(count, tests, (_, _) => if rng.chance(normal) { "normal" } else { "{rng.below(3)}" })
+}
+
+fn cases() -> List<Case> {
+  [
+    Case { title: "30 x 20, lopsided", problem: drawn(30, 20, 0.8), should_be_solved: true },
+    Case { title: "150 x 40, even", problem: drawn(150, 40, 0.25), should_be_solved: true },
+    Case { title: "150 x 40, lopsided", problem: drawn(150, 40, 0.8) },
+    Case { title: "20,000 x 200, even", problem: drawn(20_000, 200, 0.25) },
+    Case {
+      title: "50,000 x 3, mostly inseparable",
+      problem: drawn(50_000, 3, 0.8),
+      should_be_solved: true,
+    },
+    Case {
+      title: "50,000 x 2, 25,000 outcomes",
+      problem: with_tests(50_000, 2, (test, at) => "{if test == 0 { at / 2 } else { at % 2 }}"),
+      should_be_solved: true,
+    },
+    Case {
+      title: "40 x 40, one at a time",
+      problem: with_tests(40, 40, (test, at) => "{test == at}"),
+    },
+    Case {
+      title: "1,000 x 1,000, one at a time",
+      problem: with_tests(1_000, 1_000, (test, at) => "{test == at}"),
+    },
+  ]
+}
+
+fn finds(problem: Problem, tree: Tree, candidate: Size) -> Bool {
+  match tree {
+    :leaf(names) => names.has(problem.candidates[candidate].name)
+    :ask(question) => {
+      outcome = problem.tests[question.test].outcomes[candidate]
+      question.branches.get(outcome) is some(next) and finds(problem, next, candidate)
+    }
+  }
+}
+
+fn main() -> u8 {
+  var all_passed = true
+  for case in cases() {
+    for goal in Goal.all {
+      start = Clock.monotonic()
+      found = plan(case.problem, goal)
+      took = Clock.monotonic() - start
+      passed = (found.is_optimal or not case.should_be_solved)
+        and case.problem.possible.all(candidate => finds(case.problem, found.tree, candidate))
+      all_passed = all_passed and passed
+
+      costs = "average {found.average_cost().to_fixed(2)}, worst {found.worst_cost}"
+      verdict = if not passed {
+        "FAILED"
+      } else if found.is_optimal {
+        "optimal"
+      } else {
+        "cut short"
+      }
+
+      Console.print("{case.title}, {goal}: {costs}, {verdict}, {took.ms()} ms")
+    }
+  }
+
+  if all_passed { 0 } else { 1 }
+}
