@@ -119,6 +119,8 @@ fn Search.solve(edit self, set: [Group], tests: [Size], limit: Int) -> Int {
     var lowest = entry.best
     for choice in choices.first_items(width) {
       target = min(limit, entry.best)
+
+      // allow(may-not-terminate): each level has a smaller set, and one test fewer that splits it.
       cost = @cost_of(choice, set, useful, bounds, target)
       lowest = min(lowest, cost)
       if cost < target {

@@ -75,17 +75,31 @@ pub fn expect_sound(sample: Sample, plan: Plan) {
 
 // Tries every tree. An average is multiplied by the total weight.
 pub fn least_cost(sample: Sample, goal: Goal, possible: [Int]) -> Int {
-  costs = sample.tests.filter_map(test => {
+  var known = Map<List<Int>, Int>()
+  try_every_test(sample, goal, possible, edit known)
+}
+
+fn try_every_test(
+  sample: Sample,
+  goal: Goal,
+  possible: [Int],
+  edit known: Map<List<Int>, Int>,
+) -> Int {
+  if known.get(possible) is some(least) { return least }
+  var costs = List<Int>()
+  for test in sample.tests {
     parts = possible.group_by(candidate => test.outcomes[candidate]).values()
-    if parts.size < 2 { return none }
-    below = parts.map(part => least_cost(sample, goal, part))
-    match goal {
+    if parts.size < 2 { continue }
+    below = parts.map(part => try_every_test(sample, goal, part, edit known))
+    costs.push(match goal {
       :average => test.cost * possible.sum(candidate => weight_of(sample, candidate)) + below.sum()
       :worst_case => test.cost + (below.max() else panic("there are parts"))
-    }
-  })
+    })
+  }
 
-  costs.min() else 0  // If no test splits them, there's nothing to pay.
+  least = costs.min() else 0  // If no test splits them, there's nothing to pay.
+  known[possible] = least
+  least
 }
 
 pub fn cost(plan: Plan, goal: Goal) -> Int {

@@ -1,4 +1,4 @@
-import questions { ImpossibleAnswer, Problem, UnknownTest, plan }
+import questions { Goal, ImpossibleAnswer, Problem, UnknownTest, plan }
 import ./model
 import ./samples { Sample, Shape, written }
 
@@ -39,8 +39,9 @@ test "a misspelled name or an impossible answer is refused, and changes nothing"
 // The number picks one of the tests.
 type Event = answered(u8) | broke(u8)
 
-test "plans stay sound through any answers and breakdowns" (
+test "plans stay sound and cheapest through any answers and breakdowns" (
   shape: Shape,
+  goal: Goal,
   truth: u8,
   events: List<Event>,
 ) {
@@ -63,6 +64,8 @@ test "plans stay sound through any answers and breakdowns" (
     }
 
     left = model.narrowed(Sample { ..sample, tests: working }, possible)
-    model.expect_sound(left, plan(problem))
+    found = plan(problem, goal)
+    model.expect_sound(left, found)
+    expect model.cost(found, goal) == model.least_cost(left, goal, model.everyone(left))
   }
 }

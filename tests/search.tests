@@ -43,6 +43,18 @@ test "no tree is cheaper than the plan" (shape: Shape, goal: Goal) {
   expect model.cost(found, goal) == model.least_cost(sample, goal, model.everyone(sample))
 }
 
+// These have enough tests for several passes, and are deep enough to meet a set by several routes.
+test "no tree is cheaper than the plan for a larger problem" {
+  set_time_limit(120s)
+  goal = each(Goal.all)
+  var sample = drawn(each(0..25), 18, 11, each(2, 4), 100, each(0, 20))
+  for edit test in sample.tests { test.cost += 1 }
+  found = plan(sample.problem(), goal)
+  model.expect_sound(sample, found)
+  expect found.is_optimal
+  expect model.cost(found, goal) == model.least_cost(sample, goal, model.everyone(sample))
+}
+
 test "the largest numbers that are accepted don't overflow" {
   tests = [("is a", 1, "ynn"), ("is b", 0, "nyn"), ("is c", 0, "nny")]
   heavy = written([Int.max_value() - 3, 1, 0], tests).problem()
