@@ -67,6 +67,8 @@ pub fn Problem.new(take candidates: List<Candidate>, take tests: List<Test>) -> 
     every test in old tests { result.tests.get(test.name) == test }
   }
 
+  claim if succeeds { result.tests.size == (old tests).size }
+
   check_candidates(candidates)
   var tests_by_name = Map<Text, Test>()
   for test in take tests {
@@ -105,6 +107,11 @@ pub fn Problem.mark_unavailable(edit self, test: Str) fails UnknownTest {
   claim not @tests.has(test)
   claim every other: Text {
     other == test or @tests.get(other) == (old @tests).get(other)
+  }
+
+  claim @outcomes_of(test) == (old self).outcomes_of(test)
+  claim every other: Text {
+    other == test or @unavailable.get(other) == (old @unavailable).get(other)
   }
 
   claim @possible == old @possible and @candidates == old @candidates

@@ -40,6 +40,11 @@ pub fn Plan.average_cost(self) -> F64 { F64(@weighted_cost) / F64(@total_weight)
 // Plans for the candidates that are still possible, with the tests that are still available.
 // `max_steps` limits the time and memory that go into improving on the greedy tree.
 pub fn plan(problem: Problem, goal: Goal = :average, max_steps: Size = default_max_steps) -> Plan {
+  // Nobody is told that it's something else.
+  claim every candidate in problem.possible {
+    rules.leaf_for(problem, result.tree, candidate).has(problem.candidates[candidate].name)
+  }
+
   claim rules.identifies(problem, result.tree, problem.possible)
   claim rules.asks_nothing_certain(problem, result.tree, problem.possible)
   claim rules.lists_inseparable(problem, result.inseparable)
