@@ -17,3 +17,18 @@
    I've given.
 5. The cost that I'm told is what following the tree costs.
 6. If a plan is called optimal, no tree is cheaper.
+
+## Other rules
+- A candidate of weight 0 still gets its leaf. If all that are left weigh 0, they count as equally
+  likely, and `total_weight` is how many there are.
+- Weights don't affect a worst-case tree, though its average cost is still reported by them.
+- A plan keeps asking until no available test helps, however dear the test or unlikely the candidate.
+- After replanning, the costs are for what's left to ask, among the candidates that are left.
+- An answer can be recorded for an unavailable test. Repeating an answer, or marking a test
+  unavailable twice, changes nothing.
+- Names and outcomes are compared exactly, including case and spaces.
+- A leaf's names are in the order in which the candidates were given, and a question's branches are
+  in the order of the first candidate to give each outcome.
+- Of tests that split the candidates in the same way, the cheapest is asked, or else the first given.
+- If the search ends before its steps do, each branch is also the cheapest for its own candidates,
+  even one that has no effect on the worst case.
