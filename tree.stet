@@ -81,16 +81,7 @@ pub fn shared_leaves(tree: Tree) -> List<List<Text>> {
     :leaf(names) => if names.size > 1 { [names] } else { [] }
     :ask(question) => {
       var leaves = List<List<Text>>()
-      for _, next in question.branches {
-        invariant every names in leaves { names.size > 1 and rules.has_leaf(tree, names) }
-        invariant every outcome, done in question.branches {
-          _rest.has(outcome) or every names: List<Text> {
-            if names.size > 1 and rules.has_leaf(done, names) { leaves.has(names) }
-          }
-        }
-
-        leaves.append(shared_leaves(next))
-      }
+      for _, next in question.branches { leaves.append(shared_leaves(next)) }
 
       leaves
     }

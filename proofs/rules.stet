@@ -6,12 +6,6 @@ pub proof fn leaf_is_sound(problem: Problem, names: List<Text>, possible: [Size]
   require every _, test in problem.tests { not splits(test, possible) }
   require names == possible.map(candidate => name_of(problem, candidate))
   claim is_sound(problem, :leaf(names), possible)
-
-  prove every candidate in possible {
-    possible.filter(other => are_inseparable(problem, candidate, other)) == possible
-  } by {
-    filter_all(possible, other => are_inseparable(problem, candidate, other))
-  }
 }
 
 pub proof fn question_is_sound(problem: Problem, question: Question, test: Test, possible: [Size]) {
@@ -28,16 +22,11 @@ pub proof fn question_is_sound(problem: Problem, question: Question, test: Test,
   claim identifies(problem, :ask(question), possible)
   claim asks_nothing_certain(problem, :ask(question), possible)
 
-  prove question.branches.size >= 2
   prove every candidate in possible {
-    leaf_for(problem, :ask(question), candidate)
-      == possible
-        .filter(other => are_inseparable(problem, candidate, other))
-        .map(other => name_of(problem, other))
+    leaf_for(problem, :ask(question), candidate) == group_of(problem, candidate, possible)
   } by {
     outcome = test.outcomes[candidate]
     part = giving(test, outcome, possible)
-    prove part.has(candidate)
     prove identifies(problem, question.branches[outcome], part)
     inseparable_stay_together(problem, question.test, test, candidate, possible)
   }
@@ -96,10 +85,6 @@ proof fn leaf_is_reached(problem: Problem, tree: Tree, possible: [Size], names: 
       } by {
         part = giving(test, outcome, possible)
         leaf_is_reached(problem, next, part, names)
-        prove every candidate in part {
-          possible.has(candidate)
-            and leaf_for(problem, tree, candidate) == leaf_for(problem, next, candidate)
-        }
       }
     }
   }
