@@ -1,4 +1,4 @@
-import questions { Candidate, Goal, Problem, Test, plan }
+import questions { Candidate, Goal, Problem, Test, default_max_steps, plan }
 import ./model
 import ./samples { Shape, drawn, written }
 
@@ -127,4 +127,27 @@ test "the orders of free tests aren't searched" {
   var sample = drawn(1, 26, 8, 2, 9, 9)
   sample.tests = free + sample.tests.map(test => Test { ..test, cost: test.cost + 1 })
   expect plan(sample.problem(), each(Goal.all), max_steps: 300_000).is_optimal
+}
+
+test "weights don't affect a worst-case tree" (shape: Shape, steps: u8) {
+  sample = shape.sample()
+  var unweighted = copy sample
+  for edit candidate in unweighted.candidates { candidate.weight = 1 }
+  max_steps = each(Int(steps) * 20, default_max_steps)
+  expect "{plan(sample.problem(), :worst_case, max_steps).tree}"
+    == "{plan(unweighted.problem(), :worst_case, max_steps).tree}"
+}
+
+// Either test can go first at the same worst cost, so a weight could break the tie.
+test "a heavy candidate doesn't break a tie for the worst case" {
+  var weights = [1, 1, 1]
+  weights[each(0..3)] = 100
+  problem = written(weights, [("is a", 1, "ynn"), ("is c", 1, "nny")]).problem()
+  expect "{plan(problem, :worst_case).tree}" == """
+    is a
+      y -> a
+      n -> is c
+        n -> b
+        y -> c
+    """
 }
