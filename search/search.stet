@@ -168,6 +168,9 @@ fn Search.cost_of(
 }
 
 fn Search.spend(edit self, steps: Int) {
+  claim fails == (old @steps_left is some(left) and steps > left)
+  claim if succeeds and old @steps_left is some(left) { @steps_left == left - steps }
+
   left = @steps_left else return
   if steps > left { fail OutOfSteps {} }
   @steps_left = left - steps
