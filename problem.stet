@@ -58,9 +58,16 @@ pub type Problem {
   claim @possible.size > 0 and every candidate in @possible { candidate < @candidates.size }
   claim every _, test in @tests { test.outcomes.size == @candidates.size }
   claim every name, _ in @unavailable { not @tests.has(name) }
+  claim every _, test in @unavailable { test.outcomes.size == @candidates.size }
+  claim rules.is_ascending(@possible)
+  claim every candidate in @candidates { candidate.weight >= 0 }
+  claim every _, test in @tests { test.cost >= 0 }
+  claim rules.costs_fit(@candidates, @tests.values())
 
 pub fn Problem.new(take candidates: List<Candidate>, take tests: List<Test>) -> Problem
     fails ProblemError {
+  claim never panics
+  claim succeeds == rules.is_a_problem(old candidates, old tests)
   claim if succeeds { result.candidates == old candidates }
   claim if succeeds { result.possible == range_list(0, result.candidates.size) }
   claim if succeeds {
@@ -71,7 +78,10 @@ pub fn Problem.new(take candidates: List<Candidate>, take tests: List<Test>) -> 
 
   check_candidates(candidates)
   var tests_by_name = Map<Text, Test>()
-  for test in take tests {
+  for at, test in take tests {
+    invariant tests_by_name.values() == (old tests)[..at]
+    invariant tests_by_name.keys() == (old tests)[..at].map(done => done.name)
+
     if tests_by_name.has(test.name) { fail ProblemError.duplicate_test(test.name) }
     if test.cost < 0 { fail ProblemError.negative_cost(test.name) }
     if test.outcomes.size != candidates.size { fail ProblemError.wrong_outcome_count(test.name) }
@@ -88,6 +98,7 @@ pub fn Problem.record_answer(edit self, test: Str, outcome: Str)
     fails UnknownTest | ImpossibleAnswer {
   spec outcomes = (old self).outcomes_of(test)
 
+  claim never panics
   claim fails == not (old @possible).any(candidate => outcomes.get(candidate) == outcome)
   claim if succeeds {
     @possible == (old @possible).filter(candidate => outcomes.get(candidate) == outcome)
@@ -103,6 +114,7 @@ pub fn Problem.record_answer(edit self, test: Str, outcome: Str)
 
 // Keeps later plans from asking for a test. Answers that were recorded still count.
 pub fn Problem.mark_unavailable(edit self, test: Str) fails UnknownTest {
+  claim never panics
   claim fails == not ((old @tests).has(test) or (old @unavailable).has(test))
   claim not @tests.has(test)
   claim every other: Text {
@@ -138,6 +150,8 @@ spec fn Problem.outcomes_of(self, name: Str) -> [Text] {
 }
 
 fn check_candidates(candidates: [Candidate]) {
+  claim succeeds == rules.are_candidates(candidates)
+
   if candidates.is_empty() { fail ProblemError.no_candidates }
   var names = Set<Str>()
   for candidate in candidates {
@@ -149,6 +163,8 @@ fn check_candidates(candidates: [Candidate]) {
 // No tree costs more than running every test on every candidate. If that's below the largest Int,
 // no sum of weights or costs can overflow. A 0 counts as 1, so that neither total hides the other.
 fn costs_fit(candidates: [Candidate], tests: Map<Text, Test>) -> Bool {
+  claim result == rules.costs_fit(candidates, tests.values())
+
   total_weight = candidates.sum(candidate => i128(max(candidate.weight, 1)))
   total_cost = tests.map((_, test) => i128(test.cost)).sum()
   total_weight.checked_mul(max(total_cost, 1)) is some(most) and most < Int.max_value()

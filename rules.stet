@@ -3,7 +3,7 @@
 
 part proofs/rules
 
-import ./problem { Problem, Test }
+import ./problem { Candidate, Problem, Test }
 import ./tree { Question, Tree }
 
 // The names in the leaf that truthful answers lead to. It's empty if they don't lead to a leaf.
@@ -98,4 +98,30 @@ pub spec fn cost_for(problem: Problem, tree: Tree, candidate: Int) -> Int {
 pub spec fn weight_of(problem: Problem, candidate: Int) -> Int {
   if every other in problem.possible { problem.candidates[other].weight == 0 } { return 1 }
   problem.candidates.get(candidate)?.weight else 0
+}
+
+pub spec fn is_ascending(numbers: [Int]) -> Bool {
+  every j in 0..numbers.size {
+    every i in 0..j { numbers[i] < numbers[j] }
+  }
+}
+
+pub spec fn are_candidates(candidates: [Candidate]) -> Bool {
+  candidates.size > 0
+    and candidates.all_distinct(candidate => candidate.name)
+    and every candidate in candidates { candidate.weight >= 0 }
+}
+
+// Running every test on every candidate costs less than the largest Int.
+pub spec fn costs_fit(candidates: [Candidate], tests: [Test]) -> Bool {
+  candidates.sum(candidate => max(candidate.weight, 1)) * max(tests.sum(test => test.cost), 1)
+    < Int.max_value()
+}
+
+// The input that `Problem.new` accepts.
+pub spec fn is_a_problem(candidates: [Candidate], tests: [Test]) -> Bool {
+  are_candidates(candidates)
+    and tests.all_distinct(test => test.name)
+    and (every test in tests { test.cost >= 0 and test.outcomes.size == candidates.size })
+    and costs_fit(candidates, tests)
 }
