@@ -112,10 +112,14 @@ pub spec fn are_candidates(candidates: [Candidate]) -> Bool {
     and every candidate in candidates { candidate.weight >= 0 }
 }
 
+// The most that any plan's weights add up to, since a weight of 0 may count as 1.
+pub spec fn most_weight(candidates: [Candidate]) -> Int {
+  candidates.sum(candidate => max(candidate.weight, 1))
+}
+
 // Running every test on every candidate costs less than the largest Int.
 pub spec fn costs_fit(candidates: [Candidate], tests: [Test]) -> Bool {
-  candidates.sum(candidate => max(candidate.weight, 1)) * max(tests.sum(test => test.cost), 1)
-    < Int.max_value()
+  most_weight(candidates) * max(tests.sum(test => test.cost), 1) < Int.max_value()
 }
 
 // The input that `Problem.new` accepts.

@@ -1,8 +1,13 @@
 // A problem as numbers, which is the form that the search reads. Candidates that no test separates
 // become one group, so the search can split every set of two or more groups.
 
+part proofs/matrix
+
 import ../problem { Problem, Test }
+import ../rules
 import ./goal { Goal }
+import ./proofs/lists
+import ./sets
 
 // Groups are numbered from the lightest. A set of them is a list in that order, so each set has
 // one spelling and its weights are already sorted.
@@ -15,50 +20,164 @@ pub type Matrix {
   pub readonly weights: List<Int>,
   // The cheapest come first.
   pub readonly columns: List<Column>,
-  group_of: Map<Size, Group>,
+  pub readonly group_of: Map<Size, Group>,
 }
+  claim 0 < @weights.size <= u32.max_value()
+  claim sets.never_falls(@weights) and every weight in @weights { weight >= 0 }
+  claim sets.never_falls(@columns.map(column => column.cost))
+  claim every column in @columns { column.cost >= 0 and column.outcomes.size == @weights.size }
+  claim every column in @columns {
+    every outcome in column.outcomes { outcome < @weights.size }
+  }
+  claim sets.are_all_separated(@columns, @weights.size)
+  claim sets.costs_fit(@weights, @columns)
 
 // Candidates that have the same outcomes.
 data Row { outcomes: List<u32>, candidates: List<Size>, weight: Int }
 
 pub fn Matrix.new(problem: Problem, goal: Goal) -> Matrix {
-  var tests = problem.tests.keys()
-  tests.sort_by(name => problem.tests[name].cost)
-  numbered = tests.map(name => numbered_outcomes(problem.tests[name], problem))
+  claim never panics
+  claim sets.stands_for(result, problem, goal)
 
-  weights = problem.weights()
-  alike = problem.possible.group_by(candidate => numbered.map(outcomes => outcomes[candidate]))
-  var rows = alike.map((outcomes, candidates) => {
-    weight = match goal {
-      :average => candidates.sum(candidate => weights[candidate])
-      :worst_case => 1
+  tests = cheapest_first(problem)
+  numbered = tests.map(name => numbered_outcomes(problem, name))
+  rows = lightest_first(problem, goal, numbered)
+  group_of = groups_by_candidate(rows)
+  columns = columns_of(problem, tests, rows)
+  weights = rows.map(row => row.weight)
+  proof columns_are_separated(problem, goal, numbered, rows, columns)
+  proof outcomes_are_small(problem, goal, tests, numbered, rows, columns)
+  proof costs_still_fit(problem, goal, tests, numbered, rows, columns)
+  matrix = Matrix { weights, columns, group_of }
+  proof is_the_same_problem(problem, goal, tests, numbered, rows, matrix)
+  matrix
+}
+
+fn cheapest_first(problem: Problem) -> List<Text> {
+  claim never panics
+  claim are_names(problem, result)
+
+  names = problem.tests.keys().sorted_by(name => problem.tests[name].cost)
+  prove problem.tests.keys().map(name => cost_of(problem, name))
+    == problem.tests.values().map(test => test.cost)
+  proof permutation_sum(names, problem.tests.keys(), name => cost_of(problem, name))
+  names
+}
+
+// Every number is less than the count of groups. Candidates that are ruled out are left at 0.
+fn numbered_outcomes(problem: Problem, name: Text) -> List<u32> {
+  proved require problem.tests.has(name)
+  claim never panics
+  claim is_numbering(problem, problem.tests[name], result)
+
+  test = problem.tests[name]
+  var numbers = Map<Str, u32>(), outcomes = List.filled(problem.candidates.size, u32(0))
+  for at, candidate in problem.possible {
+    invariant outcomes.size == problem.candidates.size
+    invariant every i in 0..numbers.size { numbers.value_at(i) == i }
+    invariant every done in problem.possible[..at] {
+      numbers.get(test.outcomes[done]) == outcomes[done]
     }
 
-    Row { outcomes, candidates, weight }
-  })
+    invariant every number in 0..numbers.size {
+      any done in problem.possible[..at] { outcomes[done] == number }
+    }
 
+    outcomes[candidate] = numbers.get_or_insert(test.outcomes[candidate], u32(numbers.size))
+  }
+
+  outcomes
+}
+
+fn lightest_first(problem: Problem, goal: Goal, numbered: [List<u32>]) -> List<Row> {
+  proved require every outcomes in numbered { outcomes.size == problem.candidates.size }
+  claim never panics
+  claim are_rows(problem, goal, numbered, result)
+  claim sets.never_falls(result.map(row => row.weight))
+
+  weights = problem.weights()
+  alike = problem.possible.group_by(candidate => row_for(numbered, candidate))
+  proof groups_are_light(problem, numbered, alike)
+  var rows = List<Row>()
+  for at in 0..alike.size {
+    invariant rows.size == at and every done, row in rows {
+      row.outcomes == alike.key_at(done)
+        and row.candidates == alike.value_at(done)
+        and row.weight == if goal is :average { total_weight(problem, row.candidates) } else { 1 }
+    }
+
+    candidates = alike.value_at(at)
+    prove every one in candidates {
+      one < weights.size and weights[one] == rules.weight_of(problem, one)
+    }
+
+    prove candidates.sum(one => weights[one]) == total_weight(problem, candidates)
+    weight = group_weight(goal, weights, candidates)
+    rows.push(Row { outcomes: alike.key_at(at), candidates, weight })
+  }
+
+  proof groups_are_rows(problem, goal, numbered, alike, rows)
   rows.sort_by(row => row.weight)
+  rows
+}
+
+fn row_for(numbered: [List<u32>], candidate: Size) -> List<u32> {
+  proved require every outcomes in numbered { candidate < outcomes.size }
+  claim never panics
+  claim result == outcomes_for(numbered, candidate)
+
+  numbered.map(outcomes => outcomes[candidate])
+}
+
+fn group_weight(goal: Goal, weights: [Int], candidates: [Size]) -> Int {
+  proved require every candidate in candidates {
+    candidate < weights.size and weights[candidate] >= 0
+  }
+
+  proved require candidates.sum(candidate => weights[candidate]) <= Int.max_value()
+  claim never panics
+  claim result == if goal is :average { candidates.sum(candidate => weights[candidate]) } else { 1 }
+
+  match goal {
+    :average => candidates.sum(candidate => weights[candidate])
+    :worst_case => 1
+  }
+}
+
+fn groups_by_candidate(rows: [Row]) -> Map<Size, Group> {
+  proved require rows.size <= u32.max_value()
+  claim never panics
+  claim every row in rows {
+    every candidate in row.candidates { result.has(candidate) }
+  }
+
+  claim every candidate, group in result {
+    group < rows.size and rows[group].candidates.has(candidate)
+  }
+
   var group_of = Map<Size, Group>()
   for group, row in rows {
     for candidate in row.candidates { group_of[candidate] = Group(group) }
   }
 
-  columns = List.filled_by(tests.size, at => {
-    name = tests[at]
-    Column { name, cost: problem.tests[name].cost, outcomes: rows.map(row => row.outcomes[at]) }
-  })
-
-  Matrix { weights: rows.map(row => row.weight), columns, group_of }
+  group_of
 }
 
-// Every number is less than the count of groups. Candidates that are ruled out are left at 0.
-fn numbered_outcomes(test: Test, problem: Problem) -> List<u32> {
-  var numbers = Map<Str, u32>(), outcomes = List.filled(problem.candidates.size, u32(0))
-  for candidate in problem.possible {
-    outcomes[candidate] = numbers.get_or_insert(test.outcomes[candidate], u32(numbers.size))
+fn columns_of(problem: Problem, tests: [Text], rows: [Row]) -> List<Column> {
+  proved require every name in tests { problem.tests.has(name) }
+  proved require every row in rows { row.outcomes.size == tests.size }
+  claim never panics
+  claim are_named(problem, tests, result) and are_columns(rows, result)
+
+  var columns = List<Column>()
+  for at, name in tests {
+    invariant are_named(problem, tests[..at], columns) and are_columns(rows, columns)
+
+    outcomes = rows.map(row => row.outcomes[at])
+    columns.push(Column { name, cost: problem.tests[name].cost, outcomes })
   }
 
-  outcomes
+  columns
 }
 
 pub fn Matrix.all_tests(self) -> List<Size> { List.filled_by(@columns.size, test => test) }

@@ -1,0 +1,41 @@
+// Facts about lists that have nothing to do with the search.
+
+// A sum can be added up one key at a time.
+pub proof fn sum_by_key<T: Exact, K: Exact>(
+  items: [T],
+  key: fn(T) -> K,
+  keys: [K],
+  f: fn(T) -> Int,
+) {
+  require keys.all_distinct(each => each) and every item in items { keys.has(key(item)) }
+  claim keys.sum(each => items.filter(item => key(item) == each).sum(f)) == items.sum(f)
+
+  prove every item in items {
+    keys.sum(each => if key(item) == each { f(item) } else { 0 }) == f(item)
+  } by {
+    one_key_matches(keys, key(item), f(item))
+  }
+
+  prove every each in keys {
+    items.filter(item => key(item) == each).sum(f)
+      == items.sum(item => if key(item) == each { f(item) } else { 0 })
+  } by {
+    filter_sum(items, item => key(item) == each, f)
+  }
+
+  sum_by_rows_or_columns(
+    items,
+    keys,
+    (item, each) => if key(item) == each { f(item) } else { 0 },
+    f,
+    each => items.filter(item => key(item) == each).sum(f),
+  )
+}
+
+proof fn one_key_matches<K: Exact>(keys: [K], wanted: K, value: Int) {
+  require keys.all_distinct(each => each)
+  claim keys.sum(each => if wanted == each { value } else { 0 })
+    == if keys.has(wanted) { value } else { 0 }
+
+  if keys.size > 0 { one_key_matches(keys[..keys.size - 1], wanted, value) }
+}
