@@ -29,6 +29,7 @@ pub type Matrix {
   claim every column in @columns {
     every outcome in column.outcomes { outcome < @weights.size }
   }
+  claim every _, group in @group_of { group < @weights.size }
   claim sets.are_all_separated(@columns, @weights.size)
   claim sets.costs_fit(@weights, @columns)
 
@@ -180,11 +181,20 @@ fn columns_of(problem: Problem, tests: [Text], rows: [Row]) -> List<Column> {
   columns
 }
 
-pub fn Matrix.all_tests(self) -> List<Size> { List.filled_by(@columns.size, test => test) }
+pub fn Matrix.all_tests(self) -> List<Size> {
+  claim result == range_list(0, @columns.size)
+
+  List.filled_by(@columns.size, test => test)
+}
 
 pub fn Matrix.groups_of(self, candidates: [Size]) -> List<Group> {
+  proved require candidates.size > 0 and sets.has_candidates(self, candidates)
+  claim never panics
+  claim sets.is_set(self, result) and sets.is_set_for(self, candidates, result)
+
   var set = candidates.map(candidate => @group_of[candidate]).sorted()
   set.dedup()
+  proof pigeonhole_in_range(set, group => Int(group), 0, @weights.size)
   set
 }
 

@@ -9,7 +9,8 @@ import ../problem { Problem }
 import ./bounds { Bounds }
 import ./goal { Goal }
 import ./matrix { Group, Matrix }
-import ./splitter { Choice, Splitter }
+import ./sets
+import ./splitter { Choice, Splitter, is_choice }
 
 // `Problem.new` sees to it that every tree costs less than this.
 const unreachable = Int.max_value()
@@ -42,6 +43,10 @@ pub type Search {
   // There's no limit on the first pass, since there's no tree until it ends.
   steps_left: Int? = none,
 }
+  claim @splitter.fits(@matrix) and sets.is_set(@matrix, @root)
+  claim every set, entry in @memo {
+    if entry.test is some(test) { sets.is_useful(@matrix, test, set) }
+  }
 
 pub fn Search.run(problem: Problem, goal: Goal, max_steps: Size) -> Search {
   matrix = Matrix.new(problem, goal)
@@ -56,6 +61,8 @@ pub fn Search.run(problem: Problem, goal: Goal, max_steps: Size) -> Search {
 
 // Names the test to ask when the search's own tree has narrowed things to these candidates.
 pub fn Search.test_for(self, candidates: [Size]) -> Text {
+  require candidates.size > 0 and candidates.all(candidate => @matrix.group_of.has(candidate))
+
   @matrix.columns[@best_test(@matrix.groups_of(candidates))].name
 }
 
@@ -63,6 +70,8 @@ pub fn Search.test_for(self, candidates: [Size]) -> Text {
 pub fn Search.is_optimal(self) -> Bool { @root.size == 1 or @memo[@root].is_solved() }
 
 fn Search.best_test(self, set: [Group]) -> Size {
+  claim sets.is_useful(@matrix, result, set)
+
   @memo[set].test else panic("each set in the tree has a test")
 }
 
@@ -71,6 +80,8 @@ fn Search.run_passes(edit self, max_steps: Size) {
   _ = @solve(@root, tests, unreachable)
   @steps_left = max_steps
   loop {
+    invariant identical(@matrix, old @matrix)
+
     // Small sets go first, so that the steps are spread over the whole tree. This also improves
     // the branches that have no effect on the worst case, which solving the root wouldn't.
     open = @sets_in_tree().filter(set => not @memo[set].is_solved()).sorted_by(set => set.size)
@@ -84,18 +95,26 @@ fn Search.run_passes(edit self, max_steps: Size) {
 
 // Returns the sets that the best tree so far asks a question of.
 fn Search.sets_in_tree(edit self) -> List<List<Group>> {
-  var sets = List<List<Group>>(), waiting: List<List<Group>> = [@root]
+  claim every set in result { sets.is_set(@matrix, set) }
+
+  var found = List<List<Group>>(), waiting: List<List<Group>> = [@root]
   while waiting.pop() is some(set) {
-    waiting.append(@splitter.split(@matrix, set, @best_test(set)).filter(part => part.size > 1))
-    sets.push(set)
+    test = @best_test(set)
+    parts = @splitter.split(@matrix, set, test)
+    proof sets.parts_are_parts(@matrix, test, set, parts)
+    waiting.append(parts.filter(part => part.size > 1))
+    found.push(set)
   }
 
-  sets
+  found
 }
 
 // Returns the cost of the set's best tree in this pass, if that's below `limit`. Otherwise it
 // returns a floor that's at least `limit`. `tests` has to include each way of splitting the set.
 fn Search.solve(edit self, set: [Group], tests: [Size], limit: Int) -> Int {
+  proved require sets.is_set(@matrix, set) and sets.has_useful_tests(@matrix, tests, set)
+  claim keeps_places(old @memo, @memo)
+
   id = @memo.position_or_insert(set, Entry {})
   var entry = @memo.value_at(id)
   if entry.pass_floor >= min(limit, entry.best) { return entry.pass_floor }
@@ -109,6 +128,7 @@ fn Search.solve(edit self, set: [Group], tests: [Size], limit: Int) -> Int {
   if entry.pass_floor < min(limit, entry.best) {
     // A test that's useless for this set is useless for its parts.
     useful = choices.map(choice => choice.test)
+    proof sets.useful_tests_are_enough(@matrix, useful, set)
 
     // The current test goes first, since its branches may have improved. So another one only
     // replaces it by beating what it costs now.
@@ -118,6 +138,9 @@ fn Search.solve(edit self, set: [Group], tests: [Size], limit: Int) -> Int {
     width = if choices[0].cost == 0 { 1 } else { @width }
     var lowest = entry.best
     for choice in choices.first_items(width) {
+      invariant keeps_places(old @memo, @memo) and @memo.size > id and @memo.key_at(id) == set
+      invariant if entry.test is some(test) { sets.is_useful(@matrix, test, set) }
+
       target = min(limit, entry.best)
 
       // allow(may-not-terminate): each level has a smaller set, and one test fewer that splits it.
@@ -149,17 +172,25 @@ fn Search.cost_of(
   bounds: Bounds,
   limit: Int,
 ) -> Int {
+  proved require sets.is_set(@matrix, set) and sets.has_useful_tests(@matrix, tests, set)
+  proved require is_choice(@matrix, set, choice)
+  claim keeps_places(old @memo, @memo)
+
   @spend(3 * set.size + choice.parts * overhead_steps)
   question_cost = @goal.question_cost(choice.cost, @matrix.weight_of(set))
   parts = @splitter.split(@matrix, set, choice.test)
+  proof sets.parts_are_parts(@matrix, choice.test, set, parts)
   parts_limit = limit - question_cost
 
   // The total starts as a floor, and becomes exact as the parts are solved.
   floors = parts.map(part => @memo.get(part)?.pass_floor else bounds.floor(@matrix, part))
   var total = @goal.combine(floors)
   for at, part in parts {
+    invariant keeps_places(old @memo, @memo)
+
     if total >= parts_limit { break }
     if part.size == 1 { continue }
+    proof sets.enough_for_a_part(@matrix, tests, part, set)
     cost = @solve(part, tests, @goal.branch_limit(parts_limit, total, floors[at]))
     total = @goal.raise(total, floors[at], cost)
   }
@@ -174,4 +205,8 @@ fn Search.spend(edit self, steps: Int) {
   left = @steps_left else return
   if steps > left { fail OutOfSteps {} }
   @steps_left = left - steps
+}
+
+spec fn keeps_places(before: Map<List<Group>, Entry>, after: Map<List<Group>, Entry>) -> Bool {
+  before.size <= after.size and every id in 0..before.size { after.key_at(id) == before.key_at(id) }
 }

@@ -1,10 +1,13 @@
 // The terms that claims about the search are written in. None of this is compiled. A test is its
 // position among the matrix's columns.
 
+part proofs/sets
+
 import ../problem { Problem }
 import ../rules
 import ./goal { Goal }
 import ./matrix { Column, Group, Matrix }
+import ./proofs/lists
 
 pub spec fn outcome_of(matrix: Matrix, test: Int, group: Int) -> u32 {
   column = matrix.columns.get(test) else return 0
@@ -28,14 +31,22 @@ pub spec fn are_all_separated(columns: [Column], groups: Int) -> Bool {
   }
 }
 
+pub spec fn has_candidates(matrix: Matrix, candidates: [Size]) -> Bool {
+  every candidate in candidates { matrix.group_of.has(candidate) }
+}
+
+// The set has these candidates' groups, and no others.
+pub spec fn is_set_for(matrix: Matrix, candidates: [Size], set: [Group]) -> Bool {
+  (every candidate in candidates { set.has(group_of(matrix, candidate)) }) and every group in set {
+    any candidate in candidates { group_of(matrix, candidate) == group }
+  }
+}
+
 // The candidates that are left are shared among the groups, and no group is empty.
 pub spec fn has_the_candidates(matrix: Matrix, problem: Problem) -> Bool {
-  (every candidate in problem.possible {
-    matrix.group_of.has(candidate) and group_of(matrix, candidate) < matrix.weights.size
-  })
-    and every group in 0..matrix.weights.size {
-      any candidate in problem.possible { group_of(matrix, candidate) == group }
-    }
+  has_candidates(matrix, problem.possible) and every group in 0..matrix.weights.size {
+    any candidate in problem.possible { group_of(matrix, candidate) == group }
+  }
 }
 
 // The column is an available test, and separates the same candidates.
@@ -85,4 +96,93 @@ pub spec fn never_falls(numbers: [Int]) -> Bool {
 pub spec fn costs_fit(weights: [Int], columns: [Column]) -> Bool {
   opaque
   max(weights.sum(), 1) * max(columns.sum(column => column.cost), 1) < Int.max_value()
+}
+
+pub spec fn is_set(matrix: Matrix, set: [Group]) -> Bool {
+  0 < set.size <= matrix.weights.size
+    and (every group in set { group < matrix.weights.size })
+    and is_in_order(set)
+}
+
+pub spec fn is_in_order(set: [Group]) -> Bool {
+  opaque
+  every j in 0..set.size {
+    every i in 0..j { set[i] < set[j] }
+  }
+}
+
+pub spec fn is_subset(part: [Group], set: [Group]) -> Bool {
+  every group in part { set.has(group) }
+}
+
+pub spec fn splits(matrix: Matrix, test: Int, set: [Group]) -> Bool {
+  opaque
+  any a in set {
+    any b in set { outcome_of(matrix, test, a) != outcome_of(matrix, test, b) }
+  }
+}
+
+pub spec fn split_alike(matrix: Matrix, one: Int, other: Int, set: [Group]) -> Bool {
+  opaque
+  every a in set {
+    every b in set {
+      (outcome_of(matrix, one, a) == outcome_of(matrix, one, b))
+        == (outcome_of(matrix, other, a) == outcome_of(matrix, other, b))
+    }
+  }
+}
+
+// It splits the set, and no test that comes before it does so in the same way.
+pub spec fn is_useful(matrix: Matrix, test: Int, set: [Group]) -> Bool {
+  opaque
+  0 <= test < matrix.columns.size
+    and splits(matrix, test, set)
+    and every earlier in 0..test { not split_alike(matrix, earlier, test, set) }
+}
+
+pub spec fn useful_tests(matrix: Matrix, set: [Group]) -> [Int] {
+  range_list(0, matrix.columns.size).filter(test => is_useful(matrix, test, set))
+}
+
+pub spec fn has_useful_tests(matrix: Matrix, tests: [Size], set: [Group]) -> Bool {
+  opaque
+  rules.is_ascending(tests)
+    and (every test in tests { test < matrix.columns.size })
+    and every test in 0..matrix.columns.size {
+      if is_useful(matrix, test, set) {
+        any listed in tests { listed == test }
+      }
+    }
+}
+
+// The outcomes that a test has for a set, in the order in which they first appear.
+pub spec fn answers(matrix: Matrix, test: Int, set: [Group]) -> [u32] {
+  claim result.size <= set.size and result.all_distinct(answer => answer)
+  claim every group in set { result.has(outcome_of(matrix, test, group)) }
+  claim every answer in result {
+    any group in set { outcome_of(matrix, test, group) == answer }
+  }
+
+  last = set.last() else return []
+  earlier = answers(matrix, test, set[..set.size - 1])
+  answer = outcome_of(matrix, test, last)
+  if earlier.has(answer) { earlier } else { earlier + [answer] }
+}
+
+// Which of those answers a group gives.
+pub spec fn digit_of(matrix: Matrix, test: Int, set: [Group], group: Group) -> Int {
+  answers(matrix, test, set).find(outcome_of(matrix, test, group)) else 0
+}
+
+pub spec fn giving(matrix: Matrix, test: Int, set: [Group], answer: u32) -> [Group] {
+  set.filter(group => outcome_of(matrix, test, group) == answer)
+}
+
+// The groups that are left once one of them has answered.
+pub spec fn part_with(matrix: Matrix, test: Int, set: [Group], group: Group) -> [Group] {
+  giving(matrix, test, set, outcome_of(matrix, test, group))
+}
+
+pub spec fn parts_of(matrix: Matrix, test: Int, set: [Group]) -> [[Group]] {
+  answers(matrix, test, set).map(answer => giving(matrix, test, set, answer))
 }

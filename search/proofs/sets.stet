@@ -1,0 +1,119 @@
+// Lemmas on how tests split sets.
+
+part of sets
+
+pub proof fn splits_by_answers(matrix: Matrix, test: Int, set: [Group]) {
+  claim splits(matrix, test, set) == (answers(matrix, test, set).size >= 2)
+
+  found = answers(matrix, test, set)
+  if found.size >= 2 { prove found[0] != found[1] }
+}
+
+pub proof fn alike_have_same_digits(matrix: Matrix, one: Int, other: Int, set: [Group]) {
+  require split_alike(matrix, one, other, set)
+  claim answers(matrix, one, set).size == answers(matrix, other, set).size
+  claim every group in set {
+    digit_of(matrix, one, set, group) == digit_of(matrix, other, set, group)
+  }
+
+  if set.size == 0 { return }
+  rest = set[..set.size - 1]
+  last = set[set.size - 1]
+  prove split_alike(matrix, one, other, rest)
+  alike_have_same_digits(matrix, one, other, rest)
+  digits_stay(matrix, one, set)
+  digits_stay(matrix, other, set)
+  prove digit_of(matrix, one, set, last) == digit_of(matrix, other, set, last)
+}
+
+proof fn digits_stay(matrix: Matrix, test: Int, set: [Group]) {
+  require set.size > 0
+
+  rest = set[..set.size - 1]
+  last = set[set.size - 1]
+  is_new = every group in rest {
+    outcome_of(matrix, test, group) != outcome_of(matrix, test, last)
+  }
+
+  claim every group in rest {
+    digit_of(matrix, test, set, group) == digit_of(matrix, test, rest, group)
+  }
+
+  claim answers(matrix, test, set).size == answers(matrix, test, rest).size + Int(is_new)
+  claim if is_new {
+    digit_of(matrix, test, set, last) == answers(matrix, test, rest).size
+  }
+}
+
+// The first test that splits a set in the same way as this one. It costs no more.
+pub spec fn first_alike(matrix: Matrix, test: Int, set: [Group]) -> Int {
+  opaque
+
+  require 0 <= test < matrix.columns.size and splits(matrix, test, set)
+  claim 0 <= result <= test and is_useful(matrix, result, set)
+  claim split_alike(matrix, result, test, set)
+  claim price_of(matrix, result) <= price_of(matrix, test)
+  decreases test
+
+  earlier =
+    range_list(0, test).first_where(one => split_alike(matrix, one, test, set)) else return test
+  first_alike(matrix, earlier, set)
+}
+
+pub proof fn useful_for_a_part(matrix: Matrix, part: [Group], set: [Group]) {
+  require is_subset(part, set)
+  claim every test in 0..matrix.columns.size {
+    if is_useful(matrix, test, part) { is_useful(matrix, test, set) }
+  }
+}
+
+pub proof fn useful_tests_are_enough(matrix: Matrix, tests: [Size], set: [Group]) {
+  require tests.map(test => Int(test)) == useful_tests(matrix, set)
+  claim has_useful_tests(matrix, tests, set)
+}
+
+pub proof fn enough_for_a_part(matrix: Matrix, tests: [Size], part: [Group], set: [Group]) {
+  require has_useful_tests(matrix, tests, set) and is_subset(part, set)
+  claim has_useful_tests(matrix, tests, part)
+
+  useful_for_a_part(matrix, part, set)
+}
+
+// This is what's known of each part that a test makes.
+pub spec fn is_part(matrix: Matrix, test: Int, set: [Group], part: [Group]) -> Bool {
+  is_set(matrix, part)
+    and is_subset(part, set)
+    and part == part_with(matrix, test, set, part[0])
+    and (part.size < set.size or not splits(matrix, test, set))
+}
+
+pub proof fn answer_leaves_a_part(matrix: Matrix, test: Int, set: [Group], group: Group) {
+  require is_set(matrix, set) and set.has(group)
+  claim is_part(matrix, test, set, part_with(matrix, test, set, group))
+  claim part_with(matrix, test, set, group).has(group)
+  claim parts_of(matrix, test, set).has(part_with(matrix, test, set, group))
+}
+
+pub proof fn parts_are_parts(matrix: Matrix, test: Int, set: [Group], parts: [[Group]]) {
+  require is_set(matrix, set) and is_permutation(parts, parts_of(matrix, test, set))
+  claim parts.size == answers(matrix, test, set).size and parts.size > 0
+  claim every part in parts { is_part(matrix, test, set, part) }
+  claim every group in set { parts.has(part_with(matrix, test, set, group)) }
+
+  prove every group in set {
+    is_part(matrix, test, set, part_with(matrix, test, set, group))
+      and parts_of(matrix, test, set).has(part_with(matrix, test, set, group))
+  } by {
+    answer_leaves_a_part(matrix, test, set, group)
+  }
+
+  prove every part in parts_of(matrix, test, set) { is_part(matrix, test, set, part) }
+}
+
+pub proof fn digits_tell_answers(matrix: Matrix, test: Int, set: [Group]) {
+  claim every group in set {
+    0 <= digit_of(matrix, test, set, group) < answers(matrix, test, set).size
+      and answers(matrix, test, set)[digit_of(matrix, test, set, group)]
+        == outcome_of(matrix, test, group)
+  }
+}
