@@ -1,7 +1,9 @@
 // Lower bounds on what a set of groups costs to identify, found without searching it.
 
+import ./codes
 import ./goal { Goal }
 import ./matrix { Group, Matrix }
+import ./sets
 import ./splitter { Choice }
 
 // What the tests for a set can do at best. It holds for that set's subsets too.
@@ -12,9 +14,12 @@ pub type Bounds {
   // The most parts that any test makes.
   arity: Int,
 }
+  claim @arity >= 2
 
 // The choices have to be all of a set's, with the cheapest first.
 pub fn Bounds.new(goal: Goal, choices: [Choice]) -> Bounds {
+  proved require every choice in choices { choice.parts >= 2 }
+
   arity = choices.map(choice => choice.parts).max() else panic("some test splits every set")
   Bounds { goal, costs: choices.map(choice => choice.cost), arity }
 }
@@ -22,6 +27,9 @@ pub fn Bounds.new(goal: Goal, choices: [Choice]) -> Bounds {
 // Returns a cost that no tree for the set can be below. It finds how many questions are needed
 // even if the tests are ideal, and charges for the cheapest tests, since no path asks one twice.
 pub fn Bounds.floor(self, matrix: Matrix, set: [Group]) -> Int {
+  proved require sets.is_set(matrix, set)
+
+  proof sets.weights_are_in_order(matrix, set)
   match @goal {
     :worst_case => @costs[..least_depth(set.size, @arity)].sum()
     :average => {
@@ -42,8 +50,17 @@ pub fn Bounds.floor(self, matrix: Matrix, set: [Group]) -> Int {
 
 // The depth of the shallowest tree that has this many leaves.
 fn least_depth(leaves: Size, arity: Int) -> Size {
-  var depth: Size = 0, room = 1
+  proved require 2 <= arity
+  claim never panics
+  claim terminates
+  claim result == 0 or arity.power(result - 1) < leaves
+
+  var depth: Size = 0, room: i128 = 1
   while room < leaves {
+    invariant room == arity.power(depth) and depth < room
+    invariant depth == 0 or arity.power(depth - 1) < leaves
+    decreases leaves - room
+
     room *= arity
     depth += 1
   }
@@ -54,28 +71,74 @@ fn least_depth(leaves: Size, arity: Int) -> Size {
 // The least that the leaves' weights times their depths can add up to, by Huffman's method. The
 // weights are sorted, and so are the merged ones as they're made, so it needs no heap.
 fn least_weighted_depth(weights: [Int], arity: Int) -> i128 {
+  proved require 2 <= arity and weights.size > 0 and weights.sum() <= Int.max_value()
+  proved require sets.never_falls(weights) and every weight in weights { weight >= 0 }
+  claim never panics
+  claim result >= 0 and codes.is_least_length(weights, arity, result)
+
   var merged = List<Int>(), next_leaf = 0, next_merged = 0, total: i128 = 0
+  spec var mark = 0  // The weight of the last item that was taken.
 
   // The first merge takes just enough that all of the others can be full.
   var count = (weights.size - 2) % (arity - 1) + 2
-  for _ in 0..(weights.size - 1).ceil_div(arity - 1) {
+  merges = (weights.size - 1).ceil_div(arity - 1)
+  prove (merges - 1) * (arity - 1) < weights.size - 1 <= merges * (arity - 1)
+  prove merges == 0 or count == weights.size + merges - 1 - (merges - 1) * arity
+  for done in 0..merges {
+    invariant merged.size == done
+      and (merges == 0 or 2 <= count <= arity)
+      and (done == 0 or count == arity)
+    invariant merges == 0
+      or next_leaf + next_merged + count == weights.size + merges - 1 - (merges - done - 1) * arity
+    invariant mark >= 0
+      and codes.is_cut(weights, next_leaf, mark)
+      and codes.is_cut(merged, next_merged, mark)
+    invariant sets.never_falls(merged) and every weight in merged { 0 <= weight <= arity * mark }
+    invariant total == merged.sum()
+      and total == weights[..next_leaf].sum() + merged[..next_merged].sum()
+    invariant 0 <= total <= done * Int.max_value()
+    invariant codes.are_merges(weights, arity, merges, merged)
+
+    spec start = mark
+    spec taken = next_leaf + next_merged
+    prove (merges - done - 1) * arity >= merges - done - 1
     var weight = 0
-    for _ in 0..count {
+    for at in 0..count {
+      invariant next_leaf + next_merged == taken + at
+      invariant mark >= start
+        and codes.is_cut(weights, next_leaf, mark)
+        and codes.is_cut(merged, next_merged, mark)
+      invariant at * start <= weight <= at * mark and weight >= 0 and (at == 0 or weight >= mark)
+      invariant total + weight == weights[..next_leaf].sum() + merged[..next_merged].sum()
+
+      spec before = mark
       leaf_is_lighter = next_merged == merged.size
         or (next_leaf < weights.size and weights[next_leaf] <= merged[next_merged])
       if leaf_is_lighter {
+        spec mark = weights[next_leaf]
+        prove weights[..next_leaf + 1].sum() <= weights.sum()
+          and merged[..next_merged].sum() <= total
         weight += weights[next_leaf]
         next_leaf += 1
       } else {
+        spec mark = merged[next_merged]
+        prove weights[..next_leaf].sum() <= weights.sum()
+          and merged[..next_merged + 1].sum() <= total
         weight += merged[next_merged]
         next_merged += 1
       }
+
+      prove at * before <= at * mark
     }
 
+    proof codes.cuts_are_lightest(weights, merged, next_leaf, next_merged, mark)
+    prove arity * start <= arity * mark and count * mark <= arity * mark
+    proof codes.one_more_merge(weights, arity, merges, merged, weight)
     merged.push(weight)
     total += weight
     count = arity
   }
 
+  proof codes.huffman_is_least(weights, arity, merged)
   total
 }

@@ -121,6 +121,10 @@ fn Search.solve(edit self, set: [Group], tests: [Size], limit: Int) -> Int {
 
   @spend(tests.size * (set.size + overhead_steps))
   var choices = @splitter.choices(@matrix, set, tests)
+  prove every choice in choices { choice.parts >= 2 } by {
+    sets.splits_by_answers(@matrix, choice.test, set)
+  }
+
   bounds = Bounds.new(@goal, choices)
   entry.floor = max(entry.floor, bounds.floor(@matrix, set))
   entry.pass_floor = max(entry.pass_floor, entry.floor)

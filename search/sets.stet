@@ -186,3 +186,9 @@ pub spec fn part_with(matrix: Matrix, test: Int, set: [Group], group: Group) -> 
 pub spec fn parts_of(matrix: Matrix, test: Int, set: [Group]) -> [[Group]] {
   answers(matrix, test, set).map(answer => giving(matrix, test, set, answer))
 }
+
+pub spec fn set_weight(matrix: Matrix, set: [Group]) -> Int {
+  claim result >= 0
+
+  set.sum(group => weight_of(matrix, group))
+}

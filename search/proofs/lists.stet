@@ -39,3 +39,16 @@ proof fn one_key_matches<K: Exact>(keys: [K], wanted: K, value: Int) {
 
   if keys.size > 0 { one_key_matches(keys[..keys.size - 1], wanted, value) }
 }
+
+pub proof fn sum_inequalities<T: Exact>(
+  items: [T],
+  f: fn(T) -> Int,
+  g: fn(T) -> Int,
+  h: fn(T) -> Int,
+  factor: Int,
+) {
+  require every item in items { f(item) + g(item) <= 1 + factor * h(item) }
+  claim items.sum(f) + items.sum(g) <= items.size + factor * items.sum(h)
+
+  if items.size > 0 { sum_inequalities(items[..items.size - 1], f, g, h, factor) }
+}

@@ -117,3 +117,28 @@ pub proof fn digits_tell_answers(matrix: Matrix, test: Int, set: [Group]) {
         == outcome_of(matrix, test, group)
   }
 }
+
+pub proof fn weights_are_in_order(matrix: Matrix, set: [Group]) {
+  require is_set(matrix, set)
+  claim never_falls(set.map(group => matrix.weights[group]))
+  claim set.map(group => matrix.weights[group]).sum() == set_weight(matrix, set)
+  claim set_weight(matrix, set) <= matrix.weights.sum() < Int.max_value()
+
+  set_is_lighter(matrix, set, matrix.weights.size)
+  unfold costs_fit(matrix.weights, matrix.columns)
+}
+
+proof fn set_is_lighter(matrix: Matrix, set: [Group], end: Int) {
+  require 0 <= end <= matrix.weights.size
+    and is_in_order(set)
+    and every group in set { group < end }
+  claim set_weight(matrix, set) <= matrix.weights[..end].sum()
+  decreases end
+
+  if end == 0 { return }
+  if set.last() is some(last) and last == end - 1 {
+    set_is_lighter(matrix, set[..set.size - 1], end - 1)
+  } else {
+    set_is_lighter(matrix, set, end - 1)
+  }
+}
