@@ -1,10 +1,13 @@
 // Lower bounds on what a set of groups costs to identify, found without searching it.
 
-import ./codes
+part proofs/bounds
+
+import ./codes { Leaf }
+import ./costs { Rival }
 import ./goal { Goal }
 import ./matrix { Group, Matrix }
 import ./sets
-import ./splitter { Choice }
+import ./splitter { Choice, are_all_choices }
 
 // What the tests for a set can do at best. It holds for that set's subsets too.
 pub type Bounds {
@@ -13,36 +16,70 @@ pub type Bounds {
   costs: List<Int>,
   // The most parts that any test makes.
   arity: Int,
+  // The set that it was made for.
+  scope: ProofOnly<List<Group>>,
 }
   claim @arity >= 2
 
-// The choices have to be all of a set's, with the cheapest first.
-pub fn Bounds.new(goal: Goal, choices: [Choice]) -> Bounds {
-  proved require every choice in choices { choice.parts >= 2 }
+pub spec fn Bounds.hold_for(self, goal: Goal, matrix: Matrix, set: [Group]) -> Bool {
+  @goal == goal
+    and sets.is_subset(set, @scope)
+    and @costs == prices(matrix, @scope)
+    and has_arity(matrix, @scope, @arity)
+}
 
+pub fn Bounds.new(goal: Goal, _matrix: Matrix, _set: [Group], choices: [Choice]) -> Bounds {
+  proved require sets.is_set(_matrix, _set) and _set.size > 1
+  proved require are_all_choices(_matrix, _set, choices)
+  claim never panics
+  claim result.hold_for(goal, _matrix, _set)
+
+  proof choices_give_bounds(_matrix, _set, choices)
   arity = choices.map(choice => choice.parts).max() else panic("some test splits every set")
-  Bounds { goal, costs: choices.map(choice => choice.cost), arity }
+  prove every at, choice in choices {
+    choices.map(one => one.parts)[at] == choice.parts and choice.parts <= arity
+  }
+
+  Bounds { goal, costs: choices.map(choice => choice.cost), arity, scope: proof_only(_set) }
 }
 
 // Returns a cost that no tree for the set can be below. It finds how many questions are needed
 // even if the tests are ideal, and charges for the cheapest tests, since no path asks one twice.
 pub fn Bounds.floor(self, matrix: Matrix, set: [Group]) -> Int {
-  proved require sets.is_set(matrix, set)
+  proved require sets.is_set(matrix, set) and @hold_for(@goal, matrix, set)
+  claim never panics
+  claim costs.is_floor(@goal, matrix, set, result)
+  claim 0 <= result <= costs.ceiling(@goal, matrix, set)
 
-  proof sets.weights_are_in_order(matrix, set)
+  prove every cost in @costs { cost >= 0 }
   match @goal {
-    :worst_case => @costs[..least_depth(set.size, @arity)].sum()
+    :worst_case => {
+      depth = least_depth(set.size, @arity)
+      proof depth_gives_a_floor(matrix, @scope, set, @arity, depth)
+      proof costs.floor_is_below_ceiling(@goal, matrix, set, @costs[..depth].sum())
+      @costs[..depth].sum()
+    }
     :average => {
+      proof sets.weights_are_in_order(matrix, set)
       weights = set.map(group => matrix.weights[group])
+      prove weights == set.map(group => sets.weight_of(matrix, group))
       total_weight = weights.sum()
       var unpaid = least_weighted_depth(weights, @arity), floor = 0
-      for cost in @costs {
+      spec length = unpaid
+      for at, cost in @costs {
+        invariant floor >= 0 and unpaid >= 0 and costs.is_floor(@goal, matrix, set, floor)
+        invariant unpaid == 0
+          or (unpaid == length - at * total_weight and floor == total_weight * @costs[..at].sum())
+
         if unpaid == 0 { break }
         asked = Int(min(unpaid, i128(total_weight)))
+        proof length_gives_a_floor(matrix, @scope, set, @arity, length, at, asked)
+        proof costs.floor_is_below_ceiling(@goal, matrix, set, floor + asked * cost)
         floor += asked * cost
         unpaid -= asked
       }
 
+      proof costs.floor_is_below_ceiling(@goal, matrix, set, floor)
       floor
     }
   }

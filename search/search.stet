@@ -76,6 +76,8 @@ fn Search.best_test(self, set: [Group]) -> Size {
 }
 
 fn Search.run_passes(edit self, max_steps: Size) {
+  proved require @root.size > 1
+
   tests = @matrix.all_tests()
   _ = @solve(@root, tests, unreachable)
   @steps_left = max_steps
@@ -95,7 +97,8 @@ fn Search.run_passes(edit self, max_steps: Size) {
 
 // Returns the sets that the best tree so far asks a question of.
 fn Search.sets_in_tree(edit self) -> List<List<Group>> {
-  claim every set in result { sets.is_set(@matrix, set) }
+  proved require @root.size > 1
+  claim every set in result { sets.is_set(@matrix, set) and set.size > 1 }
 
   var found = List<List<Group>>(), waiting: List<List<Group>> = [@root]
   while waiting.pop() is some(set) {
@@ -112,7 +115,8 @@ fn Search.sets_in_tree(edit self) -> List<List<Group>> {
 // Returns the cost of the set's best tree in this pass, if that's below `limit`. Otherwise it
 // returns a floor that's at least `limit`. `tests` has to include each way of splitting the set.
 fn Search.solve(edit self, set: [Group], tests: [Size], limit: Int) -> Int {
-  proved require sets.is_set(@matrix, set) and sets.has_useful_tests(@matrix, tests, set)
+  proved require sets.is_set(@matrix, set) and set.size > 1
+  proved require sets.has_useful_tests(@matrix, tests, set)
   claim keeps_places(old @memo, @memo)
 
   id = @memo.position_or_insert(set, Entry {})
@@ -121,11 +125,7 @@ fn Search.solve(edit self, set: [Group], tests: [Size], limit: Int) -> Int {
 
   @spend(tests.size * (set.size + overhead_steps))
   var choices = @splitter.choices(@matrix, set, tests)
-  prove every choice in choices { choice.parts >= 2 } by {
-    sets.splits_by_answers(@matrix, choice.test, set)
-  }
-
-  bounds = Bounds.new(@goal, choices)
+  bounds = Bounds.new(@goal, @matrix, set, choices)
   entry.floor = max(entry.floor, bounds.floor(@matrix, set))
   entry.pass_floor = max(entry.pass_floor, entry.floor)
 
@@ -177,7 +177,7 @@ fn Search.cost_of(
   limit: Int,
 ) -> Int {
   proved require sets.is_set(@matrix, set) and sets.has_useful_tests(@matrix, tests, set)
-  proved require is_choice(@matrix, set, choice)
+  proved require is_choice(@matrix, set, choice) and bounds.hold_for(@goal, @matrix, set)
   claim keeps_places(old @memo, @memo)
 
   @spend(3 * set.size + choice.parts * overhead_steps)

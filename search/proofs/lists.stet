@@ -52,3 +52,20 @@ pub proof fn sum_inequalities<T: Exact>(
 
   if items.size > 0 { sum_inequalities(items[..items.size - 1], f, g, h, factor) }
 }
+
+pub proof fn filter_loses_one<T: Exact>(
+  items: [T],
+  narrow: fn(T) -> Bool,
+  wide: fn(T) -> Bool,
+  f: fn(T) -> Int,
+  at: Int,
+) {
+  require 0 <= at < items.size and wide(items[at]) and not narrow(items[at])
+  require every item in items { f(item) >= 0 and (wide(item) or not narrow(item)) }
+  claim items.filter(narrow).sum(f) + f(items[at]) <= items.filter(wide).sum(f)
+
+  filter_sum(items, narrow, f)
+  filter_sum(items, wide, f)
+  sum_without(items, at, item => if narrow(item) { f(item) } else { 0 })
+  sum_without(items, at, item => if wide(item) { f(item) } else { 0 })
+}

@@ -142,3 +142,84 @@ proof fn set_is_lighter(matrix: Matrix, set: [Group], end: Int) {
     set_is_lighter(matrix, set, end - 1)
   }
 }
+
+pub proof fn useful_is_listed(matrix: Matrix, test: Int, set: [Group]) {
+  require is_useful(matrix, test, set)
+  claim useful_tests(matrix, set).has(test)
+
+  prove range_list(0, matrix.columns.size)[test] == test
+}
+
+pub proof fn useful_tests_are_in_order(matrix: Matrix, set: [Group]) {
+  claim never_falls(useful_tests(matrix, set).map(test => price_of(matrix, test)))
+
+  useful = useful_tests(matrix, set)
+  prove rules.is_ascending(useful) and every test in useful { 0 <= test < matrix.columns.size }
+  prove every j in 0..useful.size {
+    every i in 0..j { price_of(matrix, useful[i]) <= price_of(matrix, useful[j]) }
+  } by {
+    costs = matrix.columns.map(column => column.cost)
+    prove costs[useful[i]] <= costs[useful[j]]
+  }
+}
+
+pub proof fn a_useful_test_separates(matrix: Matrix, set: [Group], a: Group, b: Group) {
+  require is_set(matrix, set) and set.has(a) and set.has(b) and a != b
+  claim any test in useful_tests(matrix, set) {
+    outcome_of(matrix, test, a) != outcome_of(matrix, test, b)
+  }
+
+  prove matrix.columns.any(column => column.outcomes.get(a) != column.outcomes.get(b))
+
+  test =
+    matrix.columns.find_where(column => column.outcomes.get(a) != column.outcomes.get(b)) else 0
+  prove outcome_of(matrix, test, a) != outcome_of(matrix, test, b)
+  useful_is_listed(matrix, first_alike(matrix, test, set), set)
+}
+
+pub proof fn subset_has_fewer_tests(
+  matrix: Matrix,
+  part: [Group],
+  set: [Group],
+  f: fn(Int) -> Int,
+) {
+  all = range_list(0, matrix.columns.size)
+
+  require is_subset(part, set) and every test in all { f(test) >= 0 }
+
+  claim useful_tests(matrix, part).sum(f) <= useful_tests(matrix, set).sum(f)
+
+  useful_for_a_part(matrix, part, set)
+  filter_sum(all, test => is_useful(matrix, test, part), f)
+  filter_sum(all, test => is_useful(matrix, test, set), f)
+}
+
+// A test is of no more use once it has been answered.
+pub proof fn part_loses_a_test(
+  matrix: Matrix,
+  test: Int,
+  set: [Group],
+  group: Group,
+  f: fn(Int) -> Int,
+) {
+  all = range_list(0, matrix.columns.size)
+  part = part_with(matrix, test, set, group)
+
+  require 0 <= test < matrix.columns.size and splits(matrix, test, set)
+  require every one in all { f(one) >= 0 }
+
+  claim useful_tests(matrix, part).sum(f) + f(first_alike(matrix, test, set))
+    <= useful_tests(matrix, set).sum(f)
+
+  first = first_alike(matrix, test, set)
+  prove is_subset(part, set) and not splits(matrix, first, part)
+  prove not is_useful(matrix, first, part) and all[first] == first
+  useful_for_a_part(matrix, part, set)
+  lists.filter_loses_one(
+    all,
+    one => is_useful(matrix, one, part),
+    one => is_useful(matrix, one, set),
+    f,
+    first,
+  )
+}
