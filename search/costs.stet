@@ -77,6 +77,39 @@ pub spec fn is_floor(goal: Goal, matrix: Matrix, set: [Group], floor: Int) -> Bo
   }
 }
 
+pub spec fn separates_after(matrix: Matrix, rival: Rival, test: Int, set: [Group]) -> Bool {
+  opaque
+  every a in set {
+    every b in set {
+      a == b
+        or outcome_of(matrix, test, a) != outcome_of(matrix, test, b)
+        or tells_apart(matrix, a, rival.path(a), b, rival.path(b))
+    }
+  }
+}
+
+pub spec fn question_cost(goal: Goal, matrix: Matrix, test: Int, set: [Group]) -> Int {
+  claim result >= 0
+
+  charge(goal, price_of(matrix, test), sets.set_weight(matrix, set))
+}
+
+// No tree that starts with this test costs less.
+pub spec fn is_floor_after(
+  goal: Goal,
+  matrix: Matrix,
+  test: Int,
+  set: [Group],
+  floor: Int,
+) -> Bool {
+  opaque
+  every rest: Rival {
+    if separates_after(matrix, rest, test, set) {
+      floor <= question_cost(goal, matrix, test, set) + rival_cost(goal, matrix, rest, set)
+    }
+  }
+}
+
 // What it would cost to ask every useful test of every group.
 pub spec fn ceiling(goal: Goal, matrix: Matrix, set: [Group]) -> Int {
   opaque
@@ -84,4 +117,32 @@ pub spec fn ceiling(goal: Goal, matrix: Matrix, set: [Group]) -> Int {
   claim result >= 0
 
   charge(goal, path_price(matrix, sets.useful_tests(matrix, set)), sets.set_weight(matrix, set))
+}
+
+// A pass of this width tries every test of the set, and of its subsets.
+pub spec fn is_narrow(matrix: Matrix, set: [Group], width: Int) -> Bool {
+  sets.useful_tests(matrix, set).size <= width
+}
+
+// What a pass finds is only a true floor if its width has hidden nothing.
+pub spec fn is_pass_floor(
+  goal: Goal,
+  matrix: Matrix,
+  width: Int,
+  set: [Group],
+  floor: Int,
+) -> Bool {
+  0 <= floor <= ceiling(goal, matrix, set)
+    and (not is_narrow(matrix, set, width) or is_floor(goal, matrix, set, floor))
+}
+
+pub spec fn are_pass_floors(
+  goal: Goal,
+  matrix: Matrix,
+  width: Int,
+  parts: [[Group]],
+  floors: [Int],
+) -> Bool {
+  floors.size == parts.size
+    and every at, part in parts { is_pass_floor(goal, matrix, width, part, floors[at]) }
 }
