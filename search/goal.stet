@@ -1,3 +1,5 @@
+import ./costs as specs
+
 // What a plan makes as small as it can: the weighted average of the paths' costs, or the largest.
 // The search leaves out the average's division by the total weight, so its costs are exact.
 pub type Goal = average | worst_case
@@ -12,6 +14,11 @@ internal fn Goal.question_cost(self, test_cost: Int, weight: Int) -> Int {
 
 // What a question's branches cost together.
 internal fn Goal.combine(self, costs: [Int]) -> Int {
+  proved require costs.size > 0 and every cost in costs { cost >= 0 }
+  proved require specs.combined(self, costs) <= Int.max_value()
+  claim never panics
+  claim result == specs.combined(self, costs)
+
   match self {
     :average => costs.sum()
     :worst_case => costs.max() else panic("a question has branches")

@@ -198,4 +198,20 @@ pub fn Matrix.groups_of(self, candidates: [Size]) -> List<Group> {
   set
 }
 
-pub fn Matrix.weight_of(self, set: [Group]) -> Int { set.sum(group => @weights[group]) }
+pub fn Matrix.weight_of(self, set: [Group]) -> Int {
+  proved require sets.is_set(self, set)
+  claim never panics
+  claim result == sets.set_weight(self, set)
+
+  proof sets.weights_are_in_order(self, set)
+  var total = 0
+  for at, group in set {
+    invariant total == sets.set_weight(self, set[..at])
+
+    prove sets.set_weight(self, set)
+      == total + @weights[group] + sets.set_weight(self, set[at + 1..])
+    total += @weights[group]
+  }
+
+  total
+}

@@ -5,12 +5,15 @@
 // set's `width` most promising tests. The first has a width of 1, which makes the greedy tree, and
 // each of the others is twice as wide as the last.
 
+part proofs/search
+
 import ../problem { Problem }
 import ./bounds { Bounds }
+import ./costs
 import ./goal { Goal }
 import ./matrix { Group, Matrix }
 import ./sets
-import ./splitter { Choice, Splitter, is_choice }
+import ./splitter { Choice, Splitter, are_all_choices, is_choice }
 
 // `Problem.new` sees to it that every tree costs less than this.
 const unreachable = Int.max_value()
@@ -44,6 +47,8 @@ pub type Search {
   steps_left: Int? = none,
 }
   claim @splitter.fits(@matrix) and sets.is_set(@matrix, @root)
+  claim @width > 0
+  claim every set, entry in @memo { has_floors(@goal, @matrix, @width, set, entry) }
   claim every set, entry in @memo {
     if entry.test is some(test) { sets.is_useful(@matrix, test, set) }
   }
@@ -79,6 +84,7 @@ fn Search.run_passes(edit self, max_steps: Size) {
   proved require @root.size > 1
 
   tests = @matrix.all_tests()
+  proof sets.a_useful_test_separates(@matrix, @root, @root[0], @root[1])
   _ = @solve(@root, tests, unreachable)
   @steps_left = max_steps
   loop {
@@ -118,7 +124,9 @@ fn Search.solve(edit self, set: [Group], tests: [Size], limit: Int) -> Int {
   proved require sets.is_set(@matrix, set) and set.size > 1
   proved require sets.has_useful_tests(@matrix, tests, set)
   claim keeps_places(old @memo, @memo)
+  claim if succeeds { costs.is_pass_floor(@goal, @matrix, @width, set, result) }
 
+  proof costs.zero_is_a_floor(@goal, @matrix, set)
   id = @memo.position_or_insert(set, Entry {})
   var entry = @memo.value_at(id)
   if entry.pass_floor >= min(limit, entry.best) { return entry.pass_floor }
@@ -136,12 +144,19 @@ fn Search.solve(edit self, set: [Group], tests: [Size], limit: Int) -> Int {
 
     // The current test goes first, since its branches may have improved. So another one only
     // replaces it by beating what it costs now.
+    spec unsorted = choices
     choices.sort_by(choice => (entry.test != choice.test, choice.rank()))
 
     // Learning something for free can't make the rest cost more.
     width = if choices[0].cost == 0 { 1 } else { @width }
     var lowest = entry.best
-    for choice in choices.first_items(width) {
+    prove choices.size > 0 and every choice in choices { is_choice(@matrix, set, choice) }
+    spec is_narrow = costs.is_narrow(@matrix, set, @width)
+    spec var tried = 0
+    for at, choice in choices.first_items(width) {
+      invariant tried == at and has_floors(@goal, @matrix, @width, set, entry)
+      invariant at == 0 or lowest <= costs.ceiling(@goal, @matrix, set)
+      invariant not is_narrow or none_costs_less(@goal, @matrix, set, choices[..at], lowest)
       invariant keeps_places(old @memo, @memo) and @memo.size > id and @memo.key_at(id) == set
       invariant if entry.test is some(test) { sets.is_useful(@matrix, test, set) }
 
@@ -149,12 +164,21 @@ fn Search.solve(edit self, set: [Group], tests: [Size], limit: Int) -> Int {
 
       // allow(may-not-terminate): each level has a smaller set, and one test fewer that splits it.
       cost = @cost_of(choice, set, useful, bounds, target)
+      proof if is_narrow {
+        one_more_choice(@goal, @matrix, set, choices, at, lowest, cost)
+      }
+
       lowest = min(lowest, cost)
+      spec tried += 1
       if cost < target {
         entry = Entry { ..entry, test: choice.test, best: cost }
         @memo.value_at(id) = entry  // The steps may run out on the next test.
         if cost == entry.pass_floor { break }
       }
+    }
+
+    proof if is_narrow and lowest > entry.pass_floor {
+      choices_give_a_floor(@goal, @matrix, set, unsorted, choices, tried, lowest)
     }
 
     entry.pass_floor = max(entry.pass_floor, lowest)
@@ -179,6 +203,10 @@ fn Search.cost_of(
   proved require sets.is_set(@matrix, set) and sets.has_useful_tests(@matrix, tests, set)
   proved require is_choice(@matrix, set, choice) and bounds.hold_for(@goal, @matrix, set)
   claim keeps_places(old @memo, @memo)
+  claim if succeeds { 0 <= result <= costs.ceiling(@goal, @matrix, set) }
+  claim if succeeds and costs.is_narrow(@matrix, set, @width) {
+    costs.is_floor_after(@goal, @matrix, choice.test, set, result)
+  }
 
   @spend(3 * set.size + choice.parts * overhead_steps)
   question_cost = @goal.question_cost(choice.cost, @matrix.weight_of(set))
@@ -187,19 +215,40 @@ fn Search.cost_of(
   parts_limit = limit - question_cost
 
   // The total starts as a floor, and becomes exact as the parts are solved.
-  floors = parts.map(part => @memo.get(part)?.pass_floor else bounds.floor(@matrix, part))
+  floors = @floors_of(parts, bounds)
+  spec var known = floors
+  proof costs.pass_floors_add_up(@goal, @matrix, @width, choice.test, set, parts, known)
   var total = @goal.combine(floors)
   for at, part in parts {
     invariant keeps_places(old @memo, @memo)
+    invariant costs.are_pass_floors(@goal, @matrix, @width, parts, known)
+    invariant total == costs.combined(@goal, known) and known[at..] == floors[at..]
 
     if total >= parts_limit { break }
     if part.size == 1 { continue }
     proof sets.enough_for_a_part(@matrix, tests, part, set)
     cost = @solve(part, tests, @goal.branch_limit(parts_limit, total, floors[at]))
+    spec raised = if @goal is :average { cost } else { max(cost, floors[at]) }
+    proof costs.combined_with(@goal, known, at, raised)
+    spec known = known.with_item_at(at, raised)
+    proof costs.pass_floors_add_up(@goal, @matrix, @width, choice.test, set, parts, known)
     total = @goal.raise(total, floors[at], cost)
   }
 
+  proof costs.pass_floors_add_up(@goal, @matrix, @width, choice.test, set, parts, known)
   question_cost + total
+}
+
+// What's known of each part before it's searched.
+fn Search.floors_of(self, parts: [List<Group>], bounds: Bounds) -> List<Int> {
+  proved require every part in parts {
+    sets.is_set(@matrix, part) and bounds.hold_for(@goal, @matrix, part)
+  }
+
+  claim never panics
+  claim costs.are_pass_floors(@goal, @matrix, @width, parts, result)
+
+  parts.map(part => @memo.get(part)?.pass_floor else bounds.floor(@matrix, part))
 }
 
 fn Search.spend(edit self, steps: Int) {
@@ -209,8 +258,4 @@ fn Search.spend(edit self, steps: Int) {
   left = @steps_left else return
   if steps > left { fail OutOfSteps {} }
   @steps_left = left - steps
-}
-
-spec fn keeps_places(before: Map<List<Group>, Entry>, after: Map<List<Group>, Entry>) -> Bool {
-  before.size <= after.size and every id in 0..before.size { after.key_at(id) == before.key_at(id) }
 }

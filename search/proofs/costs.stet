@@ -428,3 +428,16 @@ pub proof fn useful_tests_give_a_floor(goal: Goal, matrix: Matrix, set: [Group],
     rival_starts_somehow(goal, matrix, rival, set, floor)
   }
 }
+
+pub proof fn combined_with(goal: Goal, costs: [Int], at: Int, cost: Int) {
+  require 0 <= at < costs.size and (goal is :average or cost >= costs[at])
+  claim combined(goal, costs.with_item_at(at, cost))
+    == if goal is :average {
+      combined(goal, costs) - costs[at] + cost
+    } else {
+      max(combined(goal, costs), cost)
+    }
+
+  after = costs.with_item_at(at, cost)
+  prove after[at] == cost and every i, before in costs { i == at or before == after[i] }
+}

@@ -1,0 +1,69 @@
+// What the memo's entries mean, and why the search keeps them true.
+
+part of search
+
+spec fn keeps_places(before: Map<List<Group>, Entry>, after: Map<List<Group>, Entry>) -> Bool {
+  before.size <= after.size and every id in 0..before.size { after.key_at(id) == before.key_at(id) }
+}
+
+spec fn has_floors(goal: Goal, matrix: Matrix, width: Int, set: [Group], entry: Entry) -> Bool {
+  0 <= entry.floor <= entry.pass_floor
+    and costs.is_floor(goal, matrix, set, entry.floor)
+    and costs.is_pass_floor(goal, matrix, width, set, entry.pass_floor)
+}
+
+spec fn none_costs_less(
+  goal: Goal,
+  matrix: Matrix,
+  set: [Group],
+  choices: [Choice],
+  floor: Int,
+) -> Bool {
+  every choice in choices { costs.is_floor_after(goal, matrix, choice.test, set, floor) }
+}
+
+proof fn one_more_choice(
+  goal: Goal,
+  matrix: Matrix,
+  set: [Group],
+  choices: [Choice],
+  at: Int,
+  lowest: Int,
+  cost: Int,
+) {
+  require 0 <= at < choices.size and none_costs_less(goal, matrix, set, choices[..at], lowest)
+  require costs.is_floor_after(goal, matrix, choices[at].test, set, cost)
+  claim none_costs_less(goal, matrix, set, choices[..at + 1], min(lowest, cost))
+
+  prove every choice in choices[..at + 1] {
+    costs.is_floor_after(goal, matrix, choice.test, set, min(lowest, cost))
+  } by {
+    costs.lower_floor_after(goal, matrix, choice.test, set, lowest, min(lowest, cost))
+    costs.lower_floor_after(goal, matrix, choice.test, set, cost, min(lowest, cost))
+  }
+}
+
+// It's enough to try every choice, or else a free one.
+proof fn choices_give_a_floor(
+  goal: Goal,
+  matrix: Matrix,
+  set: [Group],
+  unsorted: [Choice],
+  choices: [Choice],
+  tried: Int,
+  floor: Int,
+) {
+  require sets.is_set(matrix, set) and set.size > 1
+  require are_all_choices(matrix, set, unsorted) and is_permutation(choices, unsorted)
+  require 0 < tried <= choices.size and (tried == choices.size or choices[0].cost == 0)
+  require none_costs_less(goal, matrix, set, choices[..tried], floor)
+  claim costs.is_floor(goal, matrix, set, floor)
+
+  if choices[0].cost == 0 {
+    prove is_choice(matrix, set, choices[0])
+    costs.free_test_is_best(goal, matrix, choices[0].test, set, floor)
+  } else {
+    prove none_costs_less(goal, matrix, set, unsorted, floor)
+    costs.useful_tests_give_a_floor(goal, matrix, set, floor)
+  }
+}
