@@ -5,7 +5,7 @@
 // set's `width` most promising tests. The first has a width of 1, which makes the greedy tree, and
 // each of the others is twice as wide as the last.
 
-part proofs/search
+part proofs/search, proofs/memo
 
 import ../problem { Problem }
 import ./bounds { Bounds }
@@ -34,6 +34,8 @@ data Entry {
 
 fn Entry.is_solved(self) -> Bool { @floor == @best }
 
+type Memo = Map<List<Group>, Entry>
+
 data OutOfSteps {}
 
 pub type Search {
@@ -41,7 +43,7 @@ pub type Search {
   matrix: Matrix,
   splitter: Splitter,
   root: List<Group>,
-  memo: Map<List<Group>, Entry> = Map(),
+  memo: Memo = Map(),
   width: Size = 1,
   // There's no limit on the first pass, since there's no tree until it ends.
   steps_left: Int? = none,
@@ -49,9 +51,7 @@ pub type Search {
   claim @splitter.fits(@matrix) and sets.is_set(@matrix, @root)
   claim @width > 0
   claim every set, entry in @memo { has_floors(@goal, @matrix, @width, set, entry) }
-  claim every set, entry in @memo {
-    if entry.test is some(test) { sets.is_useful(@matrix, test, set) }
-  }
+  claim has_trees(@goal, @matrix, @memo)
 
 pub fn Search.run(problem: Problem, goal: Goal, max_steps: Size) -> Search {
   matrix = Matrix.new(problem, goal)
@@ -95,10 +95,20 @@ fn Search.run_passes(edit self, max_steps: Size) {
     open = @sets_in_tree().filter(set => not @memo[set].is_solved()).sorted_by(set => set.size)
     if open.is_empty() { return }
 
-    @width = min(2 * @width, tests.size)
-    for _, edit entry in @memo { entry.pass_floor = entry.floor }
+    @start_pass(min(2 * @width, tests.size))
     for set in open { _ = @solve(set, tests, unreachable) }
   }
+}
+
+// Forgets the floors that only held for the last pass.
+fn Search.start_pass(edit self, width: Size) {
+  proved require width > 0
+  claim never panics
+  claim is_reset(old @memo, @memo)
+
+  @width = width
+  for _, edit entry in @memo { entry.pass_floor = entry.floor }
+  proof trees_outlast_a_pass(@goal, @matrix, old @memo, @memo)
 }
 
 // Returns the sets that the best tree so far asks a question of.
@@ -123,12 +133,12 @@ fn Search.sets_in_tree(edit self) -> List<List<Group>> {
 fn Search.solve(edit self, set: [Group], tests: [Size], limit: Int) -> Int {
   proved require sets.is_set(@matrix, set) and set.size > 1
   proved require sets.has_useful_tests(@matrix, tests, set)
-  claim keeps_places(old @memo, @memo)
+  claim improves(old @memo, @memo, set.size)
+  claim if succeeds and result < limit { best_of(@memo, set) <= result }
   claim if succeeds { costs.is_pass_floor(@goal, @matrix, @width, set, result) }
 
-  proof costs.zero_is_a_floor(@goal, @matrix, set)
-  id = @memo.position_or_insert(set, Entry {})
-  var entry = @memo.value_at(id)
+  id = @place_for(set)
+  var entry = copy @memo.value_at(id)
   if entry.pass_floor >= min(limit, entry.best) { return entry.pass_floor }
 
   @spend(tests.size * (set.size + overhead_steps))
@@ -157,8 +167,8 @@ fn Search.solve(edit self, set: [Group], tests: [Size], limit: Int) -> Int {
       invariant tried == at and has_floors(@goal, @matrix, @width, set, entry)
       invariant at == 0 or lowest <= costs.ceiling(@goal, @matrix, set)
       invariant not is_narrow or none_costs_less(@goal, @matrix, set, choices[..at], lowest)
-      invariant keeps_places(old @memo, @memo) and @memo.size > id and @memo.key_at(id) == set
-      invariant if entry.test is some(test) { sets.is_useful(@matrix, test, set) }
+      invariant improves(old @memo, @memo, set.size) and lowest >= min(limit, entry.best)
+      invariant is_saved(@memo, id, set, entry)
 
       target = min(limit, entry.best)
 
@@ -172,7 +182,7 @@ fn Search.solve(edit self, set: [Group], tests: [Size], limit: Int) -> Int {
       spec tried += 1
       if cost < target {
         entry = Entry { ..entry, test: choice.test, best: cost }
-        @memo.value_at(id) = entry  // The steps may run out on the next test.
+        @save(id, entry)  // The steps may run out on the next test.
         if cost == entry.pass_floor { break }
       }
     }
@@ -187,8 +197,34 @@ fn Search.solve(edit self, set: [Group], tests: [Size], limit: Int) -> Int {
     if choices.size <= @width { entry.floor = entry.pass_floor }
   }
 
-  @memo.value_at(id) = entry
+  @save(id, entry)
   entry.pass_floor
+}
+
+// Returns the set's position in the memo, which never changes.
+fn Search.place_for(edit self, set: [Group]) -> Size {
+  claim never panics
+  claim result < @memo.size and @memo.key_at(result) == set and improves(old @memo, @memo, 0)
+  claim @memo.value_at(result) == ((old @memo).get(set) else Entry {})
+
+  proof costs.zero_is_a_floor(@goal, @matrix, set)
+  id = @memo.position_or_insert(set, Entry {})
+  proof trees_stay(@goal, @matrix, old @memo, @memo, id)
+  id
+}
+
+fn Search.save(edit self, id: Size, entry: Entry) {
+  spec set = (old @memo).key_at(id)
+
+  proved require id < @memo.size and entry.best <= @memo.value_at(id).best
+  proved require has_floors(@goal, @matrix, @width, set, entry)
+  proved require has_tree(@goal, @matrix, @memo, set, entry)
+  claim never panics
+  claim improves(old @memo, @memo, set.size)
+  claim @memo.size == old @memo.size and @memo.value_at(id) == entry
+
+  @memo.value_at(id) = entry
+  proof trees_stay(@goal, @matrix, old @memo, @memo, id)
 }
 
 // The same as `solve`, for the trees that start with one test.
@@ -202,7 +238,8 @@ fn Search.cost_of(
 ) -> Int {
   proved require sets.is_set(@matrix, set) and sets.has_useful_tests(@matrix, tests, set)
   proved require is_choice(@matrix, set, choice) and bounds.hold_for(@goal, @matrix, set)
-  claim keeps_places(old @memo, @memo)
+  claim improves(old @memo, @memo, set.size - 1)
+  claim if succeeds and result < limit { is_met(@goal, @matrix, @memo, set, choice.test, result) }
   claim if succeeds { 0 <= result <= costs.ceiling(@goal, @matrix, set) }
   claim if succeeds and costs.is_narrow(@matrix, set, @width) {
     costs.is_floor_after(@goal, @matrix, choice.test, set, result)
@@ -220,14 +257,17 @@ fn Search.cost_of(
   proof costs.pass_floors_add_up(@goal, @matrix, @width, choice.test, set, parts, known)
   var total = @goal.combine(floors)
   for at, part in parts {
-    invariant keeps_places(old @memo, @memo)
+    invariant improves(old @memo, @memo, set.size - 1)
+    invariant total >= parts_limit or are_met(@memo, parts[..at], known[..at])
     invariant costs.are_pass_floors(@goal, @matrix, @width, parts, known)
     invariant total == costs.combined(@goal, known) and known[at..] == floors[at..]
 
     if total >= parts_limit { break }
     if part.size == 1 { continue }
     proof sets.enough_for_a_part(@matrix, tests, part, set)
+    spec before = @memo
     cost = @solve(part, tests, @goal.branch_limit(parts_limit, total, floors[at]))
+    proof bests_only_fall(before, @memo, part.size)
     spec raised = if @goal is :average { cost } else { max(cost, floors[at]) }
     proof costs.combined_with(@goal, known, at, raised)
     spec known = known.with_item_at(at, raised)
@@ -236,6 +276,10 @@ fn Search.cost_of(
   }
 
   proof costs.pass_floors_add_up(@goal, @matrix, @width, choice.test, set, parts, known)
+  proof if total < parts_limit {
+    parts_meet_it(@goal, @matrix, @memo, set, choice.test, parts, known)
+  }
+
   question_cost + total
 }
 

@@ -441,3 +441,13 @@ pub proof fn combined_with(goal: Goal, costs: [Int], at: Int, cost: Int) {
   after = costs.with_item_at(at, cost)
   prove after[at] == cost and every i, before in costs { i == at or before == after[i] }
 }
+
+pub proof fn combined_in_any_order<T: Exact>(goal: Goal, a: [T], b: [T], f: fn(T) -> Int) {
+  require is_permutation(a, b)
+  claim combined(goal, a.map(f)) == combined(goal, b.map(f))
+
+  permutation_sum(a, b, f)
+  permutation_has_same_items(a, b)
+  largest_of(a, f)
+  largest_of(b, f)
+}

@@ -1,10 +1,6 @@
-// What the memo's entries mean, and why the search keeps them true.
+// Why the floors in the memo are true.
 
 part of search
-
-spec fn keeps_places(before: Map<List<Group>, Entry>, after: Map<List<Group>, Entry>) -> Bool {
-  before.size <= after.size and every id in 0..before.size { after.key_at(id) == before.key_at(id) }
-}
 
 spec fn has_floors(goal: Goal, matrix: Matrix, width: Int, set: [Group], entry: Entry) -> Bool {
   0 <= entry.floor <= entry.pass_floor
