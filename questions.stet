@@ -64,7 +64,7 @@ pub fn plan(problem: Problem, goal: Goal = :average, max_steps: Size = default_m
     == problem.possible.sum(candidate => rules.weight_of(problem, candidate))
 
   search = Search.run(problem, goal, max_steps)
-  tree = trees.grow(problem, problem.possible, possible => search.test_for(possible))
+  tree = trees.grow(problem, problem.possible, search)
   proof rules.leaves_are_groups(problem, tree, problem.possible)
   inseparable = trees.shared_leaves(tree)
 

@@ -129,3 +129,7 @@ pub spec fn is_a_problem(candidates: [Candidate], tests: [Test]) -> Bool {
     and (every test in tests { test.cost >= 0 and test.outcomes.size == candidates.size })
     and costs_fit(candidates, tests)
 }
+
+pub spec fn any_test_splits(problem: Problem, possible: [Size]) -> Bool {
+  any _, test in problem.tests { splits(test, possible) }
+}

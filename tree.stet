@@ -1,8 +1,8 @@
-// Question trees. `grow` is the only code that makes one, so its claims hold whichever tests the
-// search chooses.
+// Question trees. `grow` is the only code that makes one.
 
 import ./problem { Problem, Test }
 import ./rules
+import ./search/search { Search }
 
 // A leaf has the names of the candidates that are left, in the order in which they were given.
 pub type Tree = leaf(List<Text>) | ask(Question)
@@ -10,24 +10,28 @@ pub type Tree = leaf(List<Text>) | ask(Question)
 // There's a branch for each outcome that the test can still have, and for no other.
 pub data Question { test: Text, branches: Map<Text, Tree> }
 
-// Builds a tree for the candidates at the positions in `possible`. For each set of them that some
-// test splits, `choose` has to name such a test.
-pub fn grow(problem: Problem, possible: [Size], choose: fn([Size]) -> Text) -> Tree {
-  proved require every candidate in possible { candidate < problem.candidates.size }
+// Builds the search's tree for the candidates at the positions in `possible`.
+pub fn grow(problem: Problem, possible: [Size], search: Search) -> Tree {
+  proved require search.covers(problem, possible)
+  claim never panics except ["deep recursion"]
+  claim every candidate in possible {
+    rules.cost_for(problem, result, candidate) == search.price_for(possible, candidate)
+  }
+
   claim rules.is_sound(problem, result, possible)
   claim terminates
   decreases possible.size
 
+  prove every candidate in possible { candidate < problem.candidates.size }
   if not problem.tests.any((_, test) => splits(test, possible)) {
     names = possible.map(candidate => problem.candidates[candidate].name)
     proof rules.leaf_is_sound(problem, names, possible)
+    proof search.leaves_are_free(problem, possible)
     return :leaf(names)
   }
 
-  name = choose(possible)
-  test = problem.tests.get(name) else panic("the search chose a test that doesn't exist")
-  if not splits(test, possible) { panic("the search chose a test whose answer is certain") }
-
+  name = search.test_for(problem, possible)
+  test = problem.tests[name]
   parts = partition(test, possible)
   var branches = Map<Text, Tree>()
   for outcome, part in parts {
@@ -36,8 +40,18 @@ pub fn grow(problem: Problem, possible: [Size], choose: fn([Size]) -> Text) -> T
       parts.has(done) and rules.is_sound(problem, next, rules.giving(test, done, possible))
     }
 
+    invariant every done, next in branches {
+      given = rules.giving(test, done, possible)
+      every candidate in given {
+        rules.cost_for(problem, next, candidate) == search.price_for(given, candidate)
+      }
+    }
+
+    prove test.outcomes[part[0]] == outcome and possible.has(part[0])
+    prove search.covers(problem, part)
+
     // allow(deep-input): each level uses up a test and a candidate, so n levels take n² outcomes.
-    branches[outcome] = grow(problem, part, choose)
+    branches[outcome] = grow(problem, part, search)
   }
 
   question = Question { test: name, branches }

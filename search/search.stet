@@ -7,7 +7,8 @@
 
 part proofs/search, proofs/memo
 
-import ../problem { Problem }
+import ../problem { Problem, Test }
+import ../rules
 import ./bounds { Bounds }
 import ./costs
 import ./goal { Goal }
@@ -32,7 +33,7 @@ data Entry {
   pass_floor: Int = 0,
 }
 
-fn Entry.is_solved(self) -> Bool { @floor == @best }
+fn Entry.is_solved(self) -> Bool { @floor >= @best }
 
 type Memo = Map<List<Group>, Entry>
 
@@ -54,9 +55,14 @@ pub type Search {
   claim has_trees(@goal, @matrix, @memo)
 
 pub fn Search.run(problem: Problem, goal: Goal, max_steps: Size) -> Search {
+  claim never panics except ["deep recursion"]
+  claim terminates
+  claim result.covers(problem, problem.possible) and result.has_a_tree()
+
   matrix = Matrix.new(problem, goal)
   root = matrix.groups_of(problem.possible)
   var search = Search { goal, splitter: Splitter.new(matrix), matrix, root }
+  proof sets.is_the_set_for(search.matrix, problem.possible, search.root)
   if search.root.size > 1 {
     search.run_passes(max_steps) catch OutOfSteps(_) {}  // The best tree so far is the answer.
   }
@@ -64,39 +70,91 @@ pub fn Search.run(problem: Problem, goal: Goal, max_steps: Size) -> Search {
   search
 }
 
-// Names the test to ask when the search's own tree has narrowed things to these candidates.
-pub fn Search.test_for(self, candidates: [Size]) -> Text {
-  require candidates.size > 0 and candidates.all(candidate => @matrix.group_of.has(candidate))
+// The search was made for this problem, and has a tree for these of its candidates.
+pub spec fn Search.covers(self, problem: Problem, candidates: [Size]) -> Bool {
+  sets.stands_for(@matrix, problem, @goal)
+    and candidates.size > 0
+    and (every candidate in candidates { problem.possible.has(candidate) })
+    and best_of(@memo, sets.set_for(@matrix, candidates)) < unreachable
+}
 
-  @matrix.columns[@best_test(@matrix.groups_of(candidates))].name
+pub spec fn Search.has_a_tree(self) -> Bool { best_of(@memo, @root) < unreachable }
+
+// What one of the candidates pays in that tree.
+pub spec fn Search.price_for(self, candidates: [Size], candidate: Size) -> Int {
+  memo_price(@matrix, @memo, sets.set_for(@matrix, candidates), sets.group_of(@matrix, candidate))
+}
+
+// That tree can start with this test, and goes on with the search's trees for what it leaves.
+pub spec fn Search.asks(self, problem: Problem, candidates: [Size], test: Test) -> Bool {
+  rules.splits(test, candidates) and every candidate in candidates {
+    part = rules.giving(test, test.outcomes.get(candidate) else "", candidates)
+    @covers(problem, part)
+      and @price_for(candidates, candidate) == test.cost + @price_for(part, candidate)
+  }
+}
+
+// Names the test to ask when the search's own tree has narrowed things to these candidates.
+pub fn Search.test_for(self, _problem: Problem, candidates: [Size]) -> Text {
+  proved require @covers(_problem, candidates) and rules.any_test_splits(_problem, candidates)
+  claim never panics
+  claim _problem.tests.get(result) is some(test) and @asks(_problem, candidates, test)
+
+  prove sets.has_candidates(@matrix, candidates)
+  set = @matrix.groups_of(candidates)
+  proof sets.is_the_set_for(@matrix, candidates, set)
+  proof sets.one_group_if_inseparable(@matrix, _problem, @goal, candidates)
+  test = @best_test(set)
+  proof asks_its_best_test(self, _problem, candidates, test)
+  @matrix.columns[test].name
 }
 
 // Whether the search has shown that no tree is cheaper than its own.
-pub fn Search.is_optimal(self) -> Bool { @root.size == 1 or @memo[@root].is_solved() }
+pub fn Search.is_optimal(self) -> Bool {
+  proved require @has_a_tree()
+  claim never panics
+
+  @root.size == 1 or @memo[@root].is_solved()
+}
 
 fn Search.best_test(self, set: [Group]) -> Size {
-  claim sets.is_useful(@matrix, result, set)
+  proved require set.size > 1 and best_of(@memo, set) < unreachable
+  claim never panics
+  claim @memo.get(set)?.test == result and sets.is_useful(@matrix, result, set)
 
   @memo[set].test else panic("each set in the tree has a test")
 }
 
 fn Search.run_passes(edit self, max_steps: Size) {
-  proved require @root.size > 1
+  proved require @root.size > 1 and @steps_left is none
+  claim never panics except ["deep recursion"]
+  claim terminates
+  claim best_of(@memo, @root) < unreachable
 
   tests = @matrix.all_tests()
   proof sets.a_useful_test_separates(@matrix, @root, @root[0], @root[1])
+  proof costs.ceiling_fits(@goal, @matrix, @root)
   _ = @solve(@root, tests, unreachable)
   @steps_left = max_steps
   loop {
-    invariant identical(@matrix, old @matrix)
+    invariant identical(@matrix, old @matrix) and best_of(@memo, @root) < unreachable
+    invariant @steps_left is some(left) and left >= 0
+    decreases @steps_left else 0
 
     // Small sets go first, so that the steps are spread over the whole tree. This also improves
     // the branches that have no effect on the worst case, which solving the root wouldn't.
-    open = @sets_in_tree().filter(set => not @memo[set].is_solved()).sorted_by(set => set.size)
+    open = @open_sets().sorted_by(set => set.size)
     if open.is_empty() { return }
 
     @start_pass(min(2 * @width, tests.size))
-    for set in open { _ = @solve(set, tests, unreachable) }
+    spec left = @steps_left else 0
+    for at, set in open {
+      invariant best_of(@memo, @root) < unreachable
+      invariant @steps_left is some(now) and 0 <= now <= left
+      invariant (@steps_left else 0) < left or (at == 0 and needs_work(@memo, open[0], unreachable))
+
+      _ = @solve(set, tests, unreachable)
+    }
   }
 }
 
@@ -111,21 +169,38 @@ fn Search.start_pass(edit self, width: Size) {
   proof trees_outlast_a_pass(@goal, @matrix, old @memo, @memo)
 }
 
-// Returns the sets that the best tree so far asks a question of.
-fn Search.sets_in_tree(edit self) -> List<List<Group>> {
-  proved require @root.size > 1
-  claim every set in result { sets.is_set(@matrix, set) and set.size > 1 }
+// Returns the sets that the best tree so far asks a question of, and that aren't solved.
+fn Search.open_sets(edit self) -> List<List<Group>> {
+  proved require @root.size > 1 and best_of(@memo, @root) < unreachable
+  claim never panics
+  claim terminates
+  claim every set in result {
+    sets.is_set(@matrix, set)
+      and set.size > 1
+      and @memo.get(set) is some(entry)
+      and entry.floor < entry.best
+  }
 
-  var found = List<List<Group>>(), waiting: List<List<Group>> = [@root]
+  var open = List<List<Group>>(), waiting: List<List<Group>> = [@root]
   while waiting.pop() is some(set) {
+    invariant every one in waiting {
+      sets.is_set(@matrix, one) and one.size > 1 and best_of(@memo, one) < unreachable
+    }
+
+    decreases questions_for(waiting)
+
     test = @best_test(set)
     parts = @splitter.split(@matrix, set, test)
     proof sets.parts_are_parts(@matrix, test, set, parts)
+    proof parts_have_trees(@goal, @matrix, @memo, set)
+    proof costs.parts_need_fewer_questions(@matrix, test, set, parts)
+    spec rest = waiting
     waiting.append(parts.filter(part => part.size > 1))
-    found.push(set)
+    prove questions_for(waiting) < questions_for(rest + [set])
+    if not @memo[set].is_solved() { open.push(set) }
   }
 
-  found
+  open
 }
 
 // Returns the cost of the set's best tree in this pass, if that's below `limit`. Otherwise it
@@ -133,16 +208,22 @@ fn Search.sets_in_tree(edit self) -> List<List<Group>> {
 fn Search.solve(edit self, set: [Group], tests: [Size], limit: Int) -> Int {
   proved require sets.is_set(@matrix, set) and set.size > 1
   proved require sets.has_useful_tests(@matrix, tests, set)
+  proved require limit >= 0
+  claim never panics except ["deep recursion"]
+  claim terminates
+  claim spends(old @steps_left, @steps_left, fails, Int(needs_work(old @memo, set, limit)))
   claim improves(old @memo, @memo, set.size)
   claim if succeeds and result < limit { best_of(@memo, set) <= result }
   claim if succeeds { costs.is_pass_floor(@goal, @matrix, @width, set, result) }
+  decreases (set.size, 1)
 
   id = @place_for(set)
   var entry = copy @memo.value_at(id)
   if entry.pass_floor >= min(limit, entry.best) { return entry.pass_floor }
 
-  @spend(tests.size * (set.size + overhead_steps))
+  @spend(i128(tests.size) * (set.size + overhead_steps))
   var choices = @splitter.choices(@matrix, set, tests)
+  proof sets.a_useful_test_separates(@matrix, set, set[0], set[1])
   bounds = Bounds.new(@goal, @matrix, set, choices)
   entry.floor = max(entry.floor, bounds.floor(@matrix, set))
   entry.pass_floor = max(entry.pass_floor, entry.floor)
@@ -157,10 +238,11 @@ fn Search.solve(edit self, set: [Group], tests: [Size], limit: Int) -> Int {
     spec unsorted = choices
     choices.sort_by(choice => (entry.test != choice.test, choice.rank()))
 
+    prove choices.size > 0 and every choice in choices { is_choice(@matrix, set, choice) }
+
     // Learning something for free can't make the rest cost more.
     width = if choices[0].cost == 0 { 1 } else { @width }
     var lowest = entry.best
-    prove choices.size > 0 and every choice in choices { is_choice(@matrix, set, choice) }
     spec is_narrow = costs.is_narrow(@matrix, set, @width)
     spec var tried = 0
     for at, choice in choices.first_items(width) {
@@ -168,11 +250,12 @@ fn Search.solve(edit self, set: [Group], tests: [Size], limit: Int) -> Int {
       invariant at == 0 or lowest <= costs.ceiling(@goal, @matrix, set)
       invariant not is_narrow or none_costs_less(@goal, @matrix, set, choices[..at], lowest)
       invariant improves(old @memo, @memo, set.size) and lowest >= min(limit, entry.best)
+      invariant spends(old @steps_left, @steps_left, false, 1)
       invariant is_saved(@memo, id, set, entry)
 
       target = min(limit, entry.best)
 
-      // allow(may-not-terminate): each level has a smaller set, and one test fewer that splits it.
+      // allow(deep-input): each level uses up a test and a group, so n levels take n² outcomes.
       cost = @cost_of(choice, set, useful, bounds, target)
       proof if is_narrow {
         one_more_choice(@goal, @matrix, set, choices, at, lowest, cost)
@@ -238,6 +321,10 @@ fn Search.cost_of(
 ) -> Int {
   proved require sets.is_set(@matrix, set) and sets.has_useful_tests(@matrix, tests, set)
   proved require is_choice(@matrix, set, choice) and bounds.hold_for(@goal, @matrix, set)
+  proved require limit >= 0
+  claim never panics except ["deep recursion"]
+  claim terminates
+  claim spends(old @steps_left, @steps_left, fails, 0)
   claim improves(old @memo, @memo, set.size - 1)
   claim if succeeds and result < limit { is_met(@goal, @matrix, @memo, set, choice.test, result) }
   claim if succeeds { 0 <= result <= costs.ceiling(@goal, @matrix, set) }
@@ -245,7 +332,10 @@ fn Search.cost_of(
     costs.is_floor_after(@goal, @matrix, choice.test, set, result)
   }
 
+  decreases (set.size, 0)
+
   @spend(3 * set.size + choice.parts * overhead_steps)
+  proof costs.question_fits(@goal, @matrix, choice.test, set)
   question_cost = @goal.question_cost(choice.cost, @matrix.weight_of(set))
   parts = @splitter.split(@matrix, set, choice.test)
   proof sets.parts_are_parts(@matrix, choice.test, set, parts)
@@ -258,6 +348,7 @@ fn Search.cost_of(
   var total = @goal.combine(floors)
   for at, part in parts {
     invariant improves(old @memo, @memo, set.size - 1)
+    invariant spends(old @steps_left, @steps_left, false, 0)
     invariant total >= parts_limit or are_met(@memo, parts[..at], known[..at])
     invariant costs.are_pass_floors(@goal, @matrix, @width, parts, known)
     invariant total == costs.combined(@goal, known) and known[at..] == floors[at..]
@@ -295,11 +386,13 @@ fn Search.floors_of(self, parts: [List<Group>], bounds: Bounds) -> List<Int> {
   parts.map(part => @memo.get(part)?.pass_floor else bounds.floor(@matrix, part))
 }
 
-fn Search.spend(edit self, steps: Int) {
+fn Search.spend(edit self, steps: i128) {
+  proved require steps >= 0
+  claim never panics
   claim fails == (old @steps_left is some(left) and steps > left)
-  claim if succeeds and old @steps_left is some(left) { @steps_left == left - steps }
+  claim spends(old @steps_left, @steps_left, fails, steps)
 
   left = @steps_left else return
   if steps > left { fail OutOfSteps {} }
-  @steps_left = left - steps
+  @steps_left = Int(left - steps)
 }

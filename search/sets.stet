@@ -3,7 +3,7 @@
 
 part proofs/sets
 
-import ../problem { Problem }
+import ../problem { Problem, Test }
 import ../rules
 import ./goal { Goal }
 import ./matrix { Column, Group, Matrix }
@@ -191,4 +191,23 @@ pub spec fn set_weight(matrix: Matrix, set: [Group]) -> Int {
   claim result >= 0
 
   set.sum(group => weight_of(matrix, group))
+}
+
+pub spec fn set_for(matrix: Matrix, candidates: [Size]) -> [Group] {
+  opaque
+
+  claim is_in_order(result) and every group in result { group < matrix.weights.size }
+  claim if has_candidates(matrix, candidates) { is_set_for(matrix, candidates, result) }
+
+  all_groups(matrix.weights.size).filter(group => {
+    candidates.any(candidate => group_of(matrix, candidate) == group)
+  })
+}
+
+pub spec fn all_groups(count: Int) -> [Group] {
+  require 0 <= count <= u32.max_value()
+  claim result.size == count and every at, group in result { group == at }
+  claim every group: Group { group >= count or result.has(group) }
+
+  if count == 0 { [] } else { all_groups(count - 1) + [Group(count - 1)] }
 }

@@ -451,3 +451,27 @@ pub proof fn combined_in_any_order<T: Exact>(goal: Goal, a: [T], b: [T], f: fn(T
   largest_of(a, f)
   largest_of(b, f)
 }
+
+pub proof fn question_fits(goal: Goal, matrix: Matrix, test: Int, set: [Group]) {
+  require is_set(matrix, set) and is_useful(matrix, test, set)
+  claim question_cost(goal, matrix, test, set) < Int.max_value()
+
+  parts = parts_of(matrix, test, set)
+  ceiling_fits(goal, matrix, set)
+  parts_are_below_ceiling(goal, matrix, test, set, parts)
+  combined_is_at_least_each(goal, parts.map(part => ceiling(goal, matrix, part)))
+}
+
+// A set of n groups takes at most n - 1 questions in all.
+pub proof fn parts_need_fewer_questions(matrix: Matrix, test: Int, set: [Group], parts: [[Group]]) {
+  require is_set(matrix, set) and is_useful(matrix, test, set)
+  require is_permutation(parts, parts_of(matrix, test, set))
+  claim parts.filter(part => part.size > 1).sum(part => max(part.size - 1, 0)) < set.size - 1
+
+  sets.parts_are_parts(matrix, test, set, parts)
+  sets.splits_by_answers(matrix, test, set)
+  parts_add_up(matrix, test, set, parts, _ => 1)
+  prove parts.sum(part => part.size) == set.size
+  prove parts.sum(part => max(part.size - 1, 0)) == parts.sum(part => part.size - 1)
+  filter_sum(parts, part => part.size > 1, part => max(part.size - 1, 0))
+}

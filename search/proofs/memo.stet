@@ -149,3 +149,76 @@ proof fn parts_meet_it(
   costs.combined_is_monotone(goal, parts.map(part => best_of(memo, part)), known)
   costs.combined_in_any_order(goal, parts, all, part => best_of(memo, part))
 }
+
+proof fn parts_have_trees(goal: Goal, matrix: Matrix, memo: Memo, set: [Group]) {
+  test = memo.get(set)?.test else 0
+
+  require has_trees(goal, matrix, memo) and set.size > 1 and best_of(memo, set) < unreachable
+
+  claim every part in sets.parts_of(matrix, test, set) { best_of(memo, part) < unreachable }
+
+  parts = sets.parts_of(matrix, test, set)
+  bests = parts.map(part => best_of(memo, part))
+  prove is_met(goal, matrix, memo, set, test, best_of(memo, set))
+  prove every part in parts { best_of(memo, part) >= 0 }
+  costs.combined_is_at_least_each(goal, bests)
+  prove every at, part in parts { best_of(memo, part) == bests[at] }
+}
+
+// What a group pays by following the memo's tests.
+spec fn memo_price(matrix: Matrix, memo: Memo, set: [Group], group: Group) -> Int {
+  opaque
+
+  claim result >= 0 and (set.size > 1 or result == 0)
+  decreases set.size
+
+  if set.size <= 1 { return 0 }
+  test = memo.get(set)?.test else return 0
+  part = sets.part_with(matrix, test, set, group)
+  if part.size >= set.size { return 0 }
+  sets.price_of(matrix, test) + memo_price(matrix, memo, part, group)
+}
+
+proof fn asks_its_best_test(search: Search, problem: Problem, candidates: [Size], column: Int) {
+  matrix = search.matrix
+  set = sets.set_for(matrix, candidates)
+
+  require search.covers(problem, candidates) and set.size > 1
+  require search.memo.get(set)?.test == column and sets.is_useful(matrix, column, set)
+
+  claim 0 <= column < matrix.columns.size
+    and problem.tests.get(matrix.columns[column].name) is some(test)
+    and search.asks(problem, candidates, test)
+
+  prove 0 <= column < matrix.columns.size and sets.splits(matrix, column, set)
+  prove sets.has_the_candidates(matrix, problem) and sets.is_a_test(matrix, problem, column)
+  prove sets.has_candidates(matrix, candidates)
+  asked = problem.tests[matrix.columns[column].name]
+  prove rules.splits(asked, candidates)
+  sets.set_for_is_a_set(matrix, candidates)
+  parts_have_trees(search.goal, matrix, search.memo, set)
+  prove every candidate in candidates {
+    part = rules.giving(asked, asked.outcomes.get(candidate) else "", candidates)
+    search.covers(problem, part)
+      and search.price_for(candidates, candidate) == asked.cost + search.price_for(part, candidate)
+  } by {
+    group = sets.group_of(matrix, candidate)
+    sets.column_splits_the_same(matrix, problem, column, asked, candidates, candidate)
+    sets.answer_leaves_a_part(matrix, column, set, group)
+    unfold memo_price(matrix, search.memo, set, group)
+  }
+}
+
+pub proof fn Search.leaves_are_free(self, problem: Problem, candidates: [Size]) {
+  require @covers(problem, candidates) and not rules.any_test_splits(problem, candidates)
+  claim every candidate in candidates { @price_for(candidates, candidate) == 0 }
+
+  sets.one_group_if_inseparable(@matrix, problem, @goal, candidates)
+}
+
+// The most questions that trees for these sets can have.
+spec fn questions_for(waiting: [[Group]]) -> Int {
+  claim result >= 0
+
+  waiting.sum(set => max(set.size - 1, 0))
+}

@@ -63,3 +63,13 @@ proof fn choices_give_a_floor(
     costs.useful_tests_give_a_floor(goal, matrix, set, floor)
   }
 }
+
+// Only a search that has a limit can fail. If it doesn't, it has paid at least this many steps.
+spec fn spends(before: Int?, after: Int?, has_failed: Bool, steps: Int) -> Bool {
+  was = before else return after is none and not has_failed
+  after is some(left) and (has_failed or (left <= was - steps and (left >= 0 or left == was)))
+}
+
+spec fn needs_work(memo: Memo, set: [Group], limit: Int) -> Bool {
+  memo.get(set) is some(entry) and entry.pass_floor < min(limit, entry.best)
+}

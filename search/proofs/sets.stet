@@ -163,17 +163,24 @@ pub proof fn useful_tests_are_in_order(matrix: Matrix, set: [Group]) {
   }
 }
 
+spec fn column_separating(matrix: Matrix, a: Group, b: Group) -> Int {
+  opaque
+
+  require a != b and a < matrix.weights.size and b < matrix.weights.size
+  claim 0 <= result < matrix.columns.size
+    and outcome_of(matrix, result, a) != outcome_of(matrix, result, b)
+
+  unfold are_all_separated(matrix.columns, matrix.weights.size)
+  matrix.columns.find_where(column => column.outcomes.get(a) != column.outcomes.get(b)) else 0
+}
+
 pub proof fn a_useful_test_separates(matrix: Matrix, set: [Group], a: Group, b: Group) {
   require is_set(matrix, set) and set.has(a) and set.has(b) and a != b
   claim any test in useful_tests(matrix, set) {
     outcome_of(matrix, test, a) != outcome_of(matrix, test, b)
   }
 
-  prove matrix.columns.any(column => column.outcomes.get(a) != column.outcomes.get(b))
-
-  test =
-    matrix.columns.find_where(column => column.outcomes.get(a) != column.outcomes.get(b)) else 0
-  prove outcome_of(matrix, test, a) != outcome_of(matrix, test, b)
+  test = column_separating(matrix, a, b)
   useful_is_listed(matrix, first_alike(matrix, test, set), set)
 }
 
@@ -222,4 +229,108 @@ pub proof fn part_loses_a_test(
     f,
     first,
   )
+}
+
+pub proof fn is_the_set_for(matrix: Matrix, candidates: [Size], set: [Group]) {
+  require has_candidates(matrix, candidates)
+    and is_in_order(set)
+    and is_set_for(matrix, candidates, set)
+  claim set == set_for(matrix, candidates)
+
+  other = set_for(matrix, candidates)
+  prove every group in set { other.has(group) }
+  prove every group in other { set.has(group) }
+  same_members_sorted(set, other, (a, b) => a < b)
+}
+
+pub proof fn set_for_is_a_set(matrix: Matrix, candidates: [Size]) {
+  require has_candidates(matrix, candidates) and candidates.size > 0
+  claim is_set(matrix, set_for(matrix, candidates))
+
+  set = set_for(matrix, candidates)
+  prove set.has(group_of(matrix, candidates[0]))
+  pigeonhole_in_range(set, group => Int(group), 0, matrix.weights.size)
+}
+
+pub spec fn column_named(matrix: Matrix, name: Text) -> Int {
+  matrix.columns.find_where(column => column.name == name) else 0
+}
+
+pub proof fn test_has_a_column(matrix: Matrix, problem: Problem, goal: Goal, name: Text) {
+  column = column_named(matrix, name)
+
+  require stands_for(matrix, problem, goal) and problem.tests.has(name)
+
+  claim 0 <= column < matrix.columns.size and matrix.columns[column].name == name
+  claim is_a_test(matrix, problem, column)
+}
+
+pub proof fn same_group_if_inseparable(
+  matrix: Matrix,
+  problem: Problem,
+  goal: Goal,
+  a: Size,
+  b: Size,
+) {
+  require stands_for(matrix, problem, goal) and problem.possible.has(a) and problem.possible.has(b)
+  claim (group_of(matrix, a) == group_of(matrix, b)) == rules.are_inseparable(problem, a, b)
+
+  (one, other) = (group_of(matrix, a), group_of(matrix, b))
+  if one == other {
+    prove every name, test in problem.tests { test.outcomes.get(a) == test.outcomes.get(b) } by {
+      test_has_a_column(matrix, problem, goal, name)
+    }
+  } else {
+    prove has_the_candidates(matrix, problem)
+    prove is_a_test(matrix, problem, column_separating(matrix, one, other))
+  }
+}
+
+pub proof fn one_group_if_inseparable(
+  matrix: Matrix,
+  problem: Problem,
+  goal: Goal,
+  candidates: [Size],
+) {
+  require stands_for(matrix, problem, goal)
+  require every candidate in candidates { problem.possible.has(candidate) }
+  claim (set_for(matrix, candidates).size > 1) == rules.any_test_splits(problem, candidates)
+
+  set = set_for(matrix, candidates)
+  prove has_candidates(matrix, candidates)
+  prove every a in candidates {
+    every b in candidates {
+      (group_of(matrix, a) == group_of(matrix, b)) == rules.are_inseparable(problem, a, b)
+    }
+  } by {
+    same_group_if_inseparable(matrix, problem, goal, a, b)
+  }
+
+  if set.size > 1 { prove set[0] != set[1] }
+}
+
+// A test leaves the same candidates in the matrix as it does in the problem.
+pub proof fn column_splits_the_same(
+  matrix: Matrix,
+  problem: Problem,
+  column: Int,
+  test: Test,
+  candidates: [Size],
+  candidate: Size,
+) {
+  set = set_for(matrix, candidates)
+  part = rules.giving(test, test.outcomes.get(candidate) else "", candidates)
+
+  require has_the_candidates(matrix, problem) and is_a_test(matrix, problem, column)
+  require problem.tests.get(matrix.columns[column].name) == test
+  require candidates.has(candidate) and every one in candidates { problem.possible.has(one) }
+
+  claim part.has(candidate)
+  claim set_for(matrix, part) == part_with(matrix, column, set, group_of(matrix, candidate))
+
+  groups = part_with(matrix, column, set, group_of(matrix, candidate))
+  prove has_candidates(matrix, candidates) and has_candidates(matrix, part)
+  prove every one in candidates { part.has(one) == groups.has(group_of(matrix, one)) }
+  prove is_in_order(groups) and is_set_for(matrix, part, groups)
+  is_the_set_for(matrix, part, groups)
 }
