@@ -40,6 +40,9 @@ pub fn Plan.average_cost(self) -> F64 { F64(@weighted_cost) / F64(@total_weight)
 // Plans for the candidates that are still possible, with the tests that are still available.
 // `max_steps` limits the time and memory that go into improving on the greedy tree.
 pub fn plan(problem: Problem, goal: Goal = :average, max_steps: Size = default_max_steps) -> Plan {
+  claim never panics except ["deep recursion"]
+  claim terminates
+
   // Nobody is told that it's something else.
   claim every candidate in problem.possible {
     rules.leaf_for(problem, result.tree, candidate).has(problem.candidates[candidate].name)
@@ -66,17 +69,26 @@ pub fn plan(problem: Problem, goal: Goal = :average, max_steps: Size = default_m
   search = Search.run(problem, goal, max_steps)
   tree = trees.grow(problem, problem.possible, search)
   proof rules.leaves_are_groups(problem, tree, problem.possible)
+  proof search.prices_fit(problem, problem.possible)
   inseparable = trees.shared_leaves(tree)
 
   weights = problem.weights()
   var worst_cost = Int.min_value(), weighted_cost = 0, total_weight = 0
   for at, candidate in problem.possible {
+    invariant total_weight == problem.possible[..at].sum(done => rules.weight_of(problem, done))
+    invariant weighted_cost == problem.possible[..at].sum(done => {
+      rules.weight_of(problem, done) * rules.cost_for(problem, tree, done)
+    })
+
     invariant if at == 0 {
       worst_cost == Int.min_value()
     } else {
       any done in problem.possible[..at] { rules.cost_for(problem, tree, done) == worst_cost }
     }
 
+    proof rules.totals_fit(problem, tree, at)
+    proof rules.totals_fit(problem, tree, at + 1)
+    prove rules.leaf_for(problem, tree, candidate).size > 0
     cost = trees.path_cost(problem, tree, candidate)
     worst_cost = max(worst_cost, cost)
     weighted_cost += weights[candidate] * cost

@@ -88,6 +88,8 @@ pub spec fn splits(test: Test, possible: [Size]) -> Bool {
 
 // What the tests cost along the path that truthful answers take.
 pub spec fn cost_for(problem: Problem, tree: Tree, candidate: Int) -> Int {
+  claim result >= 0
+
   :ask(question) = tree else return 0
   test = problem.tests.get(question.test) else return 0
   outcome = test.outcomes.get(candidate) else return 0
@@ -133,3 +135,5 @@ pub spec fn is_a_problem(candidates: [Candidate], tests: [Test]) -> Bool {
 pub spec fn any_test_splits(problem: Problem, possible: [Size]) -> Bool {
   any _, test in problem.tests { splits(test, possible) }
 }
+
+pub spec fn total_cost(problem: Problem) -> Int { problem.tests.values().sum(test => test.cost) }

@@ -77,6 +77,9 @@ pub fn splits(test: Test, possible: [Size]) -> Bool {
 
 // Adds up the costs of the tests that one candidate's answers lead through.
 pub fn path_cost(problem: Problem, tree: Tree, candidate: Size) -> Int {
+  proved require rules.leaf_for(problem, tree, candidate).size > 0
+  proved require rules.cost_for(problem, tree, candidate) <= Int.max_value()
+  claim never panics except ["deep recursion"]
   claim result == rules.cost_for(problem, tree, candidate)
 
   :ask(question) = tree else return 0

@@ -89,3 +89,55 @@ proof fn leaf_is_reached(problem: Problem, tree: Tree, possible: [Size], names: 
     }
   }
 }
+
+pub spec fn most_for(problem: Problem, candidate: Int) -> Int {
+  max(problem.candidates.get(candidate)?.weight else 0, 1)
+}
+
+pub proof fn subset_is_lighter(problem: Problem, subset: [Size], end: Int) {
+  require 0 <= end <= problem.candidates.size
+  require is_ascending(subset) and every candidate in subset { candidate < end }
+  claim subset.sum(one => most_for(problem, one)) <= most_weight(problem.candidates[..end])
+  decreases end
+
+  if end == 0 { return }
+  if subset.last() == end - 1 {
+    subset_is_lighter(problem, subset[..subset.size - 1], end - 1)
+  } else {
+    subset_is_lighter(problem, subset, end - 1)
+  }
+}
+
+// A plan's totals fit in an Int, however many of the candidates they're for.
+pub proof fn totals_fit(problem: Problem, tree: Tree, end: Int) {
+  done = problem.possible[..end]
+
+  require 0 <= end <= problem.possible.size
+  require every candidate in problem.possible {
+    cost_for(problem, tree, candidate) <= total_cost(problem)
+  }
+
+  claim 0 <= done.sum(one => weight_of(problem, one)) < Int.max_value()
+  claim 0
+    <= done.sum(one => weight_of(problem, one) * cost_for(problem, tree, one))
+    < Int.max_value()
+  claim total_cost(problem) < Int.max_value()
+
+  most = max(total_cost(problem), 1)
+  subset_is_lighter(problem, done, problem.candidates.size)
+  prove problem.candidates[..problem.candidates.size] == problem.candidates
+  prove every one in done { 0 <= weight_of(problem, one) <= most_for(problem, one) }
+  prove every one in done {
+    0 <= weight_of(problem, one) * cost_for(problem, tree, one) <= most * weight_of(problem, one)
+  }
+
+  weight = done.sum(one => weight_of(problem, one))
+  prove 0 <= weight <= most_weight(problem.candidates) and most_weight(problem.candidates) >= 1
+  sum_scaled(done, most, one => weight_of(problem, one), one => most * weight_of(problem, one))
+  sum_le(
+    done,
+    one => weight_of(problem, one) * cost_for(problem, tree, one),
+    one => most * weight_of(problem, one),
+  )
+  prove most * weight <= most * most_weight(problem.candidates) < Int.max_value()
+}

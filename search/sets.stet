@@ -64,6 +64,7 @@ pub spec fn is_a_test(matrix: Matrix, problem: Problem, column: Int) -> Bool {
 
 pub spec fn has_the_tests(matrix: Matrix, problem: Problem) -> Bool {
   (every column in 0..matrix.columns.size { is_a_test(matrix, problem, column) })
+    and matrix.columns.sum(column => column.cost) == rules.total_cost(problem)
     and every name, _ in problem.tests { matrix.columns.any(column => column.name == name) }
 }
 

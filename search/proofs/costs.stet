@@ -66,18 +66,25 @@ pub proof fn floor_is_below_ceiling(goal: Goal, matrix: Matrix, set: [Group], fl
   ceiling_fits(goal, matrix, set)
 }
 
+pub proof fn useful_tests_cost_less(matrix: Matrix, set: [Group]) {
+  claim path_price(matrix, sets.useful_tests(matrix, set))
+    <= matrix.columns.sum(column => column.cost)
+
+  all = range_list(0, matrix.columns.size)
+  prove all.map(test => price_of(matrix, test)) == matrix.columns.map(column => column.cost)
+  filter_sum(all, test => is_useful(matrix, test, set), test => price_of(matrix, test))
+  prove path_price(matrix, sets.useful_tests(matrix, set))
+    <= all.sum(test => price_of(matrix, test))
+}
+
 pub proof fn ceiling_fits(goal: Goal, matrix: Matrix, set: [Group]) {
   require is_set(matrix, set)
   claim ceiling(goal, matrix, set) < Int.max_value()
 
   price = path_price(matrix, sets.useful_tests(matrix, set))
-  all = range_list(0, matrix.columns.size)
   most = max(matrix.columns.sum(column => column.cost), 1)
   heaviest = max(matrix.weights.sum(), 1)
-  prove all.map(test => price_of(matrix, test)) == matrix.columns.map(column => column.cost)
-  filter_sum(all, test => is_useful(matrix, test, set), test => price_of(matrix, test))
-  prove price <= all.sum(test => price_of(matrix, test))
-  prove price <= most
+  useful_tests_cost_less(matrix, set)
   sets.weights_are_in_order(matrix, set)
   prove heaviest * most < Int.max_value()
   prove price * sets.set_weight(matrix, set) <= heaviest * most and price <= heaviest * most

@@ -173,6 +173,7 @@ proof fn is_the_same_problem(
     }
   }
 
+  prove matrix.columns.map(column => column.cost) == names.map(name => cost_of(problem, name))
   prove sets.has_the_tests(matrix, problem)
   prove sets.has_the_weights(matrix, problem, goal)
 }
@@ -189,24 +190,6 @@ spec fn are_alike(
     }
 }
 
-spec fn most_for(problem: Problem, candidate: Int) -> Int {
-  max(problem.candidates.get(candidate)?.weight else 0, 1)
-}
-
-proof fn subset_is_lighter(problem: Problem, subset: [Size], end: Int) {
-  require 0 <= end <= problem.candidates.size
-  require rules.is_ascending(subset) and every candidate in subset { candidate < end }
-  claim subset.sum(one => most_for(problem, one)) <= rules.most_weight(problem.candidates[..end])
-  decreases end
-
-  if end == 0 { return }
-  if subset.last() == end - 1 {
-    subset_is_lighter(problem, subset[..subset.size - 1], end - 1)
-  } else {
-    subset_is_lighter(problem, subset, end - 1)
-  }
-}
-
 proof fn groups_are_light(
   problem: Problem,
   numbered: [List<u32>],
@@ -214,33 +197,33 @@ proof fn groups_are_light(
 ) {
   require are_alike(problem, numbered, alike)
   claim rules.most_weight(problem.candidates) < Int.max_value()
-  claim alike.entry_list().sum(entry => entry.value.sum(one => most_for(problem, one)))
+  claim alike.entry_list().sum(entry => entry.value.sum(one => rules.most_for(problem, one)))
     <= rules.most_weight(problem.candidates)
   claim every _, candidates in alike {
-    0 <= total_weight(problem, candidates) <= candidates.sum(one => most_for(problem, one))
+    0 <= total_weight(problem, candidates) <= candidates.sum(one => rules.most_for(problem, one))
       and 1
-        <= candidates.sum(one => most_for(problem, one))
+        <= candidates.sum(one => rules.most_for(problem, one))
         <= rules.most_weight(problem.candidates)
   }
 
-  subset_is_lighter(problem, problem.possible, problem.candidates.size)
+  rules.subset_is_lighter(problem, problem.possible, problem.candidates.size)
   prove problem.candidates[..problem.candidates.size] == problem.candidates
   keys = alike.entry_list().map(entry => entry.key)
   lists.sum_by_key(
     problem.possible,
     one => outcomes_for(numbered, one),
     keys,
-    one => most_for(problem, one),
+    one => rules.most_for(problem, one),
   )
   prove every _, candidates in alike {
-    0 <= total_weight(problem, candidates) <= candidates.sum(one => most_for(problem, one))
+    0 <= total_weight(problem, candidates) <= candidates.sum(one => rules.most_for(problem, one))
       and 1
-        <= candidates.sum(one => most_for(problem, one))
+        <= candidates.sum(one => rules.most_for(problem, one))
         <= rules.most_weight(problem.candidates)
   } by {
     prove rules.is_ascending(candidates)
-    subset_is_lighter(problem, candidates, problem.candidates.size)
-    sum_le(candidates, one => rules.weight_of(problem, one), one => most_for(problem, one))
+    rules.subset_is_lighter(problem, candidates, problem.candidates.size)
+    sum_le(candidates, one => rules.weight_of(problem, one), one => rules.most_for(problem, one))
   }
 }
 
@@ -262,9 +245,9 @@ proof fn groups_are_rows(
 
   groups_are_light(problem, numbered, alike)
   prove every row in rows {
-    0 <= row.weight <= row.candidates.sum(one => most_for(problem, one))
+    0 <= row.weight <= row.candidates.sum(one => rules.most_for(problem, one))
   }
 
   prove rows.map(row => row.candidates) == alike.entry_list().map(entry => entry.value)
-  sum_le(rows, row => row.weight, row => row.candidates.sum(one => most_for(problem, one)))
+  sum_le(rows, row => row.weight, row => row.candidates.sum(one => rules.most_for(problem, one)))
 }

@@ -222,3 +222,32 @@ spec fn questions_for(waiting: [[Group]]) -> Int {
 
   waiting.sum(set => max(set.size - 1, 0))
 }
+
+proof fn no_test_is_paid_twice(goal: Goal, matrix: Matrix, memo: Memo, set: [Group], group: Group) {
+  require has_trees(goal, matrix, memo)
+  claim memo_price(matrix, memo, set, group)
+    <= costs.path_price(matrix, sets.useful_tests(matrix, set))
+  decreases set.size
+
+  unfold memo_price(matrix, memo, set, group)
+  test = memo.get(set)?.test else return
+  part = sets.part_with(matrix, test, set, group)
+  if part.size >= set.size { return }
+  prove sets.is_useful(matrix, test, set)
+  prove test < matrix.columns.size and sets.splits(matrix, test, set)
+  prove sets.first_alike(matrix, test, set) == test
+  no_test_is_paid_twice(goal, matrix, memo, part, group)
+  sets.part_loses_a_test(matrix, test, set, group, one => sets.price_of(matrix, one))
+}
+
+pub proof fn Search.prices_fit(self, problem: Problem, candidates: [Size]) {
+  require @covers(problem, candidates)
+  claim every candidate in candidates {
+    @price_for(candidates, candidate) <= rules.total_cost(problem)
+  } by {
+    set = sets.set_for(@matrix, candidates)
+    no_test_is_paid_twice(@goal, @matrix, @memo, set, sets.group_of(@matrix, candidate))
+    costs.useful_tests_cost_less(@matrix, set)
+    prove sets.has_the_tests(@matrix, problem)
+  }
+}
