@@ -60,7 +60,7 @@ pub type Problem {
   claim every name, _ in @unavailable { not @tests.has(name) }
   claim every _, test in @unavailable { test.outcomes.size == @candidates.size }
   claim rules.is_ascending(@possible)
-  claim every candidate in @candidates { candidate.weight >= 0 }
+  claim rules.are_candidates(@candidates)
   claim every _, test in @tests { test.cost >= 0 }
   claim rules.costs_fit(@candidates, @tests.values())
 

@@ -66,6 +66,13 @@ pub fn plan(problem: Problem, goal: Goal = :average, max_steps: Size = default_m
   claim result.total_weight
     == problem.possible.sum(candidate => rules.weight_of(problem, candidate))
 
+  claim if result.is_optimal {
+    match goal {
+      :average => rules.none_is_cheaper(problem, :average, result.weighted_cost)
+      :worst_case => rules.none_is_cheaper(problem, :worst_case, result.worst_cost)
+    }
+  }
+
   search = Search.run(problem, goal, max_steps)
   tree = trees.grow(problem, problem.possible, search)
   proof rules.leaves_are_groups(problem, tree, problem.possible)
@@ -93,6 +100,14 @@ pub fn plan(problem: Problem, goal: Goal = :average, max_steps: Size = default_m
     worst_cost = max(worst_cost, cost)
     weighted_cost += weights[candidate] * cost
     total_weight += weights[candidate]
+  }
+
+  proof if search.is_settled() {
+    search.tree_is_cheapest(
+      problem,
+      tree,
+      if goal is :average { weighted_cost } else { worst_cost },
+    )
   }
 
   Plan {

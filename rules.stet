@@ -4,6 +4,7 @@
 part proofs/rules
 
 import ./problem { Candidate, Problem, Test }
+import ./search/goal { Goal }
 import ./tree { Question, Tree }
 
 // The names in the leaf that truthful answers lead to. It's empty if they don't lead to a leaf.
@@ -100,6 +101,23 @@ pub spec fn cost_for(problem: Problem, tree: Tree, candidate: Int) -> Int {
 pub spec fn weight_of(problem: Problem, candidate: Int) -> Int {
   if every other in problem.possible { problem.candidates[other].weight == 0 } { return 1 }
   problem.candidates.get(candidate)?.weight else 0
+}
+
+// No tree that identifies the candidates does better at the goal. For the average, this is the
+// weights times the costs, added up.
+pub spec fn none_is_cheaper(problem: Problem, goal: Goal, cost: Int) -> Bool {
+  every other: Tree {
+    if identifies(problem, other, problem.possible) { costs_at_least(problem, goal, other, cost) }
+  }
+}
+
+pub spec fn costs_at_least(problem: Problem, goal: Goal, tree: Tree, cost: Int) -> Bool {
+  match goal {
+    :average => cost <= problem.possible.sum(candidate => {
+      weight_of(problem, candidate) * cost_for(problem, tree, candidate)
+    })
+    :worst_case => any candidate in problem.possible { cost <= cost_for(problem, tree, candidate) }
+  }
 }
 
 pub spec fn is_ascending(numbers: [Int]) -> Bool {

@@ -141,3 +141,20 @@ pub proof fn totals_fit(problem: Problem, tree: Tree, end: Int) {
   )
   prove most * weight <= most * most_weight(problem.candidates) < Int.max_value()
 }
+
+pub proof fn separable_have_other_groups(problem: Problem, a: Size, b: Size) {
+  group_a = group_of(problem, a, problem.possible)
+  group_b = group_of(problem, b, problem.possible)
+
+  require problem.possible.has(a) and problem.possible.has(b) and not are_inseparable(problem, a, b)
+
+  claim group_a.size > 0 and group_b.size > 0 and group_a != group_b
+
+  prove group_b.has(name_of(problem, b))
+  prove group_a.has(name_of(problem, a))
+  prove every other in problem.possible {
+    other == b or name_of(problem, other) != name_of(problem, b)
+  }
+
+  prove not group_a.has(name_of(problem, b))
+}

@@ -5,14 +5,16 @@
 // set's `width` most promising tests. The first has a width of 1, which makes the greedy tree, and
 // each of the others is twice as wide as the last.
 
-part proofs/search, proofs/memo
+part proofs/search, proofs/memo, proofs/optimal
 
 import ../problem { Problem, Test }
 import ../rules
+import ../tree { Tree }
 import ./bounds { Bounds }
 import ./costs
 import ./goal { Goal }
 import ./matrix { Group, Matrix }
+import ./proofs/lists
 import ./sets
 import ./splitter { Choice, Splitter, are_all_choices, is_choice }
 
@@ -40,7 +42,7 @@ type Memo = Map<List<Group>, Entry>
 data OutOfSteps {}
 
 pub type Search {
-  goal: Goal,
+  pub readonly goal: Goal,
   matrix: Matrix,
   splitter: Splitter,
   root: List<Group>,
@@ -58,6 +60,7 @@ pub fn Search.run(problem: Problem, goal: Goal, max_steps: Size) -> Search {
   claim never panics except ["deep recursion"]
   claim terminates
   claim result.covers(problem, problem.possible) and result.has_a_tree()
+  claim result.goal == goal and result.starts_from(problem)
 
   matrix = Matrix.new(problem, goal)
   root = matrix.groups_of(problem.possible)
@@ -79,6 +82,15 @@ pub spec fn Search.covers(self, problem: Problem, candidates: [Size]) -> Bool {
 }
 
 pub spec fn Search.has_a_tree(self) -> Bool { best_of(@memo, @root) < unreachable }
+
+pub spec fn Search.starts_from(self, problem: Problem) -> Bool {
+  @root == sets.set_for(@matrix, problem.possible)
+}
+
+// The root's floor has risen to what its best tree costs.
+pub spec fn Search.is_settled(self) -> Bool {
+  @root.size == 1 or (@memo.get(@root) is some(entry) and entry.floor >= entry.best)
+}
 
 // What one of the candidates pays in that tree.
 pub spec fn Search.price_for(self, candidates: [Size], candidate: Size) -> Int {
@@ -113,6 +125,7 @@ pub fn Search.test_for(self, _problem: Problem, candidates: [Size]) -> Text {
 pub fn Search.is_optimal(self) -> Bool {
   proved require @has_a_tree()
   claim never panics
+  claim result == @is_settled()
 
   @root.size == 1 or @memo[@root].is_solved()
 }
