@@ -26,6 +26,14 @@ fn twins(sample: Sample, candidate: Int) -> List<Text> {
     .map(other => sample.candidates[other].name)
 }
 
+// Of the tests that split these candidates as the outcomes do, the cheapest, or else the first.
+fn preferred_test(sample: Sample, outcomes: [Text], possible: [Int]) -> Text {
+  parts = possible.group_by(one => outcomes[one]).values()
+  alike =
+    sample.tests.filter(test => possible.group_by(one => test.outcomes[one]).values() == parts)
+  alike.sorted_by(test => test.cost)[0].name
+}
+
 // Follows every path, keeping the candidates that agree with the answers so far.
 fn expect_sound_tree(sample: Sample, tree: Tree, possible: [Int]) {
   expect not possible.is_empty()
@@ -37,6 +45,8 @@ fn expect_sound_tree(sample: Sample, tree: Tree, possible: [Int]) {
     :ask(question) => {
       outcomes = test_named(sample, question.test).outcomes
       expect question.branches.size >= 2
+      expect question.branches.keys() == Set.of(possible.map(one => outcomes[one])).keys()
+      expect question.test == preferred_test(sample, outcomes, possible)
       expect possible.all(candidate => question.branches.has(outcomes[candidate]))
       for outcome, next in question.branches {
         expect_sound_tree(

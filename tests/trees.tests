@@ -1,4 +1,4 @@
-import questions { Goal, plan }
+import questions { Candidate, Goal, ImpossibleAnswer, Problem, Test, plan }
 import ./model
 import ./samples { Shape, written }
 
@@ -35,4 +35,17 @@ test "candidates that all weigh 0 count as equally likely" {
   var problem = written([9, 0, 0], [("color", 1, "rgg"), ("size", 4, "sls")]).problem()
   problem.record_answer("color", "g")
   expect plan(problem).average_cost() == 4.0
+}
+
+test "names and outcomes that differ in case or spaces are different" {
+  spellings: List<Text> = ["on", "On", "on "]
+  var problem = Problem.new(
+    spellings.map(name => Candidate { name }),
+    spellings.map(name => Test { name, outcomes: spellings }),
+  )
+
+  expect "{plan(problem).tree}" == "on\n  on -> on\n  On -> On\n  on  -> on "
+  expect problem.record_answer("on", "ON") fails ImpossibleAnswer { .. }
+  problem.mark_unavailable("on")
+  expect plan(problem).tree is :ask(question) and question.test == "On"
 }
