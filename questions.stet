@@ -95,7 +95,6 @@ pub fn plan(problem: Problem, goal: Goal = :average, max_steps: Size = default_m
 
     proof rules.totals_fit(problem, tree, at)
     proof rules.totals_fit(problem, tree, at + 1)
-    prove rules.leaf_for(problem, tree, candidate).size > 0
     cost = trees.path_cost(problem, tree, candidate)
     worst_cost = max(worst_cost, cost)
     weighted_cost += weights[candidate] * cost

@@ -125,15 +125,9 @@ pub proof fn totals_fit(problem: Problem, tree: Tree, end: Int) {
 
   most = max(total_cost(problem), 1)
   subset_is_lighter(problem, done, problem.candidates.size)
-  prove problem.candidates[..problem.candidates.size] == problem.candidates
-  prove every one in done { 0 <= weight_of(problem, one) <= most_for(problem, one) }
-  prove every one in done {
-    0 <= weight_of(problem, one) * cost_for(problem, tree, one) <= most * weight_of(problem, one)
-  }
 
   weight = done.sum(one => weight_of(problem, one))
   prove 0 <= weight <= most_weight(problem.candidates) and most_weight(problem.candidates) >= 1
-  sum_scaled(done, most, one => weight_of(problem, one), one => most * weight_of(problem, one))
   sum_le(
     done,
     one => weight_of(problem, one) * cost_for(problem, tree, one),
@@ -151,10 +145,4 @@ pub proof fn separable_have_other_groups(problem: Problem, a: Size, b: Size) {
   claim group_a.size > 0 and group_b.size > 0 and group_a != group_b
 
   prove group_b.has(name_of(problem, b))
-  prove group_a.has(name_of(problem, a))
-  prove every other in problem.possible {
-    other == b or name_of(problem, other) != name_of(problem, b)
-  }
-
-  prove not group_a.has(name_of(problem, b))
 }

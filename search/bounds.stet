@@ -36,9 +36,6 @@ pub fn Bounds.new(goal: Goal, _matrix: Matrix, _set: [Group], choices: [Choice])
 
   proof choices_give_bounds(_matrix, _set, choices)
   arity = choices.map(choice => choice.parts).max() else panic("some test splits every set")
-  prove every at, choice in choices {
-    choices.map(one => one.parts)[at] == choice.parts and choice.parts <= arity
-  }
 
   Bounds { goal, costs: choices.map(choice => choice.cost), arity, scope: proof_only(_set) }
 }
@@ -94,8 +91,6 @@ fn least_depth(leaves: Size, arity: Int) -> Size {
 
   var depth: Size = 0, room: i128 = 1
   while room < leaves {
-    invariant room == arity.power(depth) and depth < room
-    invariant depth == 0 or arity.power(depth - 1) < leaves
     decreases leaves - room
 
     room *= arity
@@ -119,21 +114,18 @@ fn least_weighted_depth(weights: [Int], arity: Int) -> i128 {
   // The first merge takes just enough that all of the others can be full.
   var count = (weights.size - 2) % (arity - 1) + 2
   merges = (weights.size - 1).ceil_div(arity - 1)
-  prove (merges - 1) * (arity - 1) < weights.size - 1 <= merges * (arity - 1)
-  prove merges == 0 or count == weights.size + merges - 1 - (merges - 1) * arity
   for done in 0..merges {
     invariant merged.size == done
       and (merges == 0 or 2 <= count <= arity)
       and (done == 0 or count == arity)
     invariant merges == 0
       or next_leaf + next_merged + count == weights.size + merges - 1 - (merges - done - 1) * arity
-    invariant mark >= 0
-      and codes.is_cut(weights, next_leaf, mark)
-      and codes.is_cut(merged, next_merged, mark)
     invariant sets.never_falls(merged) and every weight in merged { 0 <= weight <= arity * mark }
     invariant total == merged.sum()
       and total == weights[..next_leaf].sum() + merged[..next_merged].sum()
     invariant 0 <= total <= done * Int.max_value()
+
+    // This is what makes the total the least: each merge has taken the lightest items.
     invariant codes.are_merges(weights, arity, merges, merged)
 
     spec start = mark
@@ -148,7 +140,6 @@ fn least_weighted_depth(weights: [Int], arity: Int) -> i128 {
       invariant at * start <= weight <= at * mark and weight >= 0 and (at == 0 or weight >= mark)
       invariant total + weight == weights[..next_leaf].sum() + merged[..next_merged].sum()
 
-      spec before = mark
       leaf_is_lighter = next_merged == merged.size
         or (next_leaf < weights.size and weights[next_leaf] <= merged[next_merged])
       if leaf_is_lighter {
@@ -164,12 +155,9 @@ fn least_weighted_depth(weights: [Int], arity: Int) -> i128 {
         weight += merged[next_merged]
         next_merged += 1
       }
-
-      prove at * before <= at * mark
     }
 
     proof codes.cuts_are_lightest(weights, merged, next_leaf, next_merged, mark)
-    prove arity * start <= arity * mark and count * mark <= arity * mark
     proof codes.one_more_merge(weights, arity, merges, merged, weight)
     merged.push(weight)
     total += weight

@@ -77,8 +77,6 @@ proof fn branch_is_code(leaves: [Leaf], arity: Int, digit: Int) {
   claim is_code(branch(leaves, digit), arity)
 
   kept = leaves.filter(leaf => first_digit(leaf) == digit)
-  prove is_code(kept, arity)
-  prove every leaf in kept { leaf.word.size > 0 and leaf.word[0] == digit }
   prove every j in 0..kept.size {
     every i in 0..j { diverge(rest_of(kept[i]).word, rest_of(kept[j]).word) }
   }
@@ -118,7 +116,6 @@ pub proof fn short_words_are_few(leaves: [Leaf], arity: Int, level: Int) {
   decreases level
 
   if leaves.size <= 1 { return }
-  empty_word_is_alone(leaves, arity)
   if level == 0 { return }
   leaves_by_branch(leaves, arity, level)
   prove every digit in range_list(0, arity) {
@@ -144,16 +141,11 @@ proof fn nodes_need_forks(leaves: [Leaf], arity: Int, level: Int) {
   claim forks_above(leaves, arity, level) <= forks_above(leaves, arity, level + 1)
   decreases level
 
-  unfold forks_above(leaves, arity, level)
   unfold forks_above(leaves, arity, level + 1)
   if leaves.size > 1 { empty_word_is_alone(leaves, arity) }
   if leaves.all(leaf => leaf.word.size == 0) { return }
-  prove every leaf in leaves { leaf.word.size > 0 }
   digits = range_list(0, arity)
-  if level == 0 {
-    prove every digit in digits { forks_above(branch(leaves, digit), arity, level) == 0 }
-    return
-  }
+  if level == 0 { return }
 
   leaves_by_branch(leaves, arity, level)
   prove every digit in digits {
@@ -214,22 +206,18 @@ proof fn merges_are_lighter(leaves: [Leaf], arity: Int, merged: [Int], level: In
   forks = forks_above(leaves, arity, level)
   prove length_below(leaves, level) >= 0
   if forks >= merged.size { return }
-  if level == deepest {
-    prove leaves_within(leaves, level) == leaves.size
-    prove forks * (arity - 1) <= (merged.size - 1) * (arity - 1)
-    return
-  }
+  if level == deepest { return }
 
   merges_are_lighter(leaves, arity, merged, level + 1, deepest)
   one_level(leaves, level)
   done = merged.size - forks
-  deeper = leaves.size - leaves_within(leaves, level)
   lower = max(merged.size - forks_above(leaves, arity, level + 1), 0)
   if lower < done {
     taken = weights.size + merged.size - 1 - (merged.size - done) * arity
     prove is_lightest(weights, merged[..done - 1], taken, merged[..done].sum())
-    prove deeper + lower >= taken
-    prove merged[..done].sum() <= weights[..deeper].sum() + merged[..done - 1][..lower].sum()
+
+    // The deeper leaves and the lower merges are at least as many items as those merges took.
+    prove leaves.size - leaves_within(leaves, level) + lower >= taken
   }
 }
 
@@ -264,7 +252,6 @@ pub proof fn huffman_is_least(weights: [Int], arity: Int, merged: [Int]) {
     }
   } by {
     merges_are_lighter(code.leaves, arity, merged, 0, longest(code.leaves))
-    unfold forks_above(code.leaves, arity, 0)
   }
 }
 
@@ -291,9 +278,11 @@ pub proof fn cuts_are_lightest(weights: [Int], merged: [Int], leaves: Int, forks
       }
     }
   } by {
+    // Each item that's dropped saves at most `mark`, and each one that's added costs at least that.
     moving_a_cut(weights, leaves, mark, a)
+
+    // The same goes for the merged ones.
     moving_a_cut(merged, forks, mark, b)
-    prove (a + b - leaves - forks) * mark >= 0
   }
 }
 

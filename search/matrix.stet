@@ -74,7 +74,6 @@ fn numbered_outcomes(problem: Problem, name: Text) -> List<u32> {
   test = problem.tests[name]
   var numbers = Map<Str, u32>(), outcomes = List.filled(problem.candidates.size, u32(0))
   for at, candidate in problem.possible {
-    invariant outcomes.size == problem.candidates.size
     invariant every i in 0..numbers.size { numbers.value_at(i) == i }
     invariant every done in problem.possible[..at] {
       numbers.get(test.outcomes[done]) == outcomes[done]
@@ -172,8 +171,6 @@ fn columns_of(problem: Problem, tests: [Text], rows: [Row]) -> List<Column> {
 
   var columns = List<Column>()
   for at, name in tests {
-    invariant are_named(problem, tests[..at], columns) and are_columns(rows, columns)
-
     outcomes = rows.map(row => row.outcomes[at])
     columns.push(Column { name, cost: problem.tests[name].cost, outcomes })
   }
@@ -208,8 +205,6 @@ pub fn Matrix.weight_of(self, set: [Group]) -> Int {
   for at, group in set {
     invariant total == sets.set_weight(self, set[..at])
 
-    prove sets.set_weight(self, set)
-      == total + @weights[group] + sets.set_weight(self, set[at + 1..])
     total += @weights[group]
   }
 

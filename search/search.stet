@@ -112,7 +112,6 @@ pub fn Search.test_for(self, _problem: Problem, candidates: [Size]) -> Text {
   claim never panics
   claim _problem.tests.get(result) is some(test) and @asks(_problem, candidates, test)
 
-  prove sets.has_candidates(@matrix, candidates)
   set = @matrix.groups_of(candidates)
   proof sets.is_the_set_for(@matrix, candidates, set)
   proof sets.one_group_if_inseparable(@matrix, _problem, @goal, candidates)
@@ -151,7 +150,6 @@ fn Search.run_passes(edit self, max_steps: Size) {
   @steps_left = max_steps
   loop {
     invariant identical(@matrix, old @matrix) and best_of(@memo, @root) < unreachable
-    invariant @steps_left is some(left) and left >= 0
     decreases @steps_left else 0
 
     // Small sets go first, so that the steps are spread over the whole tree. This also improves
@@ -303,7 +301,6 @@ fn Search.place_for(edit self, set: [Group]) -> Size {
   claim result < @memo.size and @memo.key_at(result) == set and improves(old @memo, @memo, 0)
   claim @memo.value_at(result) == ((old @memo).get(set) else Entry {})
 
-  proof costs.zero_is_a_floor(@goal, @matrix, set)
   id = @memo.position_or_insert(set, Entry {})
   proof trees_stay(@goal, @matrix, old @memo, @memo, id)
   id
@@ -373,7 +370,6 @@ fn Search.cost_of(
     cost = @solve(part, tests, @goal.branch_limit(parts_limit, total, floors[at]))
     proof bests_only_fall(before, @memo, part.size)
     spec raised = if @goal is :average { cost } else { max(cost, floors[at]) }
-    proof costs.combined_with(@goal, known, at, raised)
     spec known = known.with_item_at(at, raised)
     proof costs.pass_floors_add_up(@goal, @matrix, @width, choice.test, set, parts, known)
     total = @goal.raise(total, floors[at], cost)

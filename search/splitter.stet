@@ -121,12 +121,7 @@ fn Splitter.find_pattern(edit self, matrix: Matrix, set: [Group], test: Size) {
   @outcomes.clear()
   for at, group in set {
     invariant @part_of.size == matrix.weights.size and @pattern.size == at
-    invariant @outcomes == sets.answers(matrix, test, set[..at])
     invariant every part, outcome in @outcomes { @part_of.get(outcome) == part }
-    invariant every outcome, part in @part_of { part == no_part or @outcomes.get(part) == outcome }
-    invariant every done, part in @pattern {
-      @outcomes.get(part) == sets.outcome_of(matrix, test, set[done])
-    }
 
     outcome = outcomes[group]
     if @part_of[outcome] == no_part {
@@ -138,7 +133,6 @@ fn Splitter.find_pattern(edit self, matrix: Matrix, set: [Group], test: Size) {
   }
 
   for at, outcome in @outcomes {
-    invariant @part_of.size == matrix.weights.size
     invariant every one, part in @part_of {
       part == no_part or (part >= at and @outcomes.get(part) == one)
     }

@@ -74,8 +74,6 @@ proof fn digits_fit(
   test = path.first() else return
   digits_fit(matrix, scope, set, group, path[1..], arity)
   digits_fit(matrix, scope, sets.part_with(matrix, test, set, group), group, path[1..], arity)
-  sets.digits_tell_answers(matrix, test, scope)
-  if sets.splits(matrix, test, set) { prove 0 <= test < matrix.columns.size }
 }
 
 proof fn words_diverge(
@@ -94,9 +92,8 @@ proof fn words_diverge(
 
   test = path_a[0]
   sets.digits_tell_answers(matrix, test, scope)
-  if sets.outcome_of(matrix, test, a) != sets.outcome_of(matrix, test, b) {
-    prove sets.splits(matrix, test, set)
-  } else if sets.splits(matrix, test, set) {
+  if sets.outcome_of(matrix, test, a) != sets.outcome_of(matrix, test, b) { return }
+  if sets.splits(matrix, test, set) {
     words_diverge(
       matrix,
       scope,
@@ -134,7 +131,6 @@ proof fn answers_are_a_code(
   prove every j in 0..leaves.size {
     every i in 0..j { codes.diverge(leaves[i].word, leaves[j].word) }
   } by {
-    prove set[i] != set[j]
     words_diverge(matrix, scope, set, set[i], rival.path(set[i]), set[j], rival.path(set[j]))
   }
 }
@@ -162,19 +158,15 @@ proof fn path_uses_up_tests(
   decreases path.size
 
   test = path.first() else return
-  prove costs.path_price(matrix, path)
-    == sets.price_of(matrix, test) + costs.path_price(matrix, path[1..])
   if not sets.splits(matrix, test, set) {
     path_uses_up_tests(matrix, scope, set, group, path[1..], rate)
     return
   }
 
   part = sets.part_with(matrix, test, set, group)
-  prove 0 <= test < matrix.columns.size
   path_uses_up_tests(matrix, scope, part, group, path[1..], rate)
   sets.part_loses_a_test(matrix, test, set, group, _ => 1)
   sets.part_loses_a_test(matrix, test, set, group, one => max(rate - sets.price_of(matrix, one), 0))
-  prove length == 1 + word(matrix, scope, part, group, path[1..]).size
 }
 
 proof fn savings_at(prices: [Int], at: Int) {
@@ -182,10 +174,6 @@ proof fn savings_at(prices: [Int], at: Int) {
   claim prices.sum(price => max(prices[at] - price, 0)) == at * prices[at] - prices[..at].sum()
 
   rate = prices[at]
-  prove prices == prices[..at] + prices[at..]
-  prove every price in prices[at..] { price >= rate }
-  prove every price in prices[..at] { price <= rate }
-  prove prices[at..].sum(price => max(rate - price, 0)) == 0
   prove prices[..at].sum(price => max(rate - price, 0)) == prices[..at].sum(price => rate - price)
 }
 
@@ -210,7 +198,6 @@ proof fn path_is_dear(
   sets.subset_has_fewer_tests(matrix, set, scope, one => max(rate - sets.price_of(matrix, one), 0))
   sets.useful_tests_are_in_order(matrix, scope)
   savings_at(list, at)
-  prove savings(matrix, scope, list[at]) == list.sum(price => max(list[at] - price, 0))
 }
 
 proof fn some_path_is_long(
@@ -238,13 +225,10 @@ proof fn some_path_is_long(
   path = rival.path(group)
   path_uses_up_tests(matrix, scope, set, group, path, 0)
   sets.subset_has_fewer_tests(matrix, set, scope, _ => 1)
-  prove depth <= prices(matrix, scope).size
   path_is_dear(matrix, scope, set, group, path, depth - 1)
   prove prices(matrix, scope)[depth - 1] * (word(matrix, scope, set, group, path).size - depth) >= 0
   prove prices(matrix, scope)[..depth].sum() <= costs.path_price(matrix, path)
   unfold costs.rival_cost(:worst_case, matrix, rival, set)
-  prove set.map(one => costs.share(:worst_case, matrix, rival, one))[at]
-    == costs.path_price(matrix, path)
 }
 
 proof fn depth_gives_a_floor(matrix: Matrix, scope: [Group], set: [Group], arity: Int, depth: Int) {
@@ -297,11 +281,7 @@ proof fn length_gives_a_floor(
     code = codes.Code { leaves: leaves_of(matrix, scope, set, rival) }
     answers_are_a_code(matrix, scope, set, rival, arity)
     prove code.leaves.map(leaf => leaf.weight) == set.map(group => sets.weight_of(matrix, group))
-    prove length <= codes.length_below(code.leaves, 0)
     paths_are_dear(matrix, scope, set, rival, at, set.size)
-    prove set[..set.size] == set and code.leaves[..set.size] == code.leaves
-    prove asked * list[at] <= (codes.length_below(code.leaves, 0) - at * weight) * list[at]
-    unfold costs.rival_cost(:average, matrix, rival, set)
   }
 }
 
@@ -332,7 +312,6 @@ proof fn paths_are_dear(
   path_is_dear(matrix, scope, set, group, rival.path(group), at)
   prove (list[..at].sum() + list[at] * (length - at)) * weight
     <= costs.share(:average, matrix, rival, group)
-  prove sets.set_weight(matrix, set[..end]) == sets.set_weight(matrix, set[..end - 1]) + weight
   prove codes.length_below(leaves[..end], 0)
     == codes.length_below(leaves[..end - 1], 0) + weight * length
 }

@@ -2,15 +2,6 @@
 
 part of costs
 
-pub proof fn zero_is_a_floor(goal: Goal, matrix: Matrix, set: [Group]) {
-  claim is_floor(goal, matrix, set, 0)
-}
-
-pub proof fn lower_floor(goal: Goal, matrix: Matrix, set: [Group], floor: Int, lower: Int) {
-  require is_floor(goal, matrix, set, floor) and lower <= floor
-  claim is_floor(goal, matrix, set, lower)
-}
-
 pub spec fn asking_all(matrix: Matrix, set: [Group]) -> Rival {
   opaque
 
@@ -52,8 +43,6 @@ pub proof fn floor_is_below_ceiling(goal: Goal, matrix: Matrix, set: [Group], fl
   price = path_price(matrix, sets.useful_tests(matrix, set))
   asking_all_separates(matrix, set)
   prove floor <= rival_cost(goal, matrix, rival, set)
-  unfold rival_cost(goal, matrix, rival, set)
-  unfold ceiling(goal, matrix, set)
   if goal is :average {
     sum_scaled(
       set,
@@ -69,12 +58,6 @@ pub proof fn floor_is_below_ceiling(goal: Goal, matrix: Matrix, set: [Group], fl
 pub proof fn useful_tests_cost_less(matrix: Matrix, set: [Group]) {
   claim path_price(matrix, sets.useful_tests(matrix, set))
     <= matrix.columns.sum(column => column.cost)
-
-  all = range_list(0, matrix.columns.size)
-  prove all.map(test => price_of(matrix, test)) == matrix.columns.map(column => column.cost)
-  filter_sum(all, test => is_useful(matrix, test, set), test => price_of(matrix, test))
-  prove path_price(matrix, sets.useful_tests(matrix, set))
-    <= all.sum(test => price_of(matrix, test))
 }
 
 pub proof fn ceiling_fits(goal: Goal, matrix: Matrix, set: [Group]) {
@@ -152,8 +135,6 @@ pub proof fn combined_by_parts(
     prove is_subset(part, set)
     largest_of(part, f)
   }
-
-  largest_of(parts, one => combined(goal, one.map(f)))
 }
 
 pub proof fn largest_of<T: Exact>(items: [T], f: fn(T) -> Int) {
@@ -193,7 +174,6 @@ pub proof fn one_more_question(
   } else {
     largest_of(set, whole)
     largest_of(set, rest)
-    prove whole(set[0]) >= price >= 0
   }
 }
 
@@ -261,7 +241,6 @@ proof fn floors_add_up(
     question_cost(goal, matrix, test, set) + combined(goal, floors),
   )
 
-  sets.parts_are_parts(matrix, test, set, parts)
   prove every rest: Rival {
     if separates_after(matrix, rest, test, set) {
       combined(goal, floors) <= rival_cost(goal, matrix, rest, set)
@@ -275,12 +254,9 @@ proof fn floors_add_up(
 
       prove separates(matrix, rest, part)
       prove floors[at] <= rival_cost(goal, matrix, rest, part)
-      unfold rival_cost(goal, matrix, rest, part)
     }
 
-    combined_is_monotone(goal, floors, by_part)
     combined_by_parts(goal, matrix, test, set, parts, group => share(goal, matrix, rest, group))
-    unfold rival_cost(goal, matrix, rest, set)
   }
 }
 
@@ -309,7 +285,6 @@ pub proof fn pass_floors_add_up(
   combined_is_monotone(goal, floors, parts.map(part => ceiling(goal, matrix, part)))
   combined_is_at_least_each(goal, floors)
   if is_narrow(matrix, set, width) {
-    sets.parts_are_parts(matrix, test, set, parts)
     prove every part in parts { is_narrow(matrix, part, width) } by {
       sets.subset_has_fewer_tests(matrix, part, set, _ => 1)
     }
@@ -318,29 +293,10 @@ pub proof fn pass_floors_add_up(
   }
 }
 
-pub proof fn lower_floor_after(
-  goal: Goal,
-  matrix: Matrix,
-  test: Int,
-  set: [Group],
-  floor: Int,
-  lower: Int,
-) {
-  claim if is_floor_after(goal, matrix, test, set, floor) and lower <= floor {
-    is_floor_after(goal, matrix, test, set, lower)
-  }
-}
-
 // Any tree could ask a free test first, and cost the same.
 pub proof fn free_test_is_best(goal: Goal, matrix: Matrix, test: Int, set: [Group], floor: Int) {
   require price_of(matrix, test) == 0 and is_floor_after(goal, matrix, test, set, floor)
   claim is_floor(goal, matrix, set, floor)
-
-  prove every rival: Rival {
-    if separates(matrix, rival, set) { floor <= rival_cost(goal, matrix, rival, set) }
-  } by {
-    prove separates_after(matrix, rival, test, set)
-  }
 }
 
 spec fn without_first(path: [Int]) -> [Int] {
@@ -407,17 +363,14 @@ proof fn rival_starts_somehow(goal: Goal, matrix: Matrix, rival: Rival, set: [Gr
   rest = rival.rest()
   first_question(goal, matrix, rival, set)
   if not splits(matrix, test, set) {
-    prove separates(matrix, rest, set)
     rival_starts_somehow(goal, matrix, rest, set, floor)
     return
   }
 
-  prove 0 <= test < matrix.columns.size
   first = sets.first_alike(matrix, test, set)
   sets.useful_is_listed(matrix, first, set)
   prove is_floor_after(goal, matrix, first, set, floor)
   prove separates_after(matrix, rest, first, set)
-  prove question_cost(goal, matrix, first, set) <= question_cost(goal, matrix, test, set)
 }
 
 // A tree gains nothing by starting with a test that isn't one of the useful ones.
@@ -434,29 +387,6 @@ pub proof fn useful_tests_give_a_floor(goal: Goal, matrix: Matrix, set: [Group],
   } by {
     rival_starts_somehow(goal, matrix, rival, set, floor)
   }
-}
-
-pub proof fn combined_with(goal: Goal, costs: [Int], at: Int, cost: Int) {
-  require 0 <= at < costs.size and (goal is :average or cost >= costs[at])
-  claim combined(goal, costs.with_item_at(at, cost))
-    == if goal is :average {
-      combined(goal, costs) - costs[at] + cost
-    } else {
-      max(combined(goal, costs), cost)
-    }
-
-  after = costs.with_item_at(at, cost)
-  prove after[at] == cost and every i, before in costs { i == at or before == after[i] }
-}
-
-pub proof fn combined_in_any_order<T: Exact>(goal: Goal, a: [T], b: [T], f: fn(T) -> Int) {
-  require is_permutation(a, b)
-  claim combined(goal, a.map(f)) == combined(goal, b.map(f))
-
-  permutation_sum(a, b, f)
-  permutation_has_same_items(a, b)
-  largest_of(a, f)
-  largest_of(b, f)
 }
 
 pub proof fn question_fits(goal: Goal, matrix: Matrix, test: Int, set: [Group]) {

@@ -75,7 +75,6 @@ proof fn still_met(
   claim is_met(goal, matrix, after, set, test, cost)
 
   parts = sets.parts_of(matrix, test, set)
-  prove every part in parts { best_of(after, part) <= best_of(before, part) }
   costs.combined_is_monotone(
     goal,
     parts.map(part => best_of(after, part)),
@@ -119,9 +118,7 @@ proof fn trees_outlast_a_pass(goal: Goal, matrix: Matrix, before: Memo, after: M
   require has_trees(goal, matrix, before) and is_reset(before, after)
   claim has_trees(goal, matrix, after)
 
-  bests_only_fall(before, after, 1 << 64)
   prove every set, entry in after { has_tree(goal, matrix, after, set, entry) } by {
-    prove before.get(set) is some(was) and was.test == entry.test and was.best == entry.best
     tree_stays(goal, matrix, before, after, set, entry)
   }
 }
@@ -145,9 +142,7 @@ proof fn parts_meet_it(
     costs.question_cost(goal, matrix, test, set) + costs.combined(goal, known),
   )
 
-  all = sets.parts_of(matrix, test, set)
   costs.combined_is_monotone(goal, parts.map(part => best_of(memo, part)), known)
-  costs.combined_in_any_order(goal, parts, all, part => best_of(memo, part))
 }
 
 proof fn parts_have_trees(goal: Goal, matrix: Matrix, memo: Memo, set: [Group]) {
@@ -158,11 +153,8 @@ proof fn parts_have_trees(goal: Goal, matrix: Matrix, memo: Memo, set: [Group]) 
   claim every part in sets.parts_of(matrix, test, set) { best_of(memo, part) < unreachable }
 
   parts = sets.parts_of(matrix, test, set)
-  bests = parts.map(part => best_of(memo, part))
   prove is_met(goal, matrix, memo, set, test, best_of(memo, set))
   prove every part in parts { best_of(memo, part) >= 0 }
-  costs.combined_is_at_least_each(goal, bests)
-  prove every at, part in parts { best_of(memo, part) == bests[at] }
 }
 
 // What a group pays by following the memo's tests.
@@ -205,7 +197,6 @@ proof fn asks_its_best_test(search: Search, problem: Problem, candidates: [Size]
     group = sets.group_of(matrix, candidate)
     sets.column_splits_the_same(matrix, problem, column, asked, candidates, candidate)
     sets.answer_leaves_a_part(matrix, column, set, group)
-    unfold memo_price(matrix, search.memo, set, group)
   }
 }
 
@@ -229,13 +220,10 @@ proof fn no_test_is_paid_twice(goal: Goal, matrix: Matrix, memo: Memo, set: [Gro
     <= costs.path_price(matrix, sets.useful_tests(matrix, set))
   decreases set.size
 
-  unfold memo_price(matrix, memo, set, group)
   test = memo.get(set)?.test else return
   part = sets.part_with(matrix, test, set, group)
   if part.size >= set.size { return }
   prove sets.is_useful(matrix, test, set)
-  prove test < matrix.columns.size and sets.splits(matrix, test, set)
-  prove sets.first_alike(matrix, test, set) == test
   no_test_is_paid_twice(goal, matrix, memo, part, group)
   sets.part_loses_a_test(matrix, test, set, group, one => sets.price_of(matrix, one))
 }
@@ -248,6 +236,5 @@ pub proof fn Search.prices_fit(self, problem: Problem, candidates: [Size]) {
     set = sets.set_for(@matrix, candidates)
     no_test_is_paid_twice(@goal, @matrix, @memo, set, sets.group_of(@matrix, candidate))
     costs.useful_tests_cost_less(@matrix, set)
-    prove sets.has_the_tests(@matrix, problem)
   }
 }

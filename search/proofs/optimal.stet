@@ -24,14 +24,6 @@ proof fn memo_cost_by_parts(goal: Goal, matrix: Matrix, memo: Memo, set: [Group]
       + costs.combined(goal, parts.map(part => memo_cost(goal, matrix, memo, part)))
 
   sets.parts_are_parts(matrix, test, set, parts)
-  prove every group in set {
-    memo_share(goal, matrix, memo, set, group)
-      == costs.charge(goal, sets.price_of(matrix, test), sets.weight_of(matrix, group))
-        + memo_share(goal, matrix, memo, sets.part_with(matrix, test, set, group), group)
-  } by {
-    sets.answer_leaves_a_part(matrix, test, set, group)
-    unfold memo_price(matrix, memo, set, group)
-  }
 
   costs.one_more_question(
     goal,
@@ -50,8 +42,6 @@ proof fn memo_cost_by_parts(goal: Goal, matrix: Matrix, memo: Memo, set: [Group]
     part.map(
       group => memo_share(goal, matrix, memo, sets.part_with(matrix, test, set, group), group)
     ) == part.map(group => memo_share(goal, matrix, memo, part, group))
-  } by {
-    prove every group in part { sets.part_with(matrix, test, set, group) == part }
   }
 
   prove parts.map(part => memo_cost(goal, matrix, memo, part)) == parts.map(part => {
@@ -68,10 +58,7 @@ proof fn best_is_met(goal: Goal, matrix: Matrix, memo: Memo, set: [Group]) {
   claim memo_cost(goal, matrix, memo, set) <= best_of(memo, set)
   decreases set.size
 
-  if set.size == 1 {
-    prove set.map(group => memo_share(goal, matrix, memo, set, group)) == [0]
-    return
-  }
+  if set.size == 1 { return }
 
   test = memo.get(set)?.test else 0
   parts = sets.parts_of(matrix, test, set)
@@ -186,7 +173,6 @@ proof fn is_a_rival(goal: Goal, matrix: Matrix, problem: Problem, tree: Tree) {
       == costs.path_price(matrix, rival.path(sets.group_of(matrix, candidate)))
   }
 
-  prove sets.has_the_candidates(matrix, problem)
   prove every a in root {
     every b in root {
       a == b or costs.tells_apart(matrix, a, rival.path(a), b, rival.path(b))
@@ -204,7 +190,6 @@ proof fn is_a_rival(goal: Goal, matrix: Matrix, problem: Problem, tree: Tree) {
       == costs.path_price(matrix, rival.path(sets.group_of(matrix, candidate)))
   } by {
     member = member_of(matrix, problem, sets.group_of(matrix, candidate))
-    sets.same_group_if_inseparable(matrix, problem, goal, candidate, member)
     inseparable_pay_for_one_path(goal, matrix, problem, tree, candidate, member)
   }
 }

@@ -30,13 +30,6 @@ proof fn one_more_choice(
   require 0 <= at < choices.size and none_costs_less(goal, matrix, set, choices[..at], lowest)
   require costs.is_floor_after(goal, matrix, choices[at].test, set, cost)
   claim none_costs_less(goal, matrix, set, choices[..at + 1], min(lowest, cost))
-
-  prove every choice in choices[..at + 1] {
-    costs.is_floor_after(goal, matrix, choice.test, set, min(lowest, cost))
-  } by {
-    costs.lower_floor_after(goal, matrix, choice.test, set, lowest, min(lowest, cost))
-    costs.lower_floor_after(goal, matrix, choice.test, set, cost, min(lowest, cost))
-  }
 }
 
 // It's enough to try every choice, or else a free one.
@@ -56,10 +49,9 @@ proof fn choices_give_a_floor(
   claim costs.is_floor(goal, matrix, set, floor)
 
   if choices[0].cost == 0 {
-    prove is_choice(matrix, set, choices[0])
+    // This is why the search may skip the other choices.
     costs.free_test_is_best(goal, matrix, choices[0].test, set, floor)
   } else {
-    prove none_costs_less(goal, matrix, set, unsorted, floor)
     costs.useful_tests_give_a_floor(goal, matrix, set, floor)
   }
 }

@@ -4,9 +4,6 @@ part of sets
 
 pub proof fn splits_by_answers(matrix: Matrix, test: Int, set: [Group]) {
   claim splits(matrix, test, set) == (answers(matrix, test, set).size >= 2)
-
-  found = answers(matrix, test, set)
-  if found.size >= 2 { prove found[0] != found[1] }
 }
 
 pub proof fn alike_have_same_digits(matrix: Matrix, one: Int, other: Int, set: [Group]) {
@@ -18,12 +15,9 @@ pub proof fn alike_have_same_digits(matrix: Matrix, one: Int, other: Int, set: [
 
   if set.size == 0 { return }
   rest = set[..set.size - 1]
-  last = set[set.size - 1]
-  prove split_alike(matrix, one, other, rest)
   alike_have_same_digits(matrix, one, other, rest)
   digits_stay(matrix, one, set)
   digits_stay(matrix, other, set)
-  prove digit_of(matrix, one, set, last) == digit_of(matrix, other, set, last)
 }
 
 proof fn digits_stay(matrix: Matrix, test: Int, set: [Group]) {
@@ -106,8 +100,6 @@ pub proof fn parts_are_parts(matrix: Matrix, test: Int, set: [Group], parts: [[G
   } by {
     answer_leaves_a_part(matrix, test, set, group)
   }
-
-  prove every part in parts_of(matrix, test, set) { is_part(matrix, test, set, part) }
 }
 
 pub proof fn digits_tell_answers(matrix: Matrix, test: Int, set: [Group]) {
@@ -125,7 +117,6 @@ pub proof fn weights_are_in_order(matrix: Matrix, set: [Group]) {
   claim set_weight(matrix, set) <= matrix.weights.sum() < Int.max_value()
 
   set_is_lighter(matrix, set, matrix.weights.size)
-  unfold costs_fit(matrix.weights, matrix.columns)
 }
 
 proof fn set_is_lighter(matrix: Matrix, set: [Group], end: Int) {
@@ -154,12 +145,8 @@ pub proof fn useful_tests_are_in_order(matrix: Matrix, set: [Group]) {
   claim never_falls(useful_tests(matrix, set).map(test => price_of(matrix, test)))
 
   useful = useful_tests(matrix, set)
-  prove rules.is_ascending(useful) and every test in useful { 0 <= test < matrix.columns.size }
   prove every j in 0..useful.size {
     every i in 0..j { price_of(matrix, useful[i]) <= price_of(matrix, useful[j]) }
-  } by {
-    costs = matrix.columns.map(column => column.cost)
-    prove costs[useful[i]] <= costs[useful[j]]
   }
 }
 
@@ -236,11 +223,6 @@ pub proof fn is_the_set_for(matrix: Matrix, candidates: [Size], set: [Group]) {
     and is_in_order(set)
     and is_set_for(matrix, candidates, set)
   claim set == set_for(matrix, candidates)
-
-  other = set_for(matrix, candidates)
-  prove every group in set { other.has(group) }
-  prove every group in other { set.has(group) }
-  same_members_sorted(set, other, (a, b) => a < b)
 }
 
 pub proof fn set_for_is_a_set(matrix: Matrix, candidates: [Size]) {
@@ -248,7 +230,6 @@ pub proof fn set_for_is_a_set(matrix: Matrix, candidates: [Size]) {
   claim is_set(matrix, set_for(matrix, candidates))
 
   set = set_for(matrix, candidates)
-  prove set.has(group_of(matrix, candidates[0]))
   pigeonhole_in_range(set, group => Int(group), 0, matrix.weights.size)
 }
 
@@ -281,7 +262,6 @@ pub proof fn same_group_if_inseparable(
       test_has_a_column(matrix, problem, goal, name)
     }
   } else {
-    prove has_the_candidates(matrix, problem)
     prove is_a_test(matrix, problem, column_separating(matrix, one, other))
   }
 }
@@ -297,7 +277,6 @@ pub proof fn one_group_if_inseparable(
   claim (set_for(matrix, candidates).size > 1) == rules.any_test_splits(problem, candidates)
 
   set = set_for(matrix, candidates)
-  prove has_candidates(matrix, candidates)
   prove every a in candidates {
     every b in candidates {
       (group_of(matrix, a) == group_of(matrix, b)) == rules.are_inseparable(problem, a, b)

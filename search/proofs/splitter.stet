@@ -37,9 +37,6 @@ proof fn same_pattern_if_alike(
 
   if sets.split_alike(matrix, one, other, set) {
     sets.alike_have_same_digits(matrix, one, other, set)
-  } else {
-    sets.digits_tell_answers(matrix, one, set)
-    sets.digits_tell_answers(matrix, other, set)
   }
 }
 
