@@ -66,6 +66,7 @@ pub fn plan(problem: Problem, goal: Goal = :average, max_steps: Size = default_m
   claim result.total_weight
     == problem.possible.sum(candidate => rules.weight_of(problem, candidate))
 
+  // No other tree that identifies the candidates would do better.
   claim if result.is_optimal {
     match goal {
       :average => rules.none_is_cheaper(problem, :average, result.weighted_cost)

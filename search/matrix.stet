@@ -89,6 +89,7 @@ fn numbered_outcomes(problem: Problem, name: Text) -> List<u32> {
   outcomes
 }
 
+// Puts candidates that have the same outcomes in one row.
 fn lightest_first(problem: Problem, goal: Goal, numbered: [List<u32>]) -> List<Row> {
   proved require every outcomes in numbered { outcomes.size == problem.candidates.size }
   claim never panics

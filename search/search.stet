@@ -53,6 +53,7 @@ pub type Search {
 }
   claim @splitter.fits(@matrix) and sets.is_set(@matrix, @root)
   claim @width > 0
+  // No tree for a set costs less than its floor, and its test starts one that meets its best.
   claim every set, entry in @memo { has_floors(@goal, @matrix, @width, set, entry) }
   claim has_trees(@goal, @matrix, @memo)
 
@@ -71,39 +72,6 @@ pub fn Search.run(problem: Problem, goal: Goal, max_steps: Size) -> Search {
   }
 
   search
-}
-
-// The search was made for this problem, and has a tree for these of its candidates.
-pub spec fn Search.covers(self, problem: Problem, candidates: [Size]) -> Bool {
-  sets.stands_for(@matrix, problem, @goal)
-    and candidates.size > 0
-    and (every candidate in candidates { problem.possible.has(candidate) })
-    and best_of(@memo, sets.set_for(@matrix, candidates)) < unreachable
-}
-
-pub spec fn Search.has_a_tree(self) -> Bool { best_of(@memo, @root) < unreachable }
-
-pub spec fn Search.starts_from(self, problem: Problem) -> Bool {
-  @root == sets.set_for(@matrix, problem.possible)
-}
-
-// The root's floor has risen to what its best tree costs.
-pub spec fn Search.is_settled(self) -> Bool {
-  @root.size == 1 or (@memo.get(@root) is some(entry) and entry.floor >= entry.best)
-}
-
-// What one of the candidates pays in that tree.
-pub spec fn Search.price_for(self, candidates: [Size], candidate: Size) -> Int {
-  memo_price(@matrix, @memo, sets.set_for(@matrix, candidates), sets.group_of(@matrix, candidate))
-}
-
-// That tree can start with this test, and goes on with the search's trees for what it leaves.
-pub spec fn Search.asks(self, problem: Problem, candidates: [Size], test: Test) -> Bool {
-  rules.splits(test, candidates) and every candidate in candidates {
-    part = rules.giving(test, test.outcomes.get(candidate) else "", candidates)
-    @covers(problem, part)
-      and @price_for(candidates, candidate) == test.cost + @price_for(part, candidate)
-  }
 }
 
 // Names the test to ask when the search's own tree has narrowed things to these candidates.
@@ -404,4 +372,37 @@ fn Search.spend(edit self, steps: i128) {
   left = @steps_left else return
   if steps > left { fail OutOfSteps {} }
   @steps_left = Int(left - steps)
+}
+
+// The search was made for this problem, and has a tree for these of its candidates.
+pub spec fn Search.covers(self, problem: Problem, candidates: [Size]) -> Bool {
+  sets.stands_for(@matrix, problem, @goal)
+    and candidates.size > 0
+    and (every candidate in candidates { problem.possible.has(candidate) })
+    and best_of(@memo, sets.set_for(@matrix, candidates)) < unreachable
+}
+
+pub spec fn Search.has_a_tree(self) -> Bool { best_of(@memo, @root) < unreachable }
+
+pub spec fn Search.starts_from(self, problem: Problem) -> Bool {
+  @root == sets.set_for(@matrix, problem.possible)
+}
+
+// The root's floor has risen to what its best tree costs.
+pub spec fn Search.is_settled(self) -> Bool {
+  @root.size == 1 or (@memo.get(@root) is some(entry) and entry.floor >= entry.best)
+}
+
+// What one of the candidates pays in the search's tree for them.
+pub spec fn Search.price_for(self, candidates: [Size], candidate: Size) -> Int {
+  memo_price(@matrix, @memo, sets.set_for(@matrix, candidates), sets.group_of(@matrix, candidate))
+}
+
+// That tree can start with this test, and goes on with the search's trees for what it leaves.
+pub spec fn Search.asks(self, problem: Problem, candidates: [Size], test: Test) -> Bool {
+  rules.splits(test, candidates) and every candidate in candidates {
+    part = rules.giving(test, test.outcomes.get(candidate) else "", candidates)
+    @covers(problem, part)
+      and @price_for(candidates, candidate) == test.cost + @price_for(part, candidate)
+  }
 }
