@@ -17,6 +17,7 @@
    I've given.
 5. The cost that I'm told is what following the tree costs.
 6. If a plan is called optimal, no tree is cheaper.
+7. A problem that's accepted always gets a plan.
 
 ## Other rules
 - A candidate of weight 0 still gets its leaf. If all that are left weigh 0, they count as equally
@@ -30,5 +31,7 @@
 - A leaf's names are in the order in which the candidates were given, and a question's branches are
   in the order of the first candidate to give each outcome.
 - Of tests that split the candidates in the same way, the cheapest is asked, or else the first given.
+- A search that's cut short returns the best tree that it has found, so more steps never make a plan
+  worse at its goal.
 - If the search ends before its steps do, each branch is also the cheapest for its own candidates,
   even one that has no effect on the worst case.

@@ -48,7 +48,7 @@ demo/main.stet is a larger example, about a car that won't start.
 
 | Call | What it does |
 |-|-|
-| `Problem.new(candidates, tests)` | Weights and costs are whole numbers from 0, and default to 1. It fails with a `ProblemError` if there are no candidates, a name is repeated, a number is negative, a test has the wrong count of outcomes, or the total weight times the total cost doesn't fit in an Int. |
+| `Problem.new(candidates, tests)` | Weights and costs are whole numbers from 0, and default to 1. It fails with a `ProblemError` if there are no candidates, a name is repeated, a number is negative, a test has the wrong count of outcomes, or the total weight times the total cost reaches the largest Int. For that, a weight of 0 or a total cost of 0 counts as 1. |
 | `plan(problem, goal, max_steps)` | Returns a `Plan`. The goal is `:average`, which is the default, or `:worst_case`. |
 | `problem.record_answer(test, outcome)` | Rules out the candidates that disagree. It fails with `UnknownTest` or `ImpossibleAnswer`, and then changes nothing. |
 | `problem.mark_unavailable(test)` | Keeps later plans from asking for that test. It fails with `UnknownTest`. |
@@ -80,19 +80,46 @@ The greedy tree isn't limited by `max_steps`. Its time is candidates × tests ×
 
 ## What's proved
 
-For every plan that's returned, optimal or not:
+For every problem, goal and `max_steps`:
+- `plan` ends, and returns without a panic or an overflow, unless it runs out of stack or memory.
 - Answering truthfully for any remaining candidate leads to a leaf that contains it.
-- That leaf has exactly the remaining candidates that no available test separates from it, and
-  `inseparable` lists every such group of two or more, and nothing else.
-- The tree only asks for available tests, and each branch is an answer that some candidate would give.
+- That leaf has exactly the remaining candidates that no available test separates from it, in the
+  order given. `inseparable` lists every such group of two or more, and nothing else.
+- The tree never asks a question whose answer is already certain. It only asks for available tests,
+  and each branch is an answer that some remaining candidate would give.
 - `worst_cost`, `weighted_cost` and `total_weight` match what following the tree costs.
+- If a plan is called optimal, no tree of available tests that identifies the same candidates does
+  better at the goal. That covers the search's bounds, its memo and each test that it skips.
+
+And of a `Problem`:
+- `Problem.new` refuses just the inputs listed above, and keeps the candidates and tests of others.
 - Recording an answer keeps exactly the candidates that agree with it. Marking a test unavailable
   removes that test, and keeps the other tests and the answers.
+- None of those three calls panics.
 
-**Checked on every call:** the tree never asks a question whose answer is already certain. It's proved
-that no such tree is returned, but that rests on a check of each test that the search chooses, which
-would panic.
+**Where the proofs stop.** They don't say that any plan is called optimal, how good the other plans
+are, or how long a call takes. The recursion goes as deep as the longest path that's tried, and a
+tree 1,000 questions deep is tested. The proofs take the standard library's claims as given,
+including the few that it only assumes. No rule rests on a check at run time.
 
-**Only tested:** that a plan called optimal is the cheapest (against a search of every tree, for up
-to 18 candidates), that `plan` returns without a panic or an overflow, which inputs `Problem.new`
-refuses, that no group is listed twice, and the tree's text.
+**Only tested:**
+- Small problems are solved and called optimal, and then each branch is also the cheapest for its own
+  candidates. These are compared with a search of every tree.
+- A search stops when `max_steps` is spent, and its memo grows no faster than its steps. It's proved
+  that each charge counts against the limit, but not that the charges match the work.
+- More steps never make a plan worse, and a search that's cut short returns the best tree that it has
+  found. It's proved that the cost noted for a set never rises, which is less than that.
+- Weights don't affect a worst-case tree. It's proved that the search's table has none of them.
+- Which of several alike tests is asked, the order of the branches, and that no group is listed twice.
+- Which error a refused call gives, `average_cost()`, and the tree's text.
+
+The claims are on `plan` in questions.stet and in problem.stet, in the terms of rules.stet. To follow
+the proof that a plan is optimal, read these in search/:
+
+| File | What it shows |
+|-|-|
+| sets.stet, proofs/matrix.stet | The search's table of numbers is the same problem. |
+| proofs/splitter.stet | The search finds each way to split a set, by its cheapest test. |
+| codes.stet, proofs/bounds.stet | A bound is never above what any tree costs. |
+| costs.stet, proofs/costs.stet, proofs/search.stet | Nor is a floor that's worked out from others. |
+| proofs/memo.stet, proofs/optimal.stet | An optimal plan's tree costs no more than the root's floor. |
