@@ -99,7 +99,7 @@ And of a `Problem`:
 
 **Where the proofs stop.** They don't say that any plan is called optimal, how good the other plans
 are, or how long a call takes. The recursion goes as deep as the longest path that's tried, and a
-tree 1,000 questions deep is tested. The proofs take the standard library's claims as given,
+tree 999 questions deep is tested. The proofs take the standard library's claims as given,
 including the few that it only assumes. No rule rests on a check at run time.
 
 **Only tested:**
@@ -109,7 +109,7 @@ including the few that it only assumes. No rule rests on a check at run time.
   that each charge counts against the limit, but not that the charges match the work.
 - More steps never make a plan worse, and a search that's cut short returns the best tree that it has
   found. It's proved that the cost noted for a set never rises, which is less than that.
-- Weights don't affect a worst-case tree. It's proved that the search's table has none of them.
+- Weights don't affect a worst-case tree. It's proved that the search is given equal weights.
 - Which of several alike tests is asked, the order of the branches, and that no group is listed twice.
 - Which error a refused call gives, `average_cost()`, and the tree's text.
 
