@@ -98,18 +98,33 @@ fn try_every_test(
   if known.get(possible) is some(least) { return least }
   var costs = List<Int>()
   for test in sample.tests {
-    parts = possible.group_by(candidate => test.outcomes[candidate]).values()
+    parts = parts_of(test, possible)
     if parts.size < 2 { continue }
     below = parts.map(part => try_every_test(sample, goal, part, edit known))
-    costs.push(match goal {
-      :average => test.cost * possible.sum(candidate => weight_of(sample, candidate)) + below.sum()
-      :worst_case => test.cost + (below.max() else panic("there are parts"))
-    })
+    costs.push(cost_of_asking(sample, goal, test, possible, below))
   }
 
   least = costs.min() else 0  // If no test splits them, there's nothing to pay.
   known[possible] = least
   least
+}
+
+fn parts_of(test: Test, possible: [Int]) -> List<List<Int>> {
+  possible.group_by(candidate => test.outcomes[candidate]).values()
+}
+
+// `below` has what each branch costs.
+fn cost_of_asking(sample: Sample, goal: Goal, test: Test, possible: [Int], below: [Int]) -> Int {
+  match goal {
+    :average => test.cost * possible.sum(candidate => weight_of(sample, candidate)) + below.sum()
+    :worst_case => test.cost + (below.max() else panic("there are parts"))
+  }
+}
+
+// Tries every tree that starts with this test.
+pub fn least_cost_after(sample: Sample, goal: Goal, first: Test) -> Int {
+  below = parts_of(first, everyone(sample)).map(part => least_cost(sample, goal, part))
+  cost_of_asking(sample, goal, first, everyone(sample), below)
 }
 
 pub fn cost(plan: Plan, goal: Goal) -> Int {
@@ -119,17 +134,37 @@ pub fn cost(plan: Plan, goal: Goal) -> Int {
   }
 }
 
-pub fn expect_cheapest_branches(sample: Sample, goal: Goal, tree: Tree, possible: [Int]) {
-  :ask(question) = tree else return
-  paid = match goal {
+fn branch_cost(sample: Sample, goal: Goal, tree: Tree, possible: [Int]) -> Int {
+  match goal {
     :average => possible.sum(one => weight_of(sample, one) * cost_for(sample, tree, one))
     :worst_case => possible.map(one => cost_for(sample, tree, one)).max() else panic("it's sound")
   }
+}
 
-  expect paid == least_cost(sample, goal, possible)
+pub fn expect_cheapest_branches(sample: Sample, goal: Goal, tree: Tree, possible: [Int]) {
+  :ask(question) = tree else return
+  expect branch_cost(sample, goal, tree, possible) == least_cost(sample, goal, possible)
   outcomes = test_named(sample, question.test).outcomes
   for outcome, next in question.branches {
     expect_cheapest_branches(sample, goal, next, possible.filter(one => outcomes[one] == outcome))
+  }
+}
+
+// Checks each branch against each test that would leave nothing more to ask of its candidates.
+pub fn expect_no_one_test_is_cheaper(sample: Sample, goal: Goal, tree: Tree, possible: [Int]) {
+  :ask(question) = tree else return
+  groups = Set.of(possible.map(one => sample.tests.map(test => test.outcomes[one]))).size
+  paid = branch_cost(sample, goal, tree, possible)
+  for test in sample.tests {
+    if parts_of(test, possible).size == groups {
+      expect paid <= cost_of_asking(sample, goal, test, possible, [0])
+    }
+  }
+
+  outcomes = test_named(sample, question.test).outcomes
+  for outcome, next in question.branches {
+    part = possible.filter(one => outcomes[one] == outcome)
+    expect_no_one_test_is_cheaper(sample, goal, next, part)
   }
 }
 

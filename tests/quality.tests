@@ -1,6 +1,7 @@
 // How good a plan is when there aren't enough steps to find the cheapest.
 
 import questions { Goal, Test, plan }
+import random
 import ./model
 import ./samples { Sample, drawn }
 
@@ -26,4 +27,50 @@ test "cheap tests aren't worked through before a scan that tells nearly everythi
   sample.tests.push(Test { name: "last", outcomes: List.filled_by(60, at => "{at == 59}") })
   found = plan(sample.problem(), :worst_case, max_steps: 1_000_000)
   expect found.worst_cost == 61
+}
+
+// Too large to solve in a few steps. Its tests are cheap, and most candidates pass them.
+data Workshop { seed: u32, candidates: Int, tests: Int }
+  where 20 <= candidates <= 40 and 8 <= tests <= 20
+
+fn Workshop.sample(self) -> Sample {
+  var sample = drawn(@seed, @candidates, @tests, 2, 50, 4), rng = random.new(@seed)
+  for edit test in sample.tests {
+    test.cost += 1
+    for edit outcome in test.outcomes { outcome = "{rng.chance(0.15)}" }
+  }
+
+  sample
+}
+
+// It names every candidate, except that it can't tell this many pairs apart.
+fn scan(sample: Sample, cost: Int, blurred_pairs: Int) -> Test {
+  outcomes =
+    model.everyone(sample).map(at => "{if at < 2 * blurred_pairs { at - at % 2 } else { at }}")
+  Test { name: "scan", cost, outcomes }
+}
+
+test "no branch costs more than one test that would finish it, however few the steps" (
+  workshop: Workshop,
+  goal: Goal,
+  scan_cost: u8,
+  steps: u8,
+) {
+  var sample = workshop.sample()
+  sample.tests.push(scan(sample, scan_cost, 0))
+  found = plan(sample.problem(), goal, max_steps: each(0, Int(steps) * 200))
+  model.expect_no_one_test_is_cheaper(sample, goal, found.tree, model.everyone(sample))
+}
+
+test "a short search does as well as starting with a scan, however dear that is" (
+  workshop: Workshop,
+  goal: Goal,
+  scan_cost: u8,
+) {
+  set_time_limit(120s)
+  var sample = workshop.sample()
+  first = scan(sample, scan_cost, each(1, 8))
+  sample.tests.push(first)
+  found = plan(sample.problem(), goal, max_steps: 100_000)
+  expect model.cost(found, goal) <= model.least_cost_after(sample, goal, first)
 }
