@@ -33,5 +33,6 @@
 - Of tests that split the candidates in the same way, the cheapest is asked, or else the first given.
 - A search that's cut short returns the best tree that it has found, so more steps never make a plan
   worse at its goal.
+- However few the steps, no branch costs more at the goal than one test that would finish it.
 - If the search ends before its steps do, each branch is also the cheapest for its own candidates,
   even one that has no effect on the worst case.

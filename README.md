@@ -109,6 +109,7 @@ including the few that it only assumes. No rule rests on a check at run time.
   that each charge counts against the limit, but not that the charges match the work.
 - More steps never make a plan worse, and a search that's cut short returns the best tree that it has
   found. It's proved that the cost noted for a set never rises, which is less than that.
+- However few the steps, no branch costs more at the goal than one test that would finish it.
 - Weights don't affect a worst-case tree. It's proved that the search is given equal weights.
 - Which of several alike tests is asked, the order of the branches, and that no group is listed twice.
 - Which error a refused call gives, `average_cost()`, and the tree's text.

@@ -3,7 +3,7 @@
 //
 // It works in passes, so that it has a good tree whenever it has to stop. A pass only tries each
 // set's `width` most promising tests. The first has a width of 1, which makes the greedy tree, and
-// each of the others is twice as wide as the last.
+// each of the others is twice as wide as the last. See `put_in_order` and `count_to_try`.
 
 part proofs/search, proofs/memo, proofs/optimal
 
@@ -212,15 +212,11 @@ fn Search.solve(edit self, set: [Group], tests: [Size], limit: Int) -> Int {
     useful = choices.map(choice => choice.test)
     proof sets.useful_tests_are_enough(@matrix, useful, set)
 
-    // The current test goes first, since its branches may have improved. So another one only
-    // replaces it by beating what it costs now.
     spec unsorted = choices
-    choices.sort_by(choice => (entry.test != choice.test, choice.rank()))
-
+    put_in_order(edit choices, entry.test)
     prove choices.size > 0 and every choice in choices { is_choice(@matrix, set, choice) }
 
-    // Learning something for free can't make the rest cost more.
-    width = if choices[0].cost == 0 { 1 } else { @width }
+    width = @count_to_try(choices, set)
     var lowest = entry.best
     spec is_narrow = costs.is_narrow(@matrix, set, @width)
     spec var tried = 0
@@ -261,6 +257,33 @@ fn Search.solve(edit self, set: [Group], tests: [Size], limit: Int) -> Int {
 
   @save(id, entry)
   entry.pass_floor
+}
+
+// The current test goes first, since its branches may have improved. So another one only replaces
+// it by beating what it costs now. The rest go by rank, except that the one with the most parts
+// leads them. It may be too dear to rank well, and yet save every cheap test that would come first.
+fn put_in_order(edit choices: List<Choice>, current: Size?) {
+  proved require choices.size > 0
+  claim never panics
+  claim is_permutation(choices, old choices)
+
+  choices.sort_by(choice => (current != choice.test, choice.rank()))
+  most_parts = choices[1..].find_max_by(choice => choice.parts) else return
+  choice = choices.remove(1 + most_parts)
+  choices.insert(1, choice)
+}
+
+// How many of a set's choices this pass tries, once they're in order.
+fn Search.count_to_try(self, choices: [Choice], set: [Group]) -> Size {
+  proved require choices.size > 0
+  claim never panics
+  claim result >= @width or (result == 1 and choices[0].cost == 0)
+
+  // Learning something for free can't make the rest cost more.
+  if choices[0].cost == 0 { return 1 }
+
+  // A test that finishes the set leaves nothing to search, so even the greedy pass can afford it.
+  if choices.get(1)?.parts == set.size { max(@width, 2) } else { @width }
 }
 
 // Returns the set's position in the memo, which never changes.
