@@ -1,10 +1,26 @@
 // Times plans for problems of several shapes and sizes, and checks that each tree finds every
-// candidate. It exits with 1 if one doesn't, or if a problem that should be solved isn't.
+// candidate. It exits with 1 if one doesn't, if a problem that should be solved isn't, or if a plan
+// has become dearer.
 
-import questions { Candidate, Goal, Problem, Test, Tree, plan }
+import questions { Candidate, Goal, Plan, Problem, Test, Tree, plan }
 import random
 
-data Case { title: Text, problem: Problem, should_be_solved: Bool = false }
+// The costs are the most that a plan for each goal may have, and are what the search finds today.
+// Most of these problems are too large for anything to say what the least is.
+data Case {
+  title: Text,
+  problem: Problem,
+  average: F64,
+  worst: Int,
+  should_be_solved: Bool = false,
+}
+
+fn Case.is_cheap_enough(self, found: Plan, goal: Goal) -> Bool {
+  match goal {
+    :average => found.average_cost() <= @average
+    :worst_case => found.worst_cost <= @worst
+  }
+}
 
 // A few candidates are common and most are rare, as faults are.
 fn candidates(count: Size) -> List<Candidate> {
@@ -29,27 +45,52 @@ fn drawn(count: Size, tests: Size, normal: F64) -> Problem {
 
 fn cases() -> List<Case> {
   [
-    Case { title: "30 x 20, lopsided", problem: drawn(30, 20, 0.8), should_be_solved: true },
-    Case { title: "150 x 40, even", problem: drawn(150, 40, 0.25), should_be_solved: true },
-    Case { title: "150 x 40, lopsided", problem: drawn(150, 40, 0.8) },
-    Case { title: "20,000 x 200, even", problem: drawn(20_000, 200, 0.25) },
+    Case {
+      title: "30 x 20, lopsided",
+      problem: drawn(30, 20, 0.8),
+      average: 14.75,
+      worst: 36,
+      should_be_solved: true,
+    },
+    Case {
+      title: "150 x 40, even",
+      problem: drawn(150, 40, 0.25),
+      average: 4.07,
+      worst: 6,
+      should_be_solved: true,
+    },
+    Case { title: "150 x 40, lopsided", problem: drawn(150, 40, 0.8), average: 12.0, worst: 42 },
+    Case {
+      title: "20,000 x 200, even",
+      problem: drawn(20_000, 200, 0.25),
+      average: 6.83,
+      worst: 8,
+    },
     Case {
       title: "50,000 x 3, mostly inseparable",
       problem: drawn(50_000, 3, 0.8),
+      average: 14.0,
+      worst: 14,
       should_be_solved: true,
     },
     Case {
       title: "50,000 x 2, 25,000 outcomes",
       problem: with_tests(50_000, 2, (test, at) => "{if test == 0 { at / 2 } else { at % 2 }}"),
+      average: 9.0,
+      worst: 9,
       should_be_solved: true,
     },
     Case {
       title: "40 x 40, one at a time",
       problem: with_tests(40, 40, (test, at) => "{test == at}"),
+      average: 42.42,
+      worst: 210,
     },
     Case {
       title: "1,000 x 1,000, one at a time",
       problem: with_tests(1_000, 1_000, (test, at) => "{test == at}"),
+      average: 638.54,
+      worst: 5_490,
     },
   ]
 }
@@ -72,6 +113,7 @@ fn main() -> u8 {
       found = plan(case.problem, goal)
       took = Clock.monotonic() - start
       passed = (found.is_optimal or not case.should_be_solved)
+        and case.is_cheap_enough(found, goal)
         and case.problem.possible.all(candidate => finds(case.problem, found.tree, candidate))
       all_passed = all_passed and passed
 
