@@ -7,6 +7,10 @@ test "a problem keeps what it was given" {
   expect problem.candidates == pets() and problem.tests.values() == [barks()]
 }
 
+test "a weight or a cost that's left out is 1" {
+  expect Candidate { name: "cat" }.weight == 1 and Test { name: "barks", outcomes: [] }.cost == 1
+}
+
 test "bad input is refused, with the name that's at fault" {
   expect Problem.new([], []) fails :no_candidates
   expect Problem.new(pets() + pets(), []) fails :duplicate_candidate("cat")
@@ -28,4 +32,28 @@ test "numbers are refused only when a cost could overflow" {
   expect Problem.new(heavy, [barks(each(0, 1, Int.max_value()))]) fails :too_large
 }
 
-expect "{ProblemError.negative_cost("barks")}" == "the test \"barks\" has a negative cost"
+test "each error says what's wrong, and where" {
+  errors: List<ProblemError> = [
+    :no_candidates,
+    :duplicate_candidate("cat"),
+    :duplicate_test("barks"),
+    :negative_weight("cat"),
+    :negative_cost("barks"),
+    :wrong_outcome_count("barks"),
+    :too_large,
+  ]
+
+  expect errors.map(error => "{error}") == [
+    "there are no candidates",
+    `two candidates are named "cat"`,
+    `two tests are named "barks"`,
+    `the candidate "cat" has a negative weight`,
+    `the test "barks" has a negative cost`,
+    `the test "barks" needs one outcome for each candidate`,
+    "the total weight times the total cost is too large, so use coarser units",
+  ]
+
+  expect "{UnknownTest { test: "purrs" }}" == `no test is named "purrs"`
+  expect "{ImpossibleAnswer { test: "barks", outcome: "maybe" }}"
+    == `no remaining candidate gives "maybe" for "barks"`
+}
