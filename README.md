@@ -49,7 +49,7 @@ demo/main.stet is a larger example, about a car that won't start.
 | Call | What it does |
 |-|-|
 | `Problem.new(candidates, tests)` | Weights and costs are whole numbers from 0, and default to 1. It fails with a `ProblemError` if there are no candidates, a name is repeated, a number is negative, a test has the wrong count of outcomes, or the total weight times the total cost reaches the largest Int. For that, a weight of 0 or a total cost of 0 counts as 1. |
-| `plan(problem, goal, max_steps)` | Returns a `Plan`. The goal is `:average`, which is the default, or `:worst_case`. |
+| `plan(problem, goal, max_steps)` | Returns a `Plan`. The goal is `:average`, which is the default, or `:worst_case`. `max_steps` is a `Size`, from 0 to 2^56, so pass `1 << 56` for no limit and not `Int.max_value()`. |
 | `problem.record_answer(test, outcome)` | Rules out the candidates that disagree. It fails with `UnknownTest` or `ImpossibleAnswer`, and then changes nothing. |
 | `problem.mark_unavailable(test)` | Keeps later plans from asking for that test. It fails with `UnknownTest`. |
 
@@ -78,6 +78,9 @@ candidates pass, are the hard ones.
 
 The greedy tree isn't limited by `max_steps`. Its time is candidates × tests × the tree's depth.
 
+A branch whose candidates all weigh 0 adds nothing to the average, so even an optimal plan for the
+average may leave it dear. If your answers lead there, plan again, and they count as equally likely.
+
 ## What's proved
 
 For every problem, goal and `max_steps`:
@@ -99,20 +102,25 @@ And of a `Problem`:
 
 **Where the proofs stop.** They don't say that any plan is called optimal, how good the other plans
 are, or how long a call takes. The recursion goes as deep as the longest path that's tried, and a
-tree 999 questions deep is tested. The proofs take the standard library's claims as given,
-including the few that it only assumes. No rule rests on a check at run time.
+tree 999 questions deep is tested natively. A browser's stack may only hold some hundreds. The proofs
+take the standard library's claims as given, including the few that it only assumes. No rule rests on
+a check at run time.
 
 **Only tested:**
-- Small problems are solved and called optimal, and then each branch is also the cheapest for its own
-  candidates. These are compared with a search of every tree.
+- With the default steps, small problems are solved and called optimal, and each branch also costs
+  the least at the goal for its own candidates, by the whole plan's weights. These are compared with
+  a search of every tree.
+- The greedy tree heeds weights and how much a test tells, a short search tries a dear test with many
+  outcomes, and the large problems' plans cost no more than they do today.
 - A search stops when `max_steps` is spent, and its memo grows no faster than its steps. It's proved
   that each charge counts against the limit, but not that the charges match the work.
 - More steps never make a plan worse, and a search that's cut short returns the best tree that it has
   found. It's proved that the cost noted for a set never rises, which is less than that.
-- However few the steps, no branch costs more at the goal than one test that would finish it.
+- However few the steps, no branch costs more at the goal than one test that would finish it, by the
+  whole plan's weights.
 - Weights don't affect a worst-case tree. It's proved that the search is given equal weights.
 - Which of several alike tests is asked, the order of the branches, and that no group is listed twice.
-- Which error a refused call gives, `average_cost()`, and the tree's text.
+- Which error a refused call gives, `average_cost()`, and the text of errors and trees.
 
 The claims are on `plan` in questions.stet and in problem.stet, in the terms of rules.stet. To follow
 the proof that a plan is optimal, read these in search/:

@@ -1,6 +1,6 @@
 // How good a plan is when there aren't enough steps to find the cheapest.
 
-import questions { Goal, Test, plan }
+import questions { Candidate, Goal, Test, plan }
 import random
 import ./model
 import ./samples { Sample, drawn, written }
@@ -48,6 +48,21 @@ test "cheap tests aren't worked through before a scan that tells nearly everythi
   sample.tests.push(Test { name: "last", outcomes: List.filled_by(60, at => "{at == 59}") })
   found = plan(sample.problem(), :worst_case, max_steps: 1_000_000)
   expect found.worst_cost == 61
+}
+
+// Their branch adds nothing to the first plan's average, so that plan doesn't improve it.
+test "once only candidates of weight 0 are left, a new plan is made cheap for them" {
+  var sample = pairs_and_a_scan()
+  sample.candidates.push(Candidate { name: "usual", weight: 1 })
+  for edit test in sample.tests { test.outcomes.push("false") }
+  outcomes = sample.candidates.map(candidate => "{candidate.name == "usual"}")
+  sample.tests.push(Test { name: "usual?", outcomes })
+
+  var problem = sample.problem()
+  first = plan(problem, :average, max_steps: 100_000)
+  expect first.is_optimal and first.average_cost() == 1.0
+  problem.record_answer("usual?", "false")
+  expect plan(problem, :average, max_steps: 100_000).worst_cost == 60
 }
 
 // Too large to solve in a few steps. Its tests are cheap, and most candidates pass them.

@@ -97,7 +97,8 @@ test "more steps never make a plan worse, and enough of them make it optimal" {
   expect not plans[0].is_optimal and plans[12].is_optimal
 }
 
-// So someone who's partway through a plan gains nothing by asking for a new one.
+// So someone who's partway through a plan gains nothing by asking for a new one, unless the goal is
+// the average and all who are left weigh 0.
 test "each branch is the cheapest for its own candidates" (shape: Shape, goal: Goal) {
   sample = shape.sample()
   model.expect_cheapest_branches(
