@@ -8,6 +8,9 @@ pub data Candidate { name: Text, weight: Int = 1 }
 // A test has one outcome for each candidate, in the order of the candidates.
 pub data Test { name: Text, cost: Int = 1, outcomes: List<Text> }
 
+// The same, with a list of the outcomes that each candidate could give. They're equally likely.
+pub data UncertainTest { name: Text, cost: Int = 1, outcomes: List<List<Text>> }
+
 pub type ProblemError =
   | no_candidates
   | duplicate_candidate(Text)
@@ -31,6 +34,31 @@ ProblemError is Shown {
   }
 }
 
+// A tree may need a leaf for each way in which each candidate could answer all of the tests.
+pub const max_ways = 1_000_000
+
+// With longer lists, a problem of 8 candidates and 8 tests might not be solved in the default
+// steps.
+pub const max_list_size = 32
+
+// The names are a test's, and then a candidate's.
+pub type ListError = empty(Text, Text) | repeated(Text, Text) | too_long(Text, Text) | too_many_ways
+
+ListError is Shown {
+  fn text(self) -> Text {
+    match self {
+      :empty(test, name) => "the test \"{test}\" lists no outcome for \"{name}\""
+      :repeated(test, name) => "the test \"{test}\" lists an outcome twice for \"{name}\""
+      :too_long(test, name) => {
+        "the test \"{test}\" lists more than {max_list_size} outcomes for \"{name}\""
+      }
+      :too_many_ways => {
+        "the problem is too large, with over {max_ways.with_commas()} ways to answer its tests"
+      }
+    }
+  }
+}
+
 pub data UnknownTest { test: Text }
 
 UnknownTest is Shown {
@@ -50,10 +78,15 @@ pub type Problem {
   pub readonly candidates: List<Candidate>,
   // The positions of the candidates that agree with every answer so far, in order.
   pub readonly possible: List<Size>,
-  // The tests that can be run, by name.
+  // The tests that can be run, by name. These only have the first outcome of each list.
   pub readonly tests: Map<Text, Test>,
   // These are kept because an answer may be recorded after its test has become unavailable.
   unavailable: Map<Text, Test>,
+  // Each candidate's whole list, for the tests that were given a list of two outcomes or more. Once
+  // one of those is answered, it can only give that answer.
+  pub readonly lists: Map<Text, List<List<Text>>>,
+  // What each of a candidate's ways of answering counts for, in units that keep all of them whole.
+  pub readonly way_shares: List<Int>,
 }
   claim @possible.size > 0 and every candidate in @possible { candidate < @candidates.size }
   claim every _, test in @tests { test.outcomes.size == @candidates.size }
@@ -62,7 +95,9 @@ pub type Problem {
   claim rules.is_ascending(@possible)
   claim rules.are_candidates(@candidates)
   claim every _, test in @tests { test.cost >= 0 }
-  claim rules.costs_fit(@candidates, @tests.values())
+  claim every _, lists in @lists { rules.are_lists(lists, @candidates.size) }
+  claim @way_shares.size == @candidates.size and every share in @way_shares { share >= 1 }
+  claim rules.shares_fit(@candidates, @way_shares, @lists, @tests.values())
 
 pub fn Problem.new(take candidates: List<Candidate>, take tests: List<Test>) -> Problem
     fails ProblemError {
@@ -75,6 +110,9 @@ pub fn Problem.new(take candidates: List<Candidate>, take tests: List<Test>) -> 
   }
 
   claim if succeeds { result.tests.size == (old tests).size }
+  claim if succeeds {
+    result.lists.size == 0 and every share in result.way_shares { share == 1 }
+  }
 
   check_candidates(candidates)
   var tests_by_name = Map<Text, Test>()
@@ -88,28 +126,74 @@ pub fn Problem.new(take candidates: List<Candidate>, take tests: List<Test>) -> 
     tests_by_name[test.name] = test
   }
 
-  if not costs_fit(candidates, tests_by_name) { fail ProblemError.too_large }
+  if not costs_fit(candidates, tests_by_name, 1) { fail ProblemError.too_large }
   possible = List<Size>.filled_by(candidates.size, candidate => candidate)
-  Problem { candidates, possible, tests: tests_by_name, unavailable: Map() }
+  way_shares = List.filled(candidates.size, 1)
+  Problem {
+    candidates,
+    possible,
+    tests: tests_by_name,
+    unavailable: Map(),
+    lists: Map(),
+    way_shares,
+  }
 }
 
-// Rules out the candidates that would have given another outcome. Later plans start from here.
-pub fn Problem.record_answer(edit self, test: Str, outcome: Str)
-    fails UnknownTest | ImpossibleAnswer {
-  spec outcomes = (old self).outcomes_of(test)
-
-  claim never panics
-  claim fails == not (old @possible).any(candidate => outcomes.get(candidate) == outcome)
-  claim if succeeds {
-    @possible == (old @possible).filter(candidate => outcomes.get(candidate) == outcome)
+// The same as `new`, for tests that may go either way for a candidate.
+pub fn Problem.uncertain(take candidates: List<Candidate>, tests: [UncertainTest]) -> Problem
+    fails ProblemError | ListError {
+  sure = Problem.new(candidates, tests.map(test => first_outcomes(test)))
+  var lists = Map<Text, List<List<Text>>>()
+  for test in tests {
+    check_lists(test, sure.candidates)
+    if test.outcomes.any(list => list.size > 1) { lists[test.name] = test.outcomes }
   }
 
-  claim identical(self, if fails { old self } else { Problem { ..old self, possible: @possible } })
+  if lists.is_empty() { return sure }
+  ways = count_ways(lists, sure.candidates.size)
+  scale = least_common_multiple(ways) else fail ProblemError.too_large
+  if not costs_fit(sure.candidates, sure.tests, scale) { fail ProblemError.too_large }
+  Problem { ..sure, lists, way_shares: ways.map(count => scale / count) }
+}
+
+// Rules out the candidates that couldn't have given this outcome. Later plans start from here.
+pub fn Problem.record_answer(edit self, test: Str, outcome: Str)
+    fails UnknownTest | ImpossibleAnswer {
+  spec agreeing = (old @possible).filter(one => (old self).listed(test, one).has(outcome))
+
+  claim never panics
+  claim fails == (agreeing.size == 0)
+  claim if succeeds { @possible == agreeing }
+  claim if succeeds {
+    every candidate in @possible {
+      @listed(test, candidate) == [outcome]
+        and rules.share_of(old self, candidate)
+          == (old self).listed(test, candidate).size * rules.share_of(self, candidate)
+    }
+  }
+
+  claim every other: Text {
+    other == test or @lists.get(other) == (old @lists).get(other)
+  }
+
+  claim @lists.size == (old @lists).size
+  claim identical(
+    self,
+    if fails { old self } else { Problem { ..old self, possible: @possible, lists: @lists } },
+  )
 
   answered = @tests.get(test) else @unavailable.get(test) else fail UnknownTest { test }
-  possible = @possible.filter(candidate => answered.outcomes[candidate] == outcome)
+  possible = if @lists.get(test) is some(lists) {
+    @possible.filter(candidate => lists[candidate].has(outcome))
+  } else {
+    @possible.filter(candidate => answered.outcomes[candidate] == outcome)
+  }
+
   if possible.is_empty() { fail ImpossibleAnswer { test, outcome } }
   @possible = possible
+
+  // It won't go the other way in this job, so each candidate loses the ways in which it would have.
+  if @lists.has(test) { @lists[test] = List.filled(@candidates.size, [outcome]) }
 }
 
 // Keeps later plans from asking for a test. Answers that were recorded still count.
@@ -127,6 +211,7 @@ pub fn Problem.mark_unavailable(edit self, test: Str) fails UnknownTest {
   }
 
   claim @possible == old @possible and @candidates == old @candidates
+  claim identical(@lists, old @lists) and @way_shares == old @way_shares
 
   if @unavailable.has(test) { return }
   @unavailable[test] = @tests.get(test) else fail UnknownTest { test }
@@ -140,7 +225,23 @@ internal fn Problem.weights(self) -> List<Int> {
   claim every candidate in @possible { result[candidate] == rules.weight_of(self, candidate) }
 
   all_zero = @possible.all(candidate => @candidates[candidate].weight == 0)
-  @candidates.map(candidate => if all_zero { 1 } else { candidate.weight })
+  List.filled_by(@candidates.size, at => {
+    @share_of(at) * if all_zero { 1 } else { @candidates[at].weight }
+  })
+}
+
+// What a candidate's weight is multiplied by. It's 1 if there are only sure outcomes.
+internal fn Problem.share_of(self, candidate: Size) -> Int {
+  var share = @way_shares[candidate]
+  for _, lists in @lists { share *= lists[candidate].size }
+  share
+}
+
+// What a candidate could give, whether or not the test is available.
+spec fn Problem.listed(self, name: Str, candidate: Int) -> [Text] {
+  outcome = @outcomes_of(name).get(candidate) else return []
+  lists = @lists.get(name) else return [outcome]
+  lists.get(candidate) else []
 }
 
 // It's empty if there's no such test.
@@ -160,12 +261,58 @@ fn check_candidates(candidates: [Candidate]) {
   }
 }
 
+// An empty list is refused later, by `check_lists`.
+fn first_outcomes(test: UncertainTest) -> Test {
+  Test {
+    name: test.name,
+    cost: test.cost,
+    outcomes: test.outcomes.map(list => list.first() else ""),
+  }
+}
+
+fn check_lists(test: UncertainTest, candidates: [Candidate]) {
+  for at, list in test.outcomes {
+    name = candidates[at].name
+    if list.is_empty() { fail ListError.empty(test.name, name) }
+    if list.size > 1 and Set.of(list).size < list.size { fail ListError.repeated(test.name, name) }
+    if list.size > max_list_size { fail ListError.too_long(test.name, name) }
+  }
+}
+
+// How many ways each candidate has of answering all of the tests.
+fn count_ways(lists: Map<Text, List<List<Text>>>, candidates: Size) -> List<Int> {
+  var counts = List<Int>(), total = 0
+  for candidate in 0..candidates {
+    var ways = 1
+    for _, of_test in lists {
+      ways = ways.checked_mul(of_test[candidate].size) else fail ListError.too_many_ways
+    }
+
+    if ways > max_ways - total { fail ListError.too_many_ways }
+    total += ways
+    counts.push(ways)
+  }
+
+  counts
+}
+
+// It's none if it doesn't fit in an Int.
+fn least_common_multiple(numbers: [Int]) -> Int? {
+  var multiple = 1
+  for number in numbers {
+    multiple = try multiple.checked_mul(number / multiple.gcd(number))
+  }
+
+  multiple
+}
+
 // No tree costs more than running every test on every candidate. If that's below the largest Int,
 // no sum of weights or costs can overflow. A 0 counts as 1, so that neither total hides the other.
-fn costs_fit(candidates: [Candidate], tests: Map<Text, Test>) -> Bool {
-  claim result == rules.costs_fit(candidates, tests.values())
+fn costs_fit(candidates: [Candidate], tests: Map<Text, Test>, scale: Int) -> Bool {
+  claim result == rules.costs_fit(candidates, tests.values(), scale)
 
   total_weight = candidates.sum(candidate => i128(max(candidate.weight, 1)))
   total_cost = tests.map((_, test) => i128(test.cost)).sum()
-  total_weight.checked_mul(max(total_cost, 1)) is some(most) and most < Int.max_value()
+  scaled = total_weight.checked_mul(scale) else return false
+  scaled.checked_mul(max(total_cost, 1)) is some(most) and most < Int.max_value()
 }

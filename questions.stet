@@ -8,6 +8,10 @@ import ./search/goal as goals
 import ./search/search { Search }
 import ./tree as trees
 
+pub type ListError = problems.ListError
+
+pub type UncertainTest = problems.UncertainTest
+
 pub type Candidate = problems.Candidate
 pub type Test = problems.Test
 pub type Problem = problems.Problem

@@ -5,6 +5,7 @@ part proofs/rules
 
 import ./problem { Candidate, Problem, Test }
 import ./search/goal { Goal }
+import ./search/proofs/lists { product }
 import ./tree { Question, Tree }
 
 // The names in the leaf that truthful answers lead to. It's empty if they don't lead to a leaf.
@@ -98,9 +99,37 @@ pub spec fn cost_for(problem: Problem, tree: Tree, candidate: Int) -> Int {
   test.cost + cost_for(problem, next, candidate)
 }
 
-pub spec fn weight_of(problem: Problem, candidate: Int) -> Int {
+pub spec fn list_size(lists: Map<Text, List<List<Text>>>, name: Text, candidate: Int) -> Int {
+  claim result >= 1
+
+  of_test = lists.get(name) else return 1
+  max(of_test.get(candidate)?.size else 1, 1)
+}
+
+// How many ways a candidate has of answering the tests that haven't been asked.
+pub spec fn ways(lists: Map<Text, List<List<Text>>>, asked: [Text], candidate: Int) -> Int {
+  opaque
+
+  claim result >= 1
+
+  product(range_list(0, lists.size), at => {
+    name = lists.key_at(at)
+    if asked.has(name) { 1 } else { list_size(lists, name, candidate) }
+  })
+}
+
+// All candidates start with the same share, and a recorded answer divides it by their list's size.
+pub spec fn share_of(problem: Problem, candidate: Int) -> Int {
+  (problem.way_shares.get(candidate) else 1) * ways(problem.lists, [], candidate)
+}
+
+pub spec fn given_weight(problem: Problem, candidate: Int) -> Int {
   if every other in problem.possible { problem.candidates[other].weight == 0 } { return 1 }
   problem.candidates.get(candidate)?.weight else 0
+}
+
+pub spec fn weight_of(problem: Problem, candidate: Int) -> Int {
+  given_weight(problem, candidate) * share_of(problem, candidate)
 }
 
 // No tree that identifies the candidates does better at the goal. For the average, this is the
@@ -132,14 +161,34 @@ pub spec fn are_candidates(candidates: [Candidate]) -> Bool {
     and every candidate in candidates { candidate.weight >= 0 }
 }
 
-// The most that any plan's weights add up to, since a weight of 0 may count as 1.
+// There's a list for each candidate, and none is empty or repeats an outcome.
+pub spec fn are_lists(lists: [List<Text>], candidates: Int) -> Bool {
+  lists.size == candidates
+    and every list in lists { list.size > 0 and list.all_distinct(outcome => outcome) }
+}
+
+// The most that the given weights add up to, since a weight of 0 may count as 1.
 pub spec fn most_weight(candidates: [Candidate]) -> Int {
   candidates.sum(candidate => max(candidate.weight, 1))
 }
 
 // Running every test on every candidate costs less than the largest Int.
-pub spec fn costs_fit(candidates: [Candidate], tests: [Test]) -> Bool {
-  most_weight(candidates) * max(tests.sum(test => test.cost), 1) < Int.max_value()
+pub spec fn costs_fit(candidates: [Candidate], tests: [Test], scale: Int) -> Bool {
+  most_weight(candidates) * scale * max(tests.sum(test => test.cost), 1) < Int.max_value()
+}
+
+// The same, for the shares that the candidates have now.
+pub spec fn shares_fit(
+  candidates: [Candidate],
+  way_shares: [Int],
+  lists: Map<Text, List<List<Text>>>,
+  tests: [Test],
+) -> Bool {
+  most = range_list(0, candidates.size).sum(at => {
+    max(candidates.get(at)?.weight else 0, 1) * ((way_shares.get(at) else 1) * ways(lists, [], at))
+  })
+
+  most * max(tests.sum(test => test.cost), 1) < Int.max_value()
 }
 
 // The input that `Problem.new` accepts.
@@ -147,7 +196,7 @@ pub spec fn is_a_problem(candidates: [Candidate], tests: [Test]) -> Bool {
   are_candidates(candidates)
     and tests.all_distinct(test => test.name)
     and (every test in tests { test.cost >= 0 and test.outcomes.size == candidates.size })
-    and costs_fit(candidates, tests)
+    and costs_fit(candidates, tests, 1)
 }
 
 pub spec fn any_test_splits(problem: Problem, possible: [Size]) -> Bool {

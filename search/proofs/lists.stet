@@ -1,5 +1,13 @@
 // Facts about lists that have nothing to do with the search.
 
+// A factor below 1 counts as 1.
+pub spec fn product<T: Exact>(items: [T], f: fn(T) -> Int) -> Int {
+  claim result >= 1
+
+  last = items.last() else return 1
+  product(items[..items.size - 1], f) * max(f(last), 1)
+}
+
 // A sum can be added up one key at a time.
 pub proof fn sum_by_key<T: Exact, K: Exact>(
   items: [T],
