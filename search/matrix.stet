@@ -1,5 +1,5 @@
-// A problem as numbers, which is the form that the search reads. Candidates that no test separates
-// become one group, so the search can split every set of two or more groups.
+// A problem as numbers, which is the form that the search reads. Candidates that could give the
+// same outcomes to every test become one group.
 
 part proofs/matrix
 
@@ -13,14 +13,22 @@ import ./sets
 // one spelling and its weights are already sorted.
 pub type Group = u32
 
-// A test, with its outcomes numbered from 0 and listed by group.
-pub data Column { name: Text, cost: Int, outcomes: List<u32> }
+// A place in a tree: the groups that are left, and the tests asked on the way, in ascending order.
+// A test that's sure for all of those groups is left out. It can't split them again and hasn't
+// changed their weights, so more paths lead to the same node.
+pub data Node { groups: List<Group>, asked: List<Size> }
+
+// A test, with its outcomes numbered from 0 and listed by group. A list of outcomes has one number,
+// whatever its order. `lists` has each group's list, and is empty if the test was given no lists.
+pub data Column { name: Text, cost: Int, outcomes: List<u32>, lists: List<List<Text>> }
 
 pub type Matrix {
   pub readonly weights: List<Int>,
   // The cheapest come first.
   pub readonly columns: List<Column>,
   pub readonly group_of: Map<Size, Group>,
+  // Whether a group has just one outcome for every test.
+  pub readonly is_sure: List<Bool>,
 }
   claim 0 < @weights.size <= u32.max_value()
   claim sets.never_falls(@weights) and every weight in @weights { weight >= 0 }
@@ -49,7 +57,7 @@ pub fn Matrix.new(problem: Problem, goal: Goal) -> Matrix {
   proof columns_are_separated(problem, goal, numbered, rows, columns)
   proof outcomes_are_small(problem, goal, tests, numbered, rows, columns)
   proof costs_still_fit(problem, goal, tests, numbered, rows, columns)
-  matrix = Matrix { weights, columns, group_of }
+  matrix = Matrix { weights, columns, group_of, is_sure: sure_groups(columns, rows.size) }
   proof is_the_same_problem(problem, goal, tests, numbered, rows, matrix)
   matrix
 }
@@ -71,19 +79,24 @@ fn numbered_outcomes(problem: Problem, name: Text) -> List<u32> {
   claim never panics
   claim is_numbering(problem, problem.tests[name], result)
 
-  test = problem.tests[name]
-  var numbers = Map<Str, u32>(), outcomes = List.filled(problem.candidates.size, u32(0))
+  if problem.lists.get(name) is some(lists) {
+    return number_entries(problem, lists.map(list => list.sorted()))
+  }
+
+  number_entries(problem, problem.tests[name].outcomes)
+}
+
+fn number_entries<Entry: Key + Copy>(problem: Problem, entries: [Entry]) -> List<u32> {
+  var numbers = Map<Entry, u32>(), outcomes = List.filled(problem.candidates.size, u32(0))
   for at, candidate in problem.possible {
     invariant every i in 0..numbers.size { numbers.value_at(i) == i }
-    invariant every done in problem.possible[..at] {
-      numbers.get(test.outcomes[done]) == outcomes[done]
-    }
+    invariant every done in problem.possible[..at] { numbers.get(entries[done]) == outcomes[done] }
 
     invariant every number in 0..numbers.size {
       any done in problem.possible[..at] { outcomes[done] == number }
     }
 
-    outcomes[candidate] = numbers.get_or_insert(test.outcomes[candidate], u32(numbers.size))
+    outcomes[candidate] = numbers.get_or_insert(entries[candidate], u32(numbers.size))
   }
 
   outcomes
@@ -113,7 +126,7 @@ fn lightest_first(problem: Problem, goal: Goal, numbered: [List<u32>]) -> List<R
     }
 
     prove candidates.sum(one => weights[one]) == total_weight(problem, candidates)
-    weight = group_weight(goal, weights, candidates)
+    weight = group_weight(problem, goal, weights, candidates)
     rows.push(Row { outcomes: alike.key_at(at), candidates, weight })
   }
 
@@ -130,7 +143,8 @@ fn row_for(numbered: [List<u32>], candidate: Size) -> List<u32> {
   numbered.map(outcomes => outcomes[candidate])
 }
 
-fn group_weight(goal: Goal, weights: [Int], candidates: [Size]) -> Int {
+// The worst case ignores the given weights, but its own still have to be shared among outcomes.
+fn group_weight(problem: Problem, goal: Goal, weights: [Int], candidates: [Size]) -> Int {
   proved require every candidate in candidates {
     candidate < weights.size and weights[candidate] >= 0
   }
@@ -141,7 +155,7 @@ fn group_weight(goal: Goal, weights: [Int], candidates: [Size]) -> Int {
 
   match goal {
     :average => candidates.sum(candidate => weights[candidate])
-    :worst_case => 1
+    :worst_case => problem.share_of(candidates[0])
   }
 }
 
@@ -173,10 +187,22 @@ fn columns_of(problem: Problem, tests: [Text], rows: [Row]) -> List<Column> {
   var columns = List<Column>()
   for at, name in tests {
     outcomes = rows.map(row => row.outcomes[at])
-    columns.push(Column { name, cost: problem.tests[name].cost, outcomes })
+    lists = problem.lists.get(name).map(all => rows.map(row => all[row.candidates[0]])) else []
+    columns.push(Column { name, cost: problem.tests[name].cost, outcomes, lists })
   }
 
   columns
+}
+
+fn sure_groups(columns: [Column], groups: Size) -> List<Bool> {
+  var is_sure = List.filled(groups, true)
+  for column in columns {
+    for group, list in column.lists {
+      if list.size > 1 { is_sure[group] = false }
+    }
+  }
+
+  is_sure
 }
 
 pub fn Matrix.all_tests(self) -> List<Size> {
@@ -210,4 +236,42 @@ pub fn Matrix.weight_of(self, set: [Group]) -> Int {
   }
 
   total
+}
+
+// Whether each of these groups has just one outcome for the test.
+pub fn Matrix.is_sure_for(self, test: Size, set: [Group]) -> Bool {
+  lists = @columns[test].lists
+  lists.is_empty() or set.all(group => lists[group].size == 1)
+}
+
+// Where asking a test leads, if its answer leaves these of the node's groups.
+pub fn Matrix.after(self, node: Node, test: Size, take groups: List<Group>) -> Node {
+  var asked = node.asked.filter(earlier => not @is_sure_for(earlier, groups))
+  if not @is_sure_for(test, groups) {
+    asked.push(test)
+    asked.sort()
+  }
+
+  Node { groups, asked }
+}
+
+// Whether no test that's left could rule out one of the groups.
+pub fn Matrix.is_leaf(self, node: Node) -> Bool {
+  // Some test has different outcomes for any two groups.
+  if node.groups.size == 1 or node.asked.is_empty() { return node.groups.size == 1 }
+  for test, column in @columns {
+    first = column.outcomes[node.groups[0]]
+    if node.groups.any(group => column.outcomes[group] != first) and not node.asked.has(test) {
+      return false
+    }
+  }
+
+  true
+}
+
+// The part of a group's weight that gets to a node.
+pub fn Matrix.weight_at(self, node: Node, group: Group) -> Int {
+  var weight = @weights[group]
+  for test in node.asked { weight /= @columns[test].lists[group].size }
+  weight
 }
