@@ -79,9 +79,8 @@ pub fn plan(problem: Problem, goal: Goal = :average, max_steps: Size = default_m
   }
 
   search = Search.run(problem, goal, max_steps)
-  tree = trees.grow(problem, problem.possible, search)
+  tree = trees.grow(problem, problem.possible, search.root, search)
   proof rules.leaves_are_groups(problem, tree, problem.possible)
-  proof search.prices_fit(problem, problem.possible)
   inseparable = trees.shared_leaves(tree)
 
   weights = problem.weights()

@@ -8,6 +8,14 @@ import ./search/goal { Goal }
 import ./search/proofs/lists { product }
 import ./tree { Question, Tree }
 
+// The outcomes that an available test could have for a candidate.
+pub spec fn could_give(problem: Problem, name: Text, candidate: Int) -> [Text] {
+  test = problem.tests.get(name) else return []
+  outcome = test.outcomes.get(candidate) else return []
+  lists = problem.lists.get(name) else return [outcome]
+  lists.get(candidate) else []
+}
+
 // The names in the leaf that truthful answers lead to. It's empty if they don't lead to a leaf.
 pub spec fn leaf_for(problem: Problem, tree: Tree, candidate: Int) -> [Text] {
   match tree {

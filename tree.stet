@@ -2,6 +2,7 @@
 
 import ./problem { Problem, Test }
 import ./rules
+import ./search/matrix { Node }
 import ./search/search { Search }
 
 // A leaf has the names of the candidates that are left, in the order in which they were given.
@@ -10,69 +11,35 @@ pub type Tree = leaf(List<Text>) | ask(Question)
 // There's a branch for each outcome that the test can still have, and for no other.
 pub data Question { test: Text, branches: Map<Text, Tree> }
 
-// Builds the search's tree for the candidates at the positions in `possible`.
-pub fn grow(problem: Problem, possible: [Size], search: Search) -> Tree {
-  proved require search.covers(problem, possible)
+// Builds the search's tree for the candidates at the positions in `possible`, who are at `node`.
+pub fn grow(problem: Problem, possible: [Size], node: Node, search: Search) -> Tree {
+  proved require search.covers(problem, node)
   claim never panics except ["deep recursion"]
-  claim every candidate in possible {
-    rules.cost_for(problem, result, candidate) == search.price_for(possible, candidate)
-  }
-
   claim rules.is_sound(problem, result, possible)
   claim terminates
-  decreases possible.size
 
-  prove every candidate in possible { candidate < problem.candidates.size }
-  if not problem.tests.any((_, test) => splits(test, possible)) {
-    names = possible.map(candidate => problem.candidates[candidate].name)
-    proof rules.leaf_is_sound(problem, names, possible)
-    proof search.leaves_are_free(problem, possible)
-    return :leaf(names)
-  }
+  name = search.test_for(node)
+    else return :leaf(possible.map(candidate => problem.candidates[candidate].name))
 
-  name = search.test_for(problem, possible)
-  test = problem.tests[name]
-  parts = partition(test, possible)
   var branches = Map<Text, Tree>()
-  for outcome, part in parts {
-    invariant every done, _ in parts { _rest.has(done) or branches.has(done) }
-    invariant every done, next in branches {
-      parts.has(done) and rules.is_sound(problem, next, rules.giving(test, done, possible))
-    }
-
-    invariant every done, next in branches {
-      given = rules.giving(test, done, possible)
-      every candidate in given {
-        rules.cost_for(problem, next, candidate) == search.price_for(given, candidate)
-      }
-    }
-
-    prove test.outcomes[part[0]] == outcome and possible.has(part[0])
-    prove search.covers(problem, part)
-
-    // allow(deep-input): each level uses up a test and a candidate, so n levels take n² outcomes.
-    branches[outcome] = grow(problem, part, search)
+  for outcome, part in partition(problem, name, possible) {
+    // allow(deep-input): each level uses up a test, so n levels take n tests that all help.
+    branches[outcome] = grow(problem, part, search.next(node, part), search)
   }
 
-  question = Question { test: name, branches }
-  proof rules.question_is_sound(problem, question, test, possible)
-  :ask(question)
+  :ask(Question { test: name, branches })
 }
 
-fn partition(test: Test, possible: [Size]) -> Map<Text, List<Size>> {
-  proved require every candidate in possible { candidate < test.outcomes.size }
-  claim every candidate in possible { result.has(test.outcomes[candidate]) }
-  claim every outcome, part in result {
-    part.size > 0 and part == rules.giving(test, outcome, possible)
+// The candidates that could give each outcome, in the order of a question's branches.
+fn partition(problem: Problem, name: Text, possible: [Size]) -> Map<Text, List<Size>> {
+  outcomes = problem.tests[name].outcomes
+  lists = problem.lists.get(name) else return possible.group_by(candidate => outcomes[candidate])
+  var parts = Map<Text, List<Size>>()
+  for candidate in possible {
+    for outcome in lists[candidate] { parts.get_or_insert(outcome, []).push(candidate) }
   }
 
-  possible.group_by(candidate => test.outcomes[candidate])
-}
-
-pub fn splits(test: Test, possible: [Size]) -> Bool {
-  claim result == rules.splits(test, possible)
-
-  possible.any(candidate => test.outcomes[candidate] != test.outcomes[possible[0]])
+  parts
 }
 
 // Adds up the costs of the tests that one candidate's answers lead through.

@@ -1,59 +1,64 @@
-// Lower bounds on what a set of groups costs to identify, found without searching it.
+// Lower bounds on what a node costs, found without searching it.
 
 part proofs/bounds
 
 import ./codes { Leaf }
-import ./costs { Rival }
+import ./costs
 import ./goal { Goal }
-import ./matrix { Group, Matrix }
+import ./matrix { Group, Matrix, Node }
+import ./nodes
 import ./sets
 import ./splitter { Choice, are_all_choices }
 
-// What the tests for a set can do at best. It holds for that set's subsets too.
+// What the tests for a node can do at best. It holds for the nodes below that one too.
 pub type Bounds {
   goal: Goal,
   // The cheapest come first.
   costs: List<Int>,
   // The most parts that any test makes.
   arity: Int,
-  // The set that it was made for.
-  scope: ProofOnly<List<Group>>,
+  // The node that it was made for.
+  scope: ProofOnly<Node>,
 }
   claim @arity >= 2
 
-pub spec fn Bounds.hold_for(self, goal: Goal, matrix: Matrix, set: [Group]) -> Bool {
+pub spec fn Bounds.hold_for(self, goal: Goal, matrix: Matrix, node: Node) -> Bool {
   @goal == goal
-    and sets.is_subset(set, @scope)
+    and nodes.is_node(matrix, @scope)
+    and nodes.is_within(matrix, node, @scope)
     and @costs == prices(matrix, @scope)
     and has_arity(matrix, @scope, @arity)
 }
 
-pub fn Bounds.new(goal: Goal, _matrix: Matrix, _set: [Group], choices: [Choice]) -> Bounds {
-  proved require sets.is_set(_matrix, _set) and _set.size > 1
-  proved require are_all_choices(_matrix, _set, choices)
+pub fn Bounds.new(goal: Goal, _matrix: Matrix, _node: Node, choices: [Choice]) -> Bounds {
+  proved require nodes.is_node(_matrix, _node) and not nodes.is_leaf(_matrix, _node)
+  proved require are_all_choices(_matrix, _node, choices)
   claim never panics
-  claim result.hold_for(goal, _matrix, _set)
+  claim result.hold_for(goal, _matrix, _node)
 
-  proof choices_give_bounds(_matrix, _set, choices)
-  arity = choices.map(choice => choice.parts).max() else panic("some test splits every set")
+  proof choices_give_bounds(_matrix, _node, choices)
+  arity = choices.map(choice => choice.parts).max() else panic("some test helps")
 
-  Bounds { goal, costs: choices.map(choice => choice.cost), arity, scope: proof_only(_set) }
+  Bounds { goal, costs: choices.map(choice => choice.cost), arity, scope: proof_only(_node) }
 }
 
-// Returns a cost that no tree for the set can be below. It finds how many questions are needed
+// Returns a cost that no tree for the node can be below. It finds how many questions are needed
 // even if the tests are ideal, and charges for the cheapest tests, since no path asks one twice.
-pub fn Bounds.floor(self, matrix: Matrix, set: [Group]) -> Int {
-  proved require sets.is_set(matrix, set) and @hold_for(@goal, matrix, set)
+// It only counts the sure groups, since those can't share a leaf.
+pub fn Bounds.floor(self, matrix: Matrix, node: Node) -> Int {
+  proved require nodes.is_node(matrix, node) and @hold_for(@goal, matrix, node)
   claim never panics
-  claim costs.is_floor(@goal, matrix, set, result)
-  claim 0 <= result <= costs.ceiling(@goal, matrix, set)
+  claim costs.is_floor(@goal, matrix, node, result)
+  claim 0 <= result <= costs.ceiling(@goal, matrix, node)
 
   prove every cost in @costs { cost >= 0 }
+  set = node.groups.filter(group => matrix.is_sure[group])
+  if set.is_empty() { return 0 }
   match @goal {
     :worst_case => {
       depth = least_depth(set.size, @arity)
-      proof depth_gives_a_floor(matrix, @scope, set, @arity, depth)
-      proof costs.floor_is_below_ceiling(@goal, matrix, set, @costs[..depth].sum())
+      proof depth_gives_a_floor(matrix, @scope, node, @arity, depth)
+      proof costs.floor_is_below_ceiling(@goal, matrix, node, @costs[..depth].sum())
       @costs[..depth].sum()
     }
     :average => {
@@ -64,19 +69,19 @@ pub fn Bounds.floor(self, matrix: Matrix, set: [Group]) -> Int {
       var unpaid = least_weighted_depth(weights, @arity), floor = 0
       spec length = unpaid
       for at, cost in @costs {
-        invariant floor >= 0 and unpaid >= 0 and costs.is_floor(@goal, matrix, set, floor)
+        invariant floor >= 0 and unpaid >= 0 and costs.is_floor(@goal, matrix, node, floor)
         invariant unpaid == 0
           or (unpaid == length - at * total_weight and floor == total_weight * @costs[..at].sum())
 
         if unpaid == 0 { break }
         asked = Int(min(unpaid, i128(total_weight)))
-        proof length_gives_a_floor(matrix, @scope, set, @arity, length, at, asked)
-        proof costs.floor_is_below_ceiling(@goal, matrix, set, floor + asked * cost)
+        proof length_gives_a_floor(matrix, @scope, node, @arity, length, at, asked)
+        proof costs.floor_is_below_ceiling(@goal, matrix, node, floor + asked * cost)
         floor += asked * cost
         unpaid -= asked
       }
 
-      proof costs.floor_is_below_ceiling(@goal, matrix, set, floor)
+      proof costs.floor_is_below_ceiling(@goal, matrix, node, floor)
       floor
     }
   }

@@ -6,6 +6,7 @@ part proofs/matrix
 import ../problem { Problem, Test }
 import ../rules
 import ./goal { Goal }
+import ./nodes
 import ./proofs/lists
 import ./sets
 
@@ -20,7 +21,16 @@ pub data Node { groups: List<Group>, asked: List<Size> }
 
 // A test, with its outcomes numbered from 0 and listed by group. A list of outcomes has one number,
 // whatever its order. `lists` has each group's list, and is empty if the test was given no lists.
-pub data Column { name: Text, cost: Int, outcomes: List<u32>, lists: List<List<Text>> }
+pub type Column {
+  pub readonly name: Text,
+  pub readonly cost: Int,
+  pub readonly outcomes: List<u32>,
+  pub readonly lists: List<List<Text>>,
+  // The same as `lists`, except that every test has it.
+  could_give: ProofOnly<List<List<Text>>>,
+}
+
+pub spec fn Column.list_for(self, group: Int) -> [Text] { @could_give.get(group) else [""] }
 
 pub type Matrix {
   pub readonly weights: List<Int>,
@@ -188,7 +198,14 @@ fn columns_of(problem: Problem, tests: [Text], rows: [Row]) -> List<Column> {
   for at, name in tests {
     outcomes = rows.map(row => row.outcomes[at])
     lists = problem.lists.get(name).map(all => rows.map(row => all[row.candidates[0]])) else []
-    columns.push(Column { name, cost: problem.tests[name].cost, outcomes, lists })
+    spec could_give = rows.map(row => rules.could_give(problem, name, row.candidates[0]))
+    columns.push(Column {
+      name,
+      cost: problem.tests[name].cost,
+      outcomes,
+      lists,
+      could_give: proof_only(could_give),
+    })
   }
 
   columns
@@ -222,17 +239,16 @@ pub fn Matrix.groups_of(self, candidates: [Size]) -> List<Group> {
   set
 }
 
-pub fn Matrix.weight_of(self, set: [Group]) -> Int {
-  proved require sets.is_set(self, set)
+pub fn Matrix.weight_of(self, node: Node) -> Int {
+  proved require nodes.is_node(self, node)
   claim never panics
-  claim result == sets.set_weight(self, set)
+  claim result == nodes.weight_of(self, node)
 
-  proof sets.weights_are_in_order(self, set)
   var total = 0
-  for at, group in set {
-    invariant total == sets.set_weight(self, set[..at])
+  for at, group in node.groups {
+    invariant total == node.groups[..at].sum(done => nodes.weight_at(self, node, done))
 
-    total += @weights[group]
+    total += @weight_at(node, group)
   }
 
   total

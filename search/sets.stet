@@ -133,29 +133,6 @@ pub spec fn split_alike(matrix: Matrix, one: Int, other: Int, set: [Group]) -> B
   }
 }
 
-// It splits the set, and no test that comes before it does so in the same way.
-pub spec fn is_useful(matrix: Matrix, test: Int, set: [Group]) -> Bool {
-  opaque
-  0 <= test < matrix.columns.size
-    and splits(matrix, test, set)
-    and every earlier in 0..test { not split_alike(matrix, earlier, test, set) }
-}
-
-pub spec fn useful_tests(matrix: Matrix, set: [Group]) -> [Int] {
-  range_list(0, matrix.columns.size).filter(test => is_useful(matrix, test, set))
-}
-
-pub spec fn has_useful_tests(matrix: Matrix, tests: [Size], set: [Group]) -> Bool {
-  opaque
-  rules.is_ascending(tests)
-    and (every test in tests { test < matrix.columns.size })
-    and every test in 0..matrix.columns.size {
-      if is_useful(matrix, test, set) {
-        any listed in tests { listed == test }
-      }
-    }
-}
-
 // The outcomes that a test has for a set, in the order in which they first appear.
 pub spec fn answers(matrix: Matrix, test: Int, set: [Group]) -> [u32] {
   claim result.size <= set.size and result.all_distinct(answer => answer)

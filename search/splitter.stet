@@ -3,11 +3,23 @@
 part proofs/splitter
 
 import ../rules
-import ./matrix { Group, Matrix }
+import ./matrix { Group, Matrix, Node }
+import ./nodes
 import ./sets
 
-// A test that splits a set. Its information is the answer's entropy times the set's weight.
-pub data Choice { test: Size, cost: Int, parts: Size, information: F64 }
+// A test that helps at a node.
+pub data Choice {
+  test: Size,
+  cost: Int,
+  parts: Size,
+  // What the answer tells about the group, times the node's weight.
+  information: F64,
+  // Nothing is left to ask after it.
+  finishes: Bool,
+  // An earlier choice splits the node in the same way. Both can go either way, so this one may
+  // still help once that has been asked.
+  repeats: Bool = false,
+}
 
 // A lower rank is more promising: the least cost for the information, or else the most information.
 pub fn Choice.rank(self) -> (F64, F64) { (F64(@cost) / @information, -@information) }
@@ -15,6 +27,9 @@ pub fn Choice.rank(self) -> (F64, F64) { (F64(@cost) / @information, -@informati
 // For information, each group weighs this much extra, so that groups of weight 0 are split evenly
 // too.
 const extra_weight = 1.0 / 1024.0
+
+// A test that helps tells something, but rounding can hide that.
+const least_information = 1e-9
 
 const no_part = u32.max_value()
 
@@ -32,15 +47,16 @@ pub type Splitter {
 
 pub spec fn Splitter.fits(self, matrix: Matrix) -> Bool { @part_of.size == matrix.weights.size }
 
-pub spec fn is_choice(matrix: Matrix, set: [Group], choice: Choice) -> Bool {
-  sets.is_useful(matrix, choice.test, set)
+pub spec fn is_choice(matrix: Matrix, node: Node, choice: Choice) -> Bool {
+  nodes.is_useful(matrix, choice.test, node)
     and choice.cost == sets.price_of(matrix, choice.test)
-    and choice.parts == sets.answers(matrix, choice.test, set).size
+    and choice.parts == nodes.outcomes_of(matrix, choice.test, node.groups).size
+    and (not choice.repeats or nodes.is_repeat(matrix, choice.test, node))
 }
 
-pub spec fn are_all_choices(matrix: Matrix, set: [Group], choices: [Choice]) -> Bool {
-  choices.map(choice => Int(choice.test)) == sets.useful_tests(matrix, set)
-    and every choice in choices { is_choice(matrix, set, choice) }
+pub spec fn are_all_choices(matrix: Matrix, node: Node, choices: [Choice]) -> Bool {
+  choices.map(choice => Int(choice.test)) == nodes.useful_tests(matrix, node)
+    and every choice in choices { is_choice(matrix, node, choice) }
 }
 
 pub fn Splitter.new(matrix: Matrix) -> Splitter {
@@ -49,46 +65,119 @@ pub fn Splitter.new(matrix: Matrix) -> Splitter {
   Splitter { pattern: [], outcomes: [], part_of: List.filled(matrix.weights.size, no_part) }
 }
 
-// Returns the tests that are worth trying on a set, in the order of `tests`, which has the cheapest
-// first. Of those that split it in the same way, only the first is kept.
-pub fn Splitter.choices(edit self, matrix: Matrix, set: [Group], tests: [Size]) -> List<Choice> {
-  proved require @fits(matrix) and sets.is_set(matrix, set)
-  proved require sets.has_useful_tests(matrix, tests, set)
+// Returns the tests that help at a node, in the order of `tests`, which has the cheapest first. Of
+// the sure ones that split it in the same way, only the first is kept.
+pub fn Splitter.choices(edit self, matrix: Matrix, node: Node, tests: [Size]) -> List<Choice> {
+  proved require @fits(matrix) and nodes.is_node(matrix, node)
+  proved require nodes.has_useful_tests(matrix, tests, node)
   claim never panics
-  claim @fits(matrix) and are_all_choices(matrix, set, result)
+  claim @fits(matrix) and are_all_choices(matrix, node, result)
 
   var choices = List<Choice>(), patterns = Set<List<u32>>(), part_weights = List<F64>()
-  weights = set.map(group => F64(matrix.weights[group]) + extra_weight)
+  var overlaps = Set<List<List<Group>>>()
+  set = node.groups
+  weights = set.map(group => F64(matrix.weight_at(node, group)) + extra_weight)
   total_weight = weights.sum()
   for done, test in tests {
     invariant @fits(matrix) and are_patterns(matrix, tests[..done], set, patterns)
     invariant choices.map(choice => choice.test)
-      == tests[..done].filter(one => sets.is_useful(matrix, one, set))
-    invariant every choice in choices { is_choice(matrix, set, choice) }
+      == tests[..done].filter(one => nodes.is_useful(matrix, one, node))
+    invariant every choice in choices { is_choice(matrix, node, choice) }
 
     column = matrix.columns[test]
     @find_pattern(matrix, set, test)
-    proof new_if_useful(matrix, tests, done, set, patterns, @pattern)
     proof sets.splits_by_answers(matrix, test, set)
-    if @outcomes.size < 2 or not patterns.add(@pattern) { continue }
+    if @outcomes.size < 2 or node.asked.has(test) { continue }
 
+    if not matrix.is_sure_for(test, set) {
+      parts = overlapping_parts(matrix, set, test).sorted()
+      choices.push(Choice {
+        test,
+        cost: column.cost,
+        parts: parts.size,
+        information: mutual_information(column.lists, set, weights),
+        finishes: are_leaves(matrix, node, test, parts),
+        repeats: not overlaps.add(parts),
+      })
+
+      continue
+    }
+
+    proof new_if_useful(matrix, tests, done, node, patterns, @pattern)
+    if not patterns.add(@pattern) { continue }
+
+    parts = @outcomes.size
     part_weights.clear()
-    part_weights.grow_to(@outcomes.size, 0.0)
+    part_weights.grow_to(parts, 0.0)
     for at, part in @pattern { part_weights[part] += weights[at] }
-    information = part_weights.sum(weight => weight * (total_weight / weight).ln())
-    choices.push(Choice { test, cost: column.cost, parts: @outcomes.size, information })
+    information = entropy(part_weights, total_weight)
+
+    // Groups only share a leaf if a test that's unsure for them has been used up.
+    finishes = parts == set.size
+      or (node.asked.size > 0 and are_leaves(matrix, node, test, @sure_parts(matrix, set, test)))
+    choices.push(Choice { test, cost: column.cost, parts, information, finishes })
   }
 
-  proof none_is_missed(matrix, tests, set)
+  proof none_is_missed(matrix, tests, node)
   choices
 }
 
-// Returns the parts that a test splits a set into. The largest comes first, since it's the
+// The entropy of an answer whose outcomes have these weights, times their total.
+fn entropy(weights: [F64], total: F64) -> F64 {
+  weights.sum(weight => weight * (total / weight).ln())
+}
+
+// An answer's entropy, less the part that would remain if the group was known.
+fn mutual_information(lists: [List<Text>], set: [Group], weights: [F64]) -> F64 {
+  var by_outcome = Map<Str, F64>(), noise = 0.0
+  for at, group in set {
+    ways = F64(lists[group].size)
+    for outcome in lists[group] { by_outcome.get_or_insert(outcome, 0.0) += weights[at] / ways }
+    noise += weights[at] * ways.ln()
+  }
+
+  max(entropy(by_outcome.values(), weights.sum()) - noise, least_information)
+}
+
+fn are_leaves(matrix: Matrix, node: Node, test: Size, parts: [List<Group>]) -> Bool {
+  parts.all(part => matrix.is_leaf(matrix.after(node, test, part)))
+}
+
+// Returns the node that each of a test's outcomes leads to. The largest comes first, since it's the
 // likeliest to show that the test is a bad one.
-pub fn Splitter.split(edit self, matrix: Matrix, set: [Group], test: Size) -> List<List<Group>> {
+pub fn Splitter.split(edit self, matrix: Matrix, node: Node, test: Size) -> List<Node> {
+  proved require @fits(matrix) and nodes.is_node(matrix, node) and nodes.helps(matrix, test, node)
+  claim never panics
+  claim @fits(matrix) and is_permutation(result, nodes.branches_of(matrix, test, node))
+
+  var parts = if matrix.is_sure_for(test, node.groups) {
+    @sure_parts(matrix, node.groups, test)
+  } else {
+    overlapping_parts(matrix, node.groups, test)
+  }
+
+  parts.sort_by(part => -part.size)
+  var branches = List<Node>()
+  branches.reserve(parts.size)
+  for part in take parts { branches.push(matrix.after(node, test, part)) }
+  branches
+}
+
+// A group is in the part for each outcome in its list.
+fn overlapping_parts(matrix: Matrix, set: [Group], test: Size) -> List<List<Group>> {
+  lists = matrix.columns[test].lists
+  var parts = Map<Str, List<Group>>()
+  for group in set {
+    for outcome in lists[group] { parts.get_or_insert(outcome, []).push(group) }
+  }
+
+  parts.values()
+}
+
+fn Splitter.sure_parts(edit self, matrix: Matrix, set: [Group], test: Size) -> List<List<Group>> {
   proved require @fits(matrix) and sets.is_set(matrix, set) and test < matrix.columns.size
   claim never panics
-  claim @fits(matrix) and is_permutation(result, sets.parts_of(matrix, test, set))
+  claim @fits(matrix) and result == sets.parts_of(matrix, test, set)
 
   @find_pattern(matrix, set, test)
   var parts = List.filled(@outcomes.size, List<Group>())
@@ -101,8 +190,6 @@ pub fn Splitter.split(edit self, matrix: Matrix, set: [Group], test: Size) -> Li
     parts[part].push(set[at])
   }
 
-  prove parts == sets.parts_of(matrix, test, set)
-  parts.sort_by(part => -part.size)
   parts
 }
 

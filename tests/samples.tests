@@ -1,6 +1,6 @@
 // Problems for the tests to plan.
 
-import questions { Candidate, Problem, Test }
+import questions { Candidate, Problem, Test, UncertainTest }
 import random
 
 pub data Sample { candidates: List<Candidate>, tests: List<Test> }
@@ -54,6 +54,25 @@ pub fn drawn(
         name: "t{at}",
         cost,
         outcomes: List.filled_by(candidates, _ => "{rng.below(variety)}"),
+      }
+    }),
+  }
+}
+
+// A problem whose tests may go either way.
+pub data Table { candidates: List<Candidate>, tests: List<UncertainTest> }
+
+pub fn Table.problem(self) -> Problem { Problem.uncertain(@candidates, @tests) }
+
+// Each test is its name, its cost, and a word such as dim/bright for each candidate's list.
+pub fn table_of(candidates: [(Str, Int)], tests: [(Str, Int, Str)]) -> Table {
+  Table {
+    candidates: candidates.map(((name, weight)) => Candidate { name, weight }),
+    tests: tests.map(((name, cost, words)) => {
+      UncertainTest {
+        name,
+        cost,
+        outcomes: words.words().map(word => word.split('/').map(one => "{one}")),
       }
     }),
   }

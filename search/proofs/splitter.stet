@@ -8,7 +8,7 @@ spec fn is_pattern(matrix: Matrix, test: Int, set: [Group], pattern: [u32]) -> B
     and every at, group in set { pattern[at] == sets.digit_of(matrix, test, set, group) }
 }
 
-// These are the patterns of those tests that split the set.
+// These are the patterns of those sure tests that split the set.
 spec fn are_patterns(
   matrix: Matrix,
   tests: [Size],
@@ -16,10 +16,13 @@ spec fn are_patterns(
   patterns: Set<List<u32>>,
 ) -> Bool {
   (every pattern in patterns {
-    any test in tests { is_pattern(matrix, test, set, pattern) }
+    any test in tests {
+      nodes.is_sure_for(matrix, test, set) and is_pattern(matrix, test, set, pattern)
+    }
   })
     and every test in tests {
       not sets.splits(matrix, test, set)
+        or not nodes.is_sure_for(matrix, test, set)
         or any pattern in patterns { is_pattern(matrix, test, set, pattern) }
     }
 }
@@ -44,14 +47,18 @@ proof fn new_if_useful(
   matrix: Matrix,
   tests: [Size],
   at: Int,
-  set: [Group],
+  node: Node,
   patterns: Set<List<u32>>,
   pattern: List<u32>,
 ) {
-  require 0 <= at < tests.size and sets.has_useful_tests(matrix, tests, set)
+  set = node.groups
+
+  require nodes.is_node(matrix, node)
+  require 0 <= at < tests.size and nodes.has_useful_tests(matrix, tests, node)
   require are_patterns(matrix, tests[..at], set, patterns)
-  require is_pattern(matrix, tests[at], set, pattern)
-  claim sets.is_useful(matrix, tests[at], set)
+  require is_pattern(matrix, tests[at], set, pattern) and nodes.is_sure_for(matrix, tests[at], set)
+
+  claim nodes.is_useful(matrix, tests[at], node)
     == (sets.answers(matrix, tests[at], set).size >= 2 and not patterns.has(pattern))
 
   test = tests[at]
@@ -67,23 +74,23 @@ proof fn new_if_useful(
     same_pattern_if_alike(matrix, earlier, test, set, known, pattern)
   }
 
-  first = sets.first_alike(matrix, test, set)
+  first = nodes.first_same(matrix, test, node)
   if first < test {
     prove any earlier in tests[..at] { earlier == first }
   }
 }
 
-proof fn none_is_missed(matrix: Matrix, tests: [Size], set: [Group]) {
-  require sets.has_useful_tests(matrix, tests, set)
-  claim tests.filter(test => sets.is_useful(matrix, test, set)).map(test => Int(test))
-    == sets.useful_tests(matrix, set)
+proof fn none_is_missed(matrix: Matrix, tests: [Size], node: Node) {
+  require nodes.has_useful_tests(matrix, tests, node)
+  claim tests.filter(test => nodes.is_useful(matrix, test, node)).map(test => Int(test))
+    == nodes.useful_tests(matrix, node)
 
-  found = tests.filter(test => sets.is_useful(matrix, test, set)).map(test => Int(test))
-  useful = sets.useful_tests(matrix, set)
+  found = tests.filter(test => nodes.is_useful(matrix, test, node)).map(test => Int(test))
+  useful = nodes.useful_tests(matrix, node)
   prove rules.is_ascending(found) and rules.is_ascending(useful)
   prove every test in useful { found.has(test) }
   prove every test in found { useful.has(test) } by {
-    prove sets.is_useful(matrix, test, set)
+    prove nodes.is_useful(matrix, test, node)
     prove range_list(0, matrix.columns.size)[test] == test
   }
 
