@@ -218,6 +218,12 @@ pub fn Problem.mark_unavailable(edit self, test: Str) fails UnknownTest {
   @tests.retain((name, _) => name != test)  // This keeps the order, which breaks ties.
 }
 
+// The outcomes that an available test could have for a candidate.
+internal fn Problem.could_give(self, test: Str, candidate: Size) -> [Text] {
+  lists = @lists.get(test) else return @tests[test].outcomes[candidate..candidate + 1]
+  lists[candidate]
+}
+
 // The weights that plans use, by position. If only candidates of weight 0 are left, one of them is
 // still the answer, so they count as equally likely.
 internal fn Problem.weights(self) -> List<Int> {

@@ -22,16 +22,21 @@ pub type Goal = goals.Goal
 pub type Tree = trees.Tree
 pub type Question = trees.Question
 
+// The limits on a problem that has either-way entries.
+pub const max_ways = problems.max_ways
+pub const max_list_size = problems.max_list_size
+
 // This takes about a second.
 pub const default_max_steps = 200_000_000
 
 pub data Plan {
   tree: Tree,
-  // Each group has two or more candidates that no available test separates.
+  // Each different leaf that has two or more candidates. A candidate may be in several.
   inseparable: List<List<Text>>,
-  // The most that any candidate's path costs.
+  // The most that any path costs.
   worst_cost: Int,
-  // Each candidate's weight times the cost of its path, added up.
+  // Each path's cost times the weight that takes it, added up. If a test can go either way, this
+  // and the total are both scaled up, so that they're whole.
   weighted_cost: Int,
   total_weight: Int,
   // True if the search showed that no tree does better at the goal. If it ran out of steps first,
@@ -47,14 +52,25 @@ pub fn plan(problem: Problem, goal: Goal = :average, max_steps: Size = default_m
   claim never panics except ["deep recursion"]
   claim terminates
 
-  // Nobody is told that it's something else.
+  // Whichever way a candidate answers, nobody is told that it's something else, and its leaf has
+  // just those who could have answered in the same way.
   claim every candidate in problem.possible {
-    rules.leaf_for(problem, result.tree, candidate).has(problem.candidates[candidate].name)
+    every answers: Map<Text, Text> {
+      if rules.could_answer(problem, candidate, answers) {
+        rules.leaf_for(result.tree, answers).has(problem.candidates[candidate].name)
+          and rules.leaf_for(result.tree, answers)
+            == rules.matching(problem, answers, problem.possible)
+      }
+    }
   }
 
-  claim rules.identifies(problem, result.tree, problem.possible)
-  claim rules.asks_nothing_certain(problem, result.tree, problem.possible)
-  claim rules.lists_inseparable(problem, result.inseparable)
+  claim rules.identifies(problem, result.tree, problem.possible, [])
+  claim rules.asks_what_helps(problem, result.tree, problem.possible, [])
+  claim result.inseparable.all_distinct(names => names)
+  claim every names: List<Text> {
+    result.inseparable.has(names) == (names.size > 1 and rules.has_leaf(result.tree, names))
+  }
+
   claim every candidate in problem.possible {
     rules.cost_for(problem, result.tree, candidate) <= result.worst_cost
   }
@@ -63,9 +79,8 @@ pub fn plan(problem: Problem, goal: Goal = :average, max_steps: Size = default_m
     rules.cost_for(problem, result.tree, candidate) == result.worst_cost
   }
 
-  claim result.weighted_cost == problem.possible.sum(candidate => {
-    rules.weight_of(problem, candidate) * rules.cost_for(problem, result.tree, candidate)
-  })
+  claim result.weighted_cost
+    == problem.possible.sum(candidate => rules.paid_by(problem, result.tree, candidate, []))
 
   claim result.total_weight
     == problem.possible.sum(candidate => rules.weight_of(problem, candidate))
@@ -79,17 +94,15 @@ pub fn plan(problem: Problem, goal: Goal = :average, max_steps: Size = default_m
   }
 
   search = Search.run(problem, goal, max_steps)
-  tree = trees.grow(problem, problem.possible, search.root, search)
-  proof rules.leaves_are_groups(problem, tree, problem.possible)
-  inseparable = trees.shared_leaves(tree)
+  tree = trees.grow(problem, problem.possible, search.root, search, proof_only([]))
+  inseparable = Set.of(trees.shared_leaves(tree)).keys()
 
   weights = problem.weights()
   var worst_cost = Int.min_value(), weighted_cost = 0, total_weight = 0
   for at, candidate in problem.possible {
     invariant total_weight == problem.possible[..at].sum(done => rules.weight_of(problem, done))
-    invariant weighted_cost == problem.possible[..at].sum(done => {
-      rules.weight_of(problem, done) * rules.cost_for(problem, tree, done)
-    })
+    invariant weighted_cost
+      == problem.possible[..at].sum(done => rules.paid_by(problem, tree, done, []))
 
     invariant if at == 0 {
       worst_cost == Int.min_value()
@@ -97,11 +110,9 @@ pub fn plan(problem: Problem, goal: Goal = :average, max_steps: Size = default_m
       any done in problem.possible[..at] { rules.cost_for(problem, tree, done) == worst_cost }
     }
 
-    proof rules.totals_fit(problem, tree, at)
-    proof rules.totals_fit(problem, tree, at + 1)
-    cost = trees.path_cost(problem, tree, candidate)
-    worst_cost = max(worst_cost, cost)
-    weighted_cost += weights[candidate] * cost
+    costs = trees.costs_for(problem, tree, candidate, weights[candidate])
+    worst_cost = max(worst_cost, costs.worst)
+    weighted_cost += costs.weighted
     total_weight += weights[candidate]
   }
 

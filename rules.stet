@@ -5,7 +5,7 @@ part proofs/rules
 
 import ./problem { Candidate, Problem, Test }
 import ./search/goal { Goal }
-import ./search/proofs/lists { product }
+import ./search/proofs/lists { largest, product }
 import ./tree { Question, Tree }
 
 // The outcomes that an available test could have for a candidate.
@@ -16,52 +16,33 @@ pub spec fn could_give(problem: Problem, name: Text, candidate: Int) -> [Text] {
   lists.get(candidate) else []
 }
 
-// The names in the leaf that truthful answers lead to. It's empty if they don't lead to a leaf.
-pub spec fn leaf_for(problem: Problem, tree: Tree, candidate: Int) -> [Text] {
-  match tree {
-    :leaf(names) => names
-    :ask(question) => {
-      test = problem.tests.get(question.test) else return []
-      outcome = test.outcomes.get(candidate) else return []
-      next = question.branches.get(outcome) else return []
-      leaf_for(problem, next, candidate)
-    }
-  }
-}
-
-pub spec fn are_inseparable(problem: Problem, a: Int, b: Int) -> Bool {
-  every _, test in problem.tests { test.outcomes.get(a) == test.outcomes.get(b) }
-}
-
 pub spec fn name_of(problem: Problem, candidate: Int) -> Text {
   problem.candidates.get(candidate)?.name else ""
 }
 
-// The names of the candidates that no test separates from this one, including its own.
-pub spec fn group_of(problem: Problem, candidate: Int, possible: [Size]) -> [Text] {
-  possible
-    .filter(other => are_inseparable(problem, candidate, other))
-    .map(other => name_of(problem, other))
-}
-
-// Each candidate's answers lead to a leaf with exactly those that no test separates from it.
-pub spec fn identifies(problem: Problem, tree: Tree, possible: [Size]) -> Bool {
-  every candidate in possible {
-    leaf_for(problem, tree, candidate) == group_of(problem, candidate, possible)
+// The names in the leaf that these answers lead to. It's empty if they don't lead to a leaf.
+pub spec fn leaf_for(tree: Tree, answers: Map<Text, Text>) -> [Text] {
+  match tree {
+    :leaf(names) => names
+    :ask(question) => {
+      outcome = answers.get(question.test) else return []
+      next = question.branches.get(outcome) else return []
+      leaf_for(next, answers)
+    }
   }
 }
 
-// The list has every group of two or more, and nothing else.
-pub spec fn lists_inseparable(problem: Problem, groups: [List<Text>]) -> Bool {
-  (every candidate in problem.possible {
-    group_of(problem, candidate, problem.possible).size <= 1
-      or any group in groups { group == group_of(problem, candidate, problem.possible) }
-  })
-    and every group in groups {
-      group.size > 1 and any candidate in problem.possible {
-        group == group_of(problem, candidate, problem.possible)
-      }
-    }
+// There's an answer for every available test, and the candidate could give each of them.
+pub spec fn could_answer(problem: Problem, candidate: Int, answers: Map<Text, Text>) -> Bool {
+  every name, _ in problem.tests {
+    answers.get(name) is some(outcome) and could_give(problem, name, candidate).has(outcome)
+  }
+}
+
+pub spec fn matching(problem: Problem, answers: Map<Text, Text>, possible: [Size]) -> [Text] {
+  possible
+    .filter(candidate => could_answer(problem, candidate, answers))
+    .map(candidate => name_of(problem, candidate))
 }
 
 pub spec fn has_leaf(tree: Tree, names: [Text]) -> Bool {
@@ -71,40 +52,106 @@ pub spec fn has_leaf(tree: Tree, names: [Text]) -> Bool {
   }
 }
 
-pub spec fn giving(test: Test, outcome: Text, possible: [Size]) -> [Size] {
-  possible.filter(candidate => test.outcomes.get(candidate) == outcome)
+pub spec fn giving(problem: Problem, name: Text, outcome: Text, possible: [Size]) -> [Size] {
+  possible.filter(candidate => could_give(problem, name, candidate).has(outcome))
 }
 
-// Given the answers that lead to it, each question has two answers or more, and each of them is
-// true of some candidate.
-pub spec fn asks_nothing_certain(problem: Problem, tree: Tree, possible: [Size]) -> Bool {
-  :ask(question) = tree else return true
-  test = problem.tests.get(question.test) else return false
-  question.branches.size >= 2 and every outcome, next in question.branches {
-    giving(test, outcome, possible).size > 0
-      and asks_nothing_certain(problem, next, giving(test, outcome, possible))
-  }
-}
-
-pub spec fn is_sound(problem: Problem, tree: Tree, possible: [Size]) -> Bool {
-  identifies(problem, tree, possible) and asks_nothing_certain(problem, tree, possible)
-}
-
-pub spec fn splits(test: Test, possible: [Size]) -> Bool {
+// One candidate could give an answer that would rule out another.
+pub spec fn helps(problem: Problem, name: Text, possible: [Size]) -> Bool {
+  opaque
   any a in possible {
-    any b in possible { test.outcomes.get(a) != test.outcomes.get(b) }
+    any b in possible {
+      any outcome in could_give(problem, name, a) { not could_give(problem, name, b).has(outcome) }
+    }
   }
 }
 
-// What the tests cost along the path that truthful answers take.
+pub spec fn is_finished(problem: Problem, possible: [Size], asked: [Text]) -> Bool {
+  every name, _ in problem.tests { asked.has(name) or not helps(problem, name, possible) }
+}
+
+pub spec fn is_sure_for(problem: Problem, name: Text, possible: [Size]) -> Bool {
+  every candidate in possible { could_give(problem, name, candidate).size == 1 }
+}
+
+pub spec fn has_branches(problem: Problem, question: Question, possible: [Size]) -> Bool {
+  every candidate in possible {
+    every outcome in could_give(problem, question.test, candidate) {
+      question.branches.has(outcome)
+    }
+  }
+}
+
+// Every answer that could be given has a branch, and each path goes on until no test helps. Its
+// leaf has those that are left. It may ask tests that don't help, but only repeats a sure one.
+pub spec fn identifies(problem: Problem, tree: Tree, possible: [Size], asked: [Text]) -> Bool {
+  match tree {
+    :leaf(names) => {
+      names == possible.map(candidate => name_of(problem, candidate))
+        and is_finished(problem, possible, asked)
+    }
+    :ask(question) => {
+      name = question.test
+      problem.tests.has(name)
+        and (not asked.has(name) or is_sure_for(problem, name, possible))
+        and has_branches(problem, question, possible)
+        and every outcome, next in question.branches {
+          part = giving(problem, name, outcome, possible)
+          part.size == 0 or identifies(problem, next, part, asked + [name])
+        }
+    }
+  }
+}
+
+// Given the answers that lead to it, each question is new and could rule someone out, and each of
+// its branches is an answer that some candidate could give.
+pub spec fn asks_what_helps(problem: Problem, tree: Tree, possible: [Size], asked: [Text]) -> Bool {
+  :ask(question) = tree else return true
+  name = question.test
+  problem.tests.has(name)
+    and not asked.has(name)
+    and helps(problem, name, possible)
+    and every outcome, next in question.branches {
+      part = giving(problem, name, outcome, possible)
+      part.size > 0 and asks_what_helps(problem, next, part, asked + [name])
+    }
+}
+
+pub spec fn is_sound(problem: Problem, tree: Tree, possible: [Size], asked: [Text]) -> Bool {
+  identifies(problem, tree, possible, asked) and asks_what_helps(problem, tree, possible, asked)
+}
+
+pub spec fn price_of(problem: Problem, name: Text) -> Int { problem.tests.get(name)?.cost else 0 }
+
+// What the tests cost along the dearest path that a candidate could take.
 pub spec fn cost_for(problem: Problem, tree: Tree, candidate: Int) -> Int {
   claim result >= 0
 
   :ask(question) = tree else return 0
-  test = problem.tests.get(question.test) else return 0
-  outcome = test.outcomes.get(candidate) else return 0
-  next = question.branches.get(outcome) else return 0
-  test.cost + cost_for(problem, next, candidate)
+  price_of(problem, question.test)
+    + largest(could_give(problem, question.test, candidate).map(outcome => {
+      if question.branches.get(outcome) is some(next) {
+        cost_for(problem, next, candidate)
+      } else {
+        0
+      }
+    }))
+}
+
+// Each question's cost times the part of a candidate's weight that gets to it, added up.
+pub spec fn paid_by(problem: Problem, tree: Tree, candidate: Int, asked: [Text]) -> Int {
+  claim result >= 0
+
+  :ask(question) = tree else return 0
+  name = question.test
+  price_of(problem, name) * weight_after(problem, asked, candidate)
+    + could_give(problem, name, candidate).sum(outcome => {
+      if question.branches.get(outcome) is some(next) {
+        paid_by(problem, next, candidate, asked + [name])
+      } else {
+        0
+      }
+    })
 }
 
 pub spec fn list_size(lists: Map<Text, List<List<Text>>>, name: Text, candidate: Int) -> Int {
@@ -136,23 +183,33 @@ pub spec fn given_weight(problem: Problem, candidate: Int) -> Int {
   problem.candidates.get(candidate)?.weight else 0
 }
 
+// The part of its weight that a candidate has left, in each way of answering these tests.
+pub spec fn weight_after(problem: Problem, asked: [Text], candidate: Int) -> Int {
+  opaque
+
+  claim result >= 0
+
+  given_weight(problem, candidate) * (problem.way_shares.get(candidate) else 1)
+    * ways(problem.lists, asked, candidate)
+}
+
 pub spec fn weight_of(problem: Problem, candidate: Int) -> Int {
-  given_weight(problem, candidate) * share_of(problem, candidate)
+  weight_after(problem, [], candidate)
 }
 
 // No tree that identifies the candidates does better at the goal. For the average, this is the
 // weights times the costs, added up.
 pub spec fn none_is_cheaper(problem: Problem, goal: Goal, cost: Int) -> Bool {
   every other: Tree {
-    if identifies(problem, other, problem.possible) { costs_at_least(problem, goal, other, cost) }
+    if identifies(problem, other, problem.possible, []) {
+      costs_at_least(problem, goal, other, cost)
+    }
   }
 }
 
 pub spec fn costs_at_least(problem: Problem, goal: Goal, tree: Tree, cost: Int) -> Bool {
   match goal {
-    :average => cost <= problem.possible.sum(candidate => {
-      weight_of(problem, candidate) * cost_for(problem, tree, candidate)
-    })
+    :average => cost <= problem.possible.sum(candidate => paid_by(problem, tree, candidate, []))
     :worst_case => any candidate in problem.possible { cost <= cost_for(problem, tree, candidate) }
   }
 }
@@ -205,10 +262,6 @@ pub spec fn is_a_problem(candidates: [Candidate], tests: [Test]) -> Bool {
     and tests.all_distinct(test => test.name)
     and (every test in tests { test.cost >= 0 and test.outcomes.size == candidates.size })
     and costs_fit(candidates, tests, 1)
-}
-
-pub spec fn any_test_splits(problem: Problem, possible: [Size]) -> Bool {
-  any _, test in problem.tests { splits(test, possible) }
 }
 
 pub spec fn total_cost(problem: Problem) -> Int { problem.tests.values().sum(test => test.cost) }

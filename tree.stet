@@ -12,10 +12,16 @@ pub type Tree = leaf(List<Text>) | ask(Question)
 pub data Question { test: Text, branches: Map<Text, Tree> }
 
 // Builds the search's tree for the candidates at the positions in `possible`, who are at `node`.
-pub fn grow(problem: Problem, possible: [Size], node: Node, search: Search) -> Tree {
+pub fn grow(
+  problem: Problem,
+  possible: [Size],
+  node: Node,
+  search: Search,
+  asked: ProofOnly<List<Text>>,
+) -> Tree {
   proved require search.covers(problem, node)
   claim never panics except ["deep recursion"]
-  claim rules.is_sound(problem, result, possible)
+  claim rules.is_sound(problem, result, possible, asked)
   claim terminates
 
   name = search.test_for(node)
@@ -24,7 +30,8 @@ pub fn grow(problem: Problem, possible: [Size], node: Node, search: Search) -> T
   var branches = Map<Text, Tree>()
   for outcome, part in partition(problem, name, possible) {
     // allow(deep-input): each level uses up a test, so n levels take n tests that all help.
-    branches[outcome] = grow(problem, part, search.next(node, part), search)
+    branches[outcome] =
+      grow(problem, part, search.next(node, part), search, proof_only(asked + [name]))
   }
 
   :ask(Question { test: name, branches })
@@ -42,19 +49,28 @@ fn partition(problem: Problem, name: Text, possible: [Size]) -> Map<Text, List<S
   parts
 }
 
-// Adds up the costs of the tests that one candidate's answers lead through.
-pub fn path_cost(problem: Problem, tree: Tree, candidate: Size) -> Int {
-  proved require rules.leaf_for(problem, tree, candidate).size > 0
-  proved require rules.cost_for(problem, tree, candidate) <= Int.max_value()
-  claim never panics except ["deep recursion"]
-  claim result == rules.cost_for(problem, tree, candidate)
+// What one candidate pays: on its dearest path, and for its weight over all of its paths.
+pub data Costs { worst: Int = 0, weighted: Int = 0 }
 
-  :ask(question) = tree else return 0
-  test = problem.tests[question.test]
-  test.cost + path_cost(problem, question.branches[test.outcomes[candidate]], candidate)
+// Follows each of a candidate's outcomes, with an equal part of the weight that got here.
+pub fn costs_for(problem: Problem, tree: Tree, candidate: Size, weight: Int) -> Costs {
+  claim never panics except ["deep recursion"]
+  claim result.worst == rules.cost_for(problem, tree, candidate)
+
+  :ask(question) = tree else return Costs {}
+  cost = problem.tests[question.test].cost
+  outcomes = problem.could_give(question.test, candidate)
+  var worst = 0, weighted = 0
+  for outcome in outcomes {
+    below = costs_for(problem, question.branches[outcome], candidate, weight / outcomes.size)
+    worst = max(worst, below.worst)
+    weighted += below.weighted
+  }
+
+  Costs { worst: cost + worst, weighted: cost * weight + weighted }
 }
 
-// Returns the leaves that have more than one candidate.
+// Returns the leaves that have more than one candidate, as often as they occur.
 pub fn shared_leaves(tree: Tree) -> List<List<Text>> {
   claim every names in result { names.size > 1 and rules.has_leaf(tree, names) }
   claim every names: List<Text> {

@@ -6,22 +6,12 @@ part proofs/costs
 import ./goal { Goal }
 import ./matrix { Group, Matrix, Node }
 import ./nodes { after, branches_of, helps, is_leaf, is_node, is_useful, parts_of, rank }
-import ./proofs/lists
+import ./proofs/lists { largest }
 import ./sets { price_of }
 
 // What it counts for if this much weight pays a price.
 pub spec fn charge(goal: Goal, price: Int, weight: Int) -> Int {
   if goal is :average { price * weight } else { price }
-}
-
-pub spec fn largest(costs: [Int]) -> Int {
-  opaque
-
-  claim result >= 0 and every cost in costs { cost <= result }
-  claim result == 0 or costs.has(result)
-
-  last = costs.last() else return 0
-  max(largest(costs[..costs.size - 1]), last)
 }
 
 pub spec fn combined(goal: Goal, costs: [Int]) -> Int {

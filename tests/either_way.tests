@@ -1,6 +1,6 @@
 // Tests that can go either way for a candidate.
 
-import questions { Goal, plan }
+import questions { Goal, ImpossibleAnswer, ListError, Plan, Problem, Test, plan }
 import ./samples { Table, table_of }
 
 fn car(lights: Str = "dim dim/bright bright") -> Table {
@@ -8,6 +8,10 @@ fn car(lights: Str = "dim dim/bright bright") -> Table {
     [("battery", 6), ("cable", 2), ("starter", 2)],
     [("Lights", 1, lights), ("Volts", 4, "low ok ok"), ("Wiggle", 5, "no yes no")],
   )
+}
+
+fn averages(found: Plan, over: Int, under: Int) -> Bool {
+  found.weighted_cost * under == found.total_weight * over
 }
 
 test "a candidate is in a leaf for each outcome that it could give" {
@@ -23,6 +27,108 @@ test "a candidate is in a leaf for each outcome that it could give" {
     """
 
   expect found.is_optimal and found.inseparable.is_empty()
+  expect averages(found, 53, 10) and found.average_cost() == 5.3 and found.worst_cost == 6
+}
+
+test "the two goals differ after a sure answer" {
+  var problem = car().problem()
+  problem.record_answer("Volts", "ok")
+  average = plan(problem)
+  expect "{average.tree}" == """
+    Lights
+      dim -> cable
+      bright -> Wiggle
+        yes -> cable
+        no -> starter
+    """
+
+  expect average.is_optimal and averages(average, 475, 100) and average.worst_cost == 6
+  worst_case = plan(problem, :worst_case)
+  expect "{worst_case.tree}" == "Wiggle\n  yes -> cable\n  no -> starter"
+  expect worst_case.is_optimal and worst_case.worst_cost == 5
+}
+
+test "inseparable groups may overlap" {
+  var problem = car().problem()
+  problem.mark_unavailable("Wiggle")
+  first = plan(problem)
+  expect "{first.tree}" == """
+    Lights
+      dim -> Volts
+        low -> battery
+        ok -> cable
+      bright -> cable or starter
+    """
+
+  expect first.inseparable == [["cable", "starter"]]
+  expect first.is_optimal and averages(first, 38, 10) and first.worst_cost == 5
+
+  problem.mark_unavailable("Volts")
+  second = plan(problem)
+  expect "{second.tree}" == "Lights\n  dim -> battery or cable\n  bright -> cable or starter"
+  expect second.inseparable == [["battery", "cable"], ["cable", "starter"]]
+  expect second.is_optimal and averages(second, 1, 1) and second.worst_cost == 1
+}
+
+test "a group that's in several leaves is listed once" {
+  found = plan(table_of([("a", 1), ("b", 1), ("c", 1)], [("t", 1, "x/y y/x z")]).problem())
+  expect "{found.tree}" == "t\n  x -> a or b\n  y -> a or b\n  z -> c"
+  expect found.inseparable == [["a", "b"]]
+}
+
+test "a test that has been answered keeps its answer, and isn't asked again" {
+  var problem = car().problem()
+  problem.record_answer("Lights", "dim")
+  expect problem.record_answer("Lights", "bright") fails ImpossibleAnswer {
+    test: "Lights",
+    outcome: "bright",
+  }
+
+  first = plan(problem)
+  expect "{first.tree}" == "Volts\n  low -> battery\n  ok -> cable"
+  expect first.is_optimal and averages(first, 4, 1) and first.worst_cost == 4
+
+  problem.mark_unavailable("Volts")
+  problem.mark_unavailable("Wiggle")
+  second = plan(problem)
+  expect second.tree == :leaf(["battery", "cable"])
+  expect second.is_optimal and second.weighted_cost == 0 and second.worst_cost == 0
+}
+
+fn noisy(a: Int, b: Int, c: Int) -> Problem {
+  table_of(
+    [("A", a), ("B", b), ("C", c)],
+    [("Noise", 9, "hum/quiet hum hum"), ("IsA", 1, "yes no no"), ("IsB", 1, "no yes no")],
+  ).problem()
+}
+
+test "a recorded answer shares out the weight once, even if every weight is 0" {
+  first = plan(noisy(6, 4, 2))
+  expect "{first.tree}" == "IsA\n  yes -> A\n  no -> IsB\n    yes -> B\n    no -> C"
+  expect first.is_optimal and averages(first, 3, 2)
+
+  (a, b, c, over, under) = each((6, 4, 2, 14, 9), (0, 0, 0, 8, 5))
+  var problem = noisy(a, b, c)
+  for _ in 0..2 { problem.record_answer("Noise", "hum") }
+  second = plan(problem)
+  expect "{second.tree}" == "IsB\n  no -> IsA\n    yes -> A\n    no -> C\n  yes -> B"
+  expect second.is_optimal and averages(second, over, under)
+}
+
+test "a bad list is refused by name, and a list of one is a sure outcome" {
+  var empty = car()
+  empty.tests[0].outcomes[1] = []
+  expect empty.problem() fails ListError.empty("Lights", "cable")
+  expect car("dim dim/dim bright").problem() fails ListError.repeated("Lights", "cable")
+
+  sure = Problem.new(car().candidates, [
+    Test { name: "Lights", cost: 1, outcomes: ["dim", "dim", "bright"] },
+    Test { name: "Volts", cost: 4, outcomes: ["low", "ok", "ok"] },
+    Test { name: "Wiggle", cost: 5, outcomes: ["no", "yes", "no"] },
+  ])
+
+  goal = each(Goal.all)
+  expect plan(car("dim dim bright").problem(), goal) == plan(sure, goal)
 }
 
 test "a test that can't rule anyone out isn't asked, and branches follow the lists" {
@@ -43,6 +149,7 @@ test "a test that can't rule anyone out isn't asked, and branches follow the lis
     """
 
   expect found.is_optimal and found.inseparable == [["pump", "valve"]]
+  expect averages(found, 425, 100) and found.worst_cost == 5
 }
 
 test "of two tests with the same lists the cheaper goes first, and the other still helps" {

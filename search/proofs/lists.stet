@@ -77,3 +77,13 @@ pub proof fn filter_loses_one<T: Exact>(
   sum_without(items, at, item => if narrow(item) { f(item) } else { 0 })
   sum_without(items, at, item => if wide(item) { f(item) } else { 0 })
 }
+
+pub spec fn largest(costs: [Int]) -> Int {
+  opaque
+
+  claim result >= 0 and every cost in costs { cost <= result }
+  claim result == 0 or costs.has(result)
+
+  last = costs.last() else return 0
+  max(largest(costs[..costs.size - 1]), last)
+}
