@@ -77,3 +77,22 @@ pub fn table_of(candidates: [(Str, Int)], tests: [(Str, Int, Str)]) -> Table {
     }),
   }
 }
+
+// One entry in `one_in` is drawn afresh as a list, whose size may still be 1.
+pub fn Shape.table(self, one_in: Int) -> Table {
+  var rng = random.new(@seed + 1)
+  sample = @sample()
+  Table {
+    candidates: sample.candidates,
+    tests: sample.tests.map(test => UncertainTest {
+      name: test.name,
+      cost: test.cost,
+      outcomes: test.outcomes.map(outcome => {
+        var list = List.filled_by(@outcomes, at => "{at}")
+        rng.shuffle(edit list)
+        list.truncate(1 + rng.below(@outcomes))
+        if rng.below(one_in) == 0 { list } else { [outcome] }
+      }),
+    }),
+  }
+}
