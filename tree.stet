@@ -24,14 +24,17 @@ pub fn grow(
   claim rules.is_sound(problem, result, possible, asked)
   claim terminates
 
-  name = search.test_for(node)
+  test = search.test_for(node)
     else return :leaf(possible.map(candidate => problem.candidates[candidate].name))
 
+  name = search.matrix.columns[test].name
   var branches = Map<Text, Tree>()
   for outcome, part in partition(problem, name, possible) {
+    next = search.matrix.after(node, test, search.matrix.groups_of(part))
+
     // allow(deep-input): each level uses up a test, so n levels take n tests that all help.
     branches[outcome] =
-      grow(problem, part, search.next(node, part), search, proof_only(asked + [name]))
+      grow(problem, part, next, search, proof_only(asked + [name]))
   }
 
   :ask(Question { test: name, branches })

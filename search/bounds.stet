@@ -52,18 +52,26 @@ pub fn Bounds.floor(self, matrix: Matrix, node: Node) -> Int {
   claim 0 <= result <= costs.ceiling(@goal, matrix, node)
 
   prove every cost in @costs { cost >= 0 }
-  set = node.groups.filter(group => matrix.is_sure[group])
-  if set.is_empty() { return 0 }
+  count = node.groups.count(group => matrix.is_sure[group])
+  if count < 2 { return 0 }
+  spec set = nodes.sure_groups(matrix, node)
   match @goal {
     :worst_case => {
-      depth = least_depth(set.size, @arity)
+      depth = least_depth(count, @arity)
       proof depth_gives_a_floor(matrix, @scope, node, @arity, depth)
       proof costs.floor_is_below_ceiling(@goal, matrix, node, @costs[..depth].sum())
       @costs[..depth].sum()
     }
     :average => {
       proof sets.weights_are_in_order(matrix, set)
-      weights = set.map(group => matrix.weights[group])
+      var weights = List<Int>()
+      weights.reserve(count)
+      for at, group in node.groups {
+        invariant weights == node.groups[..at].filter(one => matrix.is_sure[one]).map(one => matrix.weights[one])
+
+        if matrix.is_sure[group] { weights.push(matrix.weights[group]) }
+      }
+
       prove weights == set.map(group => sets.weight_of(matrix, group))
       total_weight = weights.sum()
       var unpaid = least_weighted_depth(weights, @arity), floor = 0

@@ -48,7 +48,7 @@ data OutOfSteps {}
 
 pub type Search {
   pub readonly goal: Goal,
-  matrix: Matrix,
+  pub readonly matrix: Matrix,
   splitter: Splitter,
   pub readonly root: Node,
   memo: Memo = Map(),
@@ -79,14 +79,9 @@ pub fn Search.run(problem: Problem, goal: Goal, max_steps: Size) -> Search {
   search
 }
 
-// Names the test that the search's own tree asks at one of its nodes. It's none at a leaf.
-pub fn Search.test_for(self, node: Node) -> Text? {
-  if @matrix.is_leaf(node) { none } else { @matrix.columns[@best_test(node)].name }
-}
-
-// Where that test leads, if its answer leaves these candidates.
-pub fn Search.next(self, node: Node, candidates: [Size]) -> Node {
-  @matrix.after(node, @best_test(node), @matrix.groups_of(candidates))
+// The test that the search's own tree asks at one of its nodes. It's none at a leaf.
+pub fn Search.test_for(self, node: Node) -> Size? {
+  if @matrix.is_leaf(node) { none } else { @best_test(node) }
 }
 
 // Whether the search has shown that no tree is cheaper than its own.

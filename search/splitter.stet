@@ -75,6 +75,8 @@ pub fn Splitter.choices(edit self, matrix: Matrix, node: Node, tests: [Size]) ->
 
   var choices = List<Choice>(), patterns = Set<List<u32>>(), part_weights = List<F64>()
   var overlaps = Set<List<List<Group>>>()
+  choices.reserve(tests.size)
+  patterns.reserve(tests.size)
   set = node.groups
   weights = set.map(group => F64(matrix.weight_at(node, group)) + extra_weight)
   total_weight = weights.sum()
