@@ -33,8 +33,7 @@ pub fn grow(
     next = search.matrix.after(node, test, search.matrix.groups_of(part))
 
     // allow(deep-input): each level uses up a test, so n levels take n tests that all help.
-    branches[outcome] =
-      grow(problem, part, next, search, proof_only(asked + [name]))
+    branches[outcome] = grow(problem, part, next, search, proof_only(asked + [name]))
   }
 
   :ask(Question { test: name, branches })

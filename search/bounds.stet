@@ -67,7 +67,8 @@ pub fn Bounds.floor(self, matrix: Matrix, node: Node) -> Int {
       var weights = List<Int>()
       weights.reserve(count)
       for at, group in node.groups {
-        invariant weights == node.groups[..at].filter(one => matrix.is_sure[one]).map(one => matrix.weights[one])
+        invariant weights
+          == node.groups[..at].filter(one => matrix.is_sure[one]).map(one => matrix.weights[one])
 
         if matrix.is_sure[group] { weights.push(matrix.weights[group]) }
       }
