@@ -125,33 +125,34 @@ pub spec fn price_of(problem: Problem, name: Text) -> Int { problem.tests.get(na
 
 // What the tests cost along the dearest path that a candidate could take.
 pub spec fn cost_for(problem: Problem, tree: Tree, candidate: Int) -> Int {
-  claim result >= 0
-
   :ask(question) = tree else return 0
+  outcomes = could_give(problem, question.test, candidate)
   price_of(problem, question.test)
-    + largest(could_give(problem, question.test, candidate).map(outcome => {
-      if question.branches.get(outcome) is some(next) {
-        cost_for(problem, next, candidate)
-      } else {
-        0
-      }
-    }))
+    + largest(outcomes.map(outcome => cost_below(problem, question, outcome, candidate)))
+}
+
+pub spec fn cost_below(problem: Problem, question: Question, outcome: Text, candidate: Int) -> Int {
+  next = question.branches.get(outcome) else return 0
+  cost_for(problem, next, candidate)
 }
 
 // Each question's cost times the part of a candidate's weight that gets to it, added up.
 pub spec fn paid_by(problem: Problem, tree: Tree, candidate: Int, asked: [Text]) -> Int {
-  claim result >= 0
-
   :ask(question) = tree else return 0
-  name = question.test
-  price_of(problem, name) * weight_after(problem, asked, candidate)
-    + could_give(problem, name, candidate).sum(outcome => {
-      if question.branches.get(outcome) is some(next) {
-        paid_by(problem, next, candidate, asked + [name])
-      } else {
-        0
-      }
-    })
+  outcomes = could_give(problem, question.test, candidate)
+  price_of(problem, question.test) * weight_after(problem, asked, candidate)
+    + outcomes.sum(outcome => paid_below(problem, question, outcome, candidate, asked))
+}
+
+pub spec fn paid_below(
+  problem: Problem,
+  question: Question,
+  outcome: Text,
+  candidate: Int,
+  asked: [Text],
+) -> Int {
+  next = question.branches.get(outcome) else return 0
+  paid_by(problem, next, candidate, asked + [question.test])
 }
 
 pub spec fn list_size(lists: Map<Text, List<List<Text>>>, name: Text, candidate: Int) -> Int {
@@ -167,10 +168,7 @@ pub spec fn ways(lists: Map<Text, List<List<Text>>>, asked: [Text], candidate: I
 
   claim result >= 1
 
-  product(range_list(0, lists.size), at => {
-    name = lists.key_at(at)
-    if asked.has(name) { 1 } else { list_size(lists, name, candidate) }
-  })
+  product(lists.keys(), name => if asked.has(name) { 1 } else { list_size(lists, name, candidate) })
 }
 
 // All candidates start with the same share, and a recorded answer divides it by their list's size.

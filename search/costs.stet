@@ -1,7 +1,7 @@
 // What trees for a node cost, and what it means for none of them to cost less than some
 // floor. None of this is compiled.
 
-part proofs/costs
+part proofs/combined, proofs/costs, proofs/least
 
 import ./goal { Goal }
 import ./matrix { Group, Matrix, Node }
@@ -46,20 +46,37 @@ pub spec fn least(goal: Goal, matrix: Matrix, node: Node) -> Int {
   opaque
 
   claim result >= 0
-  decreases rank(matrix, node)
+  decreases (rank(matrix, node), 2, 0)
 
-  starts = nodes.helpful_tests(matrix, node).map(test => {
-    below = branches_of(matrix, test, node).map(branch => {
-      if rank(matrix, branch) < rank(matrix, node) { least(goal, matrix, branch) } else { 0 }
-    })
-
-    question_cost(goal, matrix, test, node) + combined(goal, below)
-  })
-
-  max(smallest(starts), 0)
+  max(smallest(starts(goal, matrix, nodes.helpful_tests(matrix, node), node)), 0)
 }
 
-// The same, for the trees that start with this test.
+// What the cheapest tree costs that starts with each test. This and the next would be a `map`, but
+// the prover can't see that a recursion ends if it goes through a closure.
+spec fn starts(goal: Goal, matrix: Matrix, tests: [Int], node: Node) -> [Int] {
+  opaque
+
+  claim result.size == tests.size
+  decreases (rank(matrix, node), 1, tests.size)
+
+  test = tests.last() else return []
+  below = leasts(goal, matrix, branches_of(matrix, test, node), node)
+  starts(goal, matrix, tests[..tests.size - 1], node)
+    + [question_cost(goal, matrix, test, node) + combined(goal, below)]
+}
+
+spec fn leasts(goal: Goal, matrix: Matrix, branches: [Node], node: Node) -> [Int] {
+  opaque
+
+  claim result.size == branches.size
+  decreases (rank(matrix, node), 0, branches.size)
+
+  branch = branches.last() else return []
+  cost = if rank(matrix, branch) < rank(matrix, node) { least(goal, matrix, branch) } else { 0 }
+  leasts(goal, matrix, branches[..branches.size - 1], node) + [cost]
+}
+
+// The same as `least`, for the trees that start with this test.
 pub spec fn least_after(goal: Goal, matrix: Matrix, test: Int, node: Node) -> Int {
   opaque
   below = branches_of(matrix, test, node).map(branch => least(goal, matrix, branch))

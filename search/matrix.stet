@@ -29,8 +29,23 @@ pub type Column {
   // The same as `lists`, except that every test has it.
   could_give: ProofOnly<List<List<Text>>>,
 }
+  claim rules.are_lists(@could_give, @outcomes.size) and nodes.are_numbered(@could_give, @outcomes)
+  claim @lists == @could_give or (@lists.size == 0 and every list in @could_give { list.size == 1 })
 
-pub spec fn Column.list_for(self, group: Int) -> [Text] { @could_give.get(group) else [""] }
+pub spec fn Column.list_for(self, group: Int) -> [Text] {
+  opaque
+
+  claim result.size > 0 and result.all_distinct(outcome => outcome)
+  claim if @lists.size == 0 { result.size == 1 } else { @lists.size == @outcomes.size }
+  claim if 0 <= group < @lists.size { result == @lists[group] }
+
+  @could_give.get(group) else [""]
+}
+
+pub proof fn Column.numbers_tell_lists(self, a: Int, b: Int) {
+  require 0 <= a < @outcomes.size and 0 <= b < @outcomes.size
+  claim (@outcomes[a] == @outcomes[b]) == is_permutation(@list_for(a), @list_for(b))
+}
 
 pub type Matrix {
   pub readonly weights: List<Int>,
@@ -50,6 +65,8 @@ pub type Matrix {
   claim every _, group in @group_of { group < @weights.size }
   claim sets.are_all_separated(@columns, @weights.size)
   claim sets.costs_fit(@weights, @columns)
+  claim nodes.share_evenly(@weights, @columns) and nodes.are_sure(@is_sure, @columns)
+  claim @is_sure.size == @weights.size
 
 // Candidates that have the same outcomes.
 data Row { outcomes: List<u32>, candidates: List<Size>, weight: Int }

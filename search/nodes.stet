@@ -7,7 +7,32 @@ import ./matrix { Column, Group, Matrix, Node }
 import ./proofs/lists
 import ./sets { is_set, is_subset, outcome_of, split_alike, splits }
 
+// Two lists have the same number if they have the same outcomes.
+pub spec fn are_numbered(could_give: [List<Text>], numbers: [u32]) -> Bool {
+  opaque
+  could_give.size == numbers.size and every a, one in could_give {
+    every b, other in could_give { (numbers[a] == numbers[b]) == is_permutation(one, other) }
+  }
+}
+
+// Each of a group's ways of answering gets a whole part of its weight.
+pub spec fn share_evenly(weights: [Int], columns: [Column]) -> Bool {
+  opaque
+  every group, weight in weights { weight % ways(columns, [], group) == 0 }
+}
+
+pub spec fn are_sure(is_sure: [Bool], columns: [Column]) -> Bool {
+  opaque
+  every group, sure in is_sure {
+    not sure or every column in columns { column.list_for(group).size == 1 }
+  }
+}
+
 pub spec fn list_of(matrix: Matrix, test: Int, group: Int) -> [Text] {
+  opaque
+
+  claim result.size > 0 and result.all_distinct(outcome => outcome)
+
   column = matrix.columns.get(test) else return [""]
   column.list_for(group)
 }
@@ -162,6 +187,17 @@ spec fn positions(count: Int) -> [Size] {
   if count == 0 { [] } else { positions(count - 1) + [Size(count - 1)] }
 }
 
+// Where an outcome leads. `scope` is the node's groups, or a set that includes them.
+pub spec fn branch_for(
+  matrix: Matrix,
+  test: Int,
+  node: Node,
+  scope: [Group],
+  outcome: Text,
+) -> Node {
+  after(matrix, node, test, giving(matrix, test, scope, outcome))
+}
+
 pub spec fn branches_of(matrix: Matrix, test: Int, node: Node) -> [Node] {
   parts_of(matrix, test, node.groups).map(part => after(matrix, node, test, part))
 }
@@ -180,9 +216,12 @@ pub spec fn ways(columns: [Column], asked: [Size], group: Int) -> Int {
 
   claim result >= 1
 
-  lists.product(range_list(0, columns.size), test => {
-    if is_among(asked, test) { 1 } else { columns.get(test)?.list_for(group).size else 1 }
-  })
+  lists.product(range_list(0, columns.size), test => ways_for(columns, asked, group, test))
+}
+
+spec fn ways_for(columns: [Column], asked: [Size], group: Int, test: Int) -> Int {
+  column = columns.get(test) else return 1
+  if is_among(asked, test) { 1 } else { column.list_for(group).size }
 }
 
 pub spec fn weight_at(matrix: Matrix, node: Node, group: Int) -> Int {

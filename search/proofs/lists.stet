@@ -87,3 +87,58 @@ pub spec fn largest(costs: [Int]) -> Int {
   last = costs.last() else return 0
   max(largest(costs[..costs.size - 1]), last)
 }
+
+pub proof fn product_of_ones<T: Exact>(items: [T], f: fn(T) -> Int) {
+  require every item in items { f(item) == 1 }
+  claim product(items, f) == 1
+
+  if items.size > 0 { product_of_ones(items[..items.size - 1], f) }
+}
+
+pub proof fn product_le<T: Exact>(items: [T], f: fn(T) -> Int, g: fn(T) -> Int) {
+  require every item in items { f(item) <= g(item) }
+  claim product(items, f) <= product(items, g)
+
+  if items.size > 0 { product_le(items[..items.size - 1], f, g) }
+}
+
+pub proof fn product_same<T: Exact>(items: [T], f: fn(T) -> Int, g: fn(T) -> Int) {
+  require every item in items { f(item) == g(item) }
+  claim product(items, f) == product(items, g)
+
+  product_le(items, f, g)
+  product_le(items, g, f)
+}
+
+pub proof fn product_loses_one<T: Exact>(items: [T], f: fn(T) -> Int, g: fn(T) -> Int, at: Int) {
+  require 0 <= at < items.size and f(items[at]) >= 1 and g(items[at]) == 1
+  require every other, item in items { other == at or f(item) == g(item) }
+  claim product(items, f) == f(items[at]) * product(items, g)
+  decreases items.size
+
+  rest = items[..items.size - 1]
+  if at == rest.size { product_same(rest, f, g) } else { product_loses_one(rest, f, g, at) }
+}
+
+pub proof fn same_members_are_a_permutation<T: Exact>(a: [T], b: [T]) {
+  require a.all_distinct(item => item) and b.all_distinct(item => item)
+  require (every item in a { b.has(item) }) and every item in b { a.has(item) }
+  claim is_permutation(a, b)
+
+  prove every item in a + b { a.count_of(item) == 1 and b.count_of(item) == 1 } by {
+    counted_once(a, item)
+    counted_once(b, item)
+  }
+}
+
+proof fn counted_once<T: Exact>(items: [T], wanted: T) {
+  require items.all_distinct(item => item)
+  claim items.count_of(wanted) == Int(items.has(wanted))
+
+  if items.size > 0 { counted_once(items[..items.size - 1], wanted) }
+}
+
+pub proof fn sum_of_equals<T: Exact>(items: [T], f: fn(T) -> Int, value: Int) {
+  require every item in items { f(item) == value }
+  claim items.sum(f) == items.size * value
+}

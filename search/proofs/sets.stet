@@ -71,7 +71,7 @@ proof fn set_is_lighter(matrix: Matrix, set: [Group], end: Int) {
   }
 }
 
-spec fn column_separating(matrix: Matrix, a: Group, b: Group) -> Int {
+pub spec fn column_separating(matrix: Matrix, a: Group, b: Group) -> Int {
   opaque
 
   require a != b and a < matrix.weights.size and b < matrix.weights.size
