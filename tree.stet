@@ -1,5 +1,6 @@
 // Question trees. `grow` is the only code that makes one.
 
+import ./overlap
 import ./problem { Problem, Test }
 import ./rules
 import ./search/matrix { Node }
@@ -40,15 +41,13 @@ pub fn grow(
 }
 
 // The candidates that could give each outcome, in the order of a question's branches.
-fn partition(problem: Problem, name: Text, possible: [Size]) -> Map<Text, List<Size>> {
-  outcomes = problem.tests[name].outcomes
-  lists = problem.lists.get(name) else return possible.group_by(candidate => outcomes[candidate])
-  var parts = Map<Text, List<Size>>()
-  for candidate in possible {
-    for outcome in lists[candidate] { parts.get_or_insert(outcome, []).push(candidate) }
+fn partition(problem: Problem, name: Text, possible: [Size]) -> Map<Str, List<Size>> {
+  if problem.lists.get(name) is some(lists) {
+    return overlap.by_outcome(possible, lists, candidate => candidate)
   }
 
-  parts
+  outcomes = problem.tests[name].outcomes
+  possible.group_by(candidate => outcomes[candidate][..])
 }
 
 // What one candidate pays: on its dearest path, and for its weight over all of its paths.

@@ -7,6 +7,7 @@ import ./costs
 import ./goal { Goal }
 import ./matrix { Group, Matrix, Node }
 import ./nodes
+import ./proofs/lists
 import ./sets
 import ./splitter { Choice, are_all_choices }
 
@@ -55,6 +56,8 @@ pub fn Bounds.floor(self, matrix: Matrix, node: Node) -> Int {
   count = node.groups.count(group => matrix.is_sure[group])
   if count < 2 { return 0 }
   spec set = nodes.sure_groups(matrix, node)
+  prove set == node.groups.filter(group => matrix.is_sure[group]) and set.size == count
+  prove sets.is_set(matrix, set)
   match @goal {
     :worst_case => {
       depth = least_depth(count, @arity)

@@ -261,6 +261,7 @@ pub fn Matrix.weight_of(self, node: Node) -> Int {
   claim never panics
   claim result == nodes.weight_of(self, node)
 
+  proof nodes.weight_fits(self, node)
   var total = 0
   for at, group in node.groups {
     invariant total == node.groups[..at].sum(done => nodes.weight_at(self, node, done))
@@ -273,38 +274,88 @@ pub fn Matrix.weight_of(self, node: Node) -> Int {
 
 // Whether each of these groups has just one outcome for the test.
 pub fn Matrix.is_sure_for(self, test: Size, set: [Group]) -> Bool {
+  proved require test < @columns.size and sets.is_set(self, set)
+  claim never panics
+  claim result == nodes.is_sure_for(self, test, set)
+
+  prove every group in set {
+    nodes.list_of(self, test, group) == @columns[test].list_for(group)
+  }
+
   lists = @columns[test].lists
   lists.is_empty() or set.all(group => lists[group].size == 1)
 }
 
 // Where asking a test leads, if its answer leaves these of the node's groups.
 pub fn Matrix.after(self, node: Node, test: Size, take groups: List<Group>) -> Node {
+  proved require nodes.is_node(self, node) and nodes.helps(self, test, node)
+  proved require nodes.parts_of(self, test, node.groups).has(groups)
+  claim never panics
+  claim result == nodes.after(self, node, test, old groups)
+
+  proof nodes.part_is_a_branch(self, node, test, groups)
+  prove rules.is_ascending(node.asked) and every one in node.asked { one < @columns.size }
   var asked = node.asked.filter(earlier => not @is_sure_for(earlier, groups))
   if not @is_sure_for(test, groups) {
+    prove asked.all_distinct(one => one) and not asked.has(test)
     asked.push(test)
     asked.sort()
+    prove asked.all_distinct(one => one)
   }
 
+  proof nodes.is_the_node_after(self, node, test, groups, asked)
   Node { groups, asked }
 }
 
 // Whether no test that's left could rule out one of the groups.
 pub fn Matrix.is_leaf(self, node: Node) -> Bool {
+  proved require nodes.is_node(self, node)
+  claim never panics
+  claim result == nodes.is_leaf(self, node)
+
+  proof if node.groups.size == 1 {
+    nodes.one_group_is_a_leaf(self, node)
+  } else if node.asked.size == 0 {
+    nodes.a_test_separates(self, node, node.groups[0], node.groups[1])
+  }
+
   // Some test has different outcomes for any two groups.
   if node.groups.size == 1 or node.asked.is_empty() { return node.groups.size == 1 }
   for test, column in @columns {
+    invariant every done in 0..test { not nodes.helps(self, done, node) }
+
     first = column.outcomes[node.groups[0]]
+    prove sets.splits(self, test, node.groups)
+      == any group in node.groups { column.outcomes[group] != first }
     if node.groups.any(group => column.outcomes[group] != first) and not node.asked.has(test) {
       return false
     }
   }
 
+  prove not nodes.helps(self, nodes.helpful_tests(self, node).first() else 0, node)
   true
 }
 
 // The part of a group's weight that gets to a node.
 pub fn Matrix.weight_at(self, node: Node, group: Group) -> Int {
+  proved require nodes.is_node(self, node) and node.groups.has(group)
+  claim never panics
+  claim result == nodes.weight_at(self, node, group)
+
+  proof nodes.weight_only_falls(self, node, group)
+  spec each_way = @weights[group] / nodes.ways(@columns, [], group)
   var weight = @weights[group]
-  for test in node.asked { weight /= @columns[test].lists[group].size }
+  for at, test in node.asked {
+    invariant weight == each_way * nodes.ways(@columns, node.asked[..at], group)
+
+    prove test < @columns.size and not nodes.is_sure_for(self, test, node.groups)
+    prove @columns[test].lists.size > 0
+    proof nodes.ways_after_one_more(@columns, node.asked, at, group)
+    prove weight
+      == @columns[test].lists[group].size
+        * (each_way * nodes.ways(@columns, node.asked[..at + 1], group))
+    weight /= @columns[test].lists[group].size
+  }
+
   weight
 }

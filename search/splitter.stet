@@ -2,9 +2,11 @@
 
 part proofs/splitter
 
+import ../overlap
 import ../rules
 import ./matrix { Group, Matrix, Node }
 import ./nodes
+import ./proofs/lists
 import ./sets
 
 // A test that helps at a node.
@@ -59,6 +61,12 @@ pub spec fn are_all_choices(matrix: Matrix, node: Node, choices: [Choice]) -> Bo
     and every choice in choices { is_choice(matrix, node, choice) }
 }
 
+spec fn has_lists(matrix: Matrix, set: [Group], test: Size) -> Bool {
+  sets.is_set(matrix, set)
+    and test < matrix.columns.size
+    and not nodes.is_sure_for(matrix, test, set)
+}
+
 pub fn Splitter.new(matrix: Matrix) -> Splitter {
   claim result.fits(matrix)
 
@@ -85,19 +93,28 @@ pub fn Splitter.choices(edit self, matrix: Matrix, node: Node, tests: [Size]) ->
     invariant choices.map(choice => choice.test)
       == tests[..done].filter(one => nodes.is_useful(matrix, one, node))
     invariant every choice in choices { is_choice(matrix, node, choice) }
+    invariant every seen in overlaps {
+      any one in tests[..done] {
+        nodes.helps(matrix, one, node) and is_permutation(seen, nodes.parts_of(matrix, one, set))
+      }
+    }
 
     column = matrix.columns[test]
     @find_pattern(matrix, set, test)
     proof sets.splits_by_answers(matrix, test, set)
     if @outcomes.size < 2 or node.asked.has(test) { continue }
+    prove nodes.helps(matrix, test, node)
 
     if not matrix.is_sure_for(test, set) {
       parts = overlapping_parts(matrix, set, test).sorted()
+      prove nodes.is_useful(matrix, test, node)
+        and is_permutation(parts, nodes.parts_of(matrix, test, set))
+      prove not overlaps.has(parts) or nodes.is_repeat(matrix, test, node)
       choices.push(Choice {
         test,
         cost: column.cost,
         parts: parts.size,
-        information: mutual_information(column.lists, set, weights),
+        information: mutual_information(matrix, set, test, weights),
         finishes: are_leaves(matrix, node, test, parts),
         repeats: not overlaps.add(parts),
       })
@@ -108,6 +125,7 @@ pub fn Splitter.choices(edit self, matrix: Matrix, node: Node, tests: [Size]) ->
     proof new_if_useful(matrix, tests, done, node, patterns, @pattern)
     if not patterns.add(@pattern) { continue }
 
+    proof nodes.sure_parts_are_parts(matrix, test, set)
     parts = @outcomes.size
     part_weights.clear()
     part_weights.grow_to(parts, 0.0)
@@ -130,11 +148,19 @@ fn entropy(weights: [F64], total: F64) -> F64 {
 }
 
 // An answer's entropy, less the part that would remain if the group was known.
-fn mutual_information(lists: [List<Text>], set: [Group], weights: [F64]) -> F64 {
+fn mutual_information(matrix: Matrix, set: [Group], test: Size, weights: [F64]) -> F64 {
+  proved require has_lists(matrix, set, test) and weights.size == set.size
+  claim never panics
+
+  column = matrix.columns[test]
+  prove column.lists.size > 0
   var by_outcome = Map<Str, F64>(), noise = 0.0
   for at, group in set {
-    ways = F64(lists[group].size)
-    for outcome in lists[group] { by_outcome.get_or_insert(outcome, 0.0) += weights[at] / ways }
+    ways = F64(column.lists[group].size)
+    for outcome in column.lists[group] {
+      by_outcome.get_or_insert(outcome, 0.0) += weights[at] / ways
+    }
+
     noise += weights[at] * ways.ln()
   }
 
@@ -142,6 +168,17 @@ fn mutual_information(lists: [List<Text>], set: [Group], weights: [F64]) -> F64 
 }
 
 fn are_leaves(matrix: Matrix, node: Node, test: Size, parts: [List<Group>]) -> Bool {
+  proved require nodes.is_node(matrix, node) and nodes.helps(matrix, test, node)
+  proved require is_permutation(parts, nodes.parts_of(matrix, test, node.groups))
+  claim never panics
+
+  prove every part in parts {
+    nodes.parts_of(matrix, test, node.groups).has(part)
+      and nodes.is_node(matrix, nodes.after(matrix, node, test, part))
+  } by {
+    nodes.part_is_a_branch(matrix, node, test, part)
+  }
+
   parts.all(part => matrix.is_leaf(matrix.after(node, test, part)))
 }
 
@@ -153,6 +190,7 @@ pub fn Splitter.split(edit self, matrix: Matrix, node: Node, test: Size) -> List
   claim @fits(matrix) and is_permutation(result, nodes.branches_of(matrix, test, node))
 
   var parts = if matrix.is_sure_for(test, node.groups) {
+    proof nodes.sure_parts_are_parts(matrix, test, node.groups)
     @sure_parts(matrix, node.groups, test)
   } else {
     overlapping_parts(matrix, node.groups, test)
@@ -161,18 +199,38 @@ pub fn Splitter.split(edit self, matrix: Matrix, node: Node, test: Size) -> List
   parts.sort_by(part => -part.size)
   var branches = List<Node>()
   branches.reserve(parts.size)
-  for part in take parts { branches.push(matrix.after(node, test, part)) }
+  spec all = parts
+  prove is_permutation(all, nodes.parts_of(matrix, test, node.groups))
+  for at, part in take parts {
+    invariant branches == all[..at].map(done => nodes.after(matrix, node, test, done))
+
+    branches.push(matrix.after(node, test, part))
+  }
+
+  proof permutation_map(
+    all,
+    nodes.parts_of(matrix, test, node.groups),
+    part => nodes.after(matrix, node, test, part),
+  )
   branches
 }
 
 // A group is in the part for each outcome in its list.
 fn overlapping_parts(matrix: Matrix, set: [Group], test: Size) -> List<List<Group>> {
-  lists = matrix.columns[test].lists
-  var parts = Map<Str, List<Group>>()
-  for group in set {
-    for outcome in lists[group] { parts.get_or_insert(outcome, []).push(group) }
-  }
+  proved require has_lists(matrix, set, test)
+  claim never panics
+  claim is_permutation(result, nodes.parts_of(matrix, test, set))
 
+  column = matrix.columns[test]
+  prove column.lists.size > 0
+    and every group in set { nodes.list_of(matrix, test, group) == column.lists[group] }
+  parts = overlap.by_outcome(set, column.lists, group => group)
+  spec keys: [Text] = parts.keys()
+  spec outcomes = nodes.outcomes_of(matrix, test, set)
+  prove every outcome, part in parts { part == nodes.giving(matrix, test, set, outcome) }
+  prove parts.values() == keys.map(outcome => nodes.giving(matrix, test, set, outcome))
+  proof lists.same_members_are_a_permutation(keys, outcomes)
+  proof permutation_map(keys, outcomes, outcome => nodes.giving(matrix, test, set, outcome))
   parts.values()
 }
 

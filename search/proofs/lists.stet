@@ -142,3 +142,7 @@ pub proof fn sum_of_equals<T: Exact>(items: [T], f: fn(T) -> Int, value: Int) {
   require every item in items { f(item) == value }
   claim items.sum(f) == items.size * value
 }
+
+pub proof fn filters_commute<T: Exact>(items: [T], f: fn(T) -> Bool, g: fn(T) -> Bool) {
+  claim identical(items.filter(f).filter(g), items.filter(g).filter(f))
+}

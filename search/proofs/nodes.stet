@@ -235,17 +235,12 @@ pub proof fn order_is_forgotten(
 
   claim both == swapped and both == crossed
 
-  filters_commute(node.groups, p, q)
+  lists.filters_commute(node.groups, group => p.has(group), group => q.has(group))
   after_two(matrix, node, t, p, u, q)
   after_two(matrix, node, u, q, t, p)
   after_two(matrix, node, u, p, t, q)
   same_nodes(matrix, both, swapped)
   same_nodes(matrix, both, crossed)
-}
-
-proof fn filters_commute(set: [Group], p: [Group], q: [Group]) {
-  claim set.filter(group => p.has(group)).filter(group => q.has(group))
-    == set.filter(group => q.has(group)).filter(group => p.has(group))
 }
 
 proof fn after_two(matrix: Matrix, node: Node, t: Int, p: [Group], u: Int, q: [Group]) {
@@ -626,4 +621,62 @@ pub proof fn no_help_leaves_everyone(matrix: Matrix, test: Int, set: [Group]) {
   }
 
   prove list_of(matrix, test, set[0]).size > 0
+}
+
+pub proof fn sure_has_one_outcome(matrix: Matrix, test: Int, group: Group) {
+  require matrix.is_sure.get(group) == true
+  claim list_of(matrix, test, group).size == 1
+}
+
+pub proof fn splits_into_two(matrix: Matrix, test: Int, set: [Group]) {
+  require is_set(matrix, set) and 0 <= test < matrix.columns.size and splits(matrix, test, set)
+  claim outcomes_of(matrix, test, set).size >= 2
+
+  splits_if_it_rules_out(matrix, test, set)
+  prove every group in set {
+    outcomes_of(matrix, test, set).has(list_of(matrix, test, group)[0])
+  }
+}
+
+pub proof fn one_group_is_a_leaf(matrix: Matrix, node: Node) {
+  require node.groups.size == 1
+  claim is_leaf(matrix, node)
+
+  prove not helps(matrix, helpful_tests(matrix, node).first() else 0, node)
+}
+
+pub proof fn ways_after_one_more(columns: [Column], asked: [Size], at: Int, group: Int) {
+  require rules.is_ascending(asked) and 0 <= at < asked.size and asked[at] < columns.size
+  claim ways(columns, asked[..at], group)
+    == columns[asked[at]].list_for(group).size * ways(columns, asked[..at + 1], group)
+
+  prove is_among(asked[..at + 1], asked[at])
+  prove every other in 0..columns.size {
+    other == asked[at] or is_among(asked[..at], other) == is_among(asked[..at + 1], other)
+  }
+
+  ways_are_shared(columns, asked[..at], asked[..at + 1], asked[at], group)
+}
+
+pub proof fn is_the_node_after(
+  matrix: Matrix,
+  node: Node,
+  test: Int,
+  part: [Group],
+  asked: [Size],
+) {
+  next = after(matrix, node, test, part)
+
+  require next.groups == part and rules.is_ascending(asked)
+  require every one in asked { one < matrix.columns.size }
+  require every one in 0..matrix.columns.size {
+    is_among(asked, one)
+      == ((one == test or is_among(node.asked, one)) and not is_sure_for(matrix, one, part))
+  }
+
+  claim next.asked == asked
+
+  prove every one in asked { next.asked.has(one) } by { prove is_among(asked, one) }
+  prove every one in next.asked { asked.has(one) } by { prove is_among(next.asked, one) }
+  same_members_sorted(asked, next.asked, (a, b) => a < b)
 }
