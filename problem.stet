@@ -1,6 +1,7 @@
 // What the user knows: the candidates, the tests, and how each candidate responds to each test.
 
 import ./rules
+import ./search/proofs/lists as lemmas
 
 // A weight is a relative likelihood, such as how many times this fault has been seen.
 pub data Candidate { name: Text, weight: Int = 1 }
@@ -129,22 +130,54 @@ pub fn Problem.new(take candidates: List<Candidate>, take tests: List<Test>) -> 
   if not costs_fit(candidates, tests_by_name, 1) { fail ProblemError.too_large }
   possible = List<Size>.filled_by(candidates.size, candidate => candidate)
   way_shares = List.filled(candidates.size, 1)
-  Problem {
-    candidates,
-    possible,
-    tests: tests_by_name,
-    unavailable: Map(),
-    lists: Map(),
-    way_shares,
+  lists = Map<Text, List<List<Text>>>()
+  prove every at in 0..candidates.size { rules.ways(lists, [], at) == 1 } by {
+    rules.ways_are_a_product(lists, at)
   }
+
+  proof rules.shares_fit_a_scale(candidates, way_shares, lists, tests_by_name.values(), 1)
+  Problem { candidates, possible, tests: tests_by_name, unavailable: Map(), lists, way_shares }
 }
 
 // The same as `new`, for tests that may go either way for a candidate.
 pub fn Problem.uncertain(take candidates: List<Candidate>, tests: [UncertainTest]) -> Problem
     fails ProblemError | ListError {
+  claim never panics
+  claim if succeeds {
+    result.candidates == old candidates and result.possible == range_list(0, result.candidates.size)
+  }
+
+  claim if succeeds {
+    result.tests.size == tests.size and every test in tests {
+      rules.price_of(result, test.name) == test.cost
+        and result.tests.has(test.name)
+        and test.outcomes.size == result.candidates.size
+        and every at, list in test.outcomes { rules.could_give(result, test.name, at) == list }
+    }
+  }
+
+  // So the weights are all scaled up alike.
+  claim if succeeds {
+    every candidate in result.possible {
+      rules.share_of(result, candidate) == rules.share_of(result, 0)
+    }
+  }
+
   sure = Problem.new(candidates, tests.map(test => first_outcomes(test)))
   var lists = Map<Text, List<List<Text>>>()
-  for test in tests {
+  prove tests.all_distinct(test => test.name)
+  prove every test in tests { sure.tests.get(test.name) == first_outcomes(test) }
+  for at, test in tests {
+    invariant every _, of_test in lists { rules.are_lists(of_test, sure.candidates.size) }
+    invariant every name, _ in lists {
+      any done in tests[..at] { done.name == name }
+    }
+
+    invariant every done in tests[..at] {
+      lists.get(done.name) == done.outcomes
+        or (not lists.has(done.name) and every list in done.outcomes { list.size == 1 })
+    }
+
     check_lists(test, sure.candidates)
     if test.outcomes.any(list => list.size > 1) { lists[test.name] = test.outcomes }
   }
@@ -153,7 +186,10 @@ pub fn Problem.uncertain(take candidates: List<Candidate>, tests: [UncertainTest
   ways = count_ways(lists, sure.candidates.size)
   scale = least_common_multiple(ways) else fail ProblemError.too_large
   if not costs_fit(sure.candidates, sure.tests, scale) { fail ProblemError.too_large }
-  Problem { ..sure, lists, way_shares: ways.map(count => scale / count) }
+  way_shares = ways.map(count => scale / count)
+  prove every at, share in way_shares { share >= 1 and share * rules.ways(lists, [], at) == scale }
+  proof rules.shares_fit_a_scale(sure.candidates, way_shares, lists, sure.tests.values(), scale)
+  Problem { ..sure, lists, way_shares }
 }
 
 // Rules out the candidates that couldn't have given this outcome. Later plans start from here.
@@ -193,7 +229,18 @@ pub fn Problem.record_answer(edit self, test: Str, outcome: Str)
   @possible = possible
 
   // It won't go the other way in this job, so each candidate loses the ways in which it would have.
-  if @lists.has(test) { @lists[test] = List.filled(@candidates.size, [outcome]) }
+  if @lists.has(test) {
+    spec before = @lists
+    @lists[test] = List.filled(@candidates.size, [outcome])
+    prove every at in 0..@candidates.size {
+      rules.ways(before, [], at) == rules.list_size(before, test, at) * rules.ways(@lists, [], at)
+        and rules.ways(@lists, [], at) <= rules.ways(before, [], at)
+    } by {
+      rules.answer_divides_ways(before, @lists, test, at)
+    }
+
+    proof rules.fewer_ways_still_fit(@candidates, @way_shares, before, @lists, @tests.values())
+  }
 }
 
 // Keeps later plans from asking for a test. Answers that were recorded still count.
@@ -220,6 +267,10 @@ pub fn Problem.mark_unavailable(edit self, test: Str) fails UnknownTest {
 
 // The outcomes that an available test could have for a candidate.
 internal fn Problem.could_give(self, test: Str, candidate: Size) -> [Text] {
+  proved require @tests.has(test) and candidate < @candidates.size
+  claim never panics
+  claim result == rules.could_give(self, test, candidate)
+
   lists = @lists.get(test) else return @tests[test].outcomes[candidate..candidate + 1]
   lists[candidate]
 }
@@ -227,20 +278,25 @@ internal fn Problem.could_give(self, test: Str, candidate: Size) -> [Text] {
 // The weights that plans use, by position. If only candidates of weight 0 are left, one of them is
 // still the answer, so they count as equally likely.
 internal fn Problem.weights(self) -> List<Int> {
+  claim never panics
   claim result.size == @candidates.size
   claim every candidate in @possible { result[candidate] == rules.weight_of(self, candidate) }
 
   all_zero = @possible.all(candidate => @candidates[candidate].weight == 0)
   List.filled_by(@candidates.size, at => {
+    proof rules.weight_fits(self, at)
     @share_of(at) * if all_zero { 1 } else { @candidates[at].weight }
   })
 }
 
 // What a candidate's weight is multiplied by. It's 1 if there are only sure outcomes.
 internal fn Problem.share_of(self, candidate: Size) -> Int {
-  var share = @way_shares[candidate]
-  for _, lists in @lists { share *= lists[candidate].size }
-  share
+  proved require candidate < @candidates.size
+  claim never panics
+  claim result == rules.share_of(self, candidate)
+
+  proof rules.weight_fits(self, candidate)
+  @way_shares[candidate] * (ways_of(@lists, candidate) else panic("its share fits in an Int"))
 }
 
 // What a candidate could give, whether or not the test is available.
@@ -277,23 +333,44 @@ fn first_outcomes(test: UncertainTest) -> Test {
 }
 
 fn check_lists(test: UncertainTest, candidates: [Candidate]) {
+  proved require test.outcomes.size == candidates.size
+  claim never panics
+  claim succeeds
+    == (rules.are_lists(test.outcomes, candidates.size)
+      and every list in test.outcomes { list.size <= max_list_size })
+
   for at, list in test.outcomes {
     name = candidates[at].name
     if list.is_empty() { fail ListError.empty(test.name, name) }
-    if list.size > 1 and Set.of(list).size < list.size { fail ListError.repeated(test.name, name) }
     if list.size > max_list_size { fail ListError.too_long(test.name, name) }
+    if has_a_repeat(list) { fail ListError.repeated(test.name, name) }
   }
+}
+
+fn has_a_repeat(list: [Text]) -> Bool {
+  claim result == not list.all_distinct(outcome => outcome)
+
+  if list.size < 2 { return false }
+  var seen = Set<Str>()
+  for outcome in list {
+    if not seen.add(outcome) { return true }
+  }
+
+  false
 }
 
 // How many ways each candidate has of answering all of the tests.
 fn count_ways(lists: Map<Text, List<List<Text>>>, candidates: Size) -> List<Int> {
+  proved require candidates <= 1 << 48
+    and every _, of_test in lists { rules.are_lists(of_test, candidates) }
+  claim never panics
+  claim if succeeds {
+    result.size == candidates and every at, ways in result { ways == rules.ways(lists, [], at) }
+  }
+
   var counts = List<Int>(), total = 0
   for candidate in 0..candidates {
-    var ways = 1
-    for _, of_test in lists {
-      ways = ways.checked_mul(of_test[candidate].size) else fail ListError.too_many_ways
-    }
-
+    ways = ways_of(lists, candidate) else fail ListError.too_many_ways
     if ways > max_ways - total { fail ListError.too_many_ways }
     total += ways
     counts.push(ways)
@@ -303,10 +380,51 @@ fn count_ways(lists: Map<Text, List<List<Text>>>, candidates: Size) -> List<Int>
 }
 
 // It's none if it doesn't fit in an Int.
+fn ways_of(lists: Map<Text, List<List<Text>>>, candidate: Size) -> Int? {
+  proved require every _, of_test in lists {
+    candidate < of_test.size and of_test[candidate].size > 0
+  }
+
+  claim never panics
+  claim if result is some(ways) {
+    ways == rules.ways(lists, [], candidate)
+  } else {
+    rules.ways(lists, [], candidate) > Int.max_value()
+  }
+
+  proof rules.ways_are_a_product(lists, candidate)
+  var ways = 1
+  for at in 0..lists.size {
+    invariant ways
+      == lemmas.product(lists.keys()[..at], name => rules.list_size(lists, name, candidate))
+
+    proof lemmas.product_of_prefix(
+      lists.keys(),
+      name => rules.list_size(lists, name, candidate),
+      at + 1,
+    )
+    prove rules.list_size(lists, lists.keys()[at], candidate) == lists.value_at(at)[candidate].size
+    ways = try ways.checked_mul(lists.value_at(at)[candidate].size)
+  }
+
+  ways
+}
+
+// It's none if it doesn't fit in an Int.
 fn least_common_multiple(numbers: [Int]) -> Int? {
+  proved require every number in numbers { number >= 1 }
+  claim never panics
+  claim if result is some(multiple) {
+    multiple >= 1 and every number in numbers { multiple % number == 0 }
+  }
+
   var multiple = 1
-  for number in numbers {
-    multiple = try multiple.checked_mul(number / multiple.gcd(number))
+  for at, number in numbers {
+    invariant multiple >= 1 and every done in numbers[..at] { multiple % done == 0 }
+
+    common = multiple.gcd(number)
+    proof lemmas.stays_a_multiple(numbers[..at], multiple, number, common)
+    multiple = try multiple.checked_mul(number / common)
   }
 
   multiple
@@ -315,6 +433,7 @@ fn least_common_multiple(numbers: [Int]) -> Int? {
 // No tree costs more than running every test on every candidate. If that's below the largest Int,
 // no sum of weights or costs can overflow. A 0 counts as 1, so that neither total hides the other.
 fn costs_fit(candidates: [Candidate], tests: Map<Text, Test>, scale: Int) -> Bool {
+  proved require scale >= 1
   claim result == rules.costs_fit(candidates, tests.values(), scale)
 
   total_weight = candidates.sum(candidate => i128(max(candidate.weight, 1)))

@@ -5,7 +5,7 @@ part proofs/rules
 
 import ./problem { Candidate, Problem, Test }
 import ./search/goal { Goal }
-import ./search/proofs/lists { largest, product }
+import ./search/proofs/lists as lemmas { largest, product }
 import ./tree { Question, Tree }
 
 // The outcomes that an available test could have for a candidate.
@@ -121,6 +121,19 @@ pub spec fn is_sound(problem: Problem, tree: Tree, possible: [Size], asked: [Tex
   identifies(problem, tree, possible, asked) and asks_what_helps(problem, tree, possible, asked)
 }
 
+// Each outcome that a candidate could give has a branch, and it's asked nothing twice.
+pub spec fn can_follow(problem: Problem, tree: Tree, candidate: Int, asked: [Text]) -> Bool {
+  :ask(question) = tree else return true
+  name = question.test
+  outcomes = could_give(problem, name, candidate)
+  problem.tests.has(name)
+    and not asked.has(name)
+    and (every outcome in outcomes { question.branches.has(outcome) })
+    and every outcome, next in question.branches {
+      not outcomes.has(outcome) or can_follow(problem, next, candidate, asked + [name])
+    }
+}
+
 pub spec fn price_of(problem: Problem, name: Text) -> Int { problem.tests.get(name)?.cost else 0 }
 
 // What the tests cost along the dearest path that a candidate could take.
@@ -168,7 +181,16 @@ pub spec fn ways(lists: Map<Text, List<List<Text>>>, asked: [Text], candidate: I
 
   claim result >= 1
 
-  product(lists.keys(), name => if asked.has(name) { 1 } else { list_size(lists, name, candidate) })
+  product(lists.keys(), name => ways_for(lists, asked, candidate, name))
+}
+
+spec fn ways_for(
+  lists: Map<Text, List<List<Text>>>,
+  asked: [Text],
+  candidate: Int,
+  name: Text,
+) -> Int {
+  if asked.has(name) { 1 } else { list_size(lists, name, candidate) }
 }
 
 // All candidates start with the same share, and a recorded answer divides it by their list's size.
@@ -247,11 +269,32 @@ pub spec fn shares_fit(
   lists: Map<Text, List<List<Text>>>,
   tests: [Test],
 ) -> Bool {
-  most = range_list(0, candidates.size).sum(at => {
-    max(candidates.get(at)?.weight else 0, 1) * ((way_shares.get(at) else 1) * ways(lists, [], at))
-  })
+  most_shared(candidates, way_shares, lists) * max(tests.sum(test => test.cost), 1)
+    < Int.max_value()
+}
 
-  most * max(tests.sum(test => test.cost), 1) < Int.max_value()
+pub spec fn most_shared(
+  candidates: [Candidate],
+  way_shares: [Int],
+  lists: Map<Text, List<List<Text>>>,
+) -> Int {
+  opaque
+
+  claim result >= 0
+
+  range_list(0, candidates.size).sum(at => most_of(candidates, way_shares, lists, at))
+}
+
+spec fn most_of(
+  candidates: [Candidate],
+  way_shares: [Int],
+  lists: Map<Text, List<List<Text>>>,
+  at: Int,
+) -> Int {
+  claim result >= 1
+
+  max(candidates.get(at)?.weight else 0, 1)
+    * (max(way_shares.get(at) else 1, 1) * ways(lists, [], at))
 }
 
 // The input that `Problem.new` accepts.

@@ -2,20 +2,233 @@
 
 part of rules
 
-pub spec fn most_for(problem: Problem, candidate: Int) -> Int {
-  max(problem.candidates.get(candidate)?.weight else 0, 1)
+pub proof fn lists_are_sound(problem: Problem, name: Text, candidate: Int) {
+  outcomes = could_give(problem, name, candidate)
+
+  require problem.tests.has(name) and 0 <= candidate < problem.candidates.size
+
+  claim outcomes.size == list_size(problem.lists, name, candidate)
+  claim outcomes.all_distinct(outcome => outcome)
 }
 
-pub proof fn subset_is_lighter(problem: Problem, subset: [Size], end: Int) {
-  require 0 <= end <= problem.candidates.size
-  require is_ascending(subset) and every candidate in subset { candidate < end }
-  claim subset.sum(one => most_for(problem, one)) <= most_weight(problem.candidates[..end])
+pub proof fn ways_are_a_product(lists: Map<Text, List<List<Text>>>, candidate: Int) {
+  claim ways(lists, [], candidate)
+    == product(lists.keys(), name => list_size(lists, name, candidate))
+
+  lemmas.product_same(
+    lists.keys(),
+    name => ways_for(lists, [], candidate, name),
+    name => list_size(lists, name, candidate),
+  )
+  unfold ways(lists, [], candidate)
+}
+
+// One test is no longer counted, and the others are as they were.
+proof fn one_less_list(
+  before: Map<Text, List<List<Text>>>,
+  asked: [Text],
+  after: Map<Text, List<List<Text>>>,
+  more: [Text],
+  name: Text,
+  candidate: Int,
+) {
+  require before.keys() == after.keys() and ways_for(after, more, candidate, name) == 1
+  require every other in before.keys() {
+    other == name
+      or ways_for(before, asked, candidate, other) == ways_for(after, more, candidate, other)
+  }
+
+  claim ways(before, asked, candidate)
+    == ways_for(before, asked, candidate, name) * ways(after, more, candidate)
+
+  names = before.keys()
+  if names.find(name) is some(at) {
+    lemmas.product_loses_one(
+      names,
+      one => ways_for(before, asked, candidate, one),
+      one => ways_for(after, more, candidate, one),
+      at,
+    )
+  } else {
+    prove not before.has(name)
+    lemmas.product_same(
+      names,
+      one => ways_for(before, asked, candidate, one),
+      one => ways_for(after, more, candidate, one),
+    )
+  }
+
+  unfold ways(before, asked, candidate)
+  unfold ways(after, more, candidate)
+}
+
+pub proof fn answer_divides_ways(
+  before: Map<Text, List<List<Text>>>,
+  after: Map<Text, List<List<Text>>>,
+  name: Text,
+  candidate: Int,
+) {
+  require before.keys() == after.keys() and list_size(after, name, candidate) == 1
+  require every other in before.keys() { other == name or after.get(other) == before.get(other) }
+  claim ways(before, [], candidate)
+    == list_size(before, name, candidate) * ways(after, [], candidate)
+  claim ways(after, [], candidate) <= ways(before, [], candidate)
+
+  one_less_list(before, [], after, [], name, candidate)
+}
+
+// Each outcome in a candidate's list gets an equal part of its weight.
+pub proof fn weight_is_shared(problem: Problem, asked: [Text], name: Text, candidate: Int) {
+  size = could_give(problem, name, candidate).size
+
+  require problem.tests.has(name) and 0 <= candidate < problem.candidates.size
+  require not asked.has(name) or size == 1
+
+  claim size > 0
+    and weight_after(problem, asked, candidate)
+      == size * weight_after(problem, asked + [name], candidate)
+
+  lists_are_sound(problem, name, candidate)
+  one_less_list(problem.lists, asked, problem.lists, asked + [name], name, candidate)
+  prove ways(problem.lists, asked, candidate)
+    == size * ways(problem.lists, asked + [name], candidate)
+  unfold weight_after(problem, asked, candidate)
+  unfold weight_after(problem, asked + [name], candidate)
+}
+
+// A candidate's weight and its share can both be divided by its lists for any of the tests.
+pub proof fn tests_divide_weight(problem: Problem, names: [Text], candidate: Int) {
+  divisor = product(names, name => list_size(problem.lists, name, candidate))
+
+  require names.all_distinct(name => name)
+
+  claim ways(problem.lists, [], candidate) == divisor * ways(problem.lists, names, candidate)
+  claim weight_of(problem, candidate) == divisor * weight_after(problem, names, candidate)
+
+  decreases names.size
+
+  if names.last() is some(last) {
+    rest = names[..names.size - 1]
+    tests_divide_weight(problem, rest, candidate)
+    prove names == rest + [last] and not rest.has(last)
+    one_less_list(problem.lists, rest, problem.lists, names, last, candidate)
+  }
+
+  prove ways(problem.lists, [], candidate) == divisor * ways(problem.lists, names, candidate)
+  unfold weight_after(problem, [], candidate)
+  unfold weight_after(problem, names, candidate)
+}
+
+pub proof fn shares_fit_a_scale(
+  candidates: [Candidate],
+  way_shares: [Int],
+  lists: Map<Text, List<List<Text>>>,
+  tests: [Test],
+  scale: Int,
+) {
+  require costs_fit(candidates, tests, scale) and way_shares.size == candidates.size
+  require every at, share in way_shares { share >= 1 and share * ways(lists, [], at) == scale }
+  claim shares_fit(candidates, way_shares, lists, tests)
+
+  all = range_list(0, candidates.size)
+  sum_scaled(
+    all,
+    scale,
+    at => max(candidates.get(at)?.weight else 0, 1),
+    at => most_of(candidates, way_shares, lists, at),
+  )
+  prove all.map(at => max(candidates.get(at)?.weight else 0, 1))
+    == candidates.map(candidate => max(candidate.weight, 1))
+  unfold most_shared(candidates, way_shares, lists)
+  prove most_shared(candidates, way_shares, lists) == most_weight(candidates) * scale
+}
+
+pub proof fn fewer_ways_still_fit(
+  candidates: [Candidate],
+  way_shares: [Int],
+  before: Map<Text, List<List<Text>>>,
+  after: Map<Text, List<List<Text>>>,
+  tests: [Test],
+) {
+  require shares_fit(candidates, way_shares, before, tests)
+  require every at in 0..candidates.size { ways(after, [], at) <= ways(before, [], at) }
+  claim shares_fit(candidates, way_shares, after, tests)
+
+  all = range_list(0, candidates.size)
+  prove every at in all {
+    most_of(candidates, way_shares, after, at) <= most_of(candidates, way_shares, before, at)
+  } by {
+    share = max(way_shares.get(at) else 1, 1)
+    prove share * ways(after, [], at) <= share * ways(before, [], at)
+  }
+
+  sum_le(
+    all,
+    at => most_of(candidates, way_shares, after, at),
+    at => most_of(candidates, way_shares, before, at),
+  )
+  unfold most_shared(candidates, way_shares, before)
+  unfold most_shared(candidates, way_shares, after)
+}
+
+// The most that a candidate weighs in any plan.
+pub spec fn most_for(problem: Problem, candidate: Int) -> Int {
+  opaque
+
+  claim result >= 1
+
+  most_of(problem.candidates, problem.way_shares, problem.lists, candidate)
+}
+
+pub spec fn most_in(problem: Problem) -> Int {
+  claim result >= 0
+    and result * max(total_cost(problem), 1) < Int.max_value()
+    and result < Int.max_value()
+
+  most_shared(problem.candidates, problem.way_shares, problem.lists)
+}
+
+pub proof fn weight_fits(problem: Problem, candidate: Size) {
+  require candidate < problem.candidates.size
+  claim weight_of(problem, candidate)
+    == given_weight(problem, candidate) * share_of(problem, candidate)
+  claim weight_of(problem, candidate) <= most_for(problem, candidate) <= most_in(problem)
+  claim ways(problem.lists, [], candidate)
+    <= share_of(problem, candidate)
+    <= most_for(problem, candidate)
+
+  subset_is_lighter(problem, [candidate])
+  unfold weight_after(problem, [], candidate)
+  unfold most_for(problem, candidate)
+  prove share_of(problem, candidate) >= 1
+  prove most_for(problem, candidate)
+    == max(problem.candidates[candidate].weight, 1) * share_of(problem, candidate)
+  prove given_weight(problem, candidate) <= max(problem.candidates[candidate].weight, 1)
+}
+
+pub proof fn subset_is_lighter(problem: Problem, subset: [Size]) {
+  require is_ascending(subset) and every candidate in subset { candidate < problem.candidates.size }
+  claim subset.sum(one => most_for(problem, one)) <= most_in(problem)
+
+  lighter_than_the_first(problem, subset, problem.candidates.size)
+  sum_same(
+    range_list(0, problem.candidates.size),
+    at => most_for(problem, at),
+    at => most_of(problem.candidates, problem.way_shares, problem.lists, at),
+  )
+  unfold most_shared(problem.candidates, problem.way_shares, problem.lists)
+}
+
+proof fn lighter_than_the_first(problem: Problem, subset: [Size], end: Int) {
+  require 0 <= end and is_ascending(subset) and every candidate in subset { candidate < end }
+  claim subset.sum(one => most_for(problem, one))
+    <= range_list(0, end).sum(at => most_for(problem, at))
   decreases end
 
   if end == 0 { return }
   if subset.last() == end - 1 {
-    subset_is_lighter(problem, subset[..subset.size - 1], end - 1)
+    lighter_than_the_first(problem, subset[..subset.size - 1], end - 1)
   } else {
-    subset_is_lighter(problem, subset, end - 1)
+    lighter_than_the_first(problem, subset, end - 1)
   }
 }

@@ -79,11 +79,13 @@ pub fn Matrix.new(problem: Problem, goal: Goal) -> Matrix {
   numbered = tests.map(name => numbered_outcomes(problem, name))
   rows = lightest_first(problem, goal, numbered)
   group_of = groups_by_candidate(rows)
+  proof rows_have_numbers(problem, goal, tests, numbered, rows)
   columns = columns_of(problem, tests, rows)
   weights = rows.map(row => row.weight)
   proof columns_are_separated(problem, goal, numbered, rows, columns)
   proof outcomes_are_small(problem, goal, tests, numbered, rows, columns)
   proof costs_still_fit(problem, goal, tests, numbered, rows, columns)
+  proof weights_share_evenly(problem, goal, tests, numbered, rows, columns)
   matrix = Matrix { weights, columns, group_of, is_sure: sure_groups(columns, rows.size) }
   proof is_the_same_problem(problem, goal, tests, numbered, rows, matrix)
   matrix
@@ -104,16 +106,36 @@ fn cheapest_first(problem: Problem) -> List<Text> {
 fn numbered_outcomes(problem: Problem, name: Text) -> List<u32> {
   proved require problem.tests.has(name)
   claim never panics
-  claim is_numbering(problem, problem.tests[name], result)
+  claim is_numbering(problem, name, result)
 
   if problem.lists.get(name) is some(lists) {
-    return number_entries(problem, lists.map(list => list.sorted()))
+    sorted = lists.map(list => list.sorted())
+    prove every a in problem.possible {
+      every b in problem.possible {
+        (sorted[a] == sorted[b]) == is_permutation(lists[a], lists[b])
+      }
+    }
+
+    return number_entries(problem, sorted)
   }
 
-  number_entries(problem, problem.tests[name].outcomes)
+  outcomes = problem.tests[name].outcomes
+  prove every a in problem.possible {
+    every b in problem.possible {
+      (outcomes[a] == outcomes[b]) == is_permutation([outcomes[a]], [outcomes[b]])
+    }
+  }
+
+  number_entries(problem, outcomes)
 }
 
 fn number_entries<Entry: Key + Copy>(problem: Problem, entries: [Entry]) -> List<u32> {
+  proved require entries.size == problem.candidates.size
+  claim never panics
+  claim has_no_gaps(problem, result) and every a in problem.possible {
+    every b in problem.possible { (result[a] == result[b]) == (entries[a] == entries[b]) }
+  }
+
   var numbers = Map<Entry, u32>(), outcomes = List.filled(problem.candidates.size, u32(0))
   for at, candidate in problem.possible {
     invariant every i in 0..numbers.size { numbers.value_at(i) == i }
@@ -144,7 +166,7 @@ fn lightest_first(problem: Problem, goal: Goal, numbered: [List<u32>]) -> List<R
     invariant rows.size == at and every done, row in rows {
       row.outcomes == alike.key_at(done)
         and row.candidates == alike.value_at(done)
-        and row.weight == if goal is :average { total_weight(problem, row.candidates) } else { 1 }
+        and row.weight == row_weight(problem, goal, row.candidates)
     }
 
     candidates = alike.value_at(at)
@@ -152,6 +174,7 @@ fn lightest_first(problem: Problem, goal: Goal, numbered: [List<u32>]) -> List<R
       one < weights.size and weights[one] == rules.weight_of(problem, one)
     }
 
+    prove candidates.size > 0
     prove candidates.sum(one => weights[one]) == total_weight(problem, candidates)
     weight = group_weight(problem, goal, weights, candidates)
     rows.push(Row { outcomes: alike.key_at(at), candidates, weight })
@@ -172,13 +195,19 @@ fn row_for(numbered: [List<u32>], candidate: Size) -> List<u32> {
 
 // The worst case ignores the given weights, but its own still have to be shared among outcomes.
 fn group_weight(problem: Problem, goal: Goal, weights: [Int], candidates: [Size]) -> Int {
+  proved require candidates.size > 0 and weights.size == problem.candidates.size
   proved require every candidate in candidates {
     candidate < weights.size and weights[candidate] >= 0
   }
 
   proved require candidates.sum(candidate => weights[candidate]) <= Int.max_value()
   claim never panics
-  claim result == if goal is :average { candidates.sum(candidate => weights[candidate]) } else { 1 }
+  claim result
+    == if goal is :average {
+      candidates.sum(candidate => weights[candidate])
+    } else {
+      rules.share_of(problem, candidates[0])
+    }
 
   match goal {
     :average => candidates.sum(candidate => weights[candidate])
@@ -208,14 +237,29 @@ fn groups_by_candidate(rows: [Row]) -> Map<Size, Group> {
 fn columns_of(problem: Problem, tests: [Text], rows: [Row]) -> List<Column> {
   proved require every name in tests { problem.tests.has(name) }
   proved require every row in rows { row.outcomes.size == tests.size }
+  proved require has_numbers(problem, tests, rows)
   claim never panics
-  claim are_named(problem, tests, result) and are_columns(rows, result)
+  claim are_named(problem, tests, result)
+    and are_columns(rows, result)
+    and have_lists(problem, rows, result)
 
   var columns = List<Column>()
   for at, name in tests {
+    invariant are_named(problem, tests[..at], columns) and are_columns(rows, columns)
+    invariant have_lists(problem, rows, columns)
+
     outcomes = rows.map(row => row.outcomes[at])
     lists = problem.lists.get(name).map(all => rows.map(row => all[row.candidates[0]])) else []
     spec could_give = rows.map(row => rules.could_give(problem, name, row.candidates[0]))
+    prove every row in rows {
+      row.candidates[0] < problem.candidates.size
+        and rules.could_give(problem, name, row.candidates[0]).size > 0
+        and rules.could_give(problem, name, row.candidates[0]).all_distinct(outcome => outcome)
+    } by {
+      rules.lists_are_sound(problem, name, row.candidates[0])
+    }
+
+    prove nodes.are_numbered(could_give, outcomes)
     columns.push(Column {
       name,
       cost: problem.tests[name].cost,
@@ -229,9 +273,19 @@ fn columns_of(problem: Problem, tests: [Text], rows: [Row]) -> List<Column> {
 }
 
 fn sure_groups(columns: [Column], groups: Size) -> List<Bool> {
+  proved require groups <= u32.max_value()
+    and every column in columns { column.outcomes.size == groups }
+  claim never panics
+  claim result.size == groups and nodes.are_sure(result, columns)
+
   var is_sure = List.filled(groups, true)
-  for column in columns {
+  for at, column in columns {
+    invariant is_sure.size == groups and nodes.are_sure(is_sure, columns[..at])
+
     for group, list in column.lists {
+      invariant is_sure.size == groups and nodes.are_sure(is_sure, columns[..at])
+      invariant every done in 0..group { not is_sure[done] or column.list_for(done).size == 1 }
+
       if list.size > 1 { is_sure[group] = false }
     }
   }

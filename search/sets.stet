@@ -7,6 +7,7 @@ import ../problem { Problem, Test }
 import ../rules
 import ./goal { Goal }
 import ./matrix { Column, Group, Matrix }
+import ./nodes
 import ./proofs/lists
 
 pub spec fn outcome_of(matrix: Matrix, test: Int, group: Int) -> u32 {
@@ -49,33 +50,33 @@ pub spec fn has_the_candidates(matrix: Matrix, problem: Problem) -> Bool {
   }
 }
 
-// The column is an available test, and separates the same candidates.
+// The column is an available test, and has the same outcomes for each candidate.
 pub spec fn is_a_test(matrix: Matrix, problem: Problem, column: Int) -> Bool {
   name = matrix.columns.get(column)?.name else return false
   test = problem.tests.get(name) else return false
-  test.cost == price_of(matrix, column) and every a in problem.possible {
-    every b in problem.possible {
-      (outcome_of(matrix, column, group_of(matrix, a))
-          == outcome_of(matrix, column, group_of(matrix, b)))
-        == (test.outcomes.get(a) == test.outcomes.get(b))
-    }
+  test.cost == price_of(matrix, column) and every candidate in problem.possible {
+    is_permutation(
+      nodes.list_of(matrix, column, group_of(matrix, candidate)),
+      rules.could_give(problem, name, candidate),
+    )
   }
 }
 
 pub spec fn has_the_tests(matrix: Matrix, problem: Problem) -> Bool {
   (every column in 0..matrix.columns.size { is_a_test(matrix, problem, column) })
-    and matrix.columns.sum(column => column.cost) == rules.total_cost(problem)
+    and matrix.columns.all_distinct(column => column.name)
     and every name, _ in problem.tests { matrix.columns.any(column => column.name == name) }
 }
 
+pub spec fn members(matrix: Matrix, problem: Problem, group: Int) -> [Size] {
+  problem.possible.filter(candidate => group_of(matrix, candidate) == group)
+}
+
+// Weights don't count towards the worst case.
 pub spec fn has_the_weights(matrix: Matrix, problem: Problem, goal: Goal) -> Bool {
-  every group in 0..matrix.weights.size {
-    weight_of(matrix, group) == match goal {
-      :average => problem.possible
-        .filter(candidate => group_of(matrix, candidate) == group)
-        .sum(candidate => rules.weight_of(problem, candidate))
-      :worst_case => 1
-    }
+  goal is :worst_case or every group in 0..matrix.weights.size {
+    weight_of(matrix, group)
+      == members(matrix, problem, group).sum(candidate => rules.weight_of(problem, candidate))
   }
 }
 

@@ -196,11 +196,13 @@ pub fn Splitter.split(edit self, matrix: Matrix, node: Node, test: Size) -> List
     overlapping_parts(matrix, node.groups, test)
   }
 
+  prove is_permutation(parts, nodes.parts_of(matrix, test, node.groups))
+  spec unsorted = parts
   parts.sort_by(part => -part.size)
   var branches = List<Node>()
   branches.reserve(parts.size)
   spec all = parts
-  prove is_permutation(all, nodes.parts_of(matrix, test, node.groups))
+  proof permutation_transitive(all, unsorted, nodes.parts_of(matrix, test, node.groups))
   for at, part in take parts {
     invariant branches == all[..at].map(done => nodes.after(matrix, node, test, done))
 

@@ -146,3 +146,41 @@ pub proof fn sum_of_equals<T: Exact>(items: [T], f: fn(T) -> Int, value: Int) {
 pub proof fn filters_commute<T: Exact>(items: [T], f: fn(T) -> Bool, g: fn(T) -> Bool) {
   claim identical(items.filter(f).filter(g), items.filter(g).filter(f))
 }
+
+pub proof fn product_of_prefix<T: Exact>(items: [T], f: fn(T) -> Int, end: Int) {
+  require 0 <= end <= items.size
+  claim product(items[..end], f) <= product(items, f)
+  decreases items.size
+
+  if end < items.size { product_of_prefix(items[..items.size - 1], f, end) }
+}
+
+pub proof fn products_match<A: Exact, B: Exact>(a: [A], f: fn(A) -> Int, b: [B], g: fn(B) -> Int) {
+  require a.size == b.size and every at, item in a { f(item) == g(b[at]) }
+  claim product(a, f) == product(b, g)
+  decreases a.size
+
+  if a.size > 0 { products_match(a[..a.size - 1], f, b[..b.size - 1], g) }
+}
+
+pub proof fn multiple_divides(factor: Int, count: Int) {
+  require factor > 0 and count >= 0
+  claim (factor * count) % factor == 0 and (factor * count) / factor == count
+}
+
+pub proof fn stays_a_multiple(earlier: [Int], multiple: Int, number: Int, common: Int) {
+  next = multiple * (number / max(common, 1))
+
+  require multiple >= 1 and number >= 1 and common >= 1
+  require multiple % common == 0 and number % common == 0
+  require every one in earlier { one >= 1 and multiple % one == 0 }
+
+  claim next >= 1 and next % number == 0 and every one in earlier { next % one == 0 }
+
+  prove number / common >= 1 and next == number * (multiple / common)
+  multiple_divides(number, multiple / common)
+  prove every one in earlier { next % one == 0 } by {
+    prove next == one * (multiple / one * (number / common))
+    multiple_divides(one, multiple / one * (number / common))
+  }
+}

@@ -7,28 +7,32 @@ spec fn cost_of(problem: Problem, name: Text) -> Int { problem.tests.get(name)?.
 spec fn are_names(problem: Problem, names: [Text]) -> Bool {
   (every name in names { problem.tests.has(name) })
     and (every name, _ in problem.tests { names.has(name) })
+    and names.all_distinct(name => name)
     and sets.never_falls(names.map(name => cost_of(problem, name)))
     and names.sum(name => cost_of(problem, name)) == problem.tests.values().sum(test => test.cost)
 }
 
-// Each outcome has its own number, and no number is skipped.
-spec fn is_numbering(problem: Problem, test: Test, numbers: [u32]) -> Bool {
-  numbers.size == problem.candidates.size
-    and (every a in problem.possible {
-      every b in problem.possible {
-        (numbers[a] == numbers[b]) == (test.outcomes.get(a) == test.outcomes.get(b))
-      }
-    })
-    and every candidate in problem.possible {
-      every lower in 0..numbers[candidate] {
-        any other in problem.possible { numbers[other] == lower }
-      }
+// Each list of outcomes has its own number, and no number is skipped.
+spec fn is_numbering(problem: Problem, name: Text, numbers: [u32]) -> Bool {
+  has_no_gaps(problem, numbers) and every a in problem.possible {
+    every b in problem.possible {
+      (numbers[a] == numbers[b])
+        == is_permutation(rules.could_give(problem, name, a), rules.could_give(problem, name, b))
     }
+  }
+}
+
+spec fn has_no_gaps(problem: Problem, numbers: [u32]) -> Bool {
+  numbers.size == problem.candidates.size and every candidate in problem.possible {
+    every lower in 0..numbers[candidate] {
+      any other in problem.possible { numbers[other] == lower }
+    }
+  }
 }
 
 spec fn are_numbered(problem: Problem, names: [Text], numbered: [List<u32>]) -> Bool {
   numbered.size == names.size and every at, name in names {
-    problem.tests.get(name) is some(test) and is_numbering(problem, test, numbered[at])
+    problem.tests.has(name) and is_numbering(problem, name, numbered[at])
   }
 }
 
@@ -40,11 +44,18 @@ spec fn total_weight(problem: Problem, candidates: [Size]) -> Int {
   candidates.sum(candidate => rules.weight_of(problem, candidate))
 }
 
+spec fn row_weight(problem: Problem, goal: Goal, candidates: [Size]) -> Int {
+  match goal {
+    :average => total_weight(problem, candidates)
+    :worst_case => rules.share_of(problem, candidates.first() else 0)
+  }
+}
+
 spec fn is_row(problem: Problem, goal: Goal, numbered: [List<u32>], row: Row) -> Bool {
   row.candidates.size > 0
     and row.candidates
       == problem.possible.filter(one => outcomes_for(numbered, one) == row.outcomes)
-    and row.weight == if goal is :average { total_weight(problem, row.candidates) } else { 1 }
+    and row.weight == row_weight(problem, goal, row.candidates)
 }
 
 spec fn are_rows(problem: Problem, goal: Goal, numbered: [List<u32>], rows: [Row]) -> Bool {
@@ -55,7 +66,7 @@ spec fn are_rows(problem: Problem, goal: Goal, numbered: [List<u32>], rows: [Row
     and (every candidate in problem.possible {
       any row in rows { row.outcomes == outcomes_for(numbered, candidate) }
     })
-    and rows.sum(row => row.weight) <= rules.most_weight(problem.candidates)
+    and rows.sum(row => row.weight) <= rules.most_in(problem)
 }
 
 spec fn are_columns(rows: [Row], columns: [Column]) -> Bool {
@@ -68,6 +79,149 @@ spec fn are_columns(rows: [Row], columns: [Column]) -> Bool {
 spec fn are_named(problem: Problem, names: [Text], columns: [Column]) -> Bool {
   columns.size == names.size and every at, column in columns {
     column.name == names[at] and column.cost == cost_of(problem, names[at])
+  }
+}
+
+// The list of a row's first candidate, which stands for the others.
+spec fn list_in(problem: Problem, name: Text, row: Row) -> [Text] {
+  rules.could_give(problem, name, row.candidates.first() else 0)
+}
+
+spec fn has_numbers(problem: Problem, names: [Text], rows: [Row]) -> Bool {
+  (every row in rows {
+    row.candidates.size > 0 and row.candidates[0] < problem.candidates.size
+  })
+    and every at, name in names {
+      every a in rows {
+        every b in rows {
+          (a.outcomes.get(at) == b.outcomes.get(at))
+            == is_permutation(list_in(problem, name, a), list_in(problem, name, b))
+        }
+      }
+    }
+}
+
+spec fn have_lists(problem: Problem, rows: [Row], columns: [Column]) -> Bool {
+  every column in columns {
+    every group, row in rows { column.list_for(group) == list_in(problem, column.name, row) }
+  }
+}
+
+proof fn members_are_alike(
+  problem: Problem,
+  goal: Goal,
+  names: [Text],
+  numbered: [List<u32>],
+  row: Row,
+  candidate: Size,
+) {
+  require are_numbered(problem, names, numbered) and is_row(problem, goal, numbered, row)
+  require row.candidates.has(candidate)
+  claim problem.possible.has(candidate) and row.outcomes.size == names.size
+  claim every at, name in names {
+    row.outcomes[at] == numbered[at][candidate]
+      and is_permutation(list_in(problem, name, row), rules.could_give(problem, name, candidate))
+  }
+
+  first = row.candidates[0]
+  prove problem.possible.has(first) and outcomes_for(numbered, first) == row.outcomes
+  prove problem.possible.has(candidate) and outcomes_for(numbered, candidate) == row.outcomes
+  prove every at in 0..names.size { numbered[at][first] == numbered[at][candidate] } by {
+    prove outcomes_for(numbered, first)[at] == outcomes_for(numbered, candidate)[at]
+  }
+}
+
+proof fn rows_have_numbers(
+  problem: Problem,
+  goal: Goal,
+  names: [Text],
+  numbered: [List<u32>],
+  rows: [Row],
+) {
+  require are_numbered(problem, names, numbered) and are_rows(problem, goal, numbered, rows)
+  claim has_numbers(problem, names, rows)
+
+  prove every row in rows {
+    problem.possible.has(row.candidates[0])
+      and every at in 0..names.size { row.outcomes[at] == numbered[at][row.candidates[0]] }
+  } by {
+    members_are_alike(problem, goal, names, numbered, row, row.candidates[0])
+  }
+}
+
+proof fn row_shares_evenly(
+  problem: Problem,
+  goal: Goal,
+  names: [Text],
+  numbered: [List<u32>],
+  row: Row,
+  columns: [Column],
+  group: Int,
+) {
+  require are_names(problem, names)
+    and are_numbered(problem, names, numbered)
+    and is_row(problem, goal, numbered, row)
+  require columns.size == names.size
+    and every at, column in columns { column.list_for(group) == list_in(problem, names[at], row) }
+  claim row.weight % nodes.ways(columns, [], group) == 0
+
+  ways = nodes.ways(columns, [], group)
+  prove every one in row.candidates {
+    rules.ways(problem.lists, [], one) == ways * rules.ways(problem.lists, names, one)
+      and rules.weight_of(problem, one) == ways * rules.weight_after(problem, names, one)
+  } by {
+    members_are_alike(problem, goal, names, numbered, row, one)
+    prove every at, name in names {
+      rules.list_size(problem.lists, name, one) == columns[at].list_for(group).size
+    } by {
+      rules.lists_are_sound(problem, name, one)
+    }
+
+    nodes.ways_are_a_product(columns, group)
+    lists.products_match(
+      names,
+      name => rules.list_size(problem.lists, name, one),
+      columns,
+      column => column.list_for(group).size,
+    )
+    rules.tests_divide_weight(problem, names, one)
+  }
+
+  if goal is :average {
+    sum_scaled(
+      row.candidates,
+      ways,
+      one => rules.weight_after(problem, names, one),
+      one => rules.weight_of(problem, one),
+    )
+    lists.multiple_divides(ways, row.candidates.sum(one => rules.weight_after(problem, names, one)))
+  } else {
+    first = row.candidates[0]
+    prove problem.possible.has(first)
+    prove row.weight == ways * (problem.way_shares[first] * rules.ways(problem.lists, names, first))
+    lists.multiple_divides(
+      ways,
+      problem.way_shares[first] * rules.ways(problem.lists, names, first),
+    )
+  }
+}
+
+proof fn weights_share_evenly(
+  problem: Problem,
+  goal: Goal,
+  names: [Text],
+  numbered: [List<u32>],
+  rows: [Row],
+  columns: [Column],
+) {
+  require are_names(problem, names)
+    and are_named(problem, names, columns)
+    and are_numbered(problem, names, numbered)
+  require are_rows(problem, goal, numbered, rows) and have_lists(problem, rows, columns)
+  claim nodes.share_evenly(rows.map(row => row.weight), columns)
+
+  prove every group, row in rows { row.weight % nodes.ways(columns, [], group) == 0 } by {
+    row_shares_evenly(problem, goal, names, numbered, row, columns, group)
   }
 }
 
@@ -143,6 +297,7 @@ proof fn is_the_same_problem(
   require are_names(problem, names) and are_named(problem, names, matrix.columns)
   require are_numbered(problem, names, numbered)
   require are_rows(problem, goal, numbered, rows) and are_columns(rows, matrix.columns)
+  require have_lists(problem, rows, matrix.columns)
   require matrix.weights == rows.map(row => row.weight)
   require every row in rows {
     every candidate in row.candidates { matrix.group_of.has(candidate) }
@@ -167,8 +322,14 @@ proof fn is_the_same_problem(
   prove sets.has_the_candidates(matrix, problem)
   prove every column in 0..matrix.columns.size { sets.is_a_test(matrix, problem, column) } by {
     prove every candidate in problem.possible {
-      sets.outcome_of(matrix, column, sets.group_of(matrix, candidate))
-        == numbered[column][candidate]
+      is_permutation(
+        nodes.list_of(matrix, column, sets.group_of(matrix, candidate)),
+        rules.could_give(problem, names[column], candidate),
+      )
+    } by {
+      group = sets.group_of(matrix, candidate)
+      members_are_alike(problem, goal, names, numbered, rows[group], candidate)
+      prove nodes.list_of(matrix, column, group) == list_in(problem, names[column], rows[group])
     }
   }
 
@@ -193,18 +354,15 @@ proof fn groups_are_light(
   alike: Map<List<u32>, List<Size>>,
 ) {
   require are_alike(problem, numbered, alike)
-  claim rules.most_weight(problem.candidates) < Int.max_value()
+  claim rules.most_in(problem) < Int.max_value()
   claim alike.entry_list().sum(entry => entry.value.sum(one => rules.most_for(problem, one)))
-    <= rules.most_weight(problem.candidates)
+    <= rules.most_in(problem)
   claim every _, candidates in alike {
     0 <= total_weight(problem, candidates) <= candidates.sum(one => rules.most_for(problem, one))
-      and 1
-        <= candidates.sum(one => rules.most_for(problem, one))
-        <= rules.most_weight(problem.candidates)
+      and 1 <= candidates.sum(one => rules.most_for(problem, one)) <= rules.most_in(problem)
   }
 
-  rules.subset_is_lighter(problem, problem.possible, problem.candidates.size)
-  prove problem.candidates[..problem.candidates.size] == problem.candidates
+  rules.subset_is_lighter(problem, problem.possible)
   keys = alike.entry_list().map(entry => entry.key)
   lists.sum_by_key(
     problem.possible,
@@ -214,12 +372,16 @@ proof fn groups_are_light(
   )
   prove every _, candidates in alike {
     0 <= total_weight(problem, candidates) <= candidates.sum(one => rules.most_for(problem, one))
-      and 1
-        <= candidates.sum(one => rules.most_for(problem, one))
-        <= rules.most_weight(problem.candidates)
+      and 1 <= candidates.sum(one => rules.most_for(problem, one)) <= rules.most_in(problem)
   } by {
     prove rules.is_ascending(candidates)
-    rules.subset_is_lighter(problem, candidates, problem.candidates.size)
+    rules.subset_is_lighter(problem, candidates)
+    prove every one in candidates {
+      rules.weight_of(problem, one) <= rules.most_for(problem, one)
+    } by {
+      rules.weight_fits(problem, one)
+    }
+
     sum_le(candidates, one => rules.weight_of(problem, one), one => rules.most_for(problem, one))
   }
 }
@@ -235,7 +397,7 @@ proof fn groups_are_rows(
   require every at, row in rows {
     row.outcomes == alike.key_at(at)
       and row.candidates == alike.value_at(at)
-      and row.weight == if goal is :average { total_weight(problem, row.candidates) } else { 1 }
+      and row.weight == row_weight(problem, goal, row.candidates)
   }
 
   claim are_rows(problem, goal, numbered, rows)
@@ -243,6 +405,10 @@ proof fn groups_are_rows(
   groups_are_light(problem, numbered, alike)
   prove every row in rows {
     0 <= row.weight <= row.candidates.sum(one => rules.most_for(problem, one))
+  } by {
+    prove problem.possible.has(row.candidates[0])
+    rules.weight_fits(problem, row.candidates[0])
+    sum_without(row.candidates, 0, one => rules.most_for(problem, one))
   }
 
   prove rows.map(row => row.candidates) == alike.entry_list().map(entry => entry.value)

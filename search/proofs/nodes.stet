@@ -680,3 +680,15 @@ pub proof fn is_the_node_after(
   prove every one in next.asked { asked.has(one) } by { prove is_among(next.asked, one) }
   same_members_sorted(asked, next.asked, (a, b) => a < b)
 }
+
+pub proof fn ways_are_a_product(columns: [Column], group: Int) {
+  claim ways(columns, [], group) == lists.product(columns, column => column.list_for(group).size)
+
+  lists.products_match(
+    range_list(0, columns.size),
+    test => ways_for(columns, [], group, test),
+    columns,
+    column => column.list_for(group).size,
+  )
+  unfold ways(columns, [], group)
+}
