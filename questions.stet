@@ -95,6 +95,16 @@ pub fn plan(problem: Problem, goal: Goal = :average, max_steps: Size = default_m
 
   search = Search.run(problem, goal, max_steps)
   tree = trees.grow(problem, problem.possible, search.root, search, proof_only([]))
+  prove every candidate in problem.possible {
+    every answers: Map<Text, Text> {
+      if rules.could_answer(problem, candidate, answers) {
+        rules.leaf_for(tree, answers) == rules.matching(problem, answers, problem.possible)
+      }
+    }
+  } by {
+    rules.leaf_is_exact(problem, tree, problem.possible, [], candidate, answers)
+  }
+
   inseparable = Set.of(trees.shared_leaves(tree)).keys()
 
   weights = problem.weights()
@@ -110,7 +120,10 @@ pub fn plan(problem: Problem, goal: Goal = :average, max_steps: Size = default_m
       any done in problem.possible[..at] { rules.cost_for(problem, tree, done) == worst_cost }
     }
 
-    costs = trees.costs_for(problem, tree, candidate, weights[candidate])
+    proof rules.costs_are_small(problem, tree, candidate)
+    proof rules.totals_fit(problem, tree, at)
+    proof rules.totals_fit(problem, tree, at + 1)
+    costs = trees.costs_for(problem, tree, candidate, weights[candidate], proof_only([]))
     worst_cost = max(worst_cost, costs.worst)
     weighted_cost += costs.weighted
     total_weight += weights[candidate]

@@ -56,13 +56,15 @@ pub spec fn giving(problem: Problem, name: Text, outcome: Text, possible: [Size]
   possible.filter(candidate => could_give(problem, name, candidate).has(outcome))
 }
 
-// One candidate could give an answer that would rule out another.
+// One candidate could give an answer that the other couldn't.
+pub spec fn rules_out(problem: Problem, name: Text, a: Int, b: Int) -> Bool {
+  any outcome in could_give(problem, name, a) { not could_give(problem, name, b).has(outcome) }
+}
+
 pub spec fn helps(problem: Problem, name: Text, possible: [Size]) -> Bool {
   opaque
   any a in possible {
-    any b in possible {
-      any outcome in could_give(problem, name, a) { not could_give(problem, name, b).has(outcome) }
-    }
+    any b in possible { rules_out(problem, name, a, b) }
   }
 }
 

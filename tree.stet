@@ -4,7 +4,11 @@ import ./overlap
 import ./problem { Problem, Test }
 import ./rules
 import ./search/matrix { Node }
+import ./search/nodes
+import ./search/places { Place }
+import ./search/proofs/lists as lemmas
 import ./search/search { Search }
+import ./search/sets
 
 // A leaf has the names of the candidates that are left, in the order in which they were given.
 pub type Tree = leaf(List<Text>) | ask(Question)
@@ -20,28 +24,71 @@ pub fn grow(
   search: Search,
   asked: ProofOnly<List<Text>>,
 ) -> Tree {
-  proved require search.covers(problem, node)
+  spec place = Place { possible, asked }
+
+  proved require search.covers(problem, node, place)
   claim never panics except ["deep recursion"]
   claim rules.is_sound(problem, result, possible, asked)
+  claim search.is_met_by(problem, result, node, place)
   claim terminates
+  decreases nodes.rank(search.matrix, node)
 
-  test = search.test_for(node)
-    else return :leaf(possible.map(candidate => problem.candidates[candidate].name))
-
-  name = search.matrix.columns[test].name
-  var branches = Map<Text, Tree>()
-  for outcome, part in partition(problem, name, possible) {
-    next = search.matrix.after(node, test, search.matrix.groups_of(part))
-
-    // allow(deep-input): each level uses up a test, so n levels take n tests that all help.
-    branches[outcome] = grow(problem, part, next, search, proof_only(asked + [name]))
+  matrix = search.matrix
+  proof places.same_candidates(matrix, problem, search.goal, node, place)
+  test = search.test_for(node) else {
+    names = possible.map(candidate => problem.candidates[candidate].name)
+    proof search.leaf_is_met(problem, node, place, names)
+    return :leaf(names)
   }
 
-  :ask(Question { test: name, branches })
+  name = matrix.columns[test].name
+  proof places.same_tests(matrix, problem, search.goal, node, place, test)
+  parts = partition(problem, name, possible)
+  var branches = Map<Text, Tree>()
+  for outcome, part in parts {
+    invariant every done, _ in parts { _rest.has(done) or branches.has(done) }
+    invariant every done, next in branches {
+      given = rules.giving(problem, name, done, possible)
+      parts.has(done) and given.size > 0 and rules.is_sound(problem, next, given, asked + [name])
+    }
+
+    invariant every done, next in branches {
+      search.is_met_by(
+        problem,
+        next,
+        nodes.branch_for(matrix, test, node, node.groups, done),
+        place.answered(problem, name, done),
+      )
+    }
+
+    proof search.covers_a_branch(problem, node, place, test, outcome)
+    groups = matrix.groups_of(part)
+    proof sets.is_the_set_for(matrix, part, groups)
+    branch = matrix.after(node, test, groups)
+
+    // allow(deep-input): each level uses up a test, so n levels take n tests that all help.
+    branches[outcome] = grow(problem, part, branch, search, proof_only(asked + [name]))
+  }
+
+  question = Question { test: name, branches }
+  prove rules.has_branches(problem, question, possible)
+  proof search.question_is_met(problem, node, place, test, question)
+  :ask(question)
 }
 
 // The candidates that could give each outcome, in the order of a question's branches.
 fn partition(problem: Problem, name: Text, possible: [Size]) -> Map<Str, List<Size>> {
+  proved require problem.tests.has(name)
+    and every candidate in possible { candidate < problem.candidates.size }
+  claim never panics
+  claim every candidate in possible {
+    every outcome in rules.could_give(problem, name, candidate) { result.has(outcome) }
+  }
+
+  claim every outcome, part in result {
+    part.size > 0 and part == rules.giving(problem, name, outcome, possible)
+  }
+
   if problem.lists.get(name) is some(lists) {
     return overlap.by_outcome(possible, lists, candidate => candidate)
   }
@@ -54,16 +101,43 @@ fn partition(problem: Problem, name: Text, possible: [Size]) -> Map<Str, List<Si
 pub data Costs { worst: Int = 0, weighted: Int = 0 }
 
 // Follows each of a candidate's outcomes, with an equal part of the weight that got here.
-pub fn costs_for(problem: Problem, tree: Tree, candidate: Size, weight: Int) -> Costs {
+pub fn costs_for(
+  problem: Problem,
+  tree: Tree,
+  candidate: Size,
+  weight: Int,
+  asked: ProofOnly<List<Text>>,
+) -> Costs {
+  proved require candidate < problem.candidates.size
+    and rules.can_follow(problem, tree, candidate, asked)
+  proved require weight == rules.weight_after(problem, asked, candidate)
+  proved require rules.cost_for(problem, tree, candidate) <= Int.max_value()
+  proved require rules.paid_by(problem, tree, candidate, asked) <= Int.max_value()
   claim never panics except ["deep recursion"]
   claim result.worst == rules.cost_for(problem, tree, candidate)
+  claim result.weighted == rules.paid_by(problem, tree, candidate, asked)
 
   :ask(question) = tree else return Costs {}
   cost = problem.tests[question.test].cost
   outcomes = problem.could_give(question.test, candidate)
+  proof rules.weight_is_shared(problem, asked, question.test, candidate)
+  proof rules.nothing_is_paid_back(problem, tree, candidate, asked)
+  spec worsts = outcomes.map(outcome => rules.cost_below(problem, question, outcome, candidate))
+  spec paid =
+    outcomes.map(outcome => rules.paid_below(problem, question, outcome, candidate, asked))
+  prove rules.cost_for(problem, tree, candidate) == cost + lemmas.largest(worsts)
+  prove rules.paid_by(problem, tree, candidate, asked) == cost * weight + paid.sum()
+    and cost * weight >= 0
+  each_weight = weight / outcomes.size
+  prove each_weight == rules.weight_after(problem, asked + [question.test], candidate)
   var worst = 0, weighted = 0
-  for outcome in outcomes {
-    below = costs_for(problem, question.branches[outcome], candidate, weight / outcomes.size)
+  for at, outcome in outcomes {
+    invariant worst == lemmas.largest(worsts[..at]) and weighted == paid[..at].sum()
+
+    prove worsts[at] <= lemmas.largest(worsts)
+      and 0 <= paid[at] <= paid[..at + 1].sum() <= paid.sum()
+    next = question.branches[outcome]
+    below = costs_for(problem, next, candidate, each_weight, proof_only(asked + [question.test]))
     worst = max(worst, below.worst)
     weighted += below.weighted
   }

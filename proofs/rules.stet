@@ -2,6 +2,188 @@
 
 part of rules
 
+// Whichever way a candidate answers, its leaf has just those who could have answered in that way.
+pub proof fn leaf_is_exact(
+  problem: Problem,
+  tree: Tree,
+  possible: [Size],
+  asked: [Text],
+  candidate: Size,
+  answers: Map<Text, Text>,
+) {
+  require identifies(problem, tree, possible, asked)
+  require possible.has(candidate) and could_answer(problem, candidate, answers)
+  require every name in asked {
+    answers.get(name) is some(outcome)
+      and every one in possible { could_give(problem, name, one).has(outcome) }
+  }
+
+  claim leaf_for(tree, answers) == matching(problem, answers, possible)
+
+  match tree {
+    :leaf(_) => {
+      prove every one in possible { could_answer(problem, one, answers) } by {
+        prove every name, _ in problem.tests {
+          asked.has(name) or not rules_out(problem, name, candidate, one)
+        }
+      }
+
+      prove possible.filter(one => could_answer(problem, one, answers)) == possible
+    }
+    :ask(question) => {
+      name = question.test
+      outcome = answers.get(name) else ""
+      part = giving(problem, name, outcome, possible)
+      prove part.has(candidate) and question.branches.has(outcome)
+      if question.branches.get(outcome) is some(next) {
+        leaf_is_exact(problem, next, part, asked + [name], candidate, answers)
+      }
+
+      lemmas.filter_twice(
+        possible,
+        one => could_give(problem, name, one).has(outcome),
+        one => could_answer(problem, one, answers),
+        one => could_answer(problem, one, answers),
+      )
+    }
+  }
+}
+
+pub proof fn sound_can_be_followed(
+  problem: Problem,
+  tree: Tree,
+  possible: [Size],
+  asked: [Text],
+  candidate: Size,
+) {
+  require is_sound(problem, tree, possible, asked) and possible.has(candidate)
+  claim can_follow(problem, tree, candidate, asked)
+
+  :ask(question) = tree else return
+  name = question.test
+  prove every outcome, next in question.branches {
+    if could_give(problem, name, candidate).has(outcome) {
+      can_follow(problem, next, candidate, asked + [name])
+    }
+  } by {
+    sound_can_be_followed(
+      problem,
+      next,
+      giving(problem, name, outcome, possible),
+      asked + [name],
+      candidate,
+    )
+  }
+}
+
+pub proof fn nothing_is_paid_back(problem: Problem, tree: Tree, candidate: Int, asked: [Text]) {
+  claim paid_by(problem, tree, candidate, asked) >= 0
+  claim if tree is :ask(question) {
+    every outcome in could_give(problem, question.test, candidate) {
+      paid_below(problem, question, outcome, candidate, asked) >= 0
+    }
+  }
+
+  :ask(question) = tree else return
+  prove every outcome in could_give(problem, question.test, candidate) {
+    paid_below(problem, question, outcome, candidate, asked) >= 0
+  } by {
+    if question.branches.get(outcome) is some(next) {
+      nothing_is_paid_back(problem, next, candidate, asked + [question.test])
+    }
+  }
+}
+
+spec fn cost_left(problem: Problem, asked: [Text]) -> Int {
+  claim result >= 0
+
+  problem.tests.keys().sum(name => if asked.has(name) { 0 } else { price_of(problem, name) })
+}
+
+proof fn no_test_is_paid_twice(problem: Problem, tree: Tree, candidate: Int, asked: [Text]) {
+  require can_follow(problem, tree, candidate, asked) and 0 <= candidate < problem.candidates.size
+  claim cost_for(problem, tree, candidate) <= cost_left(problem, asked)
+  claim paid_by(problem, tree, candidate, asked)
+    <= weight_after(problem, asked, candidate) * cost_left(problem, asked)
+
+  :ask(question) = tree else return
+  name = question.test
+  outcomes = could_give(problem, name, candidate)
+  left = cost_left(problem, asked + [name])
+  weight = weight_after(problem, asked + [name], candidate)
+  one_less_to_pay(problem, asked, name)
+  prove every outcome in outcomes {
+    cost_below(problem, question, outcome, candidate) <= left
+      and paid_below(problem, question, outcome, candidate, asked) <= weight * left
+  } by {
+    if question.branches.get(outcome) is some(next) {
+      no_test_is_paid_twice(problem, next, candidate, asked + [name])
+    }
+  }
+
+  weight_is_shared(problem, asked, name, candidate)
+  prove largest(outcomes.map(outcome => cost_below(problem, question, outcome, candidate))) <= left
+  prove outcomes.sum(outcome => paid_below(problem, question, outcome, candidate, asked))
+    <= outcomes.size * (weight * left)
+}
+
+proof fn one_less_to_pay(problem: Problem, asked: [Text], name: Text) {
+  require problem.tests.has(name) and not asked.has(name)
+  claim cost_left(problem, asked) == price_of(problem, name) + cost_left(problem, asked + [name])
+
+  names = problem.tests.keys()
+  if names.find(name) is some(at) {
+    sum_differs_at(
+      names,
+      at,
+      one => if asked.has(one) { 0 } else { price_of(problem, one) },
+      one => if (asked + [name]).has(one) { 0 } else { price_of(problem, one) },
+    )
+  }
+}
+
+pub proof fn costs_are_small(problem: Problem, tree: Tree, candidate: Size) {
+  require is_sound(problem, tree, problem.possible, []) and problem.possible.has(candidate)
+  claim can_follow(problem, tree, candidate, [])
+    and cost_for(problem, tree, candidate) < Int.max_value()
+  claim 0
+    <= paid_by(problem, tree, candidate, [])
+    <= max(total_cost(problem), 1) * most_for(problem, candidate)
+  claim weight_of(problem, candidate) <= most_for(problem, candidate)
+
+  sound_can_be_followed(problem, tree, problem.possible, [], candidate)
+  no_test_is_paid_twice(problem, tree, candidate, [])
+  nothing_is_paid_back(problem, tree, candidate, [])
+  weight_fits(problem, candidate)
+  prove problem.tests.keys().map(name => price_of(problem, name))
+    == problem.tests.values().map(test => test.cost)
+  prove cost_left(problem, []) == total_cost(problem)
+}
+
+// A plan's totals fit in an Int, however many of the candidates they're for.
+pub proof fn totals_fit(problem: Problem, tree: Tree, end: Int) {
+  done = problem.possible[..end]
+
+  require 0 <= end <= problem.possible.size and is_sound(problem, tree, problem.possible, [])
+
+  claim 0 <= done.sum(one => weight_of(problem, one)) < Int.max_value()
+  claim 0 <= done.sum(one => paid_by(problem, tree, one, [])) < Int.max_value()
+
+  most = max(total_cost(problem), 1)
+  subset_is_lighter(problem, done)
+  prove every one in done {
+    0 <= paid_by(problem, tree, one, []) <= most * most_for(problem, one)
+      and weight_of(problem, one) <= most_for(problem, one)
+  } by {
+    costs_are_small(problem, tree, one)
+  }
+
+  sum_le(done, one => weight_of(problem, one), one => most_for(problem, one))
+  sum_le(done, one => paid_by(problem, tree, one, []), one => most * most_for(problem, one))
+  sum_scaled(done, most, one => most_for(problem, one), one => most * most_for(problem, one))
+  prove most * done.sum(one => most_for(problem, one)) <= most * most_in(problem) < Int.max_value()
+}
+
 pub proof fn lists_are_sound(problem: Problem, name: Text, candidate: Int) {
   outcomes = could_give(problem, name, candidate)
 

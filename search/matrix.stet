@@ -357,6 +357,12 @@ pub fn Matrix.after(self, node: Node, test: Size, take groups: List<Group>) -> N
     prove asked.all_distinct(one => one)
   }
 
+  prove every one in asked {
+    (one == test or node.asked.has(one)) and not nodes.is_sure_for(self, one, groups)
+  }
+
+  prove every one in node.asked { asked.has(one) or nodes.is_sure_for(self, one, groups) }
+  prove asked.has(test) or nodes.is_sure_for(self, test, groups)
   proof nodes.is_the_node_after(self, node, test, groups, asked)
   Node { groups, asked }
 }

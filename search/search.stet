@@ -10,13 +10,13 @@ part proofs/search, proofs/memo, proofs/optimal
 
 import ../problem { Problem, Test }
 import ../rules
-import ../tree { Tree }
+import ../tree { Question, Tree }
 import ./bounds { Bounds }
 import ./costs
 import ./goal { Goal }
 import ./matrix { Group, Matrix, Node }
 import ./nodes
-import ./proofs/lists
+import ./places { Place }
 import ./sets
 import ./splitter { Choice, Splitter, are_all_choices, is_choice }
 
@@ -65,13 +65,13 @@ pub type Search {
 pub fn Search.run(problem: Problem, goal: Goal, max_steps: Size) -> Search {
   claim never panics except ["deep recursion"]
   claim terminates
-  claim result.covers(problem, result.root) and result.has_a_tree()
+  claim result.covers(problem, result.root, places.start(problem))
   claim result.goal == goal
 
   matrix = Matrix.new(problem, goal)
   root = Node { groups: matrix.groups_of(problem.possible), asked: [] }
   var search = Search { goal, splitter: Splitter.new(matrix), matrix, root }
-  proof sets.is_the_set_for(search.matrix, problem.possible, search.root.groups)
+  proof places.root_is_the_start(search.matrix, problem, goal, search.root)
   if not search.matrix.is_leaf(search.root) {
     search.run_passes(max_steps) catch OutOfSteps(_) {}  // The best tree so far is the answer.
   }
@@ -81,12 +81,16 @@ pub fn Search.run(problem: Problem, goal: Goal, max_steps: Size) -> Search {
 
 // The test that the search's own tree asks at one of its nodes. It's none at a leaf.
 pub fn Search.test_for(self, node: Node) -> Size? {
+  proved require nodes.is_node(@matrix, node) and @has_a_tree_for(node)
+  claim never panics
+  claim if result is some(test) { @asks(node, test) } else { nodes.is_leaf(@matrix, node) }
+
   if @matrix.is_leaf(node) { none } else { @best_test(node) }
 }
 
 // Whether the search has shown that no tree is cheaper than its own.
 pub fn Search.is_optimal(self) -> Bool {
-  proved require @has_a_tree()
+  proved require @has_a_tree_for(@root)
   claim never panics
   claim result == @is_settled()
 
@@ -118,7 +122,9 @@ fn Search.run_passes(edit self, max_steps: Size) {
 
     // Small nodes go first, so that the steps are spread over the whole tree. This also improves
     // the branches that have no effect on the worst case, which solving the root wouldn't.
-    open = @open_sets().sorted_by(node => (node.groups.size, -node.asked.size))
+    var open = List<Node>()
+    @find_open(copy @root, edit open)
+    open.sort_by(node => (node.groups.size, -node.asked.size))
     if open.is_empty() { return }
 
     @start_pass(min(2 * @width, tests.size))
@@ -144,39 +150,27 @@ fn Search.start_pass(edit self, width: Size) {
   proof trees_outlast_a_pass(@goal, @matrix, old @memo, @memo)
 }
 
-// Returns the nodes that the best tree so far asks a question of, and that aren't solved.
-fn Search.open_sets(edit self) -> List<Node> {
-  proved require not nodes.is_leaf(@matrix, @root) and best_of(@matrix, @memo, @root) < unreachable
-  claim never panics
+// Adds the nodes that the best tree so far asks a question of, and that aren't solved.
+fn Search.find_open(edit self, node: Node, edit open: List<Node>) {
+  proved require nodes.is_node(@matrix, node) and @has_a_tree_for(node)
+  proved require are_open(@matrix, @memo, open)
+  claim never panics except ["deep recursion"]
   claim terminates
-  claim every node in result {
-    nodes.is_node(@matrix, node)
-      and not nodes.is_leaf(@matrix, node)
-      and @memo.get(node) is some(entry)
-      and entry.floor < entry.best
+  claim are_open(@matrix, @memo, open)
+  decreases nodes.rank(@matrix, node)
+
+  test = @test_for(node) else return
+  if not @memo[node].is_solved() { open.push(node) }
+  parts = @splitter.split(@matrix, node, test)
+  proof nodes.branches_are_nodes(@matrix, test, node, parts)
+  proof parts_have_trees(@goal, @matrix, @memo, node)
+  prove every part in parts { @has_a_tree_for(part) }
+  for part in reverse parts {
+    invariant are_open(@matrix, @memo, open)
+
+    // allow(deep-input): each level uses up a test, so n levels take n tests that all help.
+    @find_open(part, edit open)
   }
-
-  var open = List<Node>(), waiting: List<Node> = [@root]
-  while waiting.pop() is some(node) {
-    invariant every one in waiting {
-      nodes.is_node(@matrix, one)
-        and not nodes.is_leaf(@matrix, one)
-        and best_of(@matrix, @memo, one) < unreachable
-    }
-
-    decreases questions_for(@matrix, @memo, waiting)
-
-    test = @best_test(node)
-    parts = @splitter.split(@matrix, node, test)
-    proof nodes.branches_are_nodes(@matrix, test, node, parts)
-    proof parts_have_trees(@goal, @matrix, @memo, node)
-    spec rest = waiting
-    waiting.append(parts.filter(part => not @matrix.is_leaf(part)))
-    prove questions_for(@matrix, @memo, waiting) < questions_for(@matrix, @memo, rest + [node])
-    if not @memo[node].is_solved() { open.push(node) }
-  }
-
-  open
 }
 
 // Returns the cost of the node's best tree in this pass, if that's below `limit`. Otherwise it
@@ -197,11 +191,13 @@ fn Search.solve(edit self, node: Node, tests: [Size], limit: Int) -> Int {
   var entry = copy @memo.value_at(id)
   if entry.pass_floor >= min(limit, entry.best) { return entry.pass_floor }
 
+  proof nodes.a_test_is_useful(@matrix, node)
+  prove nodes.is_among(tests, nodes.useful_tests(@matrix, node)[0])
   with_lists = tests.count(test => not @matrix.columns[test].lists.is_empty())
   looks = tests.size + (list_factor - 1) * with_lists
+  prove looks * (node.groups.size + overhead_steps) >= 1
   @spend(i128(looks) * (node.groups.size + overhead_steps))
   var choices = @splitter.choices(@matrix, node, tests)
-  proof nodes.a_test_is_useful(@matrix, node)
   bounds = Bounds.new(@goal, @matrix, node, choices)
   entry.floor = max(entry.floor, bounds.floor(@matrix, node))
   entry.pass_floor = max(entry.pass_floor, entry.floor)
@@ -212,7 +208,9 @@ fn Search.solve(edit self, node: Node, tests: [Size], limit: Int) -> Int {
     proof nodes.useful_tests_are_enough(@matrix, useful, node)
 
     spec unsorted = choices
+    proof first_is_no_repeat(@matrix, node, choices)
     choices.retain(choice => not choice.repeats)
+    prove choices.size > 0 and every choice in choices { is_choice(@matrix, node, choice) }
     put_in_order(edit choices, entry.test)
     prove choices.size > 0 and every choice in choices { is_choice(@matrix, node, choice) }
 
@@ -231,7 +229,7 @@ fn Search.solve(edit self, node: Node, tests: [Size], limit: Int) -> Int {
 
       target = min(limit, entry.best)
 
-      // allow(deep-input): each level uses up a test and a group, so n levels take n² outcomes.
+      // allow(deep-input): each level uses up a test, so n levels take n tests that all help.
       cost = @cost_of(choice, node, useful, bounds, target)
       proof if is_narrow {
         one_more_choice(@goal, @matrix, node, choices, at, lowest, cost)
@@ -265,7 +263,7 @@ fn Search.solve(edit self, node: Node, tests: [Size], limit: Int) -> Int {
 // that finishes, or else by the one with the most parts. It may be too dear to rank well, and yet
 // save every cheap test that would come first.
 fn put_in_order(edit choices: List<Choice>, current: Size?) {
-  proved require choices.size > 0
+  proved require choices.size > 0 and every choice in choices { choice.cost >= 0 }
   claim never panics
   claim is_permutation(choices, old choices)
 
@@ -404,14 +402,24 @@ fn Search.spend(edit self, steps: i128) {
   @steps_left = Int(left - steps)
 }
 
-// The search was made for this problem, and has a tree for this node.
-pub spec fn Search.covers(self, problem: Problem, node: Node) -> Bool {
-  sets.stands_for(@matrix, problem, @goal)
-    and nodes.is_node(@matrix, node)
-    and best_of(@matrix, @memo, node) < unreachable
+// The search was made for this problem, and has a tree for the node that stands for this place.
+pub spec fn Search.covers(self, problem: Problem, node: Node, place: Place) -> Bool {
+  places.is_at(@matrix, problem, @goal, node, place) and @has_a_tree_for(node)
 }
 
-pub spec fn Search.has_a_tree(self) -> Bool { best_of(@matrix, @memo, @root) < unreachable }
+pub spec fn Search.has_a_tree_for(self, node: Node) -> Bool {
+  best_of(@matrix, @memo, node) < unreachable
+}
+
+// That tree starts with this test.
+pub spec fn Search.asks(self, node: Node, test: Int) -> Bool {
+  @memo.get(node)?.test == test and nodes.helps(@matrix, test, node)
+}
+
+// A tree costs no more than the best that the search has noted for the node.
+pub spec fn Search.is_met_by(self, problem: Problem, tree: Tree, node: Node, place: Place) -> Bool {
+  places.tree_cost(problem, @goal, tree, place) <= best_of(@matrix, @memo, node)
+}
 
 // The root's floor has risen to what its best tree costs.
 pub spec fn Search.is_settled(self) -> Bool {

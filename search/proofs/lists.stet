@@ -184,3 +184,13 @@ pub proof fn stays_a_multiple(earlier: [Int], multiple: Int, number: Int, common
     multiple_divides(one, multiple / one * (number / common))
   }
 }
+
+pub proof fn filter_twice<T: Exact>(
+  items: [T],
+  f: fn(T) -> Bool,
+  g: fn(T) -> Bool,
+  both: fn(T) -> Bool,
+) {
+  require every item in items { both(item) == (f(item) and g(item)) }
+  claim identical(items.filter(f).filter(g), items.filter(both))
+}

@@ -163,25 +163,11 @@ proof fn parts_have_trees(goal: Goal, matrix: Matrix, memo: Memo, node: Node) {
   prove every part in parts { best_of(matrix, memo, part) >= 0 }
 }
 
-// How many questions the memo's tree for a node has.
-spec fn questions(matrix: Matrix, memo: Memo, node: Node) -> Int {
-  opaque
-
-  claim result >= 0
-  decreases nodes.rank(matrix, node)
-
-  test = memo.get(node)?.test else return 0
-  1 + nodes.branches_of(matrix, test, node).sum(branch => {
-    if nodes.rank(matrix, branch) < nodes.rank(matrix, node) {
-      questions(matrix, memo, branch)
-    } else {
-      0
-    }
-  })
-}
-
-spec fn questions_for(matrix: Matrix, memo: Memo, waiting: [Node]) -> Int {
-  claim result >= 0
-
-  waiting.sum(node => questions(matrix, memo, node))
+spec fn are_open(matrix: Matrix, memo: Memo, open: [Node]) -> Bool {
+  every node in open {
+    nodes.is_node(matrix, node)
+      and not nodes.is_leaf(matrix, node)
+      and memo.get(node) is some(entry)
+      and entry.floor < entry.best
+  }
 }

@@ -669,14 +669,16 @@ pub proof fn is_the_node_after(
 
   require next.groups == part and rules.is_ascending(asked)
   require every one in asked { one < matrix.columns.size }
-  require every one in 0..matrix.columns.size {
-    is_among(asked, one)
-      == ((one == test or is_among(node.asked, one)) and not is_sure_for(matrix, one, part))
+  require every one in asked {
+    (one == test or node.asked.has(one)) and not is_sure_for(matrix, one, part)
   }
+
+  require every one in node.asked { asked.has(one) or is_sure_for(matrix, one, part) }
+  require is_among(asked, test) or is_sure_for(matrix, test, part)
 
   claim next.asked == asked
 
-  prove every one in asked { next.asked.has(one) } by { prove is_among(asked, one) }
+  prove every one in asked { next.asked.has(one) } by { prove is_among(next.asked, one) }
   prove every one in next.asked { asked.has(one) } by { prove is_among(next.asked, one) }
   same_members_sorted(asked, next.asked, (a, b) => a < b)
 }

@@ -32,6 +32,21 @@ proof fn one_more_choice(
   claim none_costs_less(goal, matrix, node, choices[..at + 1], min(lowest, cost))
 }
 
+proof fn first_is_no_repeat(matrix: Matrix, node: Node, choices: [Choice]) {
+  require nodes.is_node(matrix, node)
+    and are_all_choices(matrix, node, choices)
+    and choices.size > 0
+  claim not choices[0].repeats
+
+  useful = nodes.useful_tests(matrix, node)
+  prove useful[0] == choices[0].test and rules.is_ascending(useful)
+  prove every earlier in 0..useful[0] { not nodes.helps(matrix, earlier, node) } by {
+    if nodes.helps(matrix, earlier, node) {
+      nodes.useful_is_listed(matrix, nodes.first_same(matrix, earlier, node), node)
+    }
+  }
+}
+
 // It's enough to try every choice, or else a free one.
 proof fn choices_give_a_floor(
   goal: Goal,

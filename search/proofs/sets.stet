@@ -79,6 +79,8 @@ pub spec fn column_separating(matrix: Matrix, a: Group, b: Group) -> Int {
     and outcome_of(matrix, result, a) != outcome_of(matrix, result, b)
 
   unfold are_all_separated(matrix.columns, matrix.weights.size)
+  (low, high) = (min(Int(a), Int(b)), max(Int(a), Int(b)))
+  prove any column in matrix.columns { column.outcomes.get(low) != column.outcomes.get(high) }
   matrix.columns.find_where(column => column.outcomes.get(a) != column.outcomes.get(b)) else 0
 }
 
