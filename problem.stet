@@ -395,15 +395,18 @@ fn ways_of(lists: Map<Text, List<List<Text>>>, candidate: Size) -> Int? {
   proof rules.ways_are_a_product(lists, candidate)
   var ways = 1
   for at in 0..lists.size {
-    invariant ways
-      == lemmas.product(lists.keys()[..at], name => rules.list_size(lists, name, candidate))
+    invariant ways == lemmas.product(
+      rules.names_in(lists)[..at],
+      name => rules.list_size(lists, name, candidate),
+    )
 
     proof lemmas.product_of_prefix(
-      lists.keys(),
+      rules.names_in(lists),
       name => rules.list_size(lists, name, candidate),
       at + 1,
     )
-    prove rules.list_size(lists, lists.keys()[at], candidate) == lists.value_at(at)[candidate].size
+    prove rules.list_size(lists, rules.names_in(lists)[at], candidate)
+      == lists.value_at(at)[candidate].size
     ways = try ways.checked_mul(lists.value_at(at)[candidate].size)
   }
 

@@ -177,13 +177,17 @@ pub spec fn list_size(lists: Map<Text, List<List<Text>>>, name: Text, candidate:
   max(of_test.get(candidate)?.size else 1, 1)
 }
 
+pub spec fn names_in(lists: Map<Text, List<List<Text>>>) -> [Text] {
+  lists.entry_list().map(entry => entry.key)
+}
+
 // How many ways a candidate has of answering the tests that haven't been asked.
 pub spec fn ways(lists: Map<Text, List<List<Text>>>, asked: [Text], candidate: Int) -> Int {
   opaque
 
   claim result >= 1
 
-  product(lists.keys(), name => ways_for(lists, asked, candidate, name))
+  product(names_in(lists), name => ways_for(lists, asked, candidate, name))
 }
 
 spec fn ways_for(

@@ -195,10 +195,10 @@ pub proof fn lists_are_sound(problem: Problem, name: Text, candidate: Int) {
 
 pub proof fn ways_are_a_product(lists: Map<Text, List<List<Text>>>, candidate: Int) {
   claim ways(lists, [], candidate)
-    == product(lists.keys(), name => list_size(lists, name, candidate))
+    == product(names_in(lists), name => list_size(lists, name, candidate))
 
   lemmas.product_same(
-    lists.keys(),
+    names_in(lists),
     name => ways_for(lists, [], candidate, name),
     name => list_size(lists, name, candidate),
   )
@@ -214,8 +214,8 @@ proof fn one_less_list(
   name: Text,
   candidate: Int,
 ) {
-  require before.keys() == after.keys() and ways_for(after, more, candidate, name) == 1
-  require every other in before.keys() {
+  require names_in(before) == names_in(after) and ways_for(after, more, candidate, name) == 1
+  require every other in names_in(before) {
     other == name
       or ways_for(before, asked, candidate, other) == ways_for(after, more, candidate, other)
   }
@@ -223,7 +223,7 @@ proof fn one_less_list(
   claim ways(before, asked, candidate)
     == ways_for(before, asked, candidate, name) * ways(after, more, candidate)
 
-  names = before.keys()
+  names = names_in(before)
   if names.find(name) is some(at) {
     lemmas.product_loses_one(
       names,
@@ -250,8 +250,8 @@ pub proof fn answer_divides_ways(
   name: Text,
   candidate: Int,
 ) {
-  require before.keys() == after.keys() and list_size(after, name, candidate) == 1
-  require every other in before.keys() { other == name or after.get(other) == before.get(other) }
+  require names_in(before) == names_in(after) and list_size(after, name, candidate) == 1
+  require every other in names_in(before) { other == name or after.get(other) == before.get(other) }
   claim ways(before, [], candidate)
     == list_size(before, name, candidate) * ways(after, [], candidate)
   claim ways(after, [], candidate) <= ways(before, [], candidate)
