@@ -87,7 +87,7 @@ pub type Problem {
   // one of those is answered, it can only give that answer.
   pub readonly lists: Map<Text, List<List<Text>>>,
   // What each of a candidate's ways of answering counts for, in units that keep all of them whole.
-  internal readonly way_shares: List<Int>,
+  pub readonly way_shares: List<Int>,
 }
   claim @possible.size > 0 and every candidate in @possible { candidate < @candidates.size }
   claim every _, test in @tests { test.outcomes.size == @candidates.size }

@@ -159,7 +159,7 @@ fn lightest_first(problem: Problem, goal: Goal, numbered: [List<u32>]) -> List<R
   claim sets.never_falls(result.map(row => row.weight))
 
   weights = problem.weights()
-  alike = problem.possible.group_by(candidate => row_for(numbered, candidate))
+  alike = alike_candidates(problem, numbered)
   proof groups_are_light(problem, numbered, alike)
   var rows = List<Row>()
   for at in 0..alike.size {
@@ -183,6 +183,27 @@ fn lightest_first(problem: Problem, goal: Goal, numbered: [List<u32>]) -> List<R
   proof groups_are_rows(problem, goal, numbered, alike, rows)
   rows.sort_by(row => row.weight)
   rows
+}
+
+// This is `group_by`, whose proof is unreliable for a key that's built as a list.
+fn alike_candidates(problem: Problem, numbered: [List<u32>]) -> Map<List<u32>, List<Size>> {
+  proved require every outcomes in numbered { outcomes.size == problem.candidates.size }
+  claim never panics
+  claim are_alike(problem, numbered, result)
+
+  var alike = Map<List<u32>, List<Size>>()
+  for at, candidate in problem.possible {
+    invariant every done in problem.possible[..at] { alike.has(outcomes_for(numbered, done)) }
+    invariant every outcomes, candidates in alike {
+      candidates.size > 0
+        and candidates
+          == problem.possible[..at].filter(one => outcomes_for(numbered, one) == outcomes)
+    }
+
+    alike.get_or_insert(row_for(numbered, candidate), []).push(candidate)
+  }
+
+  alike
 }
 
 fn row_for(numbered: [List<u32>], candidate: Size) -> List<u32> {

@@ -72,11 +72,14 @@ pub spec fn members(matrix: Matrix, problem: Problem, group: Int) -> [Size] {
   problem.possible.filter(candidate => group_of(matrix, candidate) == group)
 }
 
-// Weights don't count towards the worst case.
+// For the worst case, every given weight counts as 1.
 pub spec fn has_the_weights(matrix: Matrix, problem: Problem, goal: Goal) -> Bool {
-  goal is :worst_case or every group in 0..matrix.weights.size {
-    weight_of(matrix, group)
-      == members(matrix, problem, group).sum(candidate => rules.weight_of(problem, candidate))
+  every group in 0..matrix.weights.size {
+    candidates = members(matrix, problem, group)
+    weight_of(matrix, group) == match goal {
+      :average => candidates.sum(candidate => rules.weight_of(problem, candidate))
+      :worst_case => rules.share_of(problem, candidates.first() else 0)
+    }
   }
 }
 

@@ -235,6 +235,23 @@ proof fn columns_are_separated(
   require are_rows(problem, goal, numbered, rows) and are_columns(rows, columns)
   require columns.size == numbered.size
   claim sets.are_all_separated(columns, rows.size)
+
+  // Two rows differ at some position, which is a column that separates them.
+  prove every b in 0..rows.size {
+    every a in 0..b {
+      any column in columns { column.outcomes.get(a) != column.outcomes.get(b) }
+    }
+  } by {
+    (one, other) = (rows[a].outcomes, rows[b].outcomes)
+    prove one != other and one.size == columns.size and other.size == columns.size
+    if range_list(0, columns.size).first_where(at => one[at] != other[at]) is some(at) {
+      prove columns[at].outcomes.get(a) != columns[at].outcomes.get(b)
+    } else {
+      prove every at in 0..columns.size { one[at] == other[at] } by {
+        prove range_list(0, columns.size)[at] == at
+      }
+    }
+  }
 }
 
 proof fn outcomes_are_small(
@@ -348,6 +365,37 @@ spec fn are_alike(
     }
 }
 
+proof fn groups_add_up(
+  items: [Size],
+  key: fn(Size) -> [u32],
+  groups: Map<List<u32>, List<Size>>,
+  f: fn(Size) -> Int,
+) {
+  require every item in items { groups.has(key(item)) }
+  require every name, group in groups { group == items.filter(item => key(item) == name) }
+  claim groups.entry_list().sum(entry => entry.value.sum(f)) == items.sum(f)
+
+  entries = groups.entry_list()
+  all = range_list(0, entries.size)
+  prove every item in items { all.has(position_in(groups, key(item))) } by {
+    prove all[position_in(groups, key(item))] == position_in(groups, key(item))
+  }
+
+  prove every at, entry in entries {
+    entry.value == items.filter(item => position_in(groups, key(item)) == at)
+  } by {
+    filter_same(items, item => position_in(groups, key(item)) == at, item => key(item) == entry.key)
+  }
+
+  lists.sum_by_key(items, item => position_in(groups, key(item)), all, f)
+  prove entries.map(entry => entry.value.sum(f))
+    == all.map(at => items.filter(item => position_in(groups, key(item)) == at).sum(f))
+}
+
+spec fn position_in(groups: Map<List<u32>, List<Size>>, key: [u32]) -> Int {
+  groups.entry_list().find_where(entry => entry.key == key) else -1
+}
+
 proof fn groups_are_light(
   problem: Problem,
   numbered: [List<u32>],
@@ -363,11 +411,10 @@ proof fn groups_are_light(
   }
 
   rules.subset_is_lighter(problem, problem.possible)
-  keys = alike.entry_list().map(entry => entry.key)
-  lists.sum_by_key(
+  groups_add_up(
     problem.possible,
     one => outcomes_for(numbered, one),
-    keys,
+    alike,
     one => rules.most_for(problem, one),
   )
   prove every _, candidates in alike {
