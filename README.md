@@ -44,13 +44,71 @@ It's fuse or wiring.
 ```
 demo/main.stet is a larger example, about a car that won't start.
 
+## Tests that can go either way
+
+With a loose cable, the headlights may be dim or bright. `Problem.uncertain` takes a list of the
+outcomes that each candidate could give, and a list of one is a sure outcome.
+
+```stet
+import local/questions { Candidate, Problem, UncertainTest, plan }
+
+fn main() {
+  problem = Problem.uncertain(
+    [
+      Candidate { name: "battery", weight: 6 },
+      Candidate { name: "cable", weight: 2 },
+      Candidate { name: "starter", weight: 2 },
+    ],
+    [
+      UncertainTest { name: "Lights", cost: 1, outcomes: [["dim"], ["dim", "bright"], ["bright"]] },
+      UncertainTest { name: "Volts", cost: 4, outcomes: [["low"], ["ok"], ["ok"]] },
+      UncertainTest { name: "Wiggle", cost: 5, outcomes: [["no"], ["yes"], ["no"]] },
+    ],
+  )
+
+  found = plan(problem)
+  Console.print("{found.tree}")
+  Console.print("average {found.average_cost()}, worst {found.worst_cost}")
+}
+```
+```text
+Lights
+  dim -> Volts
+    low -> battery
+    ok -> cable
+  bright -> Wiggle
+    yes -> cable
+    no -> starter
+average 5.3, worst 6
+```
+
+- An answer rules out just those that can't give it. A test gives the same outcome throughout one
+  job, so it's never asked twice, and recording a different answer for it is refused.
+- A candidate may be in several leaves, so the `inseparable` groups may overlap.
+- A candidate's outcomes are equally likely, so the cable sends half its weight down each branch, and
+  keeps half if you record one. `weighted_cost` and `total_weight` are both scaled up to stay whole.
+- `problem.tests` only has the first outcome of each list. The rest are in `problem.lists`.
+
+**Limits.** A candidate's *ways* are the sizes of its lists multiplied together, so eight two-way
+entries make 256. If any list has two outcomes or more, the problem is refused as too large unless:
+
+| Limit | Or else |
+|-|-|
+| The candidates' ways add up to at most 1,000,000 (`max_ways`) | `ListError.too_many_ways` |
+| No list has more than 32 outcomes (`max_list_size`) | `ListError.too_long` |
+| Total weight × total cost × the least common multiple of the ways is below the largest Int | `ProblemError.too_large` |
+
+For example, 100 candidates with 256 ways each, 40 tests, and weights and costs of 1,000 come to
+25,600 ways and a product of about 10^12, where the largest Int is about 9 × 10^18.
+
 ## Calls
 
 | Call | What it does |
 |-|-|
 | `Problem.new(candidates, tests)` | Weights and costs are whole numbers from 0, and default to 1. It fails with a `ProblemError` if there are no candidates, a name is repeated, a number is negative, a test has the wrong count of outcomes, or the total weight times the total cost reaches the largest Int. For that, a weight of 0 or a total cost of 0 counts as 1. |
+| `Problem.uncertain(candidates, tests)` | The same, for `UncertainTest`s. It also fails if the problem is beyond the limits above, or with a `ListError` that names the test and the candidate if a list is empty or repeats an outcome. |
 | `plan(problem, goal, max_steps)` | Returns a `Plan`. The goal is `:average`, which is the default, or `:worst_case`. `max_steps` is a `Size`, from 0 to 2^56, so pass `1 << 56` for no limit and not `Int.max_value()`. |
-| `problem.record_answer(test, outcome)` | Rules out the candidates that disagree. It fails with `UnknownTest` or `ImpossibleAnswer`, and then changes nothing. |
+| `problem.record_answer(test, outcome)` | Rules out the candidates that can't give that outcome. It fails with `UnknownTest` or `ImpossibleAnswer`, and then changes nothing. |
 | `problem.mark_unavailable(test)` | Keeps later plans from asking for that test. It fails with `UnknownTest`. |
 
 A `Plan` has `tree`, `inseparable`, `worst_cost`, `average_cost()` (exactly, that's `weighted_cost`
@@ -65,8 +123,8 @@ branch and bound until it's known to be the cheapest, or `max_steps` is spent. *
 which.** The default takes about a second, and `max_steps: 0` gives the greedy tree. Time and memory
 grow with the steps, but the same input always gives the same plan.
 
-These are the default's times for the average, from test/large.stet. Lopsided tests, which most
-candidates pass, are the hard ones.
+These are the default's times for the average, from test/large.stet and test/lists.stet. Lopsided
+tests, which most candidates pass, are the hard ones.
 
 | Candidates | Tests | Time | Shown to be optimal |
 |-:|-|-:|-|
@@ -75,8 +133,12 @@ candidates pass, are the hard ones.
 | 150 | 40 lopsided | 0.9 s | no |
 | 20,000 | 200 even | 1.3 s | no |
 | 1,000 | 1,000 that each check one candidate | 3 s | no |
+| 8 | 8, with lists of 4 to 6 throughout | 0.8 s | yes |
+| 100 | 40, with eight two-way entries for each candidate | 1 to 2 s | no |
+| 3,900 | the same, which is just within `max_ways` | 2 s | no |
 
-The greedy tree isn't limited by `max_steps`. Its time is candidates × tests × the tree's depth.
+The greedy tree isn't limited by `max_steps`. Its time is candidates × tests × the tree's depth. With
+lists, a candidate counts once for each leaf that it's in, which is at most its ways.
 
 A branch whose candidates all weigh 0 adds nothing to the average, so even an optimal plan for the
 average may leave it dear. If your answers lead there, plan again, and they count as equally likely.
@@ -85,20 +147,26 @@ average may leave it dear. If your answers lead there, plan again, and they coun
 
 For every problem, goal and `max_steps`:
 - `plan` ends, and returns without a panic or an overflow, unless it runs out of stack or memory.
-- Answering truthfully for any remaining candidate leads to a leaf that contains it.
-- That leaf has exactly the remaining candidates that no available test separates from it, in the
-  order given. `inseparable` lists every such group of two or more, and nothing else.
-- The tree never asks a question whose answer is already certain. It only asks for available tests,
-  and each branch is an answer that some remaining candidate would give.
-- `worst_cost`, `weighted_cost` and `total_weight` match what following the tree costs.
-- If a plan is called optimal, no tree of available tests that identifies the same candidates does
-  better at the goal. That covers the search's bounds, its memo and each test that it skips.
+- Whichever of its listed outcomes a remaining candidate gives, they lead to a leaf that contains it.
+- That leaf has exactly the remaining candidates that could have given the same outcomes to every
+  available test, in the order given. `inseparable` lists each different leaf of two or more once,
+  and nothing else.
+- No path asks a test twice, or one that couldn't rule anyone out. It only asks for available tests,
+  and each branch is an answer that some remaining candidate could give.
+- `worst_cost`, `weighted_cost` and `total_weight` match what following the tree costs, with each
+  candidate's weight shared equally among its outcomes.
+- If a plan is called optimal, no tree does better at the goal. That's of all trees of available
+  tests that go on until no test helps, and don't ask a test again while it could go either way. It
+  covers the search's bounds, its memo and each test that it skips.
 
 And of a `Problem`:
 - `Problem.new` refuses just the inputs listed above, and keeps the candidates and tests of others.
-- Recording an answer keeps exactly the candidates that agree with it. Marking a test unavailable
-  removes that test, and keeps the other tests and the answers.
-- None of those three calls panics.
+- If `Problem.uncertain` accepts its input, it keeps the candidates, costs and lists, none of the
+  lists is empty or repeats an outcome, and every weight is scaled up by the same number.
+- Recording an answer keeps exactly the candidates that could give it, and divides each one's weight
+  by the size of its list. After that it's the only outcome that the test has for them. Marking a
+  test unavailable removes that test, and keeps the other tests and the answers.
+- None of those four calls panics.
 
 **Where the proofs stop.** They don't say that any plan is called optimal, how good the other plans
 are, or how long a call takes. The recursion goes as deep as the longest path that's tried, and a
@@ -109,7 +177,9 @@ a check at run time.
 **Only tested:**
 - With the default steps, small problems are solved and called optimal, and each branch also costs
   the least at the goal for its own candidates, by the whole plan's weights. These are compared with
-  a search of every tree.
+  a search of every tree. With lists, the hardest problems of 8 candidates and 8 tests that we could
+  find take a third of the default steps.
+- Which problems `Problem.uncertain` accepts, and that lists of one give the plan that sure outcomes do.
 - The greedy tree heeds weights and how much a test tells, a short search tries a dear test with many
   outcomes, and the large problems' plans cost no more than they do today.
 - A search stops when `max_steps` is spent, and its memo grows no faster than its steps. It's proved
@@ -118,8 +188,9 @@ a check at run time.
   found. It's proved that the cost noted for a set never rises, which is less than that.
 - However few the steps, no branch costs more at the goal than one test that would finish it, by the
   whole plan's weights.
-- Weights don't affect a worst-case tree. It's proved that the search is given equal weights.
-- Which of several alike tests is asked, the order of the branches, and that no group is listed twice.
+- Weights don't affect a worst-case tree. It's proved that the search's weights for that goal don't
+  come from the given ones.
+- Which of several alike tests is asked, and the order of the branches.
 - Which error a refused call gives, `average_cost()`, and the text of errors and trees.
 
 The claims are on `plan` in questions.stet and in problem.stet, in the terms of rules.stet. To follow
@@ -128,7 +199,10 @@ the proof that a plan is optimal, read these in search/:
 | File | What it shows |
 |-|-|
 | sets.stet, proofs/matrix.stet | The search's table of numbers is the same problem. |
+| nodes.stet, proofs/nodes.stet | What asking a test does to the groups that are left, and their weights. |
+| costs.stet, proofs/least.stet | What the cheapest tree costs, and that the skipped tests can't beat it. |
 | proofs/splitter.stet | The search finds each way to split a set, by its cheapest test. |
 | codes.stet, proofs/bounds.stet | A bound is never above what any tree costs. |
-| costs.stet, proofs/costs.stet, proofs/search.stet | Nor is a floor that's worked out from others. |
-| proofs/memo.stet, proofs/optimal.stet | An optimal plan's tree costs no more than the root's floor. |
+| proofs/costs.stet, proofs/search.stet | Nor is a floor that's worked out from others. |
+| places.stet, proofs/places.stet | A tree costs the same in the problem as it does in the table. |
+| proofs/memo.stet, proofs/optimal.stet | An optimal plan's tree costs no more than the root's floor, and no other costs less. |
