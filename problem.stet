@@ -131,9 +131,6 @@ pub fn Problem.new(take candidates: List<Candidate>, take tests: List<Test>) -> 
   possible = List<Size>.filled_by(candidates.size, candidate => candidate)
   way_shares = List.filled(candidates.size, 1)
   lists = Map<Text, List<List<Text>>>()
-  prove every at in 0..candidates.size { rules.ways(lists, [], at) == 1 } by {
-    rules.ways_are_a_product(lists, at)
-  }
 
   proof rules.shares_fit_a_scale(candidates, way_shares, lists, tests_by_name.values(), 1)
   Problem { candidates, possible, tests: tests_by_name, unavailable: Map(), lists, way_shares }
@@ -405,8 +402,6 @@ fn ways_of(lists: Map<Text, List<List<Text>>>, candidate: Size) -> Int? {
       name => rules.list_size(lists, name, candidate),
       at + 1,
     )
-    prove rules.list_size(lists, rules.names_in(lists)[at], candidate)
-      == lists.value_at(at)[candidate].size
     ways = try ways.checked_mul(lists.value_at(at)[candidate].size)
   }
 
@@ -426,7 +421,6 @@ fn least_common_multiple(numbers: [Int]) -> Int? {
     invariant multiple >= 1 and every done in numbers[..at] { multiple % done == 0 }
 
     common = multiple.gcd(number)
-    proof lemmas.stays_a_multiple(numbers[..at], multiple, number, common)
     multiple = try multiple.checked_mul(number / common)
   }
 

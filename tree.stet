@@ -52,15 +52,6 @@ pub fn grow(
       parts.has(done) and given.size > 0 and rules.is_sound(problem, next, given, asked + [name])
     }
 
-    invariant every done, next in branches {
-      search.is_met_by(
-        problem,
-        next,
-        nodes.branch_for(matrix, test, node, node.groups, done),
-        place.answered(problem, name, done),
-      )
-    }
-
     proof search.covers_a_branch(problem, node, place, test, outcome)
     groups = matrix.groups_of(part)
     proof sets.is_the_set_for(matrix, part, groups)

@@ -27,8 +27,6 @@ pub proof fn leaf_is_exact(
           asked.has(name) or not rules_out(problem, name, candidate, one)
         }
       }
-
-      prove possible.filter(one => could_answer(problem, one, answers)) == possible
     }
     :ask(question) => {
       name = question.test
@@ -130,16 +128,6 @@ proof fn no_test_is_paid_twice(problem: Problem, tree: Tree, candidate: Int, ask
 proof fn one_less_to_pay(problem: Problem, asked: [Text], name: Text) {
   require problem.tests.has(name) and not asked.has(name)
   claim cost_left(problem, asked) == price_of(problem, name) + cost_left(problem, asked + [name])
-
-  names = problem.tests.keys()
-  if names.find(name) is some(at) {
-    sum_differs_at(
-      names,
-      at,
-      one => if asked.has(one) { 0 } else { price_of(problem, one) },
-      one => if (asked + [name]).has(one) { 0 } else { price_of(problem, one) },
-    )
-  }
 }
 
 pub proof fn costs_are_small(problem: Problem, tree: Tree, candidate: Size) {
@@ -178,10 +166,7 @@ pub proof fn totals_fit(problem: Problem, tree: Tree, end: Int) {
     costs_are_small(problem, tree, one)
   }
 
-  sum_le(done, one => weight_of(problem, one), one => most_for(problem, one))
   sum_le(done, one => paid_by(problem, tree, one, []), one => most * most_for(problem, one))
-  sum_scaled(done, most, one => most_for(problem, one), one => most * most_for(problem, one))
-  prove most * done.sum(one => most_for(problem, one)) <= most * most_in(problem) < Int.max_value()
 }
 
 pub proof fn lists_are_sound(problem: Problem, name: Text, candidate: Int) {
@@ -202,7 +187,6 @@ pub proof fn ways_are_a_product(lists: Map<Text, List<List<Text>>>, candidate: I
     name => ways_for(lists, [], candidate, name),
     name => list_size(lists, name, candidate),
   )
-  unfold ways(lists, [], candidate)
 }
 
 // One test is no longer counted, and the others are as they were.
@@ -232,16 +216,12 @@ proof fn one_less_list(
       at,
     )
   } else {
-    prove not before.has(name)
     lemmas.product_same(
       names,
       one => ways_for(before, asked, candidate, one),
       one => ways_for(after, more, candidate, one),
     )
   }
-
-  unfold ways(before, asked, candidate)
-  unfold ways(after, more, candidate)
 }
 
 pub proof fn answer_divides_ways(
@@ -270,12 +250,7 @@ pub proof fn weight_is_shared(problem: Problem, asked: [Text], name: Text, candi
     and weight_after(problem, asked, candidate)
       == size * weight_after(problem, asked + [name], candidate)
 
-  lists_are_sound(problem, name, candidate)
   one_less_list(problem.lists, asked, problem.lists, asked + [name], name, candidate)
-  prove ways(problem.lists, asked, candidate)
-    == size * ways(problem.lists, asked + [name], candidate)
-  unfold weight_after(problem, asked, candidate)
-  unfold weight_after(problem, asked + [name], candidate)
 }
 
 // A candidate's weight and its share can both be divided by its lists for any of the tests.
@@ -292,13 +267,8 @@ pub proof fn tests_divide_weight(problem: Problem, names: [Text], candidate: Int
   if names.last() is some(last) {
     rest = names[..names.size - 1]
     tests_divide_weight(problem, rest, candidate)
-    prove names == rest + [last] and not rest.has(last)
     one_less_list(problem.lists, rest, problem.lists, names, last, candidate)
   }
-
-  prove ways(problem.lists, [], candidate) == divisor * ways(problem.lists, names, candidate)
-  unfold weight_after(problem, [], candidate)
-  unfold weight_after(problem, names, candidate)
 }
 
 pub proof fn shares_fit_a_scale(
@@ -319,10 +289,6 @@ pub proof fn shares_fit_a_scale(
     at => max(candidates.get(at)?.weight else 0, 1),
     at => most_of(candidates, way_shares, lists, at),
   )
-  prove all.map(at => max(candidates.get(at)?.weight else 0, 1))
-    == candidates.map(candidate => max(candidate.weight, 1))
-  unfold most_shared(candidates, way_shares, lists)
-  prove most_shared(candidates, way_shares, lists) == most_weight(candidates) * scale
 }
 
 pub proof fn fewer_ways_still_fit(
@@ -337,20 +303,12 @@ pub proof fn fewer_ways_still_fit(
   claim shares_fit(candidates, way_shares, after, tests)
 
   all = range_list(0, candidates.size)
-  prove every at in all {
-    most_of(candidates, way_shares, after, at) <= most_of(candidates, way_shares, before, at)
-  } by {
-    share = max(way_shares.get(at) else 1, 1)
-    prove share * ways(after, [], at) <= share * ways(before, [], at)
-  }
 
   sum_le(
     all,
     at => most_of(candidates, way_shares, after, at),
     at => most_of(candidates, way_shares, before, at),
   )
-  unfold most_shared(candidates, way_shares, before)
-  unfold most_shared(candidates, way_shares, after)
 }
 
 // The most that a candidate weighs in any plan.
@@ -380,12 +338,6 @@ pub proof fn weight_fits(problem: Problem, candidate: Size) {
     <= most_for(problem, candidate)
 
   subset_is_lighter(problem, [candidate])
-  unfold weight_after(problem, [], candidate)
-  unfold most_for(problem, candidate)
-  prove share_of(problem, candidate) >= 1
-  prove most_for(problem, candidate)
-    == max(problem.candidates[candidate].weight, 1) * share_of(problem, candidate)
-  prove given_weight(problem, candidate) <= max(problem.candidates[candidate].weight, 1)
 }
 
 pub proof fn subset_is_lighter(problem: Problem, subset: [Size]) {
@@ -393,12 +345,6 @@ pub proof fn subset_is_lighter(problem: Problem, subset: [Size]) {
   claim subset.sum(one => most_for(problem, one)) <= most_in(problem)
 
   lighter_than_the_first(problem, subset, problem.candidates.size)
-  sum_same(
-    range_list(0, problem.candidates.size),
-    at => most_for(problem, at),
-    at => most_of(problem.candidates, problem.way_shares, problem.lists, at),
-  )
-  unfold most_shared(problem.candidates, problem.way_shares, problem.lists)
 }
 
 proof fn lighter_than_the_first(problem: Problem, subset: [Size], end: Int) {

@@ -175,7 +175,6 @@ fn least_weighted_depth(weights: [Int], arity: Int) -> i128 {
     }
 
     proof codes.cuts_are_lightest(weights, merged, next_leaf, next_merged, mark)
-    proof codes.one_more_merge(weights, arity, merges, merged, weight)
     merged.push(weight)
     total += weight
     count = arity

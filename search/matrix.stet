@@ -300,13 +300,8 @@ fn sure_groups(columns: [Column], groups: Size) -> List<Bool> {
   claim result.size == groups and nodes.are_sure(result, columns)
 
   var is_sure = List.filled(groups, true)
-  for at, column in columns {
-    invariant is_sure.size == groups and nodes.are_sure(is_sure, columns[..at])
-
+  for column in columns {
     for group, list in column.lists {
-      invariant is_sure.size == groups and nodes.are_sure(is_sure, columns[..at])
-      invariant every done in 0..group { not is_sure[done] or column.list_for(done).size == 1 }
-
       if list.size > 1 { is_sure[group] = false }
     }
   }
@@ -353,10 +348,6 @@ pub fn Matrix.is_sure_for(self, test: Size, set: [Group]) -> Bool {
   claim never panics
   claim result == nodes.is_sure_for(self, test, set)
 
-  prove every group in set {
-    nodes.list_of(self, test, group) == @columns[test].list_for(group)
-  }
-
   lists = @columns[test].lists
   lists.is_empty() or set.all(group => lists[group].size == 1)
 }
@@ -369,21 +360,13 @@ pub fn Matrix.after(self, node: Node, test: Size, take groups: List<Group>) -> N
   claim result == nodes.after(self, node, test, old groups)
 
   proof nodes.part_is_a_branch(self, node, test, groups)
-  prove rules.is_ascending(node.asked) and every one in node.asked { one < @columns.size }
   var asked = node.asked.filter(earlier => not @is_sure_for(earlier, groups))
   if not @is_sure_for(test, groups) {
     prove asked.all_distinct(one => one) and not asked.has(test)
     asked.push(test)
     asked.sort()
-    prove asked.all_distinct(one => one)
   }
 
-  prove every one in asked {
-    (one == test or node.asked.has(one)) and not nodes.is_sure_for(self, one, groups)
-  }
-
-  prove every one in node.asked { asked.has(one) or nodes.is_sure_for(self, one, groups) }
-  prove asked.has(test) or nodes.is_sure_for(self, test, groups)
   proof nodes.is_the_node_after(self, node, test, groups, asked)
   Node { groups, asked }
 }
@@ -394,9 +377,7 @@ pub fn Matrix.is_leaf(self, node: Node) -> Bool {
   claim never panics
   claim result == nodes.is_leaf(self, node)
 
-  proof if node.groups.size == 1 {
-    nodes.one_group_is_a_leaf(self, node)
-  } else if node.asked.size == 0 {
+  proof if node.groups.size == 1 {} else if node.asked.size == 0 {
     nodes.a_test_separates(self, node, node.groups[0], node.groups[1])
   }
 
@@ -413,7 +394,6 @@ pub fn Matrix.is_leaf(self, node: Node) -> Bool {
     }
   }
 
-  prove not nodes.helps(self, nodes.helpful_tests(self, node).first() else 0, node)
   true
 }
 
@@ -429,12 +409,7 @@ pub fn Matrix.weight_at(self, node: Node, group: Group) -> Int {
   for at, test in node.asked {
     invariant weight == each_way * nodes.ways(@columns, node.asked[..at], group)
 
-    prove test < @columns.size and not nodes.is_sure_for(self, test, node.groups)
-    prove @columns[test].lists.size > 0
     proof nodes.ways_after_one_more(@columns, node.asked, at, group)
-    prove weight
-      == @columns[test].lists[group].size
-        * (each_way * nodes.ways(@columns, node.asked[..at + 1], group))
     weight /= @columns[test].lists[group].size
   }
 

@@ -166,8 +166,6 @@ fn Search.find_open(edit self, node: Node, edit open: List<Node>) {
   proof parts_have_trees(@goal, @matrix, @memo, node)
   prove every part in parts { @has_a_tree_for(part) }
   for part in reverse parts {
-    invariant are_open(@matrix, @memo, open)
-
     // allow(deep-input): each level uses up a test, so n levels take n tests that all help.
     @find_open(part, edit open)
   }

@@ -209,11 +209,6 @@ pub fn Splitter.split(edit self, matrix: Matrix, node: Node, test: Size) -> List
     branches.push(matrix.after(node, test, part))
   }
 
-  proof permutation_map(
-    all,
-    nodes.parts_of(matrix, test, node.groups),
-    part => nodes.after(matrix, node, test, part),
-  )
   branches
 }
 

@@ -111,7 +111,6 @@ proof fn sure_groups_cost_less(goal: Goal, matrix: Matrix, node: Node) {
   )
   sure_groups_pay_for_a_question(goal, matrix, node)
   sure_groups_go_one_way(goal, matrix, node)
-  unfold costs.least_after(goal, matrix, test, node)
 }
 
 proof fn sure_groups_pay_for_a_question(goal: Goal, matrix: Matrix, node: Node) {
@@ -134,8 +133,6 @@ proof fn sure_groups_pay_for_a_question(goal: Goal, matrix: Matrix, node: Node) 
   } by {
     takes_a_step(goal, matrix, node, group)
     nodes.weight_only_falls(matrix, node, group)
-    prove fare(goal, matrix, node, group)
-      == price + fare(goal, matrix, next_for(goal, matrix, node, group), group)
   }
 
   costs.all_pay_at_most(
@@ -164,21 +161,6 @@ proof fn sure_groups_go_one_way(goal: Goal, matrix: Matrix, node: Node) {
 
   set = node.groups
   outcomes = nodes.outcomes_of(matrix, test, set)
-  prove every group in sure {
-    share(goal, matrix, next_for(goal, matrix, node, group), group) == costs.combined(
-      goal,
-      nodes.list_of(matrix, test, group).map(
-        outcome => share(goal, matrix, nodes.branch_for(matrix, test, node, set, outcome), group)
-      ),
-    )
-  } by {
-    nodes.sure_has_one_outcome(matrix, test, group)
-    costs.combined_of_one(
-      goal,
-      nodes.list_of(matrix, test, group),
-      outcome => share(goal, matrix, nodes.branch_for(matrix, test, node, set, outcome), group),
-    )
-  }
 
   prove every outcome in outcomes {
     nodes.sure_groups(matrix, nodes.branch_for(matrix, test, node, set, outcome))
@@ -236,9 +218,7 @@ proof fn choices_give_bounds(matrix: Matrix, node: Node, choices: [Choice]) {
     }
   }
 
-  useful = nodes.useful_tests(matrix, node)
   nodes.a_test_is_useful(matrix, node)
-  prove every at, choice in choices { useful[at] == choice.test }
   prove every choice in choices { choice.parts >= 2 } by {
     nodes.splits_into_two(matrix, choice.test, node.groups)
   }
@@ -253,8 +233,6 @@ proof fn choices_give_bounds(matrix: Matrix, node: Node, choices: [Choice]) {
     first = nodes.first_same(matrix, test, node)
     nodes.useful_is_listed(matrix, first, node)
     if first != test { nodes.same_are_alike(matrix, first, test, node.groups) }
-    prove nodes.outcomes_of(matrix, first, node.groups).size
-      == nodes.outcomes_of(matrix, test, node.groups).size
   }
 }
 
@@ -297,7 +275,6 @@ proof fn answers_are_a_code(goal: Goal, matrix: Matrix, scope: Node, node: Node,
 
   set = nodes.sure_groups(matrix, node)
   leaves = leaves_of(goal, matrix, scope, node)
-  prove sets.is_in_order(set)
   prove every at, leaf in leaves {
     every digit in leaf.word { 0 <= digit < arity }
   } by {
@@ -400,7 +377,6 @@ proof fn depth_gives_a_floor(matrix: Matrix, scope: Node, node: Node, arity: Int
   prove prices(matrix, scope)[depth - 1]
       * (word(:worst_case, matrix, scope, node, group).size - depth)
     >= 0
-  prove prices(matrix, scope)[..depth].sum() <= fare(:worst_case, matrix, node, group)
   costs.largest_of(set, one => share(:worst_case, matrix, node, one))
   sure_groups_cost_less(:worst_case, matrix, node)
 }

@@ -23,18 +23,14 @@ pub proof fn largest_of<T: Exact>(items: [T], f: fn(T) -> Int) {
 pub proof fn combined_le<T: Exact>(goal: Goal, items: [T], f: fn(T) -> Int, g: fn(T) -> Int) {
   require every item in items { f(item) <= g(item) }
   claim combined(goal, items.map(f)) <= combined(goal, items.map(g))
-
-  combined_is_monotone(goal, items.map(f), items.map(g))
 }
 
 pub proof fn combined_in_any_order<T: Exact>(goal: Goal, a: [T], b: [T], f: fn(T) -> Int) {
   require is_permutation(a, b)
   claim combined(goal, a.map(f)) == combined(goal, b.map(f))
 
-  permutation_sum(a, b, f)
   permutation_has_same_items(a, b)
   largest_of(a, f)
-  largest_of(b, f)
 }
 
 // Items that cost nothing can be left out.
@@ -100,15 +96,10 @@ pub proof fn combined_by_rows_or_columns<R: Exact, C: Exact>(
     return
   }
 
-  largest_of(rows, by_row)
-  largest_of(columns, by_column)
   prove every row in rows {
     every column in columns {
       cell(row, column) <= by_row(row) and cell(row, column) <= by_column(column)
     }
-  } by {
-    largest_of(columns, other => cell(row, other))
-    largest_of(rows, other => cell(other, column))
   }
 
   prove every row in rows { by_row(row) <= largest(columns.map(by_column)) } by {
@@ -240,6 +231,4 @@ pub proof fn all_pay_at_most<T: Exact>(
 pub proof fn combined_of_one<T: Exact>(goal: Goal, items: [T], f: fn(T) -> Int) {
   require items.size == 1 and f(items[0]) >= 0
   claim combined(goal, items.map(f)) == f(items[0])
-
-  largest_of(items, f)
 }

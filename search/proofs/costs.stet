@@ -19,13 +19,8 @@ pub proof fn ceiling_fits(goal: Goal, matrix: Matrix, node: Node) {
   require is_node(matrix, node)
   claim ceiling(goal, matrix, node) < Int.max_value()
 
-  price = path_price(matrix, nodes.useful_tests(matrix, node))
-  most = max(matrix.columns.sum(column => column.cost), 1)
-  heaviest = max(matrix.weights.sum(), 1)
   useful_tests_cost_less(matrix, node)
   nodes.weight_fits(matrix, node)
-  prove heaviest * most < Int.max_value()
-  prove price * nodes.weight_of(matrix, node) <= heaviest * most and price <= heaviest * most
 }
 
 proof fn parts_are_below_ceiling(goal: Goal, matrix: Matrix, test: Int, node: Node) {
@@ -44,14 +39,10 @@ proof fn parts_are_below_ceiling(goal: Goal, matrix: Matrix, test: Int, node: No
     left >= 0
       and ceiling(goal, matrix, branch) <= charge(goal, left, nodes.weight_of(matrix, branch))
   } by {
-    next = after(matrix, node, test, part)
     nodes.branch_loses_a_test(matrix, test, node, part, one => price_of(matrix, one))
-    prove path_price(matrix, nodes.useful_tests(matrix, next)) <= left
-    unfold ceiling(goal, matrix, next)
   }
 
   nodes.branches_are_nodes(matrix, test, node, branches_of(matrix, test, node))
-  prove parts.has(parts[0]) and left >= 0
   all_pay_at_most(
     goal,
     parts,
@@ -63,7 +54,6 @@ proof fn parts_are_below_ceiling(goal: Goal, matrix: Matrix, test: Int, node: No
   weights_add_up(matrix, test, node, node.groups)
   prove combined(goal, parts.map(_ => 0)) == 0
   prove ceilings == parts.map(part => ceiling(goal, matrix, after(matrix, node, test, part)))
-  unfold ceiling(goal, matrix, node)
 }
 
 proof fn least_is_below_ceiling(goal: Goal, matrix: Matrix, node: Node) {
@@ -71,10 +61,7 @@ proof fn least_is_below_ceiling(goal: Goal, matrix: Matrix, node: Node) {
   claim least(goal, matrix, node) <= ceiling(goal, matrix, node)
   decreases rank(matrix, node)
 
-  if is_leaf(matrix, node) {
-    leaves_are_free(goal, matrix, node)
-    return
-  }
+  if is_leaf(matrix, node) { return }
 
   test = nodes.first_same(matrix, nodes.helpful_tests(matrix, node)[0], node)
   branches = branches_of(matrix, test, node)
@@ -93,7 +80,6 @@ proof fn least_is_below_ceiling(goal: Goal, matrix: Matrix, node: Node) {
   )
   parts_are_below_ceiling(goal, matrix, test, node)
   no_start_is_cheaper(goal, matrix, test, node)
-  unfold least_after(goal, matrix, test, node)
 }
 
 pub proof fn pass_floors_add_up(
@@ -130,7 +116,6 @@ pub proof fn pass_floors_add_up(
 
     combined_is_monotone(goal, floors, parts.map(part => least(goal, matrix, part)))
     combined_in_any_order(goal, parts, branches, part => least(goal, matrix, part))
-    unfold least_after(goal, matrix, test, node)
   }
 }
 
@@ -141,7 +126,6 @@ pub proof fn free_test_is_best(goal: Goal, matrix: Matrix, test: Int, node: Node
   claim is_floor(goal, matrix, node, floor)
 
   answer_does_no_harm(goal, matrix, test, node)
-  unfold least_after(goal, matrix, test, node)
 }
 
 proof fn floor_after_any_test(goal: Goal, matrix: Matrix, test: Int, node: Node, floor: Int) {
@@ -183,8 +167,4 @@ pub proof fn question_fits(goal: Goal, matrix: Matrix, test: Int, node: Node) {
 
   ceiling_fits(goal, matrix, node)
   parts_are_below_ceiling(goal, matrix, test, node)
-  combined_is_at_least_each(
-    goal,
-    branches_of(matrix, test, node).map(part => ceiling(goal, matrix, part)),
-  )
 }

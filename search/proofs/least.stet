@@ -24,8 +24,6 @@ proof fn leasts_are_least(goal: Goal, matrix: Matrix, branches: [Node], node: No
   if branches.size > 0 {
     leasts_are_least(goal, matrix, branches[..branches.size - 1], node)
   }
-
-  unfold leasts(goal, matrix, branches, node)
 }
 
 proof fn starts_are_least_after(goal: Goal, matrix: Matrix, tests: [Int], node: Node) {
@@ -41,9 +39,6 @@ proof fn starts_are_least_after(goal: Goal, matrix: Matrix, tests: [Int], node: 
   starts_are_least_after(goal, matrix, tests[..tests.size - 1], node)
   nodes.branches_are_nodes(matrix, test, node, branches)
   leasts_are_least(goal, matrix, branches, node)
-  combined_is_at_least_each(goal, branches.map(branch => least(goal, matrix, branch)))
-  unfold least_after(goal, matrix, test, node)
-  unfold starts(goal, matrix, tests, node)
 }
 
 pub proof fn least_is_least(goal: Goal, matrix: Matrix, node: Node) {
@@ -61,22 +56,12 @@ pub proof fn least_is_least(goal: Goal, matrix: Matrix, node: Node) {
   tests = nodes.helpful_tests(matrix, node)
   starts_are_least_after(goal, matrix, tests, node)
   costs = starts(goal, matrix, tests, node)
-  unfold least(goal, matrix, node)
   prove least(goal, matrix, node) == smallest(costs)
-  prove any test in tests {
-    least_after(goal, matrix, test, node) == least(goal, matrix, node)
-  }
-
-  unfold best_test(goal, matrix, node)
 }
 
 pub proof fn leaves_are_free(goal: Goal, matrix: Matrix, node: Node) {
   require node.groups.size == 0 or is_leaf(matrix, node)
   claim least(goal, matrix, node) == 0
-
-  prove not helps(matrix, nodes.helpful_tests(matrix, node).first() else 0, node)
-
-  unfold least(goal, matrix, node)
 }
 
 // A test's branches can be told by the parts of a larger set, since an empty one counts for
@@ -150,10 +135,6 @@ proof fn rest_is_the_same(goal: Goal, matrix: Matrix, test: Int, node: Node, sco
   }
 
   by_wider_parts(goal, matrix, test, node, scope, branch => least(goal, matrix, branch))
-  combined_is_at_least_each(
-    goal,
-    branches_of(matrix, test, node).map(branch => least(goal, matrix, branch)),
-  )
 }
 
 pub spec fn can_ask(matrix: Matrix, test: Int, node: Node) -> Bool {
@@ -263,8 +244,6 @@ proof fn only_divides(goal: Goal, matrix: Matrix, node: Node, test: Int, part: [
   tests = nodes.helpful_tests(matrix, node)
   if is_leaf(matrix, node) {
     prove not helps(matrix, nodes.helpful_tests(matrix, next).first() else 0, next)
-    leaves_are_free(goal, matrix, node)
-    leaves_are_free(goal, matrix, next)
     return
   }
 
@@ -277,7 +256,6 @@ proof fn only_divides(goal: Goal, matrix: Matrix, node: Node, test: Int, part: [
         == times(goal, size, least(goal, matrix, after(matrix, next, other, its)))
     } by {
       nodes.part_is_a_branch(matrix, node, other, its)
-      nodes.after_is_below(matrix, node, other, its)
       nodes.order_is_forgotten(matrix, node, test, part, other, its)
       only_divides(goal, matrix, after(matrix, node, other, its), test, part, size)
     }
@@ -285,13 +263,10 @@ proof fn only_divides(goal: Goal, matrix: Matrix, node: Node, test: Int, part: [
     start_is_divided(goal, matrix, node, test, part, size, other)
   }
 
-  prove helps(matrix, tests[0], next)
   least_is_least(goal, matrix, node)
   least_is_least(goal, matrix, next)
   (best, next_best) = (best_test(goal, matrix, node), best_test(goal, matrix, next))
   prove tests.has(best) and tests.has(next_best) and nodes.helpful_tests(matrix, next).has(best)
-  prove least(goal, matrix, next) <= least_after(goal, matrix, best, next)
-  prove times(goal, size, least(goal, matrix, next)) <= least(goal, matrix, node)
 }
 
 proof fn start_is_divided(
@@ -358,7 +333,6 @@ proof fn no_help_changes_nothing(goal: Goal, matrix: Matrix, test: Int, node: No
   parts = parts_of(matrix, test, set)
   nodes.no_help_leaves_everyone(matrix, test, set)
   prove parts[0] == set
-  nodes.parts_are_answered(matrix, test, set, set)
   only_divides(goal, matrix, node, test, set, parts.size)
   rest_is_the_same(goal, matrix, test, node, set)
   cost = least(goal, matrix, after(matrix, node, test, set))
@@ -371,7 +345,6 @@ pub proof fn no_start_is_cheaper(goal: Goal, matrix: Matrix, test: Int, node: No
   require (node.groups.size == 0 or is_node(matrix, node)) and can_ask(matrix, test, node)
   claim least(goal, matrix, node) <= least_after(goal, matrix, test, node)
 
-  rest_is_the_same(goal, matrix, test, node, node.groups)
   if node.groups.size == 0 {
     leaves_are_free(goal, matrix, node)
   } else if helps(matrix, test, node) {
@@ -535,24 +508,16 @@ proof fn swap_keeps_the_branch(
     nodes.weight_at(matrix, one, group) == nodes.weight_at(matrix, other, group)
   } by {
     nodes.parts_count_outcomes(matrix, cheap, scope, group)
-    nodes.parts_count_outcomes(matrix, dear, scope, group)
-    prove nodes.list_of(matrix, cheap, group).size == nodes.list_of(matrix, dear, group).size
     nodes.weight_is_shared(matrix, node, cheap, part, group)
     nodes.weight_is_shared(matrix, node, dear, part, group)
   }
 
-  sum_same(
-    one.groups,
-    group => nodes.weight_at(matrix, one, group),
-    group => nodes.weight_at(matrix, other, group),
-  )
   nodes.parts_are_answered(matrix, cheap, scope, part)
   nodes.parts_are_answered(matrix, dear, scope, part)
   nodes.after_is_below(matrix, node, cheap, part)
   nodes.after_is_below(matrix, node, dear, part)
   if nodes.helpful_tests(matrix, one).first() is some(test) {
     nodes.alike_split_the_same(matrix, dear, cheap, one.groups, scope)
-    nodes.alike_split_the_same(matrix, dear, cheap, node.groups, scope)
     prove helps(matrix, if test == dear { cheap } else { test }, other)
   }
 }
@@ -624,7 +589,6 @@ proof fn swap_costs_the_difference(
     its => least(goal, matrix, after(matrix, one, best, its)),
   )
   weights_add_up(matrix, best, one, set)
-  no_start_is_cheaper(goal, matrix, best, one)
   rest_is_the_same(goal, matrix, best, one, set)
   rest_is_the_same(goal, matrix, best, other, set)
 }

@@ -18,19 +18,6 @@ pub proof fn sum_by_key<T: Exact, K: Exact>(
   require keys.all_distinct(each => each) and every item in items { keys.has(key(item)) }
   claim keys.sum(each => items.filter(item => key(item) == each).sum(f)) == items.sum(f)
 
-  prove every item in items {
-    keys.sum(each => if key(item) == each { f(item) } else { 0 }) == f(item)
-  } by {
-    one_key_matches(keys, key(item), f(item))
-  }
-
-  prove every each in keys {
-    items.filter(item => key(item) == each).sum(f)
-      == items.sum(item => if key(item) == each { f(item) } else { 0 })
-  } by {
-    filter_sum(items, item => key(item) == each, f)
-  }
-
   sum_by_rows_or_columns(
     items,
     keys,
@@ -38,14 +25,6 @@ pub proof fn sum_by_key<T: Exact, K: Exact>(
     f,
     each => items.filter(item => key(item) == each).sum(f),
   )
-}
-
-proof fn one_key_matches<K: Exact>(keys: [K], wanted: K, value: Int) {
-  require keys.all_distinct(each => each)
-  claim keys.sum(each => if wanted == each { value } else { 0 })
-    == if keys.has(wanted) { value } else { 0 }
-
-  if keys.size > 0 { one_key_matches(keys[..keys.size - 1], wanted, value) }
 }
 
 pub proof fn sum_inequalities<T: Exact>(
@@ -105,9 +84,6 @@ pub proof fn product_le<T: Exact>(items: [T], f: fn(T) -> Int, g: fn(T) -> Int) 
 pub proof fn product_same<T: Exact>(items: [T], f: fn(T) -> Int, g: fn(T) -> Int) {
   require every item in items { f(item) == g(item) }
   claim product(items, f) == product(items, g)
-
-  product_le(items, f, g)
-  product_le(items, g, f)
 }
 
 pub proof fn product_loses_one<T: Exact>(items: [T], f: fn(T) -> Int, g: fn(T) -> Int, at: Int) {
@@ -124,18 +100,6 @@ pub proof fn same_members_are_a_permutation<T: Exact>(a: [T], b: [T]) {
   require a.all_distinct(item => item) and b.all_distinct(item => item)
   require (every item in a { b.has(item) }) and every item in b { a.has(item) }
   claim is_permutation(a, b)
-
-  prove every item in a + b { a.count_of(item) == 1 and b.count_of(item) == 1 } by {
-    counted_once(a, item)
-    counted_once(b, item)
-  }
-}
-
-proof fn counted_once<T: Exact>(items: [T], wanted: T) {
-  require items.all_distinct(item => item)
-  claim items.count_of(wanted) == Int(items.has(wanted))
-
-  if items.size > 0 { counted_once(items[..items.size - 1], wanted) }
 }
 
 pub proof fn sum_of_equals<T: Exact>(items: [T], f: fn(T) -> Int, value: Int) {
@@ -176,13 +140,6 @@ pub proof fn stays_a_multiple(earlier: [Int], multiple: Int, number: Int, common
   require every one in earlier { one >= 1 and multiple % one == 0 }
 
   claim next >= 1 and next % number == 0 and every one in earlier { next % one == 0 }
-
-  prove number / common >= 1 and next == number * (multiple / common)
-  multiple_divides(number, multiple / common)
-  prove every one in earlier { next % one == 0 } by {
-    prove next == one * (multiple / one * (number / common))
-    multiple_divides(one, multiple / one * (number / common))
-  }
 }
 
 pub proof fn filter_twice<T: Exact>(

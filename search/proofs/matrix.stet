@@ -125,10 +125,6 @@ proof fn members_are_alike(
 
   first = row.candidates[0]
   prove problem.possible.has(first) and outcomes_for(numbered, first) == row.outcomes
-  prove problem.possible.has(candidate) and outcomes_for(numbered, candidate) == row.outcomes
-  prove every at in 0..names.size { numbered[at][first] == numbered[at][candidate] } by {
-    prove outcomes_for(numbered, first)[at] == outcomes_for(numbered, candidate)[at]
-  }
 }
 
 proof fn rows_have_numbers(
@@ -144,8 +140,6 @@ proof fn rows_have_numbers(
   prove every row in rows {
     problem.possible.has(row.candidates[0])
       and every at in 0..names.size { row.outcomes[at] == numbered[at][row.candidates[0]] }
-  } by {
-    members_are_alike(problem, goal, names, numbered, row, row.candidates[0])
   }
 }
 
@@ -171,11 +165,6 @@ proof fn row_shares_evenly(
       and rules.weight_of(problem, one) == ways * rules.weight_after(problem, names, one)
   } by {
     members_are_alike(problem, goal, names, numbered, row, one)
-    prove every at, name in names {
-      rules.list_size(problem.lists, name, one) == columns[at].list_for(group).size
-    } by {
-      rules.lists_are_sound(problem, name, one)
-    }
 
     nodes.ways_are_a_product(columns, group)
     lists.products_match(
@@ -193,15 +182,6 @@ proof fn row_shares_evenly(
       ways,
       one => rules.weight_after(problem, names, one),
       one => rules.weight_of(problem, one),
-    )
-    lists.multiple_divides(ways, row.candidates.sum(one => rules.weight_after(problem, names, one)))
-  } else {
-    first = row.candidates[0]
-    prove problem.possible.has(first)
-    prove row.weight == ways * (problem.way_shares[first] * rules.ways(problem.lists, names, first))
-    lists.multiple_divides(
-      ways,
-      problem.way_shares[first] * rules.ways(problem.lists, names, first),
     )
   }
 }
@@ -244,13 +224,6 @@ proof fn columns_are_separated(
   } by {
     (one, other) = (rows[a].outcomes, rows[b].outcomes)
     prove one != other and one.size == columns.size and other.size == columns.size
-    if range_list(0, columns.size).first_where(at => one[at] != other[at]) is some(at) {
-      prove columns[at].outcomes.get(a) != columns[at].outcomes.get(b)
-    } else {
-      prove every at in 0..columns.size { one[at] == other[at] } by {
-        prove range_list(0, columns.size)[at] == at
-      }
-    }
   }
 }
 
@@ -346,7 +319,6 @@ proof fn is_the_same_problem(
     } by {
       group = sets.group_of(matrix, candidate)
       members_are_alike(problem, goal, names, numbered, rows[group], candidate)
-      prove nodes.list_of(matrix, column, group) == list_in(problem, names[column], rows[group])
     }
   }
 
@@ -425,11 +397,7 @@ proof fn groups_are_light(
     rules.subset_is_lighter(problem, candidates)
     prove every one in candidates {
       rules.weight_of(problem, one) <= rules.most_for(problem, one)
-    } by {
-      rules.weight_fits(problem, one)
     }
-
-    sum_le(candidates, one => rules.weight_of(problem, one), one => rules.most_for(problem, one))
   }
 }
 

@@ -58,8 +58,6 @@ pub proof fn branches_are_nodes(matrix: Matrix, test: Int, node: Node, branches:
       part_is_a_branch(matrix, node, test, part)
     }
   }
-
-  prove outcomes_of(matrix, test, node.groups).has(list_of(matrix, test, node.groups[0])[0])
 }
 
 pub proof fn numbers_tell_lists(matrix: Matrix, test: Int, a: Group, b: Group) {
@@ -75,7 +73,6 @@ pub proof fn numbers_tell_lists(matrix: Matrix, test: Int, a: Group, b: Group) {
       and every outcome in other { one.has(outcome) })
 
   matrix.columns[test].numbers_tell_lists(a, b)
-  permutation_has_same_items(one, other)
   if (every outcome in one { other.has(outcome) }) and every outcome in other { one.has(outcome) } {
     lists.same_members_are_a_permutation(one, other)
   }
@@ -99,8 +96,6 @@ pub proof fn splits_if_it_rules_out(matrix: Matrix, test: Int, set: [Group]) {
   } by {
     numbers_tell_lists(matrix, test, a, b)
   }
-
-  unfold splits(matrix, test, set)
 }
 
 pub proof fn parts_are_answered(matrix: Matrix, test: Int, set: [Group], part: [Group]) {
@@ -147,8 +142,6 @@ pub proof fn after_is_below(matrix: Matrix, node: Node, test: Int, part: [Group]
   claim is_within(matrix, next, node)
   claim not helps(matrix, test, node) or rank(matrix, next) < rank(matrix, node)
 
-  prove is_subset(next.groups, node.groups) and is_subset(next.groups, part)
-  stays_answered(matrix, test, next.groups, part)
   prove every other in node.asked {
     is_answered(matrix, other, next.groups)
       and not (is_sure_for(matrix, other, next.groups) and splits(matrix, other, next.groups))
@@ -158,11 +151,8 @@ pub proof fn after_is_below(matrix: Matrix, node: Node, test: Int, part: [Group]
 
   prove every other in next.asked {
     not is_sure_for(matrix, other, next.groups) and is_answered(matrix, other, next.groups)
-  } by {
-    prove is_among(next.asked, other)
   }
 
-  prove has_its_answers(matrix, next)
   prove every other in 0..matrix.columns.size {
     helps(matrix, other, next)
       == (other != test and helps(matrix, other, node) and splits(matrix, other, next.groups))
@@ -216,8 +206,6 @@ pub proof fn same_nodes(matrix: Matrix, one: Node, other: Node) {
 
   prove every test in one.asked { other.asked.has(test) } by { prove is_among(one.asked, test) }
   prove every test in other.asked { one.asked.has(test) } by { prove is_among(other.asked, test) }
-
-  same_members_sorted(one.asked, other.asked, (a, b) => a < b)
 }
 
 // It doesn't matter which of two tests was asked first, or which of them left which part.
@@ -238,7 +226,6 @@ pub proof fn order_is_forgotten(
   lists.filters_commute(node.groups, group => p.has(group), group => q.has(group))
   after_two(matrix, node, t, p, u, q)
   after_two(matrix, node, u, q, t, p)
-  after_two(matrix, node, u, p, t, q)
   same_nodes(matrix, both, swapped)
   same_nodes(matrix, both, crossed)
 }
@@ -269,13 +256,6 @@ pub proof fn useful_below(matrix: Matrix, node: Node, scope: Node) {
 
 pub proof fn useful_tests_are_in_order(matrix: Matrix, node: Node) {
   claim sets.never_falls(useful_tests(matrix, node).map(test => sets.price_of(matrix, test)))
-
-  useful = useful_tests(matrix, node)
-  prove every j in 0..useful.size {
-    every i in 0..j {
-      sets.price_of(matrix, useful[i]) <= sets.price_of(matrix, useful[j])
-    }
-  }
 }
 
 pub proof fn fewer_tests_below(matrix: Matrix, node: Node, scope: Node, f: fn(Int) -> Int) {
@@ -315,7 +295,6 @@ pub proof fn branch_loses_a_test(
     prove not splits(matrix, first, part)
   }
 
-  prove not is_useful(matrix, first, next) and all[first] == first
   useful_below(matrix, next, node)
   lists.filter_loses_one(
     all,
@@ -338,15 +317,6 @@ pub proof fn sure_parts_are_parts(matrix: Matrix, test: Int, set: [Group]) {
     and parts_of(matrix, test, set) == sets.parts_of(matrix, test, set)
 
   outcomes_match_answers(matrix, test, set, set)
-  prove every at, outcome in outcomes {
-    giving(matrix, test, set, outcome) == sets.giving(matrix, test, set, answers[at])
-  } by {
-    filter_same(
-      set,
-      group => list_of(matrix, test, group).has(outcome),
-      group => outcome_of(matrix, test, group) == answers[at],
-    )
-  }
 }
 
 proof fn outcomes_match_answers(matrix: Matrix, test: Int, set: [Group], scope: [Group]) {
@@ -369,18 +339,13 @@ proof fn outcomes_match_answers(matrix: Matrix, test: Int, set: [Group], scope: 
   outcomes_match_answers(matrix, test, rest, scope)
   prove scope.has(last)
   given = list_of(matrix, test, last)[0]
-  prove list_of(matrix, test, last) == [given]
   prove every group in scope {
     list_of(matrix, test, group).has(given)
       == (outcome_of(matrix, test, group) == outcome_of(matrix, test, last))
-  } by {
-    numbers_tell_lists(matrix, test, group, last)
   }
 
   earlier = outcomes_of(matrix, test, rest)
   prove earlier.has(given) == sets.answers(matrix, test, rest).has(outcome_of(matrix, test, last))
-  unfold outcomes_of(matrix, test, set)
-  prove outcomes == if earlier.has(given) { earlier } else { earlier + [given] }
 }
 
 pub proof fn same_are_alike(matrix: Matrix, one: Int, other: Int, set: [Group]) {
@@ -392,8 +357,6 @@ pub proof fn same_are_alike(matrix: Matrix, one: Int, other: Int, set: [Group]) 
   sure_parts_are_parts(matrix, one, set)
   sure_parts_are_parts(matrix, other, set)
   sets.alike_have_same_digits(matrix, one, other, set)
-  sets.digits_tell_answers(matrix, one, set)
-  sets.digits_tell_answers(matrix, other, set)
   (ones, others) = (sets.answers(matrix, one, set), sets.answers(matrix, other, set))
   prove every at, answer in ones {
     sets.giving(matrix, one, set, answer) == sets.giving(matrix, other, set, others[at])
@@ -404,8 +367,6 @@ pub proof fn same_are_alike(matrix: Matrix, one: Int, other: Int, set: [Group]) 
       group => outcome_of(matrix, other, group) == others[at],
     )
   }
-
-  prove sets.parts_of(matrix, one, set) == sets.parts_of(matrix, other, set)
 }
 
 // A group is in as many parts as its list has outcomes.
@@ -437,7 +398,6 @@ pub proof fn alike_split_the_same(
   claim not splits(matrix, one, set) or splits(matrix, other, set)
 
   splits_if_it_rules_out(matrix, one, set)
-  splits_if_it_rules_out(matrix, other, set)
   prove every a in set {
     every b in set {
       every outcome in list_of(matrix, one, a) {
@@ -469,9 +429,6 @@ pub proof fn outcome_has_a_part(
 
   claim part.has(group) and outcomes_of(matrix, test, set).has(outcome)
   claim parts_of(matrix, test, set).has(part)
-
-  outcomes = outcomes_of(matrix, test, set)
-  if outcomes.find(outcome) is some(at) { prove parts_of(matrix, test, set)[at] == part }
 }
 
 pub proof fn ways_are_shared(
@@ -495,8 +452,6 @@ pub proof fn ways_are_shared(
     one => ways_for(columns, more, group, one),
     test,
   )
-  unfold ways(columns, asked, group)
-  unfold ways(columns, more, group)
 }
 
 // Each outcome in a group's list gets an equal part of its weight.
@@ -509,13 +464,7 @@ pub proof fn weight_is_shared(matrix: Matrix, node: Node, test: Int, part: [Grou
   claim weight_at(matrix, node, group)
     == list_of(matrix, test, group).size * weight_at(matrix, next, group)
 
-  prove every other, column in matrix.columns {
-    list_of(matrix, other, group) == column.list_for(group)
-  }
-
   ways_are_shared(matrix.columns, node.asked, next.asked, test, group)
-  unfold weight_at(matrix, node, group)
-  unfold weight_at(matrix, next, group)
 }
 
 pub proof fn weight_only_falls(matrix: Matrix, node: Node, group: Group) {
@@ -528,14 +477,12 @@ pub proof fn weight_only_falls(matrix: Matrix, node: Node, group: Group) {
   claim if node.asked.size == 0 or matrix.is_sure[group] { weight_at(matrix, node, group) == whole }
 
   all = range_list(0, matrix.columns.size)
-  prove whole % ways(matrix.columns, [], group) == 0
   lists.product_le(
     all,
     test => ways_for(matrix.columns, node.asked, group, test),
     test => ways_for(matrix.columns, [], group, test),
   )
   unfold ways(matrix.columns, node.asked, group)
-  unfold ways(matrix.columns, [], group)
   if node.asked.size == 0 or matrix.is_sure[group] {
     lists.product_same(
       all,
@@ -543,8 +490,6 @@ pub proof fn weight_only_falls(matrix: Matrix, node: Node, group: Group) {
       test => ways_for(matrix.columns, [], group, test),
     )
   }
-
-  unfold weight_at(matrix, node, group)
 }
 
 pub proof fn weight_fits(matrix: Matrix, node: Node) {
@@ -557,12 +502,6 @@ pub proof fn weight_fits(matrix: Matrix, node: Node) {
   } by {
     weight_only_falls(matrix, node, group)
   }
-
-  sum_le(
-    node.groups,
-    group => weight_at(matrix, node, group),
-    group => sets.weight_of(matrix, group),
-  )
 }
 
 // Some test tells any two groups apart, unless it has been used up.
@@ -572,12 +511,7 @@ pub proof fn a_test_separates(matrix: Matrix, node: Node, a: Group, b: Group) {
   claim not is_leaf(matrix, node)
 
   test = sets.column_separating(matrix, a, b)
-  if node.asked.size > 0 {
-    prove list_of(matrix, test, a).size == 1 and list_of(matrix, test, b).size == 1
-    prove not is_answered(matrix, test, node.groups)
-  }
-
-  prove helps(matrix, test, node)
+  if node.asked.size > 0 { prove not is_answered(matrix, test, node.groups) }
 }
 
 pub proof fn same_branch(matrix: Matrix, test: Int, node: Node, scope: [Group], outcome: Text) {
@@ -615,12 +549,9 @@ pub proof fn no_help_leaves_everyone(matrix: Matrix, test: Int, set: [Group]) {
     giving(matrix, test, set, outcome) == set
   }
 
-  prove every part in parts { part == set }
   prove every group in set { list_of(matrix, test, group).size == parts.size } by {
     parts_count_outcomes(matrix, test, set, group)
   }
-
-  prove list_of(matrix, test, set[0]).size > 0
 }
 
 pub proof fn sure_has_one_outcome(matrix: Matrix, test: Int, group: Group) {
@@ -633,27 +564,17 @@ pub proof fn splits_into_two(matrix: Matrix, test: Int, set: [Group]) {
   claim outcomes_of(matrix, test, set).size >= 2
 
   splits_if_it_rules_out(matrix, test, set)
-  prove every group in set {
-    outcomes_of(matrix, test, set).has(list_of(matrix, test, group)[0])
-  }
 }
 
 pub proof fn one_group_is_a_leaf(matrix: Matrix, node: Node) {
   require node.groups.size == 1
   claim is_leaf(matrix, node)
-
-  prove not helps(matrix, helpful_tests(matrix, node).first() else 0, node)
 }
 
 pub proof fn ways_after_one_more(columns: [Column], asked: [Size], at: Int, group: Int) {
   require rules.is_ascending(asked) and 0 <= at < asked.size and asked[at] < columns.size
   claim ways(columns, asked[..at], group)
     == columns[asked[at]].list_for(group).size * ways(columns, asked[..at + 1], group)
-
-  prove is_among(asked[..at + 1], asked[at])
-  prove every other in 0..columns.size {
-    other == asked[at] or is_among(asked[..at], other) == is_among(asked[..at + 1], other)
-  }
 
   ways_are_shared(columns, asked[..at], asked[..at + 1], asked[at], group)
 }
@@ -678,7 +599,6 @@ pub proof fn is_the_node_after(
 
   claim next.asked == asked
 
-  prove every one in asked { next.asked.has(one) } by { prove is_among(next.asked, one) }
   prove every one in next.asked { asked.has(one) } by { prove is_among(next.asked, one) }
   same_members_sorted(asked, next.asked, (a, b) => a < b)
 }
@@ -692,5 +612,4 @@ pub proof fn ways_are_a_product(columns: [Column], group: Int) {
     columns,
     column => column.list_for(group).size,
   )
-  unfold ways(columns, [], group)
 }

@@ -37,7 +37,6 @@ pub proof fn Search.covers_a_branch(
   claim sets.has_candidates(@matrix, next.possible) and sets.set_for(@matrix, next.possible) == part
 
   places.same_outcomes(@matrix, problem, @goal, node, place, test)
-  prove place.possible.has(next.possible[0])
   places.answer_leads_on(@matrix, problem, @goal, node, place, test, outcome)
   nodes.part_is_a_branch(@matrix, node, test, part)
   places.same_candidates(@matrix, problem, @goal, branch, next)
@@ -72,7 +71,6 @@ pub proof fn Search.question_is_met(
 
   outcomes = nodes.outcomes_of(@matrix, test, node.groups)
   places.same_outcomes(@matrix, problem, @goal, node, place, test)
-  prove every outcome in outcomes { question.branches.has(outcome) }
   places.cost_of_a_question(@matrix, problem, @goal, node, place, test, question)
   costs.combined_le(
     @goal,
@@ -89,7 +87,6 @@ pub proof fn Search.question_is_met(
       )
     )
   prove is_met(@goal, @matrix, @memo, node, test, best_of(@matrix, @memo, node))
-  unfold is_met(@goal, @matrix, @memo, node, test, best_of(@matrix, @memo, node))
 }
 
 proof fn no_tree_is_below_least(
@@ -108,7 +105,6 @@ proof fn no_tree_is_below_least(
     :leaf(names) => {
       places.same_leaves(matrix, problem, goal, node, place)
       places.leaves_are_free(problem, goal, names, place)
-      costs.leaves_are_free(goal, matrix, node)
     }
     :ask(question) => {
       test = sets.column_named(matrix, question.test)
@@ -116,7 +112,6 @@ proof fn no_tree_is_below_least(
       sets.test_has_a_column(matrix, problem, goal, question.test)
       places.same_tests(matrix, problem, goal, node, place, test)
       places.same_outcomes(matrix, problem, goal, node, place, test)
-      prove every outcome in outcomes { question.branches.has(outcome) }
       prove every outcome in outcomes {
         costs.least(goal, matrix, nodes.branch_for(matrix, test, node, node.groups, outcome))
           <= places.branch_cost(problem, goal, question, outcome, place)
@@ -124,7 +119,6 @@ proof fn no_tree_is_below_least(
         branch = nodes.branch_for(matrix, test, node, node.groups, outcome)
         next = place.answered(problem, question.test, outcome)
         places.answer_leads_on(matrix, problem, goal, node, place, test, outcome)
-        places.same_candidates(matrix, problem, goal, branch, next)
         if question.branches.get(outcome) is some(below) {
           no_tree_is_below_least(goal, matrix, problem, below, branch, next)
         }
@@ -150,7 +144,6 @@ proof fn no_tree_is_below_least(
           )
         )
       costs.no_start_is_cheaper(goal, matrix, test, node)
-      unfold costs.least_after(goal, matrix, test, node)
     }
   }
 }
@@ -159,7 +152,6 @@ proof fn cost_at_the_start(goal: Goal, problem: Problem, tree: Tree, cost: Int) 
   claim rules.costs_at_least(problem, goal, tree, cost)
     == (cost <= places.tree_cost(problem, goal, tree, places.start(problem)))
 
-  unfold places.tree_cost(problem, goal, tree, places.start(problem))
   if goal is :average {
     sum_same(
       problem.possible,
@@ -170,9 +162,6 @@ proof fn cost_at_the_start(goal: Goal, problem: Problem, tree: Tree, cost: Int) 
     prove every one in problem.possible {
       places.share(problem, goal, tree, one, []) == rules.cost_for(problem, tree, one)
     }
-
-    costs.largest_of(problem.possible, one => places.share(problem, goal, tree, one, []))
-    prove rules.cost_for(problem, tree, problem.possible[0]) >= 0
   }
 }
 
@@ -194,6 +183,5 @@ pub proof fn Search.tree_is_cheapest(self, problem: Problem, tree: Tree, cost: I
     }
   } by {
     no_tree_is_below_least(@goal, @matrix, problem, other, @root, start)
-    cost_at_the_start(@goal, problem, other, cost)
   }
 }

@@ -14,12 +14,9 @@ pub proof fn root_is_the_start(matrix: Matrix, problem: Problem, goal: Goal, roo
   prove sets.has_the_weights(matrix, problem, goal)
   prove every group in root.groups {
     nodes.weight_at(matrix, root, group) == sets.weight_of(matrix, group)
-  } by {
-    nodes.weight_only_falls(matrix, root, group)
   }
 
   prove has_the_candidates(matrix, problem, root, place)
-  prove has_the_answers(matrix, root, place)
   prove goal is :worst_case or has_the_weights(matrix, problem, root, place)
 }
 
@@ -64,9 +61,7 @@ pub proof fn same_lists(matrix: Matrix, problem: Problem, goal: Goal, test: Int,
   claim every outcome in list { given.has(outcome) }
   claim every outcome in given { list.has(outcome) }
 
-  prove sets.is_a_test(matrix, problem, test)
   prove is_permutation(list, given)
-  permutation_has_same_items(list, given)
 }
 
 // The lists of a place's candidates are those of their groups.
@@ -94,7 +89,6 @@ proof fn all_have_same_lists(
   claim problem.tests.has(name_of(matrix, test))
     and rules.price_of(problem, name_of(matrix, test)) == sets.price_of(matrix, test)
 
-  same_lists(matrix, problem, goal, test, problem.possible[0])
   prove every one in possible {
     list = nodes.list_of(matrix, test, group_of(matrix, one))
     given = rules.could_give(problem, name_of(matrix, test), one)
@@ -150,8 +144,6 @@ pub proof fn same_tests(
   same_candidates(matrix, problem, goal, node, place)
   all_have_same_lists(matrix, problem, goal, test, place.possible)
   same_splits(matrix, problem, test, node.groups, place.possible)
-  unfold has_the_answers(matrix, node, place)
-  if place.asked.has(name) { nodes.stays_answered(matrix, test, node.groups, node.groups) }
 }
 
 pub proof fn same_leaves(matrix: Matrix, problem: Problem, goal: Goal, node: Node, place: Place) {
@@ -166,7 +158,6 @@ pub proof fn same_leaves(matrix: Matrix, problem: Problem, goal: Goal, node: Nod
   prove every name, _ in problem.tests {
     place.asked.has(name) or not rules.helps(problem, name, place.possible)
   } by {
-    sets.test_has_a_column(matrix, problem, goal, name)
     same_tests(matrix, problem, goal, node, place, sets.column_named(matrix, name))
   }
 }
@@ -216,10 +207,6 @@ pub proof fn answer_leads_on(
   claim is_at(matrix, problem, goal, branch, next)
   claim nodes.parts_of(matrix, test, node.groups).has(part) and branch.groups == part
 
-  if outcomes_of(matrix, test, node.groups).find(outcome) is some(at) {
-    prove nodes.parts_of(matrix, test, node.groups)[at] == part
-  }
-
   nodes.part_is_a_branch(matrix, node, test, part)
   candidates_lead_on(matrix, problem, goal, node, place, test, outcome)
   answers_lead_on(matrix, problem, goal, node, place, test, outcome)
@@ -243,7 +230,6 @@ proof fn candidates_lead_on(
 
   claim has_the_candidates(matrix, problem, branch, place.answered(problem, name, outcome))
 
-  nodes.same_branch(matrix, test, node, node.groups, outcome)
   all_have_same_lists(matrix, problem, goal, test, problem.possible)
   lists.filter_twice(
     problem.possible,
@@ -251,7 +237,6 @@ proof fn candidates_lead_on(
     one => rules.could_give(problem, name, one).has(outcome),
     one => branch.groups.has(group_of(matrix, one)),
   )
-  unfold has_the_candidates(matrix, problem, node, place)
 }
 
 proof fn answers_lead_on(
@@ -271,8 +256,6 @@ proof fn answers_lead_on(
 
   claim has_the_answers(matrix, branch, place.answered(problem, name, outcome))
 
-  prove matrix.columns.all_distinct(column => column.name)
-  prove sets.is_subset(branch.groups, node.groups)
   prove every other in 0..matrix.columns.size {
     if (place.asked + [name]).has(name_of(matrix, other)) {
       nodes.is_answered(matrix, other, branch.groups)
@@ -281,7 +264,6 @@ proof fn answers_lead_on(
       not is_among(branch.asked, other)
     }
   } by {
-    prove (name_of(matrix, other) == name) == (other == test)
     if place.asked.has(name_of(matrix, other)) {
       nodes.stays_answered(matrix, other, branch.groups, node.groups)
     }
@@ -423,8 +405,6 @@ proof fn share_of_a_question(
       outcome => rules.cost_below(problem, question, outcome, candidate),
     )
   }
-
-  unfold share(problem, goal, :ask(question), candidate, asked)
 }
 
 // A tree costs what its first question does, and then its branches.
@@ -451,7 +431,6 @@ pub proof fn cost_of_a_question(
 
   price = sets.price_of(matrix, test)
   same_candidates(matrix, problem, goal, node, place)
-  same_tests(matrix, problem, goal, node, place, test)
   prove every one in place.possible {
     rest_for(problem, goal, question, one, place.asked) >= 0
       and share(problem, goal, :ask(question), one, place.asked)
@@ -472,7 +451,6 @@ pub proof fn cost_of_a_question(
   if goal is :average { same_weight(matrix, problem, node, place) }
   same_outcomes(matrix, problem, goal, node, place, test)
   rests_are_branches(problem, goal, place, question, outcomes)
-  unfold tree_cost(problem, goal, :ask(question), place)
 }
 
 proof fn rests_are_branches(
@@ -494,22 +472,6 @@ proof fn rests_are_branches(
     place.possible.map(one => rest_for(problem, goal, question, one, place.asked)),
   ) == combined(goal, outcomes.map(outcome => branch_cost(problem, goal, question, outcome, place)))
 
-  prove every outcome in outcomes {
-    branch_cost(problem, goal, question, outcome, place) == combined(
-      goal,
-      rules.giving(problem, question.test, outcome, place.possible)
-        .map(one => share_below(problem, goal, question, outcome, one, place.asked)),
-    )
-  } by {
-    next = place.answered(problem, question.test, outcome)
-    map_same(
-      next.possible,
-      one => share_below(problem, goal, question, outcome, one, place.asked),
-      one => share(problem, goal, question.branches[outcome], one, next.asked),
-    )
-    unfold tree_cost(problem, goal, question.branches[outcome], next)
-  }
-
   costs.combined_by_outcomes(
     goal,
     place.possible,
@@ -525,7 +487,4 @@ pub proof fn leaves_are_free(problem: Problem, goal: Goal, names: List<Text>, pl
   claim tree_cost(problem, goal, :leaf(names), place) == 0
 
   prove every one in place.possible { share(problem, goal, :leaf(names), one, place.asked) == 0 }
-
-  costs.largest_of(place.possible, one => share(problem, goal, :leaf(names), one, place.asked))
-  unfold tree_cost(problem, goal, :leaf(names), place)
 }

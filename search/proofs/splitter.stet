@@ -90,7 +90,6 @@ proof fn none_is_missed(matrix: Matrix, tests: [Size], node: Node) {
   prove rules.is_ascending(found) and rules.is_ascending(useful)
   prove every test in useful { found.has(test) }
   prove every test in found { useful.has(test) } by {
-    prove nodes.is_useful(matrix, test, node)
     prove range_list(0, matrix.columns.size)[test] == test
   }
 
