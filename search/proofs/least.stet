@@ -507,7 +507,9 @@ proof fn swap_keeps_the_branch(
   prove every group in one.groups {
     nodes.weight_at(matrix, one, group) == nodes.weight_at(matrix, other, group)
   } by {
+    // The tests have the same parts, so a group's two lists are the same size.
     nodes.parts_count_outcomes(matrix, cheap, scope, group)
+    nodes.parts_count_outcomes(matrix, dear, scope, group)
     nodes.weight_is_shared(matrix, node, cheap, part, group)
     nodes.weight_is_shared(matrix, node, dear, part, group)
   }
@@ -589,6 +591,9 @@ proof fn swap_costs_the_difference(
     its => least(goal, matrix, after(matrix, one, best, its)),
   )
   weights_add_up(matrix, best, one, set)
+
+  // After the cheap test, a tree could go on with the test that's best after the dear one.
+  no_start_is_cheaper(goal, matrix, best, one)
   rest_is_the_same(goal, matrix, best, one, set)
   rest_is_the_same(goal, matrix, best, other, set)
 }
