@@ -37,6 +37,26 @@ test "a plan that's cut short is sound, and no dearer than one test that would f
   if found.is_optimal { job.expect_cheapest(goal, found.tree) }
 }
 
+// Each twin has its test's lists in another order, and costs the same or more.
+test "however few the steps, a test is never asked in place of one that's alike and preferred" (
+  shape: Shape,
+  goal: Goal,
+  steps: u8,
+) {
+  set_time_limit(120s)
+  var table = shape.table(1)
+  table.tests.truncate(3)
+  extra = each(0, 1)
+  table.tests += table.tests.map(test => UncertainTest {
+    name: "twin of {test.name}",
+    cost: test.cost + extra,
+    outcomes: test.outcomes.map(list => list.reversed()),
+  })
+
+  found = plan(table.problem(), goal, max_steps: each(0, Int(steps) * 100))
+  Job.new(table).replanned().expect_sound(found)
+}
+
 test "more steps never make a plan worse" (shape: Shape, rarity: Rarity, goal: Goal) {
   set_time_limit(120s)
   problem = shape.table(rarity).problem()

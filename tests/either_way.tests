@@ -164,3 +164,28 @@ test "of two tests with the same lists the cheaper goes first, and the other sti
       b -> a
     """
 }
+
+test "the greedy tree isn't drawn to a test whose answer is mostly chance" {
+  table = table_of(
+    [("a", 1), ("b", 1), ("c", 1), ("d", 1)],
+    [
+      ("rough", 1, "p/q/r/s p/q/r/s p/q/r/s p/q/r/t"),
+      ("high", 2, "n n y y"),
+      ("odd", 2, "n y n y"),
+    ],
+  )
+
+  expect averages(plan(table.problem(), max_steps: 0), 4, 1)
+}
+
+// The quick test ranks first, though it only adds to the worst case. The dear one has most
+// outcomes.
+test "of two tests that would finish, even the greedy tree asks the cheaper" {
+  table = table_of(
+    [("a", 1), ("b", 1), ("c", 1)],
+    [("quick", 1, "y/n n n"), ("dear", 60, "p/q r s"), ("scan", 50, "p q r")],
+  )
+
+  found = plan(table.problem(), :worst_case, max_steps: 0)
+  expect "{found.tree}" == "scan\n  p -> a\n  q -> b\n  r -> c"
+}
