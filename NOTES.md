@@ -1,9 +1,9 @@
 # Notes
 
 ## Open questions
-- **How large may a problem with either-way entries be?** The ticket leaves that to us, and README.md
-  gives the limit. It counts each way in which a candidate could answer all of the tests, since a tree
-  may need a leaf for each. So it also refuses some problems whose trees would have been small.
+- **Should going back also undo marking a test unavailable?** The ticket puts me "where I was" before
+  my latest answer, but rule 4 says that I'm never asked for such a test. So it stays unavailable, even
+  if I marked it after that answer, and there's still no way to take a mark back.
 
 ## Rules that must always hold
 1. Whichever of its listed outcomes the true candidate gives, I reach a leaf that contains it.
@@ -11,14 +11,19 @@
    on every available test. I'm told of each different leaf that has two or more, once.
 3. I'm never asked a test twice, or one that couldn't rule anyone out.
 4. I'm never asked for a test that I've said is unavailable, and replanning keeps the answers that
-   I've given.
+   I've given and haven't taken back.
 5. The cost that I'm told is what following the tree costs.
 6. If a plan is called optimal, no tree is cheaper.
 7. A problem that's accepted always gets a plan. With the default steps, it's called optimal if there
    are at most 8 candidates and 8 tests.
+8. If I record a new answer and go straight back, I get the same plans and numbers as before, and the
+   same answers are accepted.
+9. Going back one step leaves all of my earlier answers in force.
 
 ## Other rules
 - Weights and costs are whole numbers.
+- The limit on ways of answering stays as README.md gives it, though it refuses some problems whose
+  trees would be small.
 - A test gives the same outcome throughout one job. A candidate's listed outcomes are equally likely,
   and tests are independent, so an answer leaves it its weight divided by the size of its list.
 - The worst cost is that of the dearest path that any remaining candidate could take.
@@ -27,8 +32,15 @@
 - Weights don't affect a worst-case tree, though its average cost is still reported by them.
 - A plan keeps asking until no available test helps, however dear the test or unlikely the candidate.
 - After replanning, the costs are for what's left to ask, among the candidates that are left.
-- An answer can be recorded for an unavailable test. Repeating an answer, or marking a test
-  unavailable twice, changes nothing. A different answer to the same test is refused as impossible.
+- An answer can be recorded for an unavailable test. Repeating an answer that stands, or marking a
+  test unavailable twice, changes nothing. While an answer stands, a different one to the same test is
+  refused as impossible.
+- Going back takes back my latest answer, and tells me its test and outcome. Those that it ruled out
+  are possible again, all have the likelihood that they had then, and its test counts as not answered.
+- Each accepted answer is one step, even if it ruled nobody out or its test is unavailable. A refused
+  answer isn't a step. Nor is a repeat of one that stands, which keeps its place in the order.
+- I can go back as far as the start of the job. There it's refused, and nothing changes. The only way
+  forward again is to record an answer.
 - Names and outcomes are compared exactly, including case and spaces.
 - A leaf's names are in the order in which the candidates were given, and a question's branches are
   in the order of the first candidate that could give each outcome, and then of that candidate's list.
