@@ -75,6 +75,17 @@ ImpossibleAnswer is Shown {
   }
 }
 
+pub data NothingToTakeBack {}
+
+NothingToTakeBack is Shown {
+  fn text(self) -> Text { "there's no answer left to take back" }
+}
+
+pub data Answer { test: Text, outcome: Text }
+
+// An answer's outcome, and what recording it replaced. A test with only sure outcomes has no lists.
+type Step { outcome: Text, possible_before: List<Size>, lists_before: List<List<Text>>? }
+
 pub type Problem {
   pub readonly candidates: List<Candidate>,
   // The positions of the candidates that agree with every answer so far, in order.
@@ -88,6 +99,8 @@ pub type Problem {
   pub readonly lists: Map<Text, List<List<Text>>>,
   // What each of a candidate's ways of answering counts for, in units that keep all of them whole.
   pub readonly way_shares: List<Int>,
+  // The answers that stand, by their test's name, in the order in which they were recorded.
+  steps: Map<Text, Step>,
 }
   claim @possible.size > 0 and every candidate in @possible { candidate < @candidates.size }
   claim every _, test in @tests { test.outcomes.size == @candidates.size }
@@ -133,7 +146,15 @@ pub fn Problem.new(take candidates: List<Candidate>, take tests: List<Test>) -> 
   lists = Map<Text, List<List<Text>>>()
 
   proof rules.shares_fit_a_scale(candidates, way_shares, lists, tests_by_name.values(), 1)
-  Problem { candidates, possible, tests: tests_by_name, unavailable: Map(), lists, way_shares }
+  Problem {
+    candidates,
+    possible,
+    tests: tests_by_name,
+    unavailable: Map(),
+    lists,
+    way_shares,
+    steps: Map(),
+  }
 }
 
 // The same as `new`, for tests that may go either way for a candidate.
@@ -212,7 +233,11 @@ pub fn Problem.record_answer(edit self, test: Str, outcome: Str)
   claim @lists.size == (old @lists).size
   claim identical(
     self,
-    if fails { old self } else { Problem { ..old self, possible: @possible, lists: @lists } },
+    if fails {
+      old self
+    } else {
+      Problem { ..old self, possible: @possible, lists: @lists, steps: @steps }
+    },
   )
 
   answered = @tests.get(test) else @unavailable.get(test) else fail UnknownTest { test }
@@ -223,12 +248,17 @@ pub fn Problem.record_answer(edit self, test: Str, outcome: Str)
   }
 
   if possible.is_empty() { fail ImpossibleAnswer { test, outcome } }
-  @possible = possible
+  if @steps.has(test) { return }  // Any other outcome was refused, so this is a repeat.
+  var step = Step {
+    outcome,
+    possible_before: replace(edit @possible, possible),
+    lists_before: none,
+  }
 
   // It won't go the other way in this job, so each candidate loses the ways in which it would have.
   if @lists.has(test) {
     spec before = @lists
-    @lists[test] = List.filled(@candidates.size, [outcome])
+    step.lists_before = @lists.put(test, List.filled(@candidates.size, [outcome]))
     prove every at in 0..@candidates.size {
       rules.ways(before, [], at) == rules.list_size(before, test, at) * rules.ways(@lists, [], at)
         and rules.ways(@lists, [], at) <= rules.ways(before, [], at)
@@ -238,6 +268,18 @@ pub fn Problem.record_answer(edit self, test: Str, outcome: Str)
 
     proof rules.fewer_ways_still_fit(@candidates, @way_shares, before, @lists, @tests.values())
   }
+
+  @steps[test] = step
+}
+
+// Takes back the latest answer that stands, and returns it. Unavailable tests stay unavailable.
+pub fn Problem.go_back(edit self) -> ignorable Answer fails NothingToTakeBack {
+  if @steps.is_empty() { fail NothingToTakeBack {} }
+  test = copy @steps.key_at(@steps.size - 1)
+  step = @steps.swap_remove(test) else panic("it's the last key")
+  @possible = step.possible_before
+  if take step.lists_before is some(lists) { @lists[test] = lists }
+  Answer { test, outcome: step.outcome }
 }
 
 // Keeps later plans from asking for a test. Answers that were recorded still count.

@@ -56,6 +56,7 @@ test "each error says what's wrong, and where" {
   expect "{UnknownTest { test: "purrs" }}" == `no test is named "purrs"`
   expect "{ImpossibleAnswer { test: "barks", outcome: "maybe" }}"
     == `no remaining candidate gives "maybe" for "barks"`
+  expect "{NothingToTakeBack {}}" == "there's no answer left to take back"
 }
 
 fn uncertain(name: Str, cat: [Str], dog: [Str], cost: Int = 1) -> UncertainTest {

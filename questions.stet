@@ -18,6 +18,8 @@ pub type Problem = problems.Problem
 pub type ProblemError = problems.ProblemError
 pub type UnknownTest = problems.UnknownTest
 pub type ImpossibleAnswer = problems.ImpossibleAnswer
+pub type NothingToTakeBack = problems.NothingToTakeBack
+pub type Answer = problems.Answer
 pub type Goal = goals.Goal
 pub type Tree = trees.Tree
 pub type Question = trees.Question

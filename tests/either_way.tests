@@ -1,18 +1,8 @@
 // Tests that can go either way for a candidate.
 
 import questions { Goal, ImpossibleAnswer, ListError, Plan, Problem, Test, plan }
-import ./samples { Table, table_of }
-
-fn car(lights: Str = "dim dim/bright bright") -> Table {
-  table_of(
-    [("battery", 6), ("cable", 2), ("starter", 2)],
-    [("Lights", 1, lights), ("Volts", 4, "low ok ok"), ("Wiggle", 5, "no yes no")],
-  )
-}
-
-fn averages(found: Plan, over: Int, under: Int) -> Bool {
-  found.weighted_cost * under == found.total_weight * over
-}
+import ./model { averages }
+import ./samples { Table, car, table_of }
 
 test "a candidate is in a leaf for each outcome that it could give" {
   found = plan(car().problem())

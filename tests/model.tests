@@ -172,3 +172,8 @@ pub fn depth(tree: Tree) -> Int {
   :ask(question) = tree else return 0
   1 + (question.branches.map((_, next) => depth(next)).max() else panic("a question has branches"))
 }
+
+// The average is exactly this fraction.
+pub fn averages(found: Plan, over: Int, under: Int) -> Bool {
+  found.weighted_cost * under == found.total_weight * over
+}

@@ -96,3 +96,10 @@ pub fn Shape.table(self, one_in: Int) -> Table {
     }),
   }
 }
+
+pub fn car(lights: Str = "dim dim/bright bright") -> Table {
+  table_of(
+    [("battery", 6), ("cable", 2), ("starter", 2)],
+    [("Lights", 1, lights), ("Volts", 4, "low ok ok"), ("Wiggle", 5, "no yes no")],
+  )
+}

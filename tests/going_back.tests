@@ -1,0 +1,129 @@
+// Taking answers back.
+
+import questions {
+  Answer, Candidate, Goal, ImpossibleAnswer, NothingToTakeBack, Plan, Problem, Test, UnknownTest,
+  plan,
+}
+import ./model { averages }
+import ./samples { car, table_of }
+
+fn expect_first_plan(problem: Problem) {
+  found = plan(problem)
+  expect found == plan(car().problem())
+  expect asks_first(found, "Lights")
+  expect averages(found, 53, 10) and found.worst_cost == 6
+}
+
+fn asks_first(found: Plan, test: Str) -> Bool {
+  found.tree is :ask(question) and question.test == test
+}
+
+test "after going back, the test can be given another answer" {
+  var problem = car().problem()
+  problem.record_answer("Lights", "bright")
+  bright = plan(problem)
+  expect "{bright.tree}" == "Wiggle\n  yes -> cable\n  no -> starter"
+  expect averages(bright, 5, 1) and bright.worst_cost == 5
+
+  expect problem.go_back() == Answer { test: "Lights", outcome: "bright" }
+  expect_first_plan(problem)
+
+  problem.record_answer("Lights", "dim")
+  dim = plan(problem)
+  expect "{dim.tree}" == "Volts\n  low -> battery\n  ok -> cable"
+  expect averages(dim, 4, 1) and dim.worst_cost == 4
+}
+
+test "answers are taken back latest first, and the earlier ones stay in force" {
+  var problem = car().problem()
+  problem.record_answer("Volts", "ok")
+  problem.record_answer("Lights", "bright")
+  expect problem.go_back() == Answer { test: "Lights", outcome: "bright" }
+  expect problem.record_answer("Volts", "low") fails ImpossibleAnswer { .. }
+  found = plan(problem)
+  expect "{found.tree}" == """
+    Lights
+      dim -> cable
+      bright -> Wiggle
+        yes -> cable
+        no -> starter
+    """
+
+  expect averages(found, 475, 100) and found.worst_cost == 6
+  expect problem.go_back() == Answer { test: "Volts", outcome: "ok" }
+  expect_first_plan(problem)
+}
+
+test "a refused answer isn't a step, and going back at the start is refused" {
+  var problem = car().problem()
+  expect problem.go_back() fails NothingToTakeBack {}
+  problem.record_answer("Volts", "ok")
+  expect problem.record_answer("Wiggle", "maybe") fails ImpossibleAnswer { .. }
+  expect problem.record_answer("Horn", "loud") fails UnknownTest { .. }
+  expect problem.go_back() == Answer { test: "Volts", outcome: "ok" }
+  expect problem.go_back() fails NothingToTakeBack {}
+  expect_first_plan(problem)
+}
+
+test "a repeat isn't a step while its answer stands, and is one after it's taken back" {
+  var problem = car().problem()
+  problem.record_answer("Volts", "ok")
+  problem.record_answer("Lights", "bright")
+  problem.record_answer("Volts", "ok")
+  expect problem.go_back() == Answer { test: "Lights", outcome: "bright" }
+  expect problem.go_back() == Answer { test: "Volts", outcome: "ok" }
+  expect problem.go_back() fails NothingToTakeBack {}
+
+  problem.record_answer("Volts", "ok")
+  expect problem.go_back() == Answer { test: "Volts", outcome: "ok" }
+}
+
+test "going back gives a candidate the weight that an answer had shared out" {
+  var problem = table_of(
+    [("A", 6), ("B", 4), ("C", 2)],
+    [("Noise", 9, "hum/quiet hum hum"), ("IsA", 1, "yes no no"), ("IsB", 1, "no yes no")],
+  ).problem()
+
+  problem.record_answer("Noise", "hum")
+  expect asks_first(plan(problem), "IsB") and averages(plan(problem), 14, 9)
+  problem.go_back()
+  expect asks_first(plan(problem), "IsA") and averages(plan(problem), 3, 2)
+  problem.record_answer("Noise", "quiet")
+  expect plan(problem).tree == :leaf(["A"])
+}
+
+test "a sure answer that rules nobody out is a step" {
+  var problem = Problem.new(
+    [
+      Candidate { name: "bulb", weight: 7 },
+      Candidate { name: "fuse", weight: 2 },
+      Candidate { name: "wiring", weight: 1 },
+    ],
+    [
+      Test { name: "New bulb works?", cost: 2, outcomes: ["yes", "no", "no"] },
+      Test { name: "Fuse looks?", cost: 3, outcomes: ["fine", "blown", "fine"] },
+    ],
+  )
+
+  problem.record_answer("New bulb works?", "yes")
+  problem.record_answer("Fuse looks?", "fine")
+  expect problem.go_back() == Answer { test: "Fuse looks?", outcome: "fine" }
+  expect plan(problem).tree == :leaf(["bulb"])
+  problem.go_back()
+  expect averages(plan(problem), 29, 10) and plan(problem).worst_cost == 5
+}
+
+test "a test stays unavailable, whether it was marked before or after the answer" {
+  (broken, goal) = (each("Lights", "Volts"), each(Goal.all))
+  var problem = car().problem(), unanswered = car().problem()
+  unanswered.mark_unavailable(broken)
+  if each(true, false) { problem.mark_unavailable(broken) }
+  problem.record_answer("Lights", "bright")
+  problem.mark_unavailable(broken)
+
+  expect problem.go_back() == Answer { test: "Lights", outcome: "bright" }
+  expect problem.go_back() fails NothingToTakeBack {}
+  expect plan(problem, goal) == plan(unanswered, goal)
+  problem.record_answer("Lights", "dim")
+  expect problem.possible == [0, 1]
+}
