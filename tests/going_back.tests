@@ -4,8 +4,9 @@ import questions {
   Answer, Candidate, Goal, ImpossibleAnswer, NothingToTakeBack, Plan, Problem, Test, UnknownTest,
   plan,
 }
+import ./job { Job }
 import ./model { averages }
-import ./samples { car, table_of }
+import ./samples { Shape, Table, car, table_of }
 
 fn expect_first_plan(problem: Problem) {
   found = plan(problem)
@@ -126,4 +127,97 @@ test "a test stays unavailable, whether it was marked before or after the answer
   expect plan(problem, goal) == plan(unanswered, goal)
   problem.record_answer("Lights", "dim")
   expect problem.possible == [0, 1]
+}
+
+// All that the user has said and not taken back. A test is its position.
+data Diary { table: Table, answers: List<(Int, Text)> = [], broken: List<Int> = [] }
+
+// It never goes back, but starts afresh and enters everything again.
+fn Diary.job(self) -> Job {
+  var job = Job.new(@table)
+  for (test, outcome) in @answers { job = job.answered(test, outcome) }
+  job.left.retain(test => not @broken.has(test))
+  job
+}
+
+fn Diary.answer_to(self, test: Int) -> Text? { @answers.first_where(answer => answer.0 == test)?.1 }
+
+fn Diary.accepts(self, test: Int, outcome: Text) -> Bool {
+  if @answer_to(test) is some(standing) { return outcome == standing }
+  not @job().answered(test, outcome).shares.is_empty()
+}
+
+fn Diary.expect_agrees(self, problem: Problem, goal: Goal) {
+  (job, found) = (@job().replanned(), plan(problem, goal))
+  job.expect_sound(found)
+  job.expect_cheapest(goal, found.tree)
+  for at, test in @table.tests {
+    for outcome in ["0", "1", "2", "3"] {
+      var trial = copy problem
+      if @accepts(at, outcome) {
+        trial.record_answer(test.name, outcome)
+      } else {
+        expect trial.record_answer(test.name, outcome) fails ImpossibleAnswer { .. }
+      }
+    }
+  }
+}
+
+// `plans` has the plan from before each answer that stands, unless a test has broken since then.
+fn Diary.go_back(edit self, edit problem: Problem, edit plans: List<Plan>, goal: Goal) {
+  (test, outcome) = @answers.pop() else {
+    expect problem.go_back() fails NothingToTakeBack {}
+    return
+  }
+
+  expect problem.go_back() == Answer { test: @table.tests[test].name, outcome }
+  if plans.pop() is some(before) { expect plan(problem, goal) == before }
+}
+
+// The numbers pick a test and an outcome, which may be impossible.
+type Event = answered(u8, u8) | went_back | broke(u8)
+
+test "after any answers, breakdowns and steps back, it's as if only what stands had been entered" (
+  shape: Shape,
+  goal: Goal,
+  events: [Event; 12],
+) {
+  set_time_limit(120s)
+  table = shape.table(each(1, 3, Int.max_value()))  // The last has only sure outcomes.
+  if table.tests.is_empty() { return }
+  var problem = table.problem(), diary = Diary { table }, plans = List<Plan>()
+  for event in events {
+    match event {
+      :answered(pick, number) => {
+        test = Int(pick) % table.tests.size
+        (name, outcome) = (table.tests[test].name, "{Int(number) % shape.outcomes}")
+        if diary.accepts(test, outcome) {
+          if diary.answer_to(test) is none {
+            diary.answers.push((test, outcome))
+            plans.push(plan(problem, goal))
+          }
+
+          problem.record_answer(name, outcome)
+        } else {
+          expect problem.record_answer(name, outcome) fails ImpossibleAnswer { .. }
+        }
+      }
+      :went_back => diary.go_back(edit problem, edit plans, goal)
+      :broke(pick) => {
+        test = Int(pick) % table.tests.size
+        problem.mark_unavailable(table.tests[test].name)
+        diary.broken.push(test)
+        plans.clear()
+      }
+    }
+
+    diary.expect_agrees(problem, goal)
+  }
+
+  // This goes back to the start, and then tries once more.
+  steps = diary.answers.size
+  for _ in 0..=steps {
+    diary.go_back(edit problem, edit plans, goal)
+    diary.expect_agrees(problem, goal)
+  }
 }
