@@ -1,5 +1,7 @@
 // What the user knows: the candidates, the tests, and how each candidate responds to each test.
 
+part proofs/problem
+
 import ./rules
 import ./search/proofs/lists as lemmas
 
@@ -84,7 +86,7 @@ NothingToTakeBack is Shown {
 pub data Answer { test: Text, outcome: Text }
 
 // An answer's outcome, and what recording it replaced. A test with only sure outcomes has no lists.
-type Step { outcome: Text, possible_before: List<Size>, lists_before: List<List<Text>>? }
+pub data Step { outcome: Text, possible_before: List<Size>, lists_before: List<List<Text>>? }
 
 pub type Problem {
   pub readonly candidates: List<Candidate>,
@@ -112,6 +114,17 @@ pub type Problem {
   claim every _, lists in @lists { rules.are_lists(lists, @candidates.size) }
   claim @way_shares.size == @candidates.size and every share in @way_shares { share >= 1 }
   claim rules.shares_fit(@candidates, @way_shares, @lists, @tests.values())
+  claim rules.first_shares_fit(@candidates, @way_shares, @lists, @steps, @tests.values())
+  claim every name, _ in @steps { @tests.has(name) or @unavailable.has(name) }
+  claim every _, step in @steps { rules.can_be_restored(step, @candidates.size) }
+  claim every name, step in @steps {
+    @lists.has(name) == (step.lists_before is not none)
+      and every list in @lists.get(name) else [] { list == [step.outcome] }
+  }
+
+  // Those that are possible are just those that could give every answer that stands.
+  claim @are_left_after(@steps.size, @possible)
+  claim every at in 0..@steps.size { @are_left_after(at, @steps.value_at(at).possible_before) }
 
 pub fn Problem.new(take candidates: List<Candidate>, take tests: List<Test>) -> Problem
     fails ProblemError {
@@ -124,6 +137,7 @@ pub fn Problem.new(take candidates: List<Candidate>, take tests: List<Test>) -> 
   }
 
   claim if succeeds { result.tests.size == (old tests).size }
+  claim if succeeds { result.steps.size == 0 }
   claim if succeeds {
     result.lists.size == 0 and every share in result.way_shares { share == 1 }
   }
@@ -144,8 +158,16 @@ pub fn Problem.new(take candidates: List<Candidate>, take tests: List<Test>) -> 
   possible = List<Size>.filled_by(candidates.size, candidate => candidate)
   way_shares = List.filled(candidates.size, 1)
   lists = Map<Text, List<List<Text>>>()
+  steps = Map<Text, Step>()
 
   proof rules.shares_fit_a_scale(candidates, way_shares, lists, tests_by_name.values(), 1)
+  proof rules.first_shares_fit_at_the_start(
+    candidates,
+    way_shares,
+    lists,
+    steps,
+    tests_by_name.values(),
+  )
   Problem {
     candidates,
     possible,
@@ -153,7 +175,7 @@ pub fn Problem.new(take candidates: List<Candidate>, take tests: List<Test>) -> 
     unavailable: Map(),
     lists,
     way_shares,
-    steps: Map(),
+    steps,
   }
 }
 
@@ -173,6 +195,8 @@ pub fn Problem.uncertain(take candidates: List<Candidate>, tests: [UncertainTest
         and every at, list in test.outcomes { rules.could_give(result, test.name, at) == list }
     }
   }
+
+  claim if succeeds { result.steps.size == 0 }
 
   // So the weights are all scaled up alike.
   claim if succeeds {
@@ -207,6 +231,13 @@ pub fn Problem.uncertain(take candidates: List<Candidate>, tests: [UncertainTest
   way_shares = ways.map(count => scale / count)
   prove every at, share in way_shares { share >= 1 and share * rules.ways(lists, [], at) == scale }
   proof rules.shares_fit_a_scale(sure.candidates, way_shares, lists, sure.tests.values(), scale)
+  proof rules.first_shares_fit_at_the_start(
+    sure.candidates,
+    way_shares,
+    lists,
+    sure.steps,
+    sure.tests.values(),
+  )
   Problem { ..sure, lists, way_shares }
 }
 
@@ -230,7 +261,19 @@ pub fn Problem.record_answer(edit self, test: Str, outcome: Str)
     other == test or @lists.get(other) == (old @lists).get(other)
   }
 
-  claim @lists.size == (old @lists).size
+  claim @lists.size == (old @lists).size and rules.names_in(@lists) == rules.names_in(old @lists)
+
+  // A repeat changes nothing, and a new answer is the latest step.
+  claim if (old @steps).has(test) { identical(self, old self) }
+  claim if succeeds and not (old @steps).has(test) {
+    @steps.size == (old @steps).size + 1
+      and identical(@steps.entry_list()[..@steps.size - 1], (old @steps).entry_list())
+      and @steps.key_at(@steps.size - 1) == test
+      and @steps[test].outcome == outcome
+      and @steps[test].possible_before == old @possible
+      and @steps[test].lists_before == (old @lists).get(test)
+  }
+
   claim identical(
     self,
     if fails {
@@ -248,6 +291,8 @@ pub fn Problem.record_answer(edit self, test: Str, outcome: Str)
   }
 
   if possible.is_empty() { fail ImpossibleAnswer { test, outcome } }
+  proof if @steps.has(test) { answer_is_in_force(self, test) }
+  prove possible == agreeing
   if @steps.has(test) { return }  // Any other outcome was refused, so this is a repeat.
   var step = Step {
     outcome,
@@ -270,15 +315,73 @@ pub fn Problem.record_answer(edit self, test: Str, outcome: Str)
   }
 
   @steps[test] = step
+  prove identical(@steps.entry_list()[..@steps.size - 1], (old @steps).entry_list())
+  prove every name: Text { identical(@outcomes_of(name), (old self).outcomes_of(name)) }
+  prove @are_left_after(@steps.size - 1, old @possible)
+  prove every at in 0..@steps.size - 1 {
+    @are_left_after(at, (old @steps).value_at(at).possible_before)
+  }
+
+  proof rules.first_shares_still_fit(
+    @candidates,
+    @way_shares,
+    old @lists,
+    old @steps,
+    @lists,
+    @steps,
+    @tests.values(),
+  )
 }
 
 // Takes back the latest answer that stands, and returns it. Unavailable tests stay unavailable.
 pub fn Problem.go_back(edit self) -> ignorable Answer fails NothingToTakeBack {
+  spec last = (old @steps).size - 1
+
+  claim never panics
+  claim fails == (old @steps).is_empty()
+  claim if succeeds {
+    result.test == (old @steps).key_at(last)
+      and result.outcome == (old @steps).value_at(last).outcome
+  }
+
+  claim if succeeds {
+    identical(@steps.entry_list(), (old @steps).entry_list()[..last])
+  }
+
+  claim if succeeds {
+    @possible == (old @steps).value_at(last).possible_before
+      and @lists.get(result.test) == (old @steps).value_at(last).lists_before
+      and every other: Text {
+        other == result.test or @lists.get(other) == (old @lists).get(other)
+      }
+  }
+
+  claim rules.names_in(@lists) == rules.names_in(old @lists)
+
+  claim identical(
+    self,
+    if fails {
+      old self
+    } else {
+      Problem { ..old self, possible: @possible, lists: @lists, steps: @steps }
+    },
+  )
+
   if @steps.is_empty() { fail NothingToTakeBack {} }
   test = copy @steps.key_at(@steps.size - 1)
   step = @steps.swap_remove(test) else panic("it's the last key")
   @possible = step.possible_before
   if take step.lists_before is some(lists) { @lists[test] = lists }
+  proof rules.first_shares_still_fit(
+    @candidates,
+    @way_shares,
+    old @lists,
+    old @steps,
+    @lists,
+    @steps,
+    @tests.values(),
+  )
+  proof rules.shares_fit_if_the_first_do(@candidates, @way_shares, @lists, @steps, @tests.values())
   Answer { test, outcome: step.outcome }
 }
 
@@ -298,10 +401,12 @@ pub fn Problem.mark_unavailable(edit self, test: Str) fails UnknownTest {
 
   claim @possible == old @possible and @candidates == old @candidates
   claim identical(@lists, old @lists) and @way_shares == old @way_shares
+  claim identical(@steps, old @steps)
 
   if @unavailable.has(test) { return }
   @unavailable[test] = @tests.get(test) else fail UnknownTest { test }
   @tests.retain((name, _) => name != test)  // This keeps the order, which breaks ties.
+  prove every name: Text { identical(@outcomes_of(name), (old self).outcomes_of(name)) }
 }
 
 // The outcomes that an available test could have for a candidate.
@@ -343,6 +448,15 @@ spec fn Problem.listed(self, name: Str, candidate: Int) -> [Text] {
   outcome = @outcomes_of(name).get(candidate) else return []
   lists = @lists.get(name) else return [outcome]
   lists.get(candidate) else []
+}
+
+// These are just the candidates that could give each of the first answers that stand.
+spec fn Problem.are_left_after(self, count: Int, left: [Size]) -> Bool {
+  every candidate in 0..@candidates.size {
+    left.has(candidate) == every at, entry in @steps.entry_list() {
+      at >= count or rules.survives(candidate, entry.value, @outcomes_of(entry.key))
+    }
+  }
 }
 
 // It's empty if there's no such test.
