@@ -83,7 +83,7 @@ average 5.3, worst 6
 ```
 
 - An answer rules out just those that can't give it. A test gives the same outcome throughout one
-  job, so it's never asked twice, and recording a different answer for it is refused.
+  job, so it's never asked twice, and a different answer is refused unless you take the first back.
 - A candidate may be in several leaves, so the `inseparable` groups may overlap.
 - A candidate's outcomes are equally likely, so the cable sends half its weight down each branch, and
   keeps half if you record one. `weighted_cost` and `total_weight` are both scaled up to stay whole.
@@ -101,6 +101,22 @@ entries make 256. If any list has two outcomes or more, the problem is refused a
 For example, 100 candidates with 256 ways each, 40 tests, and weights and costs of 1,000 come to
 25,600 ways and a product of about 10^12, where the largest Int is about 9 × 10^18.
 
+## Going back a step
+
+If you entered a wrong answer, `go_back` puts you where you were before you gave it. With the problem
+above, declared as a `var`:
+
+```stet
+problem.record_answer("Lights", "bright")
+taken = problem.go_back()
+Console.print("Took back {taken.outcome} for {taken.test}.")
+problem.record_answer("Lights", "dim")
+```
+
+- You can go back again and again, as far as the start. Each accepted answer is a step, even if it
+  ruled nobody out. A refused answer isn't, and nor is a repeat of one that still stands.
+- Only answers are taken back. A test that you marked unavailable stays so, whenever you marked it.
+
 ## Calls
 
 | Call | What it does |
@@ -109,6 +125,7 @@ For example, 100 candidates with 256 ways each, 40 tests, and weights and costs 
 | `Problem.uncertain(candidates, tests)` | The same, for `UncertainTest`s. It also fails if the problem is beyond the limits above, or with a `ListError` that names the test and the candidate if a list is empty or repeats an outcome. |
 | `plan(problem, goal, max_steps)` | Returns a `Plan`. The goal is `:average`, which is the default, or `:worst_case`. `max_steps` is a `Size`, from 0 to 2^56, so pass `1 << 56` for no limit and not `Int.max_value()`. |
 | `problem.record_answer(test, outcome)` | Rules out the candidates that can't give that outcome. It fails with `UnknownTest` or `ImpossibleAnswer`, and then changes nothing. |
+| `problem.go_back()` | Takes back the latest answer that stands, and returns it as an `Answer`, with its `test` and `outcome`. With none left, it fails with `NothingToTakeBack`, and then changes nothing. |
 | `problem.mark_unavailable(test)` | Keeps later plans from asking for that test. It fails with `UnknownTest`. |
 
 A `Plan` has `tree`, `inseparable`, `worst_cost`, `average_cost()` (exactly, that's `weighted_cost`
@@ -166,7 +183,17 @@ And of a `Problem`:
 - Recording an answer keeps exactly the candidates that could give it, and divides each one's weight
   by the size of its list. After that it's the only outcome that the test has for them. Marking a
   test unavailable removes that test, and keeps the other tests and the answers.
-- None of those four calls panics.
+- A new answer becomes the latest step. A refused answer changes nothing, nor does a repeat of one that
+  stands, and marking a test unavailable leaves the steps alone.
+- Going back removes just the latest step, returns its test and outcome, and restores the candidates
+  and lists that it replaced. It's refused just when no answer stands, and then changes nothing. It
+  doesn't change which tests are available.
+- Recording a new answer and going straight back leaves the very same problem, and so the same plans,
+  numbers and accepted answers. This takes two Maps with the same entries in the same order to be the
+  same.
+- After any calls, the candidates that are left are exactly those that could give every answer that
+  stands, and that answer is the only outcome that its test has for them.
+- None of those five calls panics.
 
 **Where the proofs stop.** They don't say that any plan is called optimal, how good the other plans
 are, or how long a call takes. The recursion goes as deep as the longest path that's tried, and a
@@ -193,8 +220,8 @@ a check at run time.
 - Which of several alike tests is asked, and the order of the branches.
 - Which error a refused call gives, `average_cost()`, and the text of errors and trees.
 
-The claims are on `plan` in questions.stet and in problem.stet, in the terms of rules.stet. To follow
-the proof that a plan is optimal, read these in search/:
+The claims are on `plan` in questions.stet, and in problem.stet and proofs/problem.stet, in the terms
+of rules.stet. To follow the proof that a plan is optimal, read these in search/:
 
 | File | What it shows |
 |-|-|
