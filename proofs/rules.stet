@@ -143,8 +143,6 @@ pub proof fn costs_are_small(problem: Problem, tree: Tree, candidate: Size) {
   no_test_is_paid_twice(problem, tree, candidate, [])
   nothing_is_paid_back(problem, tree, candidate, [])
   weight_fits(problem, candidate)
-  prove problem.tests.keys().map(name => price_of(problem, name))
-    == problem.tests.values().map(test => test.cost)
   prove cost_left(problem, []) == total_cost(problem)
 }
 

@@ -164,7 +164,6 @@ fn Search.find_open(edit self, node: Node, edit open: List<Node>) {
   parts = @splitter.split(@matrix, node, test)
   proof nodes.branches_are_nodes(@matrix, test, node, parts)
   proof parts_have_trees(@goal, @matrix, @memo, node)
-  prove every part in parts { @has_a_tree_for(part) }
   for part in reverse parts {
     // allow(deep-input): each level uses up a test, so n levels take n tests that all help.
     @find_open(part, edit open)

@@ -143,7 +143,6 @@ proof fn sure_groups_pay_for_a_question(goal: Goal, matrix: Matrix, node: Node) 
     group => share(goal, matrix, next_for(goal, matrix, node, group), group),
     group => share(goal, matrix, node, group),
   )
-  prove sure.sum(group => nodes.weight_at(matrix, node, group)) <= nodes.weight_of(matrix, node)
 }
 
 proof fn sure_groups_go_one_way(goal: Goal, matrix: Matrix, node: Node) {

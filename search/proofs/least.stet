@@ -320,7 +320,6 @@ proof fn start_is_divided(
     its => least(goal, matrix, after(matrix, next, other, its)),
     its => least(goal, matrix, after(matrix, node, other, its)),
   )
-  prove nodes.weight_of(matrix, node) == size * nodes.weight_of(matrix, next)
   prove rest_within(goal, matrix, other, node, node.groups)
     == size * rest_within(goal, matrix, other, next, node.groups)
 }
@@ -332,7 +331,6 @@ proof fn no_help_changes_nothing(goal: Goal, matrix: Matrix, test: Int, node: No
   set = node.groups
   parts = parts_of(matrix, test, set)
   nodes.no_help_leaves_everyone(matrix, test, set)
-  prove parts[0] == set
   only_divides(goal, matrix, node, test, set, parts.size)
   rest_is_the_same(goal, matrix, test, node, set)
   cost = least(goal, matrix, after(matrix, node, test, set))
@@ -502,7 +500,6 @@ proof fn swap_keeps_the_branch(
   claim not is_leaf(matrix, other) or is_leaf(matrix, one)
 
   (parts, others) = (parts_of(matrix, cheap, scope), parts_of(matrix, dear, scope))
-  unfold nodes.are_alike(matrix, cheap, dear, scope)
   permutation_has_same_items(parts, others)
   prove every group in one.groups {
     nodes.weight_at(matrix, one, group) == nodes.weight_at(matrix, other, group)

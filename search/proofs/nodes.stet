@@ -145,17 +145,6 @@ pub proof fn after_is_below(matrix: Matrix, node: Node, test: Int, part: [Group]
   prove every other in node.asked {
     is_answered(matrix, other, next.groups)
       and not (is_sure_for(matrix, other, next.groups) and splits(matrix, other, next.groups))
-  } by {
-    stays_answered(matrix, other, next.groups, node.groups)
-  }
-
-  prove every other in next.asked {
-    not is_sure_for(matrix, other, next.groups) and is_answered(matrix, other, next.groups)
-  }
-
-  prove every other in 0..matrix.columns.size {
-    helps(matrix, other, next)
-      == (other != test and helps(matrix, other, node) and splits(matrix, other, next.groups))
   }
 
   if helps(matrix, test, node) { rank_falls(matrix, next, node, test) }
@@ -411,7 +400,6 @@ pub proof fn alike_split_the_same(
     outcomes = outcomes_of(matrix, other, scope)
     if outcomes.first_where(its => giving(matrix, other, scope, its) == part) is some(its) {
       prove list_of(matrix, other, a).has(its)
-      prove list_of(matrix, one, b).has(outcome) or not list_of(matrix, other, b).has(its)
     }
   }
 }
@@ -482,7 +470,6 @@ pub proof fn weight_only_falls(matrix: Matrix, node: Node, group: Group) {
     test => ways_for(matrix.columns, node.asked, group, test),
     test => ways_for(matrix.columns, [], group, test),
   )
-  unfold ways(matrix.columns, node.asked, group)
   if node.asked.size == 0 or matrix.is_sure[group] {
     lists.product_same(
       all,

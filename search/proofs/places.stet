@@ -119,8 +119,6 @@ proof fn same_splits(matrix: Matrix, problem: Problem, test: Int, set: [Group], 
         == rules.rules_out(problem, name, a, b)
     }
   }
-
-  unfold rules.helps(problem, name, possible)
 }
 
 pub proof fn same_tests(
