@@ -172,34 +172,34 @@ For every problem, goal and `max_steps`:
   and each branch is an answer that some remaining candidate could give.
 - `worst_cost`, `weighted_cost` and `total_weight` match what following the tree costs, with each
   candidate's weight shared equally among its outcomes.
-- If a plan is called optimal, no tree does better at the goal. That's of all trees of available
-  tests that go on until no test helps, and don't ask a test again while it could go either way. It
-  covers the search's bounds, its memo and each test that it skips.
+- If a plan is called optimal, no tree does better at the goal. It's compared with every tree that
+  asks available tests until none helps, and doesn't repeat a test that could go either way.
 
 And of a `Problem`:
-- `Problem.new` refuses just the inputs listed above, and keeps the candidates and tests of others.
-- If `Problem.uncertain` accepts its input, it keeps the candidates, costs and lists, none of the
-  lists is empty or repeats an outcome, and every weight is scaled up by the same number.
-- Recording an answer keeps exactly the candidates that could give it, and divides each one's weight
-  by the size of its list. After that it's the only outcome that the test has for them. Marking a
-  test unavailable removes that test, and keeps the other tests and the answers.
-- A new answer becomes the latest step. A refused answer changes nothing, nor does a repeat of one that
-  stands, and marking a test unavailable leaves the steps alone.
-- Going back removes just the latest step, returns its test and outcome, and restores the candidates
-  and lists that it replaced. It's refused just when no answer stands, and then changes nothing. It
-  doesn't change which tests are available.
+- `Problem.new` refuses just the inputs listed under Calls. Otherwise it keeps the candidates and
+  tests as you gave them.
+- If `Problem.uncertain` accepts its input, it keeps the candidates, their likelihoods, the costs and
+  the lists as you gave them, and no list is empty or repeats an outcome.
+- Recording an answer keeps exactly the candidates that could give it, and divides each one's
+  likelihood by the size of its list.
+- A new answer becomes the latest step, and *stands* until you take it back. A refused answer changes
+  nothing, nor does a repeat of one that stands.
+- Marking a test unavailable removes just that test. Your answers and their order stay as they were.
+- Going back takes back just the latest answer, and returns its test and outcome. The candidates and
+  their likelihoods are as they were before it, and unavailable tests stay unavailable. It's refused
+  just when no answer stands, and then changes nothing.
 - Recording a new answer and going straight back leaves the very same problem, and so the same plans,
-  numbers and accepted answers. This takes two Maps with the same entries in the same order to be the
-  same.
+  numbers and accepted answers.
 - After any calls, the candidates that are left are exactly those that could give every answer that
-  stands, and that answer is the only outcome that its test has for them.
+  stands. None of them can give a different answer to one of those tests.
 - None of those five calls panics.
 
 **Where the proofs stop.** They don't say that any plan is called optimal, how good the other plans
 are, or how long a call takes. The recursion goes as deep as the longest path that's tried, and a
 tree 999 questions deep is tested natively. A browser's stack may only hold some hundreds. The proofs
-take the standard library's claims as given, including the few that it only assumes. No rule rests on
-a check at run time.
+take the standard library's claims as given, including those that it only assumes. The one about going
+straight back also assumes that two Maps behave alike if they have the same entries in the same order.
+No rule rests on a check at run time.
 
 **Only tested:**
 - With the default steps, small problems are solved and called optimal, and each branch also costs
@@ -209,14 +209,13 @@ a check at run time.
 - Which problems `Problem.uncertain` accepts, and that lists of one give the plan that sure outcomes do.
 - The greedy tree heeds weights and how much a test tells, a short search tries a dear test with many
   outcomes, and the large problems' plans cost no more than they do today.
-- A search stops when `max_steps` is spent, and its memo grows no faster than its steps. It's proved
-  that each charge counts against the limit, but not that the charges match the work.
+- A search stops when `max_steps` is spent, and what it remembers grows no faster than its steps. It's
+  proved that the steps it counts stay within the limit, but not that it counts all of its work.
 - More steps never make a plan worse, and a search that's cut short returns the best tree that it has
-  found. It's proved that the cost noted for a set never rises, which is less than that.
+  found.
 - However few the steps, no branch costs more at the goal than one test that would finish it, by the
   whole plan's weights.
-- Weights don't affect a worst-case tree. It's proved that the search's weights for that goal don't
-  come from the given ones.
+- Weights don't affect a worst-case tree.
 - Which of several alike tests is asked, and the order of the branches.
 - Which error a refused call gives, `average_cost()`, and the text of errors and trees.
 
