@@ -1,9 +1,7 @@
 # Notes
 
 ## Open questions
-- **Should going back also undo marking a test unavailable?** The ticket puts me "where I was" before
-  my latest answer, but rule 4 says that I'm never asked for such a test. So it stays unavailable, even
-  if I marked it after that answer, and there's still no way to take a mark back.
+None.
 
 ## Rules that must always hold
 1. Whichever of its listed outcomes the true candidate gives, I reach a leaf that contains it.
@@ -37,6 +35,7 @@
   refused as impossible.
 - Going back takes back my latest answer, and tells me its test and outcome. Those that it ruled out
   are possible again, all have the likelihood that they had then, and its test counts as not answered.
+- Going back takes back only answers. A test that I marked unavailable stays so, whenever I marked it.
 - Each accepted answer is one step, even if it ruled nobody out or its test is unavailable. A refused
   answer isn't a step. Nor is a repeat of one that stands, which keeps its place in the order.
 - I can go back as far as the start of the job. There it's refused, and nothing changes. The only way

@@ -129,6 +129,16 @@ test "a test stays unavailable, whether it was marked before or after the answer
   expect problem.possible == [0, 1]
 }
 
+test "going back doesn't bring back a test that was marked unavailable after the answer" {
+  var problem = car().problem()
+  problem.record_answer("Lights", "bright")
+  problem.mark_unavailable("Volts")
+  problem.go_back()
+  found = plan(problem)
+  expect asks_first(found, "Wiggle") and not "{found.tree}".contains("Volts")
+  expect averages(found, 58, 10) and found.worst_cost == 6
+}
+
 // All that the user has said and not taken back. A test is its position.
 data Diary { table: Table, answers: List<(Int, Text)> = [], broken: List<Int> = [] }
 
