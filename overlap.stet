@@ -1,6 +1,6 @@
 // The same as `group_by`, for items that each have a list of outcomes. An item is in the part for
 // each of them, and the outcomes are in the order in which they first appear.
-pub fn by_outcome<T: Plain + Equal>(
+internal fn by_outcome<T: Plain + Equal>(
   items: [T],
   lists: [List<Text>],
   position: pure fn(T) -> Size,

@@ -4,8 +4,8 @@ pub module
 
 import ./problem as problems
 import ./rules
+import ./search/best { Best }
 import ./search/goal as goals
-import ./search/search { Search }
 import ./tree as trees
 
 pub type ListError = problems.ListError
@@ -95,8 +95,7 @@ pub fn plan(problem: Problem, goal: Goal = :average, max_steps: Size = default_m
     }
   }
 
-  search = Search.run(problem, goal, max_steps)
-  tree = trees.grow(problem, problem.possible, search.root, search, proof_only([]))
+  Best { tree, is_optimal } = Best.find(problem, goal, max_steps)
   prove every candidate in problem.possible {
     every answers: Map<Text, Text> {
       if rules.could_answer(problem, candidate, answers) {
@@ -131,20 +130,11 @@ pub fn plan(problem: Problem, goal: Goal = :average, max_steps: Size = default_m
     total_weight += weights[candidate]
   }
 
-  proof if search.is_settled() {
-    search.tree_is_cheapest(
-      problem,
-      tree,
-      if goal is :average { weighted_cost } else { worst_cost },
-    )
-  }
-
-  Plan {
+  prove rules.costs_at_least(
+    problem,
+    goal,
     tree,
-    inseparable,
-    worst_cost,
-    weighted_cost,
-    total_weight,
-    is_optimal: search.is_optimal(),
-  }
+    if goal is :average { weighted_cost } else { worst_cost },
+  )
+  Plan { tree, inseparable, worst_cost, weighted_cost, total_weight, is_optimal }
 }

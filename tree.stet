@@ -1,14 +1,8 @@
-// Question trees. `grow` is the only code that makes one.
+// Question trees. Only search/best.stet makes one.
 
-import ./overlap
 import ./problem { Problem, Test }
 import ./rules
-import ./search/matrix { Node }
-import ./search/nodes
-import ./search/places { Place }
 import ./search/proofs/lists as lemmas
-import ./search/search { Search }
-import ./search/sets
 
 // A leaf has the names of the candidates that are left, in the order in which they were given.
 pub type Tree = leaf(List<Text>) | ask(Question)
@@ -16,83 +10,11 @@ pub type Tree = leaf(List<Text>) | ask(Question)
 // There's a branch for each outcome that the test can still have, and for no other.
 pub data Question { test: Text, branches: Map<Text, Tree> }
 
-// Builds the search's tree for the candidates at the positions in `possible`, who are at `node`.
-pub fn grow(
-  problem: Problem,
-  possible: [Size],
-  node: Node,
-  search: Search,
-  asked: ProofOnly<List<Text>>,
-) -> Tree {
-  spec place = Place { possible, asked }
-
-  proved require search.covers(problem, node, place)
-  claim never panics except ["deep recursion"]
-  claim rules.is_sound(problem, result, possible, asked)
-  claim search.is_met_by(problem, result, node, place)
-  claim terminates
-  decreases nodes.rank(search.matrix, node)
-
-  matrix = search.matrix
-  proof places.same_candidates(matrix, problem, search.goal, node, place)
-  test = search.test_for(node) else {
-    names = possible.map(candidate => problem.candidates[candidate].name)
-    proof search.leaf_is_met(problem, node, place, names)
-    return :leaf(names)
-  }
-
-  name = matrix.columns[test].name
-  proof places.same_tests(matrix, problem, search.goal, node, place, test)
-  parts = partition(problem, name, possible)
-  var branches = Map<Text, Tree>()
-  for outcome, part in parts {
-    invariant every done, _ in parts { _rest.has(done) or branches.has(done) }
-    invariant every done, next in branches {
-      given = rules.giving(problem, name, done, possible)
-      parts.has(done) and given.size > 0 and rules.is_sound(problem, next, given, asked + [name])
-    }
-
-    proof search.covers_a_branch(problem, node, place, test, outcome)
-    groups = matrix.groups_of(part)
-    proof sets.is_the_set_for(matrix, part, groups)
-    branch = matrix.after(node, test, groups)
-
-    // allow(deep-input): each level uses up a test, so n levels take n tests that all help.
-    branches[outcome] = grow(problem, part, branch, search, proof_only(asked + [name]))
-  }
-
-  question = Question { test: name, branches }
-  prove rules.has_branches(problem, question, possible)
-  proof search.question_is_met(problem, node, place, test, question)
-  :ask(question)
-}
-
-// The candidates that could give each outcome, in the order of a question's branches.
-fn partition(problem: Problem, name: Text, possible: [Size]) -> Map<Str, List<Size>> {
-  proved require problem.tests.has(name)
-    and every candidate in possible { candidate < problem.candidates.size }
-  claim never panics
-  claim every candidate in possible {
-    every outcome in rules.could_give(problem, name, candidate) { result.has(outcome) }
-  }
-
-  claim every outcome, part in result {
-    part.size > 0 and part == rules.giving(problem, name, outcome, possible)
-  }
-
-  if problem.lists.get(name) is some(lists) {
-    return overlap.by_outcome(possible, lists, candidate => candidate)
-  }
-
-  outcomes = problem.tests[name].outcomes
-  possible.group_by(candidate => outcomes[candidate][..])
-}
-
 // What one candidate pays: on its dearest path, and for its weight over all of its paths.
 pub data Costs { worst: Int = 0, weighted: Int = 0 }
 
 // Follows each of a candidate's outcomes, with an equal part of the weight that got here.
-pub fn costs_for(
+internal fn costs_for(
   problem: Problem,
   tree: Tree,
   candidate: Size,

@@ -18,7 +18,7 @@ pub proof fn answer_is_in_force(problem: Problem, test: Str) {
 }
 
 // Going straight back from a new answer leaves the very same problem, so every later call does too.
-pub fn going_back_undoes(problem: Problem, test: Str, outcome: Str) -> ProofOnly<Bool> {
+internal fn going_back_undoes(problem: Problem, test: Str, outcome: Str) -> ProofOnly<Bool> {
   proved require not problem.steps.has(test)
   claim never panics
   claim succeeds and result

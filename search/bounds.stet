@@ -31,7 +31,7 @@ pub spec fn Bounds.hold_for(self, goal: Goal, matrix: Matrix, node: Node) -> Boo
     and has_arity(matrix, @scope, @arity)
 }
 
-pub fn Bounds.new(goal: Goal, _matrix: Matrix, _node: Node, choices: [Choice]) -> Bounds {
+internal fn Bounds.new(goal: Goal, _matrix: Matrix, _node: Node, choices: [Choice]) -> Bounds {
   proved require nodes.is_node(_matrix, _node) and not nodes.is_leaf(_matrix, _node)
   proved require are_all_choices(_matrix, _node, choices)
   claim never panics
@@ -46,7 +46,7 @@ pub fn Bounds.new(goal: Goal, _matrix: Matrix, _node: Node, choices: [Choice]) -
 // Returns a cost that no tree for the node can be below. It finds how many questions are needed
 // even if the tests are ideal, and charges for the cheapest tests, since no path asks one twice.
 // It only counts the sure groups, since those can't share a leaf.
-pub fn Bounds.floor(self, matrix: Matrix, node: Node) -> Int {
+internal fn Bounds.floor(self, matrix: Matrix, node: Node) -> Int {
   proved require nodes.is_node(matrix, node) and @hold_for(@goal, matrix, node)
   claim never panics
   claim costs.is_floor(@goal, matrix, node, result)

@@ -71,7 +71,7 @@ pub type Matrix {
 // Candidates that have the same outcomes.
 data Row { outcomes: List<u32>, candidates: List<Size>, weight: Int }
 
-pub fn Matrix.new(problem: Problem, goal: Goal) -> Matrix {
+internal fn Matrix.new(problem: Problem, goal: Goal) -> Matrix {
   claim never panics
   claim sets.stands_for(result, problem, goal)
 
@@ -309,13 +309,13 @@ fn sure_groups(columns: [Column], groups: Size) -> List<Bool> {
   is_sure
 }
 
-pub fn Matrix.all_tests(self) -> List<Size> {
+internal fn Matrix.all_tests(self) -> List<Size> {
   claim result == range_list(0, @columns.size)
 
   List.filled_by(@columns.size, test => test)
 }
 
-pub fn Matrix.groups_of(self, candidates: [Size]) -> List<Group> {
+internal fn Matrix.groups_of(self, candidates: [Size]) -> List<Group> {
   proved require candidates.size > 0 and sets.has_candidates(self, candidates)
   claim never panics
   claim sets.is_set(self, result) and sets.is_set_for(self, candidates, result)
@@ -326,7 +326,7 @@ pub fn Matrix.groups_of(self, candidates: [Size]) -> List<Group> {
   set
 }
 
-pub fn Matrix.weight_of(self, node: Node) -> Int {
+internal fn Matrix.weight_of(self, node: Node) -> Int {
   proved require nodes.is_node(self, node)
   claim never panics
   claim result == nodes.weight_of(self, node)
@@ -343,7 +343,7 @@ pub fn Matrix.weight_of(self, node: Node) -> Int {
 }
 
 // Whether each of these groups has just one outcome for the test.
-pub fn Matrix.is_sure_for(self, test: Size, set: [Group]) -> Bool {
+internal fn Matrix.is_sure_for(self, test: Size, set: [Group]) -> Bool {
   proved require test < @columns.size and sets.is_set(self, set)
   claim never panics
   claim result == nodes.is_sure_for(self, test, set)
@@ -353,14 +353,16 @@ pub fn Matrix.is_sure_for(self, test: Size, set: [Group]) -> Bool {
 }
 
 // Where asking a test leads, if its answer leaves these of the node's groups.
-pub fn Matrix.after(self, node: Node, test: Size, take groups: List<Group>) -> Node {
+internal fn Matrix.after(self, node: Node, test: Size, take groups: List<Group>) -> Node {
   proved require nodes.is_node(self, node) and nodes.helps(self, test, node)
   proved require nodes.parts_of(self, test, node.groups).has(groups)
   claim never panics
   claim result == nodes.after(self, node, test, old groups)
 
   proof nodes.part_is_a_branch(self, node, test, groups)
+  prove rules.is_ascending(node.asked) and node.asked.all_distinct(one => one)
   var asked = node.asked.filter(earlier => not @is_sure_for(earlier, groups))
+  prove rules.is_ascending(asked)
   if not @is_sure_for(test, groups) {
     prove asked.all_distinct(one => one) and not asked.has(test)
     asked.push(test)
@@ -372,7 +374,7 @@ pub fn Matrix.after(self, node: Node, test: Size, take groups: List<Group>) -> N
 }
 
 // Whether no test that's left could rule out one of the groups.
-pub fn Matrix.is_leaf(self, node: Node) -> Bool {
+internal fn Matrix.is_leaf(self, node: Node) -> Bool {
   proved require nodes.is_node(self, node)
   claim never panics
   claim result == nodes.is_leaf(self, node)
@@ -398,7 +400,7 @@ pub fn Matrix.is_leaf(self, node: Node) -> Bool {
 }
 
 // The part of a group's weight that gets to a node.
-pub fn Matrix.weight_at(self, node: Node, group: Group) -> Int {
+internal fn Matrix.weight_at(self, node: Node, group: Group) -> Int {
   proved require nodes.is_node(self, node) and node.groups.has(group)
   claim never panics
   claim result == nodes.weight_at(self, node, group)

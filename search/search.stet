@@ -62,7 +62,7 @@ pub type Search {
   claim every node, entry in @memo { has_floors(@goal, @matrix, @width, node, entry) }
   claim has_trees(@goal, @matrix, @memo)
 
-pub fn Search.run(problem: Problem, goal: Goal, max_steps: Size) -> Search {
+internal fn Search.run(problem: Problem, goal: Goal, max_steps: Size) -> Search {
   claim never panics except ["deep recursion"]
   claim terminates
   claim result.covers(problem, result.root, places.start(problem))
@@ -80,7 +80,7 @@ pub fn Search.run(problem: Problem, goal: Goal, max_steps: Size) -> Search {
 }
 
 // The test that the search's own tree asks at one of its nodes. It's none at a leaf.
-pub fn Search.test_for(self, node: Node) -> Size? {
+internal fn Search.test_for(self, node: Node) -> Size? {
   proved require nodes.is_node(@matrix, node) and @has_a_tree_for(node)
   claim never panics
   claim if result is some(test) { @asks(node, test) } else { nodes.is_leaf(@matrix, node) }
@@ -89,7 +89,7 @@ pub fn Search.test_for(self, node: Node) -> Size? {
 }
 
 // Whether the search has shown that no tree is cheaper than its own.
-pub fn Search.is_optimal(self) -> Bool {
+internal fn Search.is_optimal(self) -> Bool {
   proved require @has_a_tree_for(@root)
   claim never panics
   claim result == @is_settled()

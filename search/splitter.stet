@@ -24,7 +24,7 @@ pub data Choice {
 }
 
 // A lower rank is more promising: the least cost for the information, or else the most information.
-pub fn Choice.rank(self) -> (F64, F64) { (F64(@cost) / @information, -@information) }
+internal fn Choice.rank(self) -> (F64, F64) { (F64(@cost) / @information, -@information) }
 
 // For information, each group weighs this much extra, so that groups of weight 0 are split evenly
 // too.
@@ -67,7 +67,7 @@ spec fn has_lists(matrix: Matrix, set: [Group], test: Size) -> Bool {
     and not nodes.is_sure_for(matrix, test, set)
 }
 
-pub fn Splitter.new(matrix: Matrix) -> Splitter {
+internal fn Splitter.new(matrix: Matrix) -> Splitter {
   claim result.fits(matrix)
 
   Splitter { pattern: [], outcomes: [], part_of: List.filled(matrix.weights.size, no_part) }
@@ -75,7 +75,7 @@ pub fn Splitter.new(matrix: Matrix) -> Splitter {
 
 // Returns the tests that help at a node, in the order of `tests`, which has the cheapest first. Of
 // the sure ones that split it in the same way, only the first is kept.
-pub fn Splitter.choices(edit self, matrix: Matrix, node: Node, tests: [Size]) -> List<Choice> {
+internal fn Splitter.choices(edit self, matrix: Matrix, node: Node, tests: [Size]) -> List<Choice> {
   proved require @fits(matrix) and nodes.is_node(matrix, node)
   proved require nodes.has_useful_tests(matrix, tests, node)
   claim never panics
@@ -184,7 +184,7 @@ fn are_leaves(matrix: Matrix, node: Node, test: Size, parts: [List<Group>]) -> B
 
 // Returns the node that each of a test's outcomes leads to. The largest comes first, since it's the
 // likeliest to show that the test is a bad one.
-pub fn Splitter.split(edit self, matrix: Matrix, node: Node, test: Size) -> List<Node> {
+internal fn Splitter.split(edit self, matrix: Matrix, node: Node, test: Size) -> List<Node> {
   proved require @fits(matrix) and nodes.is_node(matrix, node) and nodes.helps(matrix, test, node)
   claim never panics
   claim @fits(matrix) and is_permutation(result, nodes.branches_of(matrix, test, node))

@@ -3,19 +3,13 @@
 
 part of search
 
-pub proof fn Search.leaf_is_met(
-  self,
-  problem: Problem,
-  node: Node,
-  place: Place,
-  names: List<Text>,
-) {
-  require @covers(problem, node, place) and nodes.is_leaf(@matrix, node)
+pub proof fn Search.leaf_is_met(self, problem: Problem, node: Node, place: Place, tree: Tree) {
+  require @covers(problem, node, place) and nodes.is_leaf(@matrix, node) and tree is :leaf(_)
   claim rules.is_finished(problem, place.possible, place.asked)
-    and @is_met_by(problem, :leaf(names), node, place)
+    and @is_met_by(problem, tree, node, place)
 
   places.same_leaves(@matrix, problem, @goal, node, place)
-  places.leaves_are_free(problem, @goal, names, place)
+  places.leaves_are_free(problem, @goal, tree, place)
 }
 
 pub proof fn Search.covers_a_branch(
@@ -102,9 +96,9 @@ proof fn no_tree_is_below_least(
   claim costs.least(goal, matrix, node) <= places.tree_cost(problem, goal, tree, place)
 
   match tree {
-    :leaf(names) => {
+    :leaf(_) => {
       places.same_leaves(matrix, problem, goal, node, place)
-      places.leaves_are_free(problem, goal, names, place)
+      places.leaves_are_free(problem, goal, tree, place)
     }
     :ask(question) => {
       test = sets.column_named(matrix, question.test)

@@ -481,8 +481,9 @@ proof fn rests_are_branches(
   )
 }
 
-pub proof fn leaves_are_free(problem: Problem, goal: Goal, names: List<Text>, place: Place) {
-  claim tree_cost(problem, goal, :leaf(names), place) == 0
+pub proof fn leaves_are_free(problem: Problem, goal: Goal, tree: Tree, place: Place) {
+  require tree is :leaf(_)
+  claim tree_cost(problem, goal, tree, place) == 0
 
-  prove every one in place.possible { share(problem, goal, :leaf(names), one, place.asked) == 0 }
+  prove every one in place.possible { share(problem, goal, tree, one, place.asked) == 0 }
 }

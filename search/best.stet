@@ -1,0 +1,112 @@
+// The way into this folder: it runs the search, and builds the best tree that it found.
+//
+// A function that has a `proved require` mustn't be `pub`, here or anywhere else in the package.
+// Every program that used the package would have to prove it again, and all that it rests on.
+
+import ../overlap
+import ../problem { Problem, Test }
+import ../rules
+import ../tree { Question, Tree }
+import ./goal { Goal }
+import ./matrix { Node }
+import ./nodes
+import ./places { Place }
+import ./search { Search }
+import ./sets
+
+pub data Best { tree: Tree, is_optimal: Bool }
+
+pub fn Best.find(problem: Problem, goal: Goal, max_steps: Size) -> Best {
+  claim never panics except ["deep recursion"]
+  claim terminates
+  claim rules.is_sound(problem, result.tree, problem.possible, [])
+  claim every cost: Int {
+    if result.is_optimal and rules.costs_at_least(problem, goal, result.tree, cost) {
+      rules.none_is_cheaper(problem, goal, cost)
+    }
+  }
+
+  search = Search.run(problem, goal, max_steps)
+  tree = grow(problem, problem.possible, search.root, search, proof_only([]))
+  prove every cost: Int {
+    if search.is_settled() and rules.costs_at_least(problem, goal, tree, cost) {
+      rules.none_is_cheaper(problem, goal, cost)
+    }
+  } by {
+    search.tree_is_cheapest(problem, tree, cost)
+  }
+
+  Best { tree, is_optimal: search.is_optimal() }
+}
+
+// Builds the search's tree for the candidates at the positions in `possible`, who are at `node`.
+fn grow(
+  problem: Problem,
+  possible: [Size],
+  node: Node,
+  search: Search,
+  asked: ProofOnly<List<Text>>,
+) -> Tree {
+  spec place = Place { possible, asked }
+
+  proved require search.covers(problem, node, place)
+  claim never panics except ["deep recursion"]
+  claim rules.is_sound(problem, result, possible, asked)
+  claim search.is_met_by(problem, result, node, place)
+  claim terminates
+  decreases nodes.rank(search.matrix, node)
+
+  matrix = search.matrix
+  proof places.same_candidates(matrix, problem, search.goal, node, place)
+  test = search.test_for(node) else {
+    leaf = Tree.leaf(possible.map(candidate => problem.candidates[candidate].name))
+    proof search.leaf_is_met(problem, node, place, leaf)
+    return leaf
+  }
+
+  name = matrix.columns[test].name
+  proof places.same_tests(matrix, problem, search.goal, node, place, test)
+  parts = partition(problem, name, possible)
+  var branches = Map<Text, Tree>()
+  for outcome, part in parts {
+    invariant every done, _ in parts { _rest.has(done) or branches.has(done) }
+    invariant every done, next in branches {
+      given = rules.giving(problem, name, done, possible)
+      parts.has(done) and given.size > 0 and rules.is_sound(problem, next, given, asked + [name])
+    }
+
+    proof search.covers_a_branch(problem, node, place, test, outcome)
+    groups = matrix.groups_of(part)
+    proof sets.is_the_set_for(matrix, part, groups)
+    branch = matrix.after(node, test, groups)
+
+    // allow(deep-input): each level uses up a test, so n levels take n tests that all help.
+    branches[outcome] = grow(problem, part, branch, search, proof_only(asked + [name]))
+  }
+
+  question = Question { test: name, branches }
+  prove rules.has_branches(problem, question, possible)
+  proof search.question_is_met(problem, node, place, test, question)
+  :ask(question)
+}
+
+// The candidates that could give each outcome, in the order of a question's branches.
+fn partition(problem: Problem, name: Text, possible: [Size]) -> Map<Str, List<Size>> {
+  proved require problem.tests.has(name)
+    and every candidate in possible { candidate < problem.candidates.size }
+  claim never panics
+  claim every candidate in possible {
+    every outcome in rules.could_give(problem, name, candidate) { result.has(outcome) }
+  }
+
+  claim every outcome, part in result {
+    part.size > 0 and part == rules.giving(problem, name, outcome, possible)
+  }
+
+  if problem.lists.get(name) is some(lists) {
+    return overlap.by_outcome(possible, lists, candidate => candidate)
+  }
+
+  outcomes = problem.tests[name].outcomes
+  possible.group_by(candidate => outcomes[candidate][..])
+}
