@@ -2,6 +2,7 @@
 // don't, or if a plan is too dear.
 
 import questions { Candidate, Plan, Problem, UncertainTest, default_max_steps, plan }
+import random
 import unix
 
 data Timed { found: Plan, ms: Int }
@@ -55,7 +56,65 @@ fn first_and_last_areas_are_alike(count: Size) -> Bool {
   report("first and last areas of {count}", first, last, passed)
 }
 
+data Table { candidates: List<Candidate>, tests: List<UncertainTest> }
+
+fn Table.problem(self) -> Problem { Problem.uncertain(@candidates, @tests) }
+
+fn Table.reversed(self) -> Table {
+  Table {
+    candidates: @candidates.reversed(),
+    tests: @tests.reversed()
+      .map(test => UncertainTest { ..test, outcomes: test.outcomes.reversed() }),
+  }
+}
+
+// The first few candidates are far the likeliest, and the first tests are symptoms of theirs. Then
+// come many tests that they all pass, and that are only about the rest. "Likely?" is free, and
+// tells which is which.
+fn few_among_many(edit rng: random.Rng) -> Table {
+  (few, count) = (8 + rng.below(8), 100)
+  var tests = List<UncertainTest>()
+  for test in 0..4 * few + 1_000 {
+    outcomes = List<List<Text>>.filled_by(count, at => {
+      if at < few and at == test / 4 {
+        if rng.chance(0.9) { ["yes", "no"] } else { ["yes"] }
+      } else {
+        if at >= few and test >= 4 * few and rng.chance(0.5) { ["yes"] } else { ["no"] }
+      }
+    })
+
+    tests.push(UncertainTest { name: "t{test}", outcomes })
+  }
+
+  tests.push(UncertainTest {
+    name: "Likely?",
+    cost: 0,
+    outcomes: List.filled_by(count, at => ["{at < few}"]),
+  })
+
+  Table {
+    candidates: List.filled_by(count, at => Candidate { name: "c{at}", weight: Int(at < few) }),
+    tests,
+  }
+}
+
+// The other tests may be of no use from the start, or only further down the tree.
+fn order_does_not_matter(seed: Int) -> Bool {
+  var rng = random.new(seed)
+  table = few_among_many(edit rng)
+  var given = table.problem(), reversed = table.reversed().problem()
+  if seed % 2 == 0 {
+    given.record_answer("Likely?", "true")
+    reversed.record_answer("Likely?", "true")
+  }
+
+  (one, other) = (timed(given, default_max_steps / 4), timed(reversed, default_max_steps / 4))
+  report("drawn problem {seed}, as given and reversed", one, other, are_close(one, other))
+}
+
 fn main() -> u8 {
-  results = [first_and_last_areas_are_alike(200), first_and_last_areas_are_alike(1_000)]
+  var results = List<Bool>()
+  for count in [200, 1_000] { results.push(first_and_last_areas_are_alike(count)) }
+  for seed in 0..6 { results.push(order_does_not_matter(seed)) }
   if results.has(false) { 1 } else { 0 }
 }
