@@ -112,9 +112,39 @@ fn order_does_not_matter(seed: Int) -> Bool {
   report("drawn problem {seed}, as given and reversed", one, other, are_close(one, other))
 }
 
+// Each test gives yes for just the candidates that this picks, given the test and the candidate.
+fn yes_or_no(count: Size, says_yes: fn(Int, Int) -> Bool) -> Table {
+  tests = List.filled_by(count, test => UncertainTest {
+    name: "t{test}",
+    outcomes: List.filled_by(count, at => if says_yes(test, at) { ["yes"] } else { ["no"] }),
+  })
+
+  Table { candidates: candidates(count), tests }
+}
+
+fn Table.either_way(self, test: Size, candidate: Size) -> Table {
+  var table = copy self
+  table.tests[test].outcomes[candidate] = ["yes", "no"]
+  table
+}
+
+fn one_entry_is_cheap_among_checks(count: Size, max_steps: Size) -> Bool {
+  checks = yes_or_no(count, (test, at) => test == at)
+  sure = timed(checks.problem(), max_steps)
+  unsure = timed(checks.either_way(0, count - 1).problem(), max_steps)
+  passed = unsure.ms <= 3 * sure.ms and unsure.found.average_cost() <= F64(count) / 2.0 + 0.01
+  report("{count} checks, {max_steps} steps, sure and not", sure, unsure, passed)
+}
+
 fn main() -> u8 {
   var results = List<Bool>()
   for count in [200, 1_000] { results.push(first_and_last_areas_are_alike(count)) }
   for seed in 0..6 { results.push(order_does_not_matter(seed)) }
+  for count in [400, 1_000] {
+    for max_steps in [0, default_max_steps] {
+      results.push(one_entry_is_cheap_among_checks(count, max_steps))
+    }
+  }
+
   if results.has(false) { 1 } else { 0 }
 }
