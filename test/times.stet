@@ -136,6 +136,20 @@ fn one_entry_is_cheap_among_checks(count: Size, max_steps: Size) -> Bool {
   report("{count} checks, {max_steps} steps, sure and not", sure, unsure, passed)
 }
 
+// A test gives yes for one candidate or a few, so the tree is deep. The entry is drawn among the
+// tests that are asked first and the candidates that are found last, so it's there for longest.
+fn one_entry_is_cheap(seed: Int) -> Bool {
+  var rng = random.new(seed)
+  (count, reach) = (400 + rng.below(100), 1 + seed % 3)
+  var table = yes_or_no(count, (test, at) => test - reach < at <= test)
+  for at, edit test in table.tests { test.cost = 1 + at / (1 + seed * 50) }
+  (test, candidate) = (rng.below(reach + 1), count - 1 - rng.below(20))
+  max_steps = if seed % 2 == 0 { 0 } else { default_max_steps / 4 }
+  sure = timed(table.problem(), max_steps)
+  unsure = timed(table.either_way(test, candidate).problem(), max_steps)
+  report("drawn problem {seed}, sure and not", sure, unsure, unsure.ms <= 3 * sure.ms)
+}
+
 fn main() -> u8 {
   var results = List<Bool>()
   for count in [200, 1_000] { results.push(first_and_last_areas_are_alike(count)) }
@@ -146,5 +160,6 @@ fn main() -> u8 {
     }
   }
 
+  for seed in 0..6 { results.push(one_entry_is_cheap(seed)) }
   if results.has(false) { 1 } else { 0 }
 }
