@@ -373,9 +373,10 @@ internal fn Matrix.after(self, node: Node, test: Size, take groups: List<Group>)
   Node { groups, asked }
 }
 
-// Whether no test that's left could rule out one of the groups.
-internal fn Matrix.is_leaf(self, node: Node) -> Bool {
-  proved require nodes.is_node(self, node)
+// Whether no test that's left could rule out one of the groups. `tests` has to include each way of
+// splitting the node. It may look at all of them, so the search passes just the parent's choices.
+internal fn Matrix.is_leaf(self, node: Node, tests: [Size]) -> Bool {
+  proved require nodes.is_node(self, node) and nodes.has_useful_tests(self, tests, node)
   claim never panics
   claim result == nodes.is_leaf(self, node)
 
@@ -385,15 +386,21 @@ internal fn Matrix.is_leaf(self, node: Node) -> Bool {
 
   // Some test has different outcomes for any two groups.
   if node.groups.size == 1 or node.asked.is_empty() { return node.groups.size == 1 }
-  for test, column in @columns {
-    invariant every done in 0..test { not nodes.helps(self, done, node) }
+  for at, test in tests {
+    invariant every done in tests[..at] { not nodes.helps(self, done, node) }
 
+    column = @columns[test]
     first = column.outcomes[node.groups[0]]
     prove sets.splits(self, test, node.groups)
       == any group in node.groups { column.outcomes[group] != first }
     if node.groups.any(group => column.outcomes[group] != first) and not node.asked.has(test) {
       return false
     }
+  }
+
+  proof if not nodes.is_leaf(self, node) {
+    nodes.a_test_is_useful(self, node)
+    prove nodes.is_among(tests, nodes.useful_tests(self, node)[0])
   }
 
   true

@@ -32,8 +32,9 @@ test "an answer shares out a group's weight, and its test can't be asked again" 
   root = Node { groups: [0, 1, 2], asked: [] }
   hum = matrix.after(root, 0, [0, 1, 2])
   expect hum.groups.map(group => matrix.weight_at(hum, group)) == [2, 6, 8]
-  expect not matrix.is_leaf(hum) and matrix.is_leaf(matrix.after(hum, 1, [0, 1]))
-  expect not matrix.is_leaf(matrix.after(root, 1, [0, 1]))
+  tests = matrix.all_tests()
+  expect not matrix.is_leaf(hum, tests) and matrix.is_leaf(matrix.after(hum, 1, [0, 1]), tests)
+  expect not matrix.is_leaf(matrix.after(root, 1, [0, 1]), tests)
 }
 
 test "a node forgets a test that's sure for the groups that are left" {

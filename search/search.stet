@@ -72,7 +72,7 @@ internal fn Search.run(problem: Problem, goal: Goal, max_steps: Size) -> Search 
   root = Node { groups: matrix.groups_of(problem.possible), asked: [] }
   var search = Search { goal, splitter: Splitter.new(matrix), matrix, root }
   proof places.root_is_the_start(search.matrix, problem, goal, search.root)
-  if not search.matrix.is_leaf(search.root) {
+  if not search.matrix.is_leaf(search.root, search.matrix.all_tests()) {
     search.run_passes(max_steps) catch OutOfSteps(_) {}  // The best tree so far is the answer.
   }
 
@@ -85,7 +85,7 @@ internal fn Search.test_for(self, node: Node) -> Size? {
   claim never panics
   claim if result is some(test) { @asks(node, test) } else { nodes.is_leaf(@matrix, node) }
 
-  if @matrix.is_leaf(node) { none } else { @best_test(node) }
+  @memo.get(node)?.test
 }
 
 // Whether the search has shown that no tree is cheaper than its own.
@@ -94,15 +94,7 @@ internal fn Search.is_optimal(self) -> Bool {
   claim never panics
   claim result == @is_settled()
 
-  @matrix.is_leaf(@root) or @memo[@root].is_solved()
-}
-
-fn Search.best_test(self, node: Node) -> Size {
-  proved require not nodes.is_leaf(@matrix, node) and best_of(@matrix, @memo, node) < unreachable
-  claim never panics
-  claim @memo.get(node)?.test == result and nodes.is_useful(@matrix, result, node)
-
-  @memo[node].test else panic("each node in the tree has a test")
+  @test_for(@root) is none or @memo[@root].is_solved()
 }
 
 fn Search.run_passes(edit self, max_steps: Size) {
@@ -357,8 +349,9 @@ fn Search.cost_of(
     invariant total == costs.combined(@goal, known) and known[at..] == floors[at..]
 
     if total >= parts_limit { break }
-    if @matrix.is_leaf(part) { continue }
     proof nodes.enough_for_a_branch(@matrix, tests, part, node)
+    proof if nodes.is_leaf(@matrix, part) { costs.leaves_have_no_ceiling(@goal, @matrix, part) }
+    if floors[at] == 0 and @matrix.is_leaf(part, tests) { continue }
     spec before = @memo
     cost = @solve(part, tests, @goal.branch_limit(parts_limit, total, floors[at]))
     proof bests_only_fall(@matrix, before, @memo, nodes.rank(@matrix, part))

@@ -17,7 +17,7 @@ pub data Choice {
   // What the answer tells about the group, times the node's weight.
   information: F64,
   // Nothing is left to ask after it.
-  finishes: Bool,
+  finishes: Bool = false,
   // An earlier choice splits the node in the same way. Both can go either way, so this one may
   // still help once that has been asked.
   repeats: Bool = false,
@@ -82,7 +82,7 @@ internal fn Splitter.choices(edit self, matrix: Matrix, node: Node, tests: [Size
   claim @fits(matrix) and are_all_choices(matrix, node, result)
 
   var choices = List<Choice>(), patterns = Set<List<u32>>(), part_weights = List<F64>()
-  var overlaps = Set<List<List<Group>>>()
+  var overlaps = Set<List<List<Group>>>(), finest = Finest {}
   choices.reserve(tests.size)
   patterns.reserve(tests.size)
   set = node.groups
@@ -110,12 +110,12 @@ internal fn Splitter.choices(edit self, matrix: Matrix, node: Node, tests: [Size
       prove nodes.is_useful(matrix, test, node)
         and is_permutation(parts, nodes.parts_of(matrix, test, set))
       prove not overlaps.has(parts) or nodes.is_repeat(matrix, test, node)
+      finest.consider(test, @pattern, @outcomes.size)
       choices.push(Choice {
         test,
         cost: column.cost,
         parts: parts.size,
         information: mutual_information(matrix, set, test, weights),
-        finishes: are_leaves(matrix, node, test, parts),
         repeats: not overlaps.add(parts),
       })
 
@@ -131,15 +131,70 @@ internal fn Splitter.choices(edit self, matrix: Matrix, node: Node, tests: [Size
     part_weights.grow_to(parts, 0.0)
     for at, part in @pattern { part_weights[part] += weights[at] }
     information = entropy(part_weights, total_weight)
-
-    // Groups only share a leaf if a test that's unsure for them has been used up.
-    finishes = parts == set.size
-      or (node.asked.size > 0 and are_leaves(matrix, node, test, @sure_parts(matrix, set, test)))
-    choices.push(Choice { test, cost: column.cost, parts, information, finishes })
+    finest.consider(test, @pattern, parts)
+    choices.push(Choice { test, cost: column.cost, parts, information })
   }
 
   proof none_is_missed(matrix, tests, node)
+  @mark_those_that_finish(matrix, node, edit choices, finest)
   choices
+}
+
+// The tests that have the first of the patterns with the most parts. A test that finishes a node
+// tells apart any two groups that another does, so it has to be one of these.
+data Finest { tests: List<Size> = [], pattern: List<u32> = [], parts: Size = 0 }
+
+fn Finest.consider(edit self, test: Size, pattern: [u32], parts: Size) {
+  claim never panics
+
+  if parts > @parts { self = Finest { pattern, parts } }
+  if pattern == @pattern { @tests.push(test) }
+}
+
+// Trying one test can take as long as finding all of the choices did, so only the finest are tried.
+fn Splitter.mark_those_that_finish(
+  edit self,
+  matrix: Matrix,
+  node: Node,
+  edit choices: List<Choice>,
+  finest: Finest,
+) {
+  proved require @fits(matrix) and nodes.is_node(matrix, node)
+  proved require are_all_choices(matrix, node, choices)
+  claim never panics
+  claim @fits(matrix) and are_all_choices(matrix, node, choices)
+
+  useful = choices.map(choice => choice.test)
+  proof nodes.useful_tests_are_enough(matrix, useful, node)
+  for edit choice in choices {
+    choice.finishes = finest.tests.has(choice.test) and @finishes(matrix, node, choice, useful)
+  }
+}
+
+fn Splitter.finishes(
+  edit self,
+  matrix: Matrix,
+  node: Node,
+  choice: Choice,
+  useful: [Size],
+) -> Bool {
+  proved require @fits(matrix) and nodes.is_node(matrix, node) and is_choice(matrix, node, choice)
+  proved require nodes.has_useful_tests(matrix, useful, node)
+  claim never panics
+  claim @fits(matrix)
+
+  // Groups only share a leaf if a test that's unsure for them has been used up.
+  if node.asked.is_empty() and matrix.is_sure_for(choice.test, node.groups) {
+    return choice.parts == node.groups.size
+  }
+
+  branches = @split(matrix, node, choice.test)
+  proof nodes.branches_are_nodes(matrix, choice.test, node, branches)
+  prove every branch in branches { nodes.has_useful_tests(matrix, useful, branch) } by {
+    nodes.enough_for_a_branch(matrix, useful, branch, node)
+  }
+
+  branches.all(branch => matrix.is_leaf(branch, useful))
 }
 
 // The entropy of an answer whose outcomes have these weights, times their total.
@@ -165,21 +220,6 @@ fn mutual_information(matrix: Matrix, set: [Group], test: Size, weights: [F64]) 
   }
 
   max(entropy(by_outcome.values(), weights.sum()) - noise, least_information)
-}
-
-fn are_leaves(matrix: Matrix, node: Node, test: Size, parts: [List<Group>]) -> Bool {
-  proved require nodes.is_node(matrix, node) and nodes.helps(matrix, test, node)
-  proved require is_permutation(parts, nodes.parts_of(matrix, test, node.groups))
-  claim never panics
-
-  prove every part in parts {
-    nodes.parts_of(matrix, test, node.groups).has(part)
-      and nodes.is_node(matrix, nodes.after(matrix, node, test, part))
-  } by {
-    nodes.part_is_a_branch(matrix, node, test, part)
-  }
-
-  parts.all(part => matrix.is_leaf(matrix.after(node, test, part)))
 }
 
 // Returns the node that each of a test's outcomes leads to. The largest comes first, since it's the

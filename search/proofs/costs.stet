@@ -168,3 +168,10 @@ pub proof fn question_fits(goal: Goal, matrix: Matrix, test: Int, node: Node) {
   ceiling_fits(goal, matrix, node)
   parts_are_below_ceiling(goal, matrix, test, node)
 }
+
+pub proof fn leaves_have_no_ceiling(goal: Goal, matrix: Matrix, node: Node) {
+  require is_leaf(matrix, node)
+  claim ceiling(goal, matrix, node) == 0
+
+  prove nodes.useful_tests(matrix, node).size == 0
+}
