@@ -1,0 +1,44 @@
+// Plans for parts that each have a cheap check, and that dearer tests can halve. It exits with 1 if
+// a plan costs over a tenth more than halving the best number of times and then checking.
+
+import questions { Candidate, Problem, Test, plan }
+
+// The costs are the most that the default plan for each goal may have.
+data Case { digits: Size, digit_cost: Int, average: F64, worst: Int }
+
+const cases: List<Case> = [
+  Case { digits: 5, digit_cost: 5, average: 14.78, worst: 18 },
+  Case { digits: 6, digit_cost: 9, average: 28.0, worst: 36 },
+  Case { digits: 10, digit_cost: 90, average: 339.0, worst: 436 },
+]
+
+fn Case.problem(self) -> Problem {
+  count = 1 << @digits
+  checks = List.filled_by(count, part => {
+    Test { name: "is {part}", outcomes: List.filled_by(count, at => "{at == part}") }
+  })
+
+  digits = List.filled_by(@digits, digit => {
+    outcomes = List.filled_by(count, at => "{(at >> digit) & 1}")
+    Test { name: "digit {digit}", cost: @digit_cost, outcomes }
+  })
+
+  Problem.new(List.filled_by(count, at => Candidate { name: "c{at}" }), checks + digits)
+}
+
+fn main() -> u8 {
+  var all_passed = true
+  for case in cases {
+    problem = case.problem()
+    (average, worst) = (plan(problem).average_cost(), plan(problem, :worst_case).worst_cost)
+    passed = average <= case.average and worst <= case.worst
+    all_passed = all_passed and passed
+
+    verdict = if passed { "passed" } else { "FAILED" }
+    Console.print(
+      "{1 << case.digits} parts: {verdict}, average {average.to_fixed(2)}, worst {worst}"
+    )
+  }
+
+  if all_passed { 0 } else { 1 }
+}
