@@ -1,0 +1,76 @@
+// Parts that each have a cheap check, and dearer tests that each give a binary digit of their
+// number.
+
+import questions { Candidate, Goal, Test, default_max_steps, plan }
+import random
+import ./model
+import ./samples { Sample }
+
+data Kit { candidates: List<Candidate>, checks: List<Test>, digits: List<Test> }
+
+// A digit costs from as much as one check to as much as half of them.
+fn drawn_kit(seed: Int) -> Kit {
+  var rng = random.new(seed)
+  (count, check_cost) = (8 + rng.below(120), 1 + rng.below(10))
+  digit_cost = check_cost + rng.below(check_cost * count / (2 << rng.below(3)))
+  max_weight = if seed % 2 == 0 { 1 } else { 100 }
+  Kit {
+    candidates: List.filled_by(count, at => {
+      Candidate { name: "c{at}", weight: 1 + rng.below(max_weight) }
+    }),
+    checks: List.filled_by(count, part => {
+      Test {
+        name: "is {part}",
+        cost: check_cost,
+        outcomes: List.filled_by(count, at => "{at == part}"),
+      }
+    }),
+    digits: List.filled_by(7, digit => {
+      outcomes = List.filled_by(count, at => "{(at >> digit) & 1}")
+      Test { name: "digit {digit}", cost: digit_cost, outcomes }
+    }),
+  }
+}
+
+// The likeliest part is checked first, and the last needs no check. An average is multiplied by the
+// total weight.
+fn Kit.cost_of_checking(self, goal: Goal, parts: [Int]) -> Int {
+  var paid = 0, total = 0
+  for at, part in parts.sorted_by(part => -@candidates[part].weight) {
+    if at < parts.size - 1 { paid += @checks[part].cost }
+    total += paid * @candidates[part].weight
+  }
+
+  if goal is :average { total } else { paid }
+}
+
+fn Kit.sample(self, seed: Int) -> Sample {
+  var tests = @checks + @digits, rng = random.new(seed)
+  rng.shuffle(edit tests)
+  Sample { candidates: @candidates, tests }
+}
+
+fn Kit.cost_of_halving(self, goal: Goal, times: Int) -> Int {
+  everyone = List.filled_by(@candidates.size, at => at)
+  piles = everyone.group_by(part => part % (1 << times)).values()
+  halving = @digits[..times].sum(digit => digit.cost)
+  checking = piles.map(pile => @cost_of_checking(goal, pile))
+  match goal {
+    :average => halving * @candidates.sum(candidate => candidate.weight) + checking.sum()
+    :worst_case => halving + (checking.max() else panic("there are parts"))
+  }
+}
+
+test "a plan costs at most a tenth more than halving the best number of times and then checking" {
+  set_time_limit(120s)
+  (seed, goal) = (each(0..100), each(Goal.all))
+  kit = drawn_kit(seed)
+  problem = kit.sample(seed).problem()
+  costs = List.filled_by(7, times => kit.cost_of_halving(goal, times))
+
+  // More steps never make a plan worse, so the default is only needed if fewer aren't enough.
+  expect [0, 2_000_000, default_max_steps].any(max_steps => {
+    found = model.cost(plan(problem, goal, max_steps), goal)
+    costs.all(cost => 10 * found <= 11 * cost)
+  })
+}
