@@ -1,7 +1,9 @@
 # Notes
 
 ## Open questions
-None.
+- **Does the bound of a tenth on halving cover checks whose costs differ?** The ticket's all cost the
+  same, so I took it to be about those. With costs drawn from 1 to 10, one worst-case plan in 1,000 was
+  over, at 83 against 75, since it then matters which of the equally good halvings is asked.
 
 ## Rules that must always hold
 1. Whichever of its listed outcomes the true candidate gives, I reach a leaf that contains it.
@@ -17,6 +19,9 @@ None.
 8. If I record a new answer and go straight back, I get the same plans and numbers as before, and the
    same answers are accepted.
 9. Going back one step leaves all of my earlier answers in force.
+10. A program that only calls the package can be released, and all that's proved stays proved.
+11. The time that the default steps take doesn't depend much on where my remaining candidates and
+    tests come in the lists that I gave.
 
 ## Other rules
 - Weights and costs are whole numbers.
@@ -46,7 +51,11 @@ None.
 - Of tests that split the candidates in the same way, the cheapest is asked, or else the first given.
 - A search that's cut short returns the best tree that it has found, so more steps never make a plan
   worse at its goal. Nothing bounds how far above the least that tree's cost is.
-- `max_steps` doesn't limit the first, greedy tree.
+- `max_steps` doesn't limit the first, greedy tree, or halving it. A halved tree is then improved for
+  an eighth as many steps again, and is only returned if it's cheaper or shown to be optimal.
+- If each candidate has a check of the same cost, and dearer tests halve them, the default plan costs
+  at most a tenth more at its goal than halving the best number of times and then checking.
+- A plan takes about as long with one either-way entry as without it, if both use all of their steps.
 - If the search ends before its steps do, each branch is also the cheapest for its own candidates,
   even one that has no effect on the worst case. However few the steps, no branch costs more at the
   goal than one test that would finish it. For the average, neither holds of a branch whose

@@ -5,8 +5,9 @@
 // It works in passes, so that it has a good tree whenever it has to stop. A pass only tries each
 // node's `width` most promising tests. The first has a width of 1, which makes the greedy tree, and
 // each of the others is twice as wide as the last. See `put_in_order` and `count_to_try`.
+// If the steps run out, halving.stet may find a cheaper tree.
 
-part proofs/search, proofs/memo, proofs/optimal
+part halving, proofs/search, proofs/memo, proofs/optimal
 
 import ../problem { Problem, Test }
 import ../rules
@@ -38,6 +39,8 @@ data Entry {
   floor: Int = 0,
   // No tree that this pass can try costs less.
   pass_floor: Int = 0,
+  // Its first choice rules out few groups, where another would halve them.
+  could_halve: Bool = false,
 }
 
 fn Entry.is_solved(self) -> Bool { @floor >= @best }
@@ -72,11 +75,30 @@ internal fn Search.run(problem: Problem, goal: Goal, max_steps: Size) -> Search 
   root = Node { groups: matrix.groups_of(problem.possible), asked: [] }
   var search = Search { goal, splitter: Splitter.new(matrix), matrix, root }
   proof places.root_is_the_start(search.matrix, problem, goal, search.root)
-  if not search.matrix.is_leaf(search.root, search.matrix.all_tests()) {
-    search.run_passes(max_steps) catch OutOfSteps(_) {}  // The best tree so far is the answer.
+  tests = search.matrix.all_tests()
+  if search.matrix.is_leaf(search.root, tests) { return search }
+  proof nodes.a_test_is_useful(search.matrix, search.root)
+  proof costs.ceiling_fits(goal, search.matrix, search.root)
+  _ = search.solve(copy search.root, tests, unreachable) catch OutOfSteps(_) {
+    panic("it has no limit")
   }
 
-  search
+  // Halving goes on from a copy, so that it can't slow the passes down on their way to a better
+  // tree.
+  greedy: Search? = if search.memo.any((_, entry) => entry.could_halve) {
+    copy search
+  } else {
+    none
+  }
+
+  search.run_passes(max_steps) catch OutOfSteps(_) {}  // The best tree so far is the answer.
+  if search.is_optimal() { return search }
+  var halved = greedy?.halved(max_steps) else return search
+  if halved.is_optimal() or halved.cost_now(copy halved.root) < search.cost_now(copy search.root) {
+    halved
+  } else {
+    search
+  }
 }
 
 // The test that the search's own tree asks at one of its nodes. It's none at a leaf.
@@ -98,15 +120,12 @@ internal fn Search.is_optimal(self) -> Bool {
 }
 
 fn Search.run_passes(edit self, max_steps: Size) {
-  proved require not nodes.is_leaf(@matrix, @root) and @steps_left is none
+  proved require not nodes.is_leaf(@matrix, @root) and @has_a_tree_for(@root)
   claim never panics except ["deep recursion"]
   claim terminates
   claim best_of(@matrix, @memo, @root) < unreachable
 
   tests = @matrix.all_tests()
-  proof nodes.a_test_is_useful(@matrix, @root)
-  proof costs.ceiling_fits(@goal, @matrix, @root)
-  _ = @solve(@root, tests, unreachable)
   @steps_left = max_steps
   loop {
     invariant identical(@matrix, old @matrix) and best_of(@matrix, @memo, @root) < unreachable
@@ -203,6 +222,7 @@ fn Search.solve(edit self, node: Node, tests: [Size], limit: Int) -> Int {
     put_in_order(edit choices, entry.test)
     prove choices.size > 0 and every choice in choices { is_choice(@matrix, node, choice) }
 
+    entry.could_halve = could_halve(choices, node.groups.size)
     width = @count_to_try(choices)
     var lowest = entry.best
     spec is_narrow = costs.is_narrow(@matrix, node, @width)

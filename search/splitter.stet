@@ -14,6 +14,8 @@ pub data Choice {
   test: Size,
   cost: Int,
   parts: Size,
+  // How many groups are in the largest part.
+  largest_part: Size,
   // What the answer tells about the group, times the node's weight.
   information: F64,
   // Nothing is left to ask after it.
@@ -82,7 +84,7 @@ internal fn Splitter.choices(edit self, matrix: Matrix, node: Node, tests: [Size
   claim @fits(matrix) and are_all_choices(matrix, node, result)
 
   var choices = List<Choice>(), patterns = Set<List<u32>>(), part_weights = List<F64>()
-  var overlaps = Set<List<List<Group>>>(), finest = Finest {}
+  var overlaps = Set<List<List<Group>>>(), finest = Finest {}, part_sizes = List<Size>()
   choices.reserve(tests.size)
   patterns.reserve(tests.size)
   set = node.groups
@@ -115,6 +117,7 @@ internal fn Splitter.choices(edit self, matrix: Matrix, node: Node, tests: [Size
         test,
         cost: column.cost,
         parts: parts.size,
+        largest_part: parts.max_by(part => part.size)?.size else 0,
         information: mutual_information(matrix, set, test, weights),
         repeats: not overlaps.add(parts),
       })
@@ -129,10 +132,25 @@ internal fn Splitter.choices(edit self, matrix: Matrix, node: Node, tests: [Size
     parts = @outcomes.size
     part_weights.clear()
     part_weights.grow_to(parts, 0.0)
-    for at, part in @pattern { part_weights[part] += weights[at] }
+    part_sizes.clear()
+    part_sizes.grow_to(parts, 0)
+    for at, part in @pattern {
+      invariant part_weights.size == parts and part_sizes.size == parts
+      invariant every size in part_sizes { size <= at }
+
+      part_weights[part] += weights[at]
+      part_sizes[part] += 1
+    }
+
     information = entropy(part_weights, total_weight)
     finest.consider(test, @pattern, parts)
-    choices.push(Choice { test, cost: column.cost, parts, information })
+    choices.push(Choice {
+      test,
+      cost: column.cost,
+      parts,
+      largest_part: part_sizes.max() else 0,
+      information,
+    })
   }
 
   proof none_is_missed(matrix, tests, node)
@@ -182,6 +200,8 @@ fn Splitter.finishes(
   proved require nodes.has_useful_tests(matrix, useful, node)
   claim never panics
   claim @fits(matrix)
+
+  if useful.size == 1 { return true }
 
   // Groups only share a leaf if a test that's unsure for them has been used up.
   if node.asked.is_empty() and matrix.is_sure_for(choice.test, node.groups) {

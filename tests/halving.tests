@@ -1,17 +1,18 @@
 // Parts that each have a cheap check, and dearer tests that each give a binary digit of their
 // number.
 
-import questions { Candidate, Goal, Test, default_max_steps, plan }
+import questions { Candidate, Goal, Test, UncertainTest, default_max_steps, plan }
 import random
+import ./job { Job }
 import ./model
-import ./samples { Sample }
+import ./samples { Sample, Table }
 
 data Kit { candidates: List<Candidate>, checks: List<Test>, digits: List<Test> }
 
 // A digit costs from as much as one check to as much as half of them.
-fn drawn_kit(seed: Int) -> Kit {
+fn drawn_kit(seed: Int, max_parts: Int) -> Kit {
   var rng = random.new(seed)
-  (count, check_cost) = (8 + rng.below(120), 1 + rng.below(10))
+  (count, check_cost) = (8 + rng.below(max_parts - 7), 1 + rng.below(10))
   digit_cost = check_cost + rng.below(check_cost * count / (2 << rng.below(3)))
   max_weight = if seed % 2 == 0 { 1 } else { 100 }
   Kit {
@@ -64,7 +65,7 @@ fn Kit.cost_of_halving(self, goal: Goal, times: Int) -> Int {
 test "a plan costs at most a tenth more than halving the best number of times and then checking" {
   set_time_limit(120s)
   (seed, goal) = (each(0..100), each(Goal.all))
-  kit = drawn_kit(seed)
+  kit = drawn_kit(seed, 127)
   problem = kit.sample(seed).problem()
   costs = List.filled_by(7, times => kit.cost_of_halving(goal, times))
 
@@ -73,4 +74,42 @@ test "a plan costs at most a tenth more than halving the best number of times an
     found = model.cost(plan(problem, goal, max_steps), goal)
     costs.all(cost => 10 * found <= 11 * cost)
   })
+}
+
+// The checks' costs are uneven, and a few entries go either way.
+fn untidy_table(seed: Int) -> Table {
+  var rng = random.new(seed), kit = drawn_kit(seed, 24)
+  for edit check in kit.checks { check.cost += rng.below(check.cost + 1) }
+  sample = kit.sample(seed)
+  var tests = sample.tests.map(test => {
+    UncertainTest { name: test.name, cost: test.cost, outcomes: test.outcomes.map(one => [one]) }
+  })
+
+  for _ in 0..3 {
+    edit test = tests[rng.below(sample.tests.size)]
+    either: List<Text> = if test.name.starts_with("is") { ["true", "false"] } else { ["0", "1"] }
+    test.outcomes[rng.below(sample.candidates.size)] = either
+  }
+
+  Table { candidates: sample.candidates, tests }
+}
+
+test "a plan that halves is sound, and more steps never make it worse" {
+  set_time_limit(120s)
+  (table, goal) = (untidy_table(each(0..12)), each(Goal.all))
+  plans = [0, 30_000, 300_000, 3_000_000].map(max_steps => plan(table.problem(), goal, max_steps))
+  expect plans.map(found => -model.cost(found, goal)).is_sorted()
+  job = Job.new(table).replanned()
+  for found in [plans[0], plans[3]] {
+    job.expect_sound(found)
+    job.expect_no_one_test_is_cheaper(goal, found.tree)
+  }
+}
+
+test "weights don't affect a worst-case tree that halves" {
+  table = untidy_table(2 * each(0..5) + 1)
+  var unweighted = copy table
+  for edit candidate in unweighted.candidates { candidate.weight = 1 }
+  expect "{plan(table.problem(), :worst_case, 100_000).tree}"
+    == "{plan(unweighted.problem(), :worst_case, 100_000).tree}"
 }

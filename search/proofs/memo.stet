@@ -147,6 +147,26 @@ proof fn parts_meet_it(
   costs.combined_is_monotone(goal, parts.map(part => best_of(matrix, memo, part)), known)
 }
 
+// If no branch costs more than its best, nor does the node.
+proof fn costs_meet_it(
+  goal: Goal,
+  matrix: Matrix,
+  memo: Memo,
+  node: Node,
+  test: Int,
+  parts: [Node],
+  below: [Int],
+) {
+  require is_met(goal, matrix, memo, node, test, best_of(matrix, memo, node))
+  require is_permutation(parts, nodes.branches_of(matrix, test, node)) and below.size == parts.size
+  require every at, cost in below { 0 <= cost <= best_of(matrix, memo, parts[at]) }
+  claim 0 <= costs.combined(goal, below)
+  claim costs.question_cost(goal, matrix, test, node) + costs.combined(goal, below)
+    <= best_of(matrix, memo, node)
+
+  costs.combined_is_monotone(goal, below, parts.map(part => best_of(matrix, memo, part)))
+}
+
 proof fn parts_have_trees(goal: Goal, matrix: Matrix, memo: Memo, node: Node) {
   test = memo.get(node)?.test else 0
 
