@@ -44,6 +44,10 @@ It's fuse or wiring.
 ```
 demo/main.stet is a larger example, about a car that won't start.
 
+Ship your program with `stet release`, as usual. If it only calls the package, that doesn't prove the
+package's claims again, which `stet prove deps` does. If a claim of your own rests on them, the first
+release proves them too, and takes a couple of minutes.
+
 ## Tests that can go either way
 
 With a loose cable, the headlights may be dim or bright. `Problem.uncertain` takes a list of the
@@ -137,11 +141,16 @@ each answer as you follow it, so that a new plan starts from where you are.
 
 Finding the cheapest tree is NP-hard. `plan` makes a greedy tree first, and then improves it by
 branch and bound until it's known to be the cheapest, or `max_steps` is spent. **`is_optimal` says
-which.** The default takes about a second, and `max_steps: 0` gives the greedy tree. Time and memory
-grow with the steps, but the same input always gives the same plan.
+which.** Natively the default takes about a second, and `max_steps: 0` skips the branch and bound.
+Time and memory grow with the steps, but the same input always gives the same plan.
 
-These are the default's times for the average, from test/large.stet and test/lists.stet. Lopsided
-tests, which most candidates pass, are the hard ones.
+Where the greedy tree checks candidates one by one, `plan` also tries dearer tests that halve them. If
+that helps, the halved tree is improved for an eighth of `max_steps` more, and you get the cheaper of
+the two. With 64 parts, a check of cost 1 for each, and six halvings of cost 9, the worst case costs
+33 and not 63.
+
+These are the default's times for the average **as native code**, from test/large.stet, test/lists.stet
+and slow/lopsided.stet. Lopsided tests, which most candidates pass, are the hard ones.
 
 | Candidates | Tests | Time | Shown to be optimal |
 |-:|-|-:|-|
@@ -151,11 +160,22 @@ tests, which most candidates pass, are the hard ones.
 | 20,000 | 200 even | 1.3 s | no |
 | 1,000 | 1,000 that each check one candidate | 3 s | no |
 | 8 | 8, with lists of 4 to 6 throughout | 0.8 s | yes |
-| 100 | 40, with eight two-way entries for each candidate | 1 to 2 s | no |
-| 3,900 | the same, which is just within `max_ways` | 2 s | no |
+| 100 | 40, with eight two-way entries for each candidate | 0.5 to 1 s | no |
+| 3,900 | 40 even, with the same, which is just within `max_ways` | 1.5 s | no |
+| 3,900 | 40 lopsided: eight two-way entries each, and no to the rest | 6 s, even with no steps | no |
 
 The greedy tree isn't limited by `max_steps`. Its time is candidates × tests × the tree's depth. With
-lists, a candidate counts once for each leaf that it's in, which is at most its ways.
+lists, a candidate counts once for each leaf that it's in, which is at most its ways. Nor is halving
+limited, and it makes a greedy tree for each half that it tries.
+
+**In a web page, pass fewer steps.** The default is the same everywhere, but a script runs about seven
+times as slowly. For a page, `max_steps: 2_000_000` suits. These are the times for 50 candidates with a
+check for each, from slow/page.stet, with the script run by Node 22:
+
+| `max_steps` | Native | As a script |
+|-:|-:|-:|
+| 2,000,000 | 0.01 s | 0.1 s |
+| 200,000,000, the default | 0.7 s | 5 s |
 
 A branch whose candidates all weigh 0 adds nothing to the average, so even an optimal plan for the
 average may leave it dear. If your answers lead there, plan again, and they count as equally likely.
@@ -209,8 +229,14 @@ No rule rests on a check at run time.
 - Which problems `Problem.uncertain` accepts, and that lists of one give the plan that sure outcomes do.
 - The greedy tree heeds weights and how much a test tells, a short search tries a dear test with many
   outcomes, and the large problems' plans cost no more than they do today.
-- A search stops when `max_steps` is spent, and what it remembers grows no faster than its steps. It's
+- If each candidate has a check of the same cost, and dearer tests halve them, the default plan costs
+  at most a tenth more at its goal than halving the best number of times and then checking.
+- A search stops when its steps are spent, and what it remembers grows no faster than they do. It's
   proved that the steps it counts stay within the limit, but not that it counts all of its work.
+- A plan takes about as long wherever the remaining candidates and tests come in your lists, and one
+  either-way entry doesn't slow a deep tree down (test/times.stet).
+- A program that uses the package can be released, whether it only calls it (test/release.sh) or has
+  claims that rest on it (slow/release.sh).
 - More steps never make a plan worse, and a search that's cut short returns the best tree that it has
   found.
 - However few the steps, no branch costs more at the goal than one test that would finish it, by the

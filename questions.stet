@@ -28,7 +28,7 @@ pub type Question = trees.Question
 pub const max_ways = problems.max_ways
 pub const max_list_size = problems.max_list_size
 
-// This takes about a second.
+// This takes about a second natively, and about seven times as long in a script.
 pub const default_max_steps = 200_000_000
 
 pub data Plan {
