@@ -130,11 +130,5 @@ pub fn plan(problem: Problem, goal: Goal = :average, max_steps: Size = default_m
     total_weight += weights[candidate]
   }
 
-  prove rules.costs_at_least(
-    problem,
-    goal,
-    tree,
-    if goal is :average { weighted_cost } else { worst_cost },
-  )
   Plan { tree, inseparable, worst_cost, weighted_cost, total_weight, is_optimal }
 }

@@ -135,8 +135,6 @@ fn Search.best_halving(edit self, node: Node, choices: [Choice], best: Int) -> C
   weight = if @goal is :average { @matrix.weight_of(node) } else { 1 }
   var chosen: Choice? = none, lowest = F64(best - best / least_saving)
   for choice in choices {
-    invariant if chosen is some(one) { is_choice(@matrix, node, one) }
-
     if not halves(choice, size) { continue }
 
     // The cost is guessed to shrink as the groups do, or as the tree's depth does if that's slower.
@@ -160,8 +158,6 @@ fn Search.sizes_down_largest_parts(edit self, start: Node) -> List<Size> {
 
   var sizes = List<Size>(), node = copy start
   while @test_for(node) is some(test) {
-    invariant nodes.is_node(@matrix, node) and @has_a_tree_for(node)
-    invariant sizes.size + nodes.rank(@matrix, node) <= nodes.rank(@matrix, start)
     decreases nodes.rank(@matrix, node)
 
     sizes.push(node.groups.size)

@@ -360,6 +360,8 @@ internal fn Matrix.after(self, node: Node, test: Size, take groups: List<Group>)
   claim result == nodes.after(self, node, test, old groups)
 
   proof nodes.part_is_a_branch(self, node, test, groups)
+
+  // These two steps keep the proof short enough to be found again in a user's release.
   prove rules.is_ascending(node.asked) and node.asked.all_distinct(one => one)
   var asked = node.asked.filter(earlier => not @is_sure_for(earlier, groups))
   prove rules.is_ascending(asked)

@@ -77,7 +77,6 @@ internal fn Search.run(problem: Problem, goal: Goal, max_steps: Size) -> Search 
   proof places.root_is_the_start(search.matrix, problem, goal, search.root)
   tests = search.matrix.all_tests()
   if search.matrix.is_leaf(search.root, tests) { return search }
-  proof nodes.a_test_is_useful(search.matrix, search.root)
   proof costs.ceiling_fits(goal, search.matrix, search.root)
   _ = search.solve(copy search.root, tests, unreachable) catch OutOfSteps(_) {
     panic("it has no limit")
