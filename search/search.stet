@@ -200,10 +200,7 @@ fn Search.solve(edit self, node: Node, tests: [Size], limit: Int) -> Int {
 
   proof nodes.a_test_is_useful(@matrix, node)
   prove nodes.is_among(tests, nodes.useful_tests(@matrix, node)[0])
-  with_lists = tests.count(test => not @matrix.columns[test].lists.is_empty())
-  looks = tests.size + (list_factor - 1) * with_lists
-  prove looks * (node.groups.size + overhead_steps) >= 1
-  @spend(i128(looks) * (node.groups.size + overhead_steps))
+  @spend(steps_to_rank(@matrix, node, tests))
   var choices = @splitter.choices(@matrix, node, tests)
   bounds = Bounds.new(@goal, @matrix, node, choices)
   entry.floor = max(entry.floor, bounds.floor(@matrix, node))
@@ -264,6 +261,16 @@ fn Search.solve(edit self, node: Node, tests: [Size], limit: Int) -> Int {
 
   @save(id, entry)
   entry.pass_floor
+}
+
+fn steps_to_rank(matrix: Matrix, node: Node, tests: [Size]) -> i128 {
+  proved require tests.size > 0 and every test in tests { test < matrix.columns.size }
+  claim never panics
+  claim result >= 1
+
+  with_lists = tests.count(test => not matrix.columns[test].lists.is_empty())
+  looks = tests.size + (list_factor - 1) * with_lists
+  i128(looks) * (node.groups.size + overhead_steps)
 }
 
 // The current test goes first, since its branches may have improved. So another one only replaces

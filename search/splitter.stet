@@ -83,8 +83,8 @@ internal fn Splitter.choices(edit self, matrix: Matrix, node: Node, tests: [Size
   claim never panics
   claim @fits(matrix) and are_all_choices(matrix, node, result)
 
-  var choices = List<Choice>(), patterns = Set<List<u32>>(), part_weights = List<F64>()
-  var overlaps = Set<List<List<Group>>>(), finest = Finest {}, part_sizes = List<Size>()
+  var choices = List<Choice>(), patterns = Set<List<u32>>(), tally = Tally {}
+  var overlaps = Set<List<List<Group>>>(), finest = Finest {}
   choices.reserve(tests.size)
   patterns.reserve(tests.size)
   set = node.groups
@@ -108,9 +108,8 @@ internal fn Splitter.choices(edit self, matrix: Matrix, node: Node, tests: [Size
     prove nodes.helps(matrix, test, node)
 
     if not matrix.is_sure_for(test, set) {
-      parts = overlapping_parts(matrix, set, test).sorted()
-      prove nodes.is_useful(matrix, test, node)
-        and is_permutation(parts, nodes.parts_of(matrix, test, set))
+      parts = sorted_parts(matrix, set, test)
+      proof unsure_is_useful(matrix, test, node)
       prove not overlaps.has(parts) or nodes.is_repeat(matrix, test, node)
       finest.consider(test, @pattern, @outcomes.size)
       choices.push(Choice {
@@ -130,25 +129,14 @@ internal fn Splitter.choices(edit self, matrix: Matrix, node: Node, tests: [Size
 
     proof nodes.sure_parts_are_parts(matrix, test, set)
     parts = @outcomes.size
-    part_weights.clear()
-    part_weights.grow_to(parts, 0.0)
-    part_sizes.clear()
-    part_sizes.grow_to(parts, 0)
-    for at, part in @pattern {
-      invariant part_weights.size == parts and part_sizes.size == parts
-      invariant every size in part_sizes { size <= at }
-
-      part_weights[part] += weights[at]
-      part_sizes[part] += 1
-    }
-
-    information = entropy(part_weights, total_weight)
+    tally.add_up(@pattern, parts, weights)
+    information = entropy(tally.weights, total_weight)
     finest.consider(test, @pattern, parts)
     choices.push(Choice {
       test,
       cost: column.cost,
       parts,
-      largest_part: part_sizes.max() else 0,
+      largest_part: tally.sizes.max() else 0,
       information,
     })
   }
@@ -156,6 +144,26 @@ internal fn Splitter.choices(edit self, matrix: Matrix, node: Node, tests: [Size
   proof none_is_missed(matrix, tests, node)
   @mark_those_that_finish(matrix, node, edit choices, finest)
   choices
+}
+
+// Scratch space for what each part weighs, and how many groups it has.
+data Tally { weights: List<F64> = [], sizes: List<Size> = [] }
+
+fn Tally.add_up(edit self, pattern: [u32], parts: Size, weights: [F64]) {
+  proved require parts <= pattern.size == weights.size and every part in pattern { part < parts }
+  claim never panics
+
+  @weights.clear()
+  @weights.grow_to(parts, 0.0)
+  @sizes.clear()
+  @sizes.grow_to(parts, 0)
+  for at, part in pattern {
+    invariant @weights.size == parts and @sizes.size == parts
+    invariant every size in @sizes { size <= at }
+
+    @weights[part] += weights[at]
+    @sizes[part] += 1
+  }
 }
 
 // The tests that have the first of the patterns with the most parts. A test that finishes a node
@@ -270,6 +278,15 @@ internal fn Splitter.split(edit self, matrix: Matrix, node: Node, test: Size) ->
   }
 
   branches
+}
+
+// Tests that split a set in the same way have the same list.
+fn sorted_parts(matrix: Matrix, set: [Group], test: Size) -> List<List<Group>> {
+  proved require has_lists(matrix, set, test)
+  claim never panics
+  claim is_permutation(result, nodes.parts_of(matrix, test, set))
+
+  overlapping_parts(matrix, set, test).sorted()
 }
 
 // A group is in the part for each outcome in its list.

@@ -80,6 +80,11 @@ proof fn new_if_useful(
   }
 }
 
+proof fn unsure_is_useful(matrix: Matrix, test: Int, node: Node) {
+  require nodes.helps(matrix, test, node) and not nodes.is_sure_for(matrix, test, node.groups)
+  claim nodes.is_useful(matrix, test, node)
+}
+
 proof fn none_is_missed(matrix: Matrix, tests: [Size], node: Node) {
   require nodes.has_useful_tests(matrix, tests, node)
   claim tests.filter(test => nodes.is_useful(matrix, test, node)).map(test => Int(test))
