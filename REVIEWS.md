@@ -158,3 +158,9 @@ README.md or NOTES.md names the gap behind each of these, so neither is a bug.
   50,000 tests unavailable takes 14 s in all.
 - The package's tests pass as JavaScript and as Wasm. A tree 1,999 questions deep works in a task, and
   one of 999 in the simulated browser. There was no Chromium, so a real browser's stack is untried.
+
+## Since these reviews
+
+All three bugs are fixed, and test/release.sh and test/times.stet have their inputs. The owner has
+decided about going back, the dear plans, and the times for lopsided tests and for scripts. README.md
+and NOTES.md say what holds now.
