@@ -1,6 +1,6 @@
 // Tests that can go either way for a candidate.
 
-import questions { Goal, ImpossibleAnswer, ListError, Plan, Problem, Test, plan }
+import questions { Goal, ImpossibleAnswer, ListError, Plan, Problem, ProblemError, Test, plan }
 import ./model { averages }
 import ./samples { Table, car, table_of }
 
@@ -178,4 +178,38 @@ test "of two tests that would finish, even the greedy tree asks the cheaper" {
 
   found = plan(table.problem(), :worst_case, max_steps: 0)
   expect "{found.tree}" == "scan\n  p -> a\n  q -> b\n  r -> c"
+}
+
+test "a bad cost is reported before a bad list, and a list's length before its repeats" {
+  var table = car()
+  table.tests[0].outcomes[1] = []
+  table.tests[2].cost = -1
+  expect table.problem() fails ProblemError.negative_cost("Wiggle")
+
+  table = car()
+  table.tests[0].outcomes[1] = List.filled(33, "dim")
+  expect table.problem() fails ListError.too_long("Lights", "cable")
+}
+
+// The first candidate may or may not show each symptom, and the second shows none.
+fn symptoms(count: Size) -> Table {
+  names = List.filled_by(count, at => "t{at}")
+  table_of([("a", 1), ("b", 1)], names.map(name => (name[..], 1, "yes/no no")))
+}
+
+test "19 symptoms that may not show are all asked about, and 20 make too many ways" {
+  found = plan(symptoms(19).problem(), each(Goal.all))
+  expect found.is_optimal and found.worst_cost == 19 and found.inseparable == [["a", "b"]]
+  expect symptoms(20).problem() fails ListError.too_many_ways
+}
+
+test "the empty text is an outcome like any other" {
+  var table = table_of([("a", 1), ("b", 1)], [("t", 1, "")])
+  table.tests[0].outcomes = [[""], ["", "x"]]
+  var problem = table.problem()
+  expect "{plan(problem).tree}" == "t\n   -> a or b\n  x -> b"
+
+  problem.record_answer("t", "")
+  found = plan(problem)
+  expect found.tree == :leaf(["a", "b"]) and found.worst_cost == 0 and found.weighted_cost == 0
 }

@@ -231,3 +231,29 @@ test "after any answers, breakdowns and steps back, it's as if only what stands 
     diary.expect_agrees(problem, goal)
   }
 }
+
+test "an answer changes only its test's lists and who's possible, and going back restores them" {
+  var problem = car().problem()
+  tests = copy problem.tests
+  expect_the_car_as_given(problem)
+
+  problem.record_answer("Lights", "bright")
+  expect problem.possible == [1, 2] and problem.tests.values() == tests.values()
+  expect problem.lists.keys() == ["Lights"]
+  expect problem.lists["Lights"] == [["bright"], ["bright"], ["bright"]]
+  found = plan(problem)
+  expect found.weighted_cost == 30 and found.total_weight == 6
+
+  problem.go_back()
+  expect problem.tests.values() == tests.values()
+  expect_the_car_as_given(problem)
+}
+
+fn expect_the_car_as_given(problem: Problem) {
+  expect problem.possible == [0, 1, 2] and problem.way_shares == [2, 1, 2]
+  expect problem.tests["Lights"].outcomes == ["dim", "dim", "bright"]
+  expect problem.lists.keys() == ["Lights"]
+  expect problem.lists["Lights"] == [["dim"], ["dim", "bright"], ["bright"]]
+  found = plan(problem)
+  expect found.weighted_cost == 106 and found.total_weight == 20
+}

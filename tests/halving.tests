@@ -1,7 +1,7 @@
 // Parts that each have a cheap check, and dearer tests that each give a binary digit of their
 // number.
 
-import questions { Candidate, Goal, Test, UncertainTest, default_max_steps, plan }
+import questions { Candidate, Goal, Problem, Test, UncertainTest, default_max_steps, plan }
 import random
 import ./job { Job }
 import ./model
@@ -112,4 +112,41 @@ test "weights don't affect a worst-case tree that halves" {
   for edit candidate in unweighted.candidates { candidate.weight = 1 }
   expect "{plan(table.problem(), :worst_case, 100_000).tree}"
     == "{plan(unweighted.problem(), :worst_case, 100_000).tree}"
+}
+
+// Every part weighs 1, and its check costs 1.
+fn even_parts(digit_count: Size, digit_cost: Int) -> Problem {
+  count = 1 << digit_count
+  checks = List.filled_by(count, part => {
+    Test { name: "is {part}", outcomes: List.filled_by(count, at => "{at == part}") }
+  })
+
+  digits = List.filled_by(digit_count, digit => {
+    outcomes = List.filled_by(count, at => "{(at >> digit) & 1}")
+    Test { name: "digit {digit}", cost: digit_cost, outcomes }
+  })
+
+  Problem.new(List.filled_by(count, at => Candidate { name: "c{at}" }), checks + digits)
+}
+
+test "with no steps, each new plan halves as far as the available digits make worthwhile" {
+  var problem = even_parts(6, 9)
+  expect plan(problem, :worst_case, 0).worst_cost == 33
+  problem.record_answer("digit 0", "0")
+  expect plan(problem, :worst_case, 0).worst_cost == 24
+  for digit in 1..6 { problem.mark_unavailable("digit {digit}") }
+  expect plan(problem, :worst_case, 0).worst_cost == 31
+
+  problem.go_back()
+  found = plan(problem, :worst_case, 0)
+  expect found.worst_cost == 40 and found.tree is :ask(question) and question.test == "digit 0"
+}
+
+test "with the most steps that can be given, a plan that halves is shown to be optimal" {
+  set_time_limit(120s)
+  problem = even_parts(4, 3)
+  average = plan(problem, :average, 1 << 56)
+  expect average.is_optimal and average.average_cost() == 7.375
+  worst_case = plan(problem, :worst_case, 1 << 56)
+  expect worst_case.is_optimal and worst_case.worst_cost == 9
 }
