@@ -1,6 +1,6 @@
 // Question trees. Only search/best.stet makes one.
 
-import ./problem { Problem, Test }
+import ./problem { Problem }
 import ./rules
 import ./search/proofs/lists as lemmas
 

@@ -4,7 +4,7 @@
 // Every program that used the package would have to prove it again, and all that it rests on.
 
 import ../overlap
-import ../problem { Problem, Test }
+import ../problem { Problem }
 import ../rules
 import ../tree { Question, Tree }
 import ./goal { Goal }

@@ -294,12 +294,3 @@ proof fn moving_a_cut(items: [Int], at: Int, mark: Int, to: Int) {
   if to < at { moving_a_cut(items, at, mark, to + 1) }
   if to > at { moving_a_cut(items, at, mark, to - 1) }
 }
-
-pub proof fn one_more_merge(weights: [Int], arity: Int, merges: Int, merged: [Int], weight: Int) {
-  taken = weights.size + merges - 1 - (merges - merged.size - 1) * arity
-
-  require are_merges(weights, arity, merges, merged)
-  require is_lightest(weights, merged, taken, merged.sum() + weight)
-
-  claim are_merges(weights, arity, merges, merged + [weight])
-}

@@ -3,7 +3,7 @@
 
 part proofs/matrix
 
-import ../problem { Problem, Test }
+import ../problem { Problem }
 import ../rules
 import ./goal { Goal }
 import ./nodes

@@ -9,7 +9,7 @@
 
 part halving, proofs/search, proofs/memo, proofs/optimal
 
-import ../problem { Problem, Test }
+import ../problem { Problem }
 import ../rules
 import ../tree { Question, Tree }
 import ./bounds { Bounds }

@@ -3,7 +3,7 @@
 
 part proofs/sets
 
-import ../problem { Problem, Test }
+import ../problem { Problem }
 import ../rules
 import ./goal { Goal }
 import ./matrix { Column, Group, Matrix }
@@ -158,11 +158,6 @@ pub spec fn digit_of(matrix: Matrix, test: Int, set: [Group], group: Group) -> I
 
 pub spec fn giving(matrix: Matrix, test: Int, set: [Group], answer: u32) -> [Group] {
   set.filter(group => outcome_of(matrix, test, group) == answer)
-}
-
-// The groups that are left once one of them has answered.
-pub spec fn part_with(matrix: Matrix, test: Int, set: [Group], group: Group) -> [Group] {
-  giving(matrix, test, set, outcome_of(matrix, test, group))
 }
 
 pub spec fn parts_of(matrix: Matrix, test: Int, set: [Group]) -> [[Group]] {

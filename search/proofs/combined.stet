@@ -227,8 +227,3 @@ pub proof fn all_pay_at_most<T: Exact>(
   all_pay(goal, items, price, weight, rest, item => charge(goal, price, weight(item)) + rest(item))
   combined_le(goal, items, whole, item => charge(goal, price, weight(item)) + rest(item))
 }
-
-pub proof fn combined_of_one<T: Exact>(goal: Goal, items: [T], f: fn(T) -> Int) {
-  require items.size == 1 and f(items[0]) >= 0
-  claim combined(goal, items.map(f)) == f(items[0])
-}

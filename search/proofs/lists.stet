@@ -127,21 +127,6 @@ pub proof fn products_match<A: Exact, B: Exact>(a: [A], f: fn(A) -> Int, b: [B],
   if a.size > 0 { products_match(a[..a.size - 1], f, b[..b.size - 1], g) }
 }
 
-pub proof fn multiple_divides(factor: Int, count: Int) {
-  require factor > 0 and count >= 0
-  claim (factor * count) % factor == 0 and (factor * count) / factor == count
-}
-
-pub proof fn stays_a_multiple(earlier: [Int], multiple: Int, number: Int, common: Int) {
-  next = multiple * (number / max(common, 1))
-
-  require multiple >= 1 and number >= 1 and common >= 1
-  require multiple % common == 0 and number % common == 0
-  require every one in earlier { one >= 1 and multiple % one == 0 }
-
-  claim next >= 1 and next % number == 0 and every one in earlier { next % one == 0 }
-}
-
 pub proof fn filter_twice<T: Exact>(
   items: [T],
   f: fn(T) -> Bool,

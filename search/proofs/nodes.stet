@@ -541,21 +541,11 @@ pub proof fn no_help_leaves_everyone(matrix: Matrix, test: Int, set: [Group]) {
   }
 }
 
-pub proof fn sure_has_one_outcome(matrix: Matrix, test: Int, group: Group) {
-  require matrix.is_sure.get(group) == true
-  claim list_of(matrix, test, group).size == 1
-}
-
 pub proof fn splits_into_two(matrix: Matrix, test: Int, set: [Group]) {
   require is_set(matrix, set) and 0 <= test < matrix.columns.size and splits(matrix, test, set)
   claim outcomes_of(matrix, test, set).size >= 2
 
   splits_if_it_rules_out(matrix, test, set)
-}
-
-pub proof fn one_group_is_a_leaf(matrix: Matrix, node: Node) {
-  require node.groups.size == 1
-  claim is_leaf(matrix, node)
 }
 
 pub proof fn ways_after_one_more(columns: [Column], asked: [Size], at: Int, group: Int) {

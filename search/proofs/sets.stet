@@ -39,14 +39,6 @@ proof fn digits_stay(matrix: Matrix, test: Int, set: [Group]) {
   }
 }
 
-pub proof fn digits_tell_answers(matrix: Matrix, test: Int, set: [Group]) {
-  claim every group in set {
-    0 <= digit_of(matrix, test, set, group) < answers(matrix, test, set).size
-      and answers(matrix, test, set)[digit_of(matrix, test, set, group)]
-        == outcome_of(matrix, test, group)
-  }
-}
-
 pub proof fn weights_are_in_order(matrix: Matrix, set: [Group]) {
   require is_set(matrix, set)
   claim never_falls(set.map(group => matrix.weights[group]))
@@ -89,14 +81,6 @@ pub proof fn is_the_set_for(matrix: Matrix, candidates: [Size], set: [Group]) {
     and is_in_order(set)
     and is_set_for(matrix, candidates, set)
   claim set == set_for(matrix, candidates)
-}
-
-pub proof fn set_for_is_a_set(matrix: Matrix, candidates: [Size]) {
-  require has_candidates(matrix, candidates) and candidates.size > 0
-  claim is_set(matrix, set_for(matrix, candidates))
-
-  set = set_for(matrix, candidates)
-  pigeonhole_in_range(set, group => Int(group), 0, matrix.weights.size)
 }
 
 pub spec fn column_named(matrix: Matrix, name: Text) -> Int {
