@@ -3,7 +3,7 @@
 part proofs/problem
 
 import ./rules
-import ./search/proofs/lists as lemmas
+import ./proofs/lemmas
 
 // A weight is a relative likelihood, such as how many times this fault has been seen.
 pub data Candidate { name: Text, weight: Int = 1 }
@@ -86,7 +86,11 @@ NothingToTakeBack is Shown {
 pub data Answer { test: Text, outcome: Text }
 
 // An answer's outcome, and what recording it replaced. A test with only sure outcomes has no lists.
-pub data Step { outcome: Text, possible_before: List<Size>, lists_before: List<List<Text>>? }
+pub data RecordedAnswer {
+  outcome: Text,
+  possible_before: List<Size>,
+  lists_before: List<List<Text>>?,
+}
 
 pub type Problem {
   pub readonly candidates: List<Candidate>,
@@ -102,7 +106,7 @@ pub type Problem {
   // What each of a candidate's ways of answering counts for, in units that keep all of them whole.
   pub readonly way_shares: List<Int>,
   // The answers that stand, by their test's name, in the order in which they were recorded.
-  steps: Map<Text, Step>,
+  answers: Map<Text, RecordedAnswer>,
 }
   claim @possible.size > 0 and every candidate in @possible { candidate < @candidates.size }
   claim every _, test in @tests { test.outcomes.size == @candidates.size }
@@ -114,17 +118,17 @@ pub type Problem {
   claim every _, lists in @lists { rules.are_lists(lists, @candidates.size) }
   claim @way_shares.size == @candidates.size and every share in @way_shares { share >= 1 }
   claim rules.shares_fit(@candidates, @way_shares, @lists, @tests.values())
-  claim rules.first_shares_fit(@candidates, @way_shares, @lists, @steps, @tests.values())
-  claim every name, _ in @steps { @tests.has(name) or @unavailable.has(name) }
-  claim every _, step in @steps { rules.can_be_restored(step, @candidates.size) }
-  claim every name, step in @steps {
-    @lists.has(name) == (step.lists_before is not none)
-      and every list in @lists.get(name) else [] { list == [step.outcome] }
+  claim rules.first_shares_fit(@candidates, @way_shares, @lists, @answers, @tests.values())
+  claim every name, _ in @answers { @tests.has(name) or @unavailable.has(name) }
+  claim every _, answer in @answers { rules.can_be_restored(answer, @candidates.size) }
+  claim every name, answer in @answers {
+    @lists.has(name) == (answer.lists_before is not none)
+      and every list in @lists.get(name) else [] { list == [answer.outcome] }
   }
 
   // Those that are possible are just those that could give every answer that stands.
-  claim @are_left_after(@steps.size, @possible)
-  claim every at in 0..@steps.size { @are_left_after(at, @steps.value_at(at).possible_before) }
+  claim @are_left_after(@answers.size, @possible)
+  claim every at in 0..@answers.size { @are_left_after(at, @answers.value_at(at).possible_before) }
 
 pub fn Problem.new(take candidates: List<Candidate>, take tests: List<Test>) -> Problem
     fails ProblemError {
@@ -137,7 +141,7 @@ pub fn Problem.new(take candidates: List<Candidate>, take tests: List<Test>) -> 
   }
 
   claim if succeeds { result.tests.size == (old tests).size }
-  claim if succeeds { result.steps.size == 0 }
+  claim if succeeds { result.answers.size == 0 }
   claim if succeeds {
     result.lists.size == 0 and every share in result.way_shares { share == 1 }
   }
@@ -158,14 +162,14 @@ pub fn Problem.new(take candidates: List<Candidate>, take tests: List<Test>) -> 
   possible = List<Size>.filled_by(candidates.size, candidate => candidate)
   way_shares = List.filled(candidates.size, 1)
   lists = Map<Text, List<List<Text>>>()
-  steps = Map<Text, Step>()
+  answers = Map<Text, RecordedAnswer>()
 
   proof rules.shares_fit_a_scale(candidates, way_shares, lists, tests_by_name.values(), 1)
   proof rules.first_shares_fit_at_the_start(
     candidates,
     way_shares,
     lists,
-    steps,
+    answers,
     tests_by_name.values(),
   )
   Problem {
@@ -175,7 +179,7 @@ pub fn Problem.new(take candidates: List<Candidate>, take tests: List<Test>) -> 
     unavailable: Map(),
     lists,
     way_shares,
-    steps,
+    answers,
   }
 }
 
@@ -196,7 +200,7 @@ pub fn Problem.uncertain(take candidates: List<Candidate>, tests: [UncertainTest
     }
   }
 
-  claim if succeeds { result.steps.size == 0 }
+  claim if succeeds { result.answers.size == 0 }
 
   // So the weights are all scaled up alike.
   claim if succeeds {
@@ -235,7 +239,7 @@ pub fn Problem.uncertain(take candidates: List<Candidate>, tests: [UncertainTest
     sure.candidates,
     way_shares,
     lists,
-    sure.steps,
+    sure.answers,
     sure.tests.values(),
   )
   Problem { ..sure, lists, way_shares }
@@ -263,15 +267,15 @@ pub fn Problem.record_answer(edit self, test: Str, outcome: Str)
 
   claim @lists.size == (old @lists).size and rules.names_in(@lists) == rules.names_in(old @lists)
 
-  // A repeat changes nothing, and a new answer is the latest step.
-  claim if (old @steps).has(test) { identical(self, old self) }
-  claim if succeeds and not (old @steps).has(test) {
-    @steps.size == (old @steps).size + 1
-      and identical(@steps.entry_list()[..@steps.size - 1], (old @steps).entry_list())
-      and @steps.key_at(@steps.size - 1) == test
-      and @steps[test].outcome == outcome
-      and @steps[test].possible_before == old @possible
-      and @steps[test].lists_before == (old @lists).get(test)
+  // A repeat changes nothing, and a new answer becomes the latest.
+  claim if (old @answers).has(test) { identical(self, old self) }
+  claim if succeeds and not (old @answers).has(test) {
+    @answers.size == (old @answers).size + 1
+      and identical(@answers.entry_list()[..@answers.size - 1], (old @answers).entry_list())
+      and @answers.key_at(@answers.size - 1) == test
+      and @answers[test].outcome == outcome
+      and @answers[test].possible_before == old @possible
+      and @answers[test].lists_before == (old @lists).get(test)
   }
 
   claim identical(
@@ -279,7 +283,7 @@ pub fn Problem.record_answer(edit self, test: Str, outcome: Str)
     if fails {
       old self
     } else {
-      Problem { ..old self, possible: @possible, lists: @lists, steps: @steps }
+      Problem { ..old self, possible: @possible, lists: @lists, answers: @answers }
     },
   )
 
@@ -291,10 +295,10 @@ pub fn Problem.record_answer(edit self, test: Str, outcome: Str)
   }
 
   if possible.is_empty() { fail ImpossibleAnswer { test, outcome } }
-  proof if @steps.has(test) { answer_is_in_force(self, test) }
+  proof if @answers.has(test) { answer_is_in_force(self, test) }
   prove possible == agreeing
-  if @steps.has(test) { return }  // Any other outcome was refused, so this is a repeat.
-  var step = Step {
+  if @answers.has(test) { return }  // Any other outcome was refused, so this is a repeat.
+  var answer = RecordedAnswer {
     outcome,
     possible_before: replace(edit @possible, possible),
     lists_before: none,
@@ -303,7 +307,7 @@ pub fn Problem.record_answer(edit self, test: Str, outcome: Str)
   // It won't go the other way in this job, so each candidate loses the ways in which it would have.
   if @lists.has(test) {
     spec before = @lists
-    step.lists_before = @lists.put(test, List.filled(@candidates.size, [outcome]))
+    answer.lists_before = @lists.put(test, List.filled(@candidates.size, [outcome]))
     prove every at in 0..@candidates.size {
       rules.ways(before, [], at) == rules.list_size(before, test, at) * rules.ways(@lists, [], at)
         and rules.ways(@lists, [], at) <= rules.ways(before, [], at)
@@ -314,43 +318,43 @@ pub fn Problem.record_answer(edit self, test: Str, outcome: Str)
     proof rules.fewer_ways_still_fit(@candidates, @way_shares, before, @lists, @tests.values())
   }
 
-  @steps[test] = step
-  prove identical(@steps.entry_list()[..@steps.size - 1], (old @steps).entry_list())
+  @answers[test] = answer
+  prove identical(@answers.entry_list()[..@answers.size - 1], (old @answers).entry_list())
   prove every name: Text { identical(@outcomes_of(name), (old self).outcomes_of(name)) }
-  prove @are_left_after(@steps.size - 1, old @possible)
-  prove every at in 0..@steps.size - 1 {
-    @are_left_after(at, (old @steps).value_at(at).possible_before)
+  prove @are_left_after(@answers.size - 1, old @possible)
+  prove every at in 0..@answers.size - 1 {
+    @are_left_after(at, (old @answers).value_at(at).possible_before)
   }
 
   proof rules.first_shares_still_fit(
     @candidates,
     @way_shares,
     old @lists,
-    old @steps,
+    old @answers,
     @lists,
-    @steps,
+    @answers,
     @tests.values(),
   )
 }
 
 // Takes back the latest answer that stands, and returns it. Unavailable tests stay unavailable.
 pub fn Problem.go_back(edit self) -> ignorable Answer fails NothingToTakeBack {
-  spec last = (old @steps).size - 1
+  spec last = (old @answers).size - 1
 
   claim never panics
-  claim fails == (old @steps).is_empty()
+  claim fails == (old @answers).is_empty()
   claim if succeeds {
-    result.test == (old @steps).key_at(last)
-      and result.outcome == (old @steps).value_at(last).outcome
+    result.test == (old @answers).key_at(last)
+      and result.outcome == (old @answers).value_at(last).outcome
   }
 
   claim if succeeds {
-    identical(@steps.entry_list(), (old @steps).entry_list()[..last])
+    identical(@answers.entry_list(), (old @answers).entry_list()[..last])
   }
 
   claim if succeeds {
-    @possible == (old @steps).value_at(last).possible_before
-      and @lists.get(result.test) == (old @steps).value_at(last).lists_before
+    @possible == (old @answers).value_at(last).possible_before
+      and @lists.get(result.test) == (old @answers).value_at(last).lists_before
       and every other: Text {
         other == result.test or @lists.get(other) == (old @lists).get(other)
       }
@@ -363,26 +367,32 @@ pub fn Problem.go_back(edit self) -> ignorable Answer fails NothingToTakeBack {
     if fails {
       old self
     } else {
-      Problem { ..old self, possible: @possible, lists: @lists, steps: @steps }
+      Problem { ..old self, possible: @possible, lists: @lists, answers: @answers }
     },
   )
 
-  if @steps.is_empty() { fail NothingToTakeBack {} }
-  test = copy @steps.key_at(@steps.size - 1)
-  step = @steps.swap_remove(test) else panic("it's the last key")
-  @possible = step.possible_before
-  if take step.lists_before is some(lists) { @lists[test] = lists }
+  if @answers.is_empty() { fail NothingToTakeBack {} }
+  test = copy @answers.key_at(@answers.size - 1)
+  answer = @answers.swap_remove(test) else panic("it's the last key")
+  @possible = answer.possible_before
+  if take answer.lists_before is some(lists) { @lists[test] = lists }
   proof rules.first_shares_still_fit(
     @candidates,
     @way_shares,
     old @lists,
-    old @steps,
+    old @answers,
     @lists,
-    @steps,
+    @answers,
     @tests.values(),
   )
-  proof rules.shares_fit_if_the_first_do(@candidates, @way_shares, @lists, @steps, @tests.values())
-  Answer { test, outcome: step.outcome }
+  proof rules.shares_fit_if_the_first_do(
+    @candidates,
+    @way_shares,
+    @lists,
+    @answers,
+    @tests.values(),
+  )
+  Answer { test, outcome: answer.outcome }
 }
 
 // Keeps later plans from asking for a test. Answers that were recorded still count.
@@ -401,7 +411,7 @@ pub fn Problem.mark_unavailable(edit self, test: Str) fails UnknownTest {
 
   claim @possible == old @possible and @candidates == old @candidates
   claim identical(@lists, old @lists) and @way_shares == old @way_shares
-  claim identical(@steps, old @steps)
+  claim identical(@answers, old @answers)
 
   if @unavailable.has(test) { return }
   @unavailable[test] = @tests.get(test) else fail UnknownTest { test }
@@ -453,7 +463,7 @@ spec fn Problem.listed(self, name: Str, candidate: Int) -> [Text] {
 // These are just the candidates that could give each of the first answers that stand.
 spec fn Problem.are_left_after(self, count: Int, left: [Size]) -> Bool {
   every candidate in 0..@candidates.size {
-    left.has(candidate) == every at, entry in @steps.entry_list() {
+    left.has(candidate) == every at, entry in @answers.entry_list() {
       at >= count or rules.survives(candidate, entry.value, @outcomes_of(entry.key))
     }
   }

@@ -3,9 +3,9 @@
 
 part proofs/rules
 
-import ./problem { Candidate, Problem, Step, Test }
+import ./problem { Candidate, Problem, RecordedAnswer, Test }
 import ./search/goal { Goal }
-import ./search/proofs/lists as lemmas { largest, product }
+import ./proofs/lemmas { largest, product }
 import ./tree { Question, Tree }
 
 // The outcomes that an available test could have for a candidate.
@@ -306,14 +306,14 @@ spec fn most_of(
 // The size of a candidate's list before any answer was recorded.
 pub spec fn first_size(
   lists: Map<Text, List<List<Text>>>,
-  steps: Map<Text, Step>,
+  answers: Map<Text, RecordedAnswer>,
   name: Text,
   candidate: Int,
 ) -> Int {
   claim result >= 1
 
-  step = steps.get(name) else return list_size(lists, name, candidate)
-  of_test = step.lists_before else return 1
+  answer = answers.get(name) else return list_size(lists, name, candidate)
+  of_test = answer.lists_before else return 1
   max(of_test.get(candidate)?.size else 1, 1)
 }
 
@@ -322,10 +322,10 @@ pub spec fn first_shares_fit(
   candidates: [Candidate],
   way_shares: [Int],
   lists: Map<Text, List<List<Text>>>,
-  steps: Map<Text, Step>,
+  answers: Map<Text, RecordedAnswer>,
   tests: [Test],
 ) -> Bool {
-  most_at_first(candidates, way_shares, lists, steps) * max(tests.sum(test => test.cost), 1)
+  most_at_first(candidates, way_shares, lists, answers) * max(tests.sum(test => test.cost), 1)
     < Int.max_value()
 }
 
@@ -333,52 +333,53 @@ pub spec fn most_at_first(
   candidates: [Candidate],
   way_shares: [Int],
   lists: Map<Text, List<List<Text>>>,
-  steps: Map<Text, Step>,
+  answers: Map<Text, RecordedAnswer>,
 ) -> Int {
   opaque
 
   claim result >= 0
 
-  range_list(0, candidates.size).sum(at => first_most_of(candidates, way_shares, lists, steps, at))
+  range_list(0, candidates.size)
+    .sum(at => first_most_of(candidates, way_shares, lists, answers, at))
 }
 
 spec fn first_most_of(
   candidates: [Candidate],
   way_shares: [Int],
   lists: Map<Text, List<List<Text>>>,
-  steps: Map<Text, Step>,
+  answers: Map<Text, RecordedAnswer>,
   at: Int,
 ) -> Int {
   claim result >= 1
 
   max(candidates.get(at)?.weight else 0, 1)
-    * (max(way_shares.get(at) else 1, 1) * first_ways(lists, steps, at))
+    * (max(way_shares.get(at) else 1, 1) * first_ways(lists, answers, at))
 }
 
 spec fn first_ways(
   lists: Map<Text, List<List<Text>>>,
-  steps: Map<Text, Step>,
+  answers: Map<Text, RecordedAnswer>,
   candidate: Int,
 ) -> Int {
   opaque
 
   claim result >= 1
 
-  product(names_in(lists), name => first_size(lists, steps, name, candidate))
+  product(names_in(lists), name => first_size(lists, answers, name, candidate))
 }
 
-// What a step replaced is fit to go back into a problem with this many candidates.
-pub spec fn can_be_restored(step: Step, candidates: Int) -> Bool {
-  step.possible_before.size > 0
-    and is_ascending(step.possible_before)
-    and (every candidate in step.possible_before { candidate < candidates })
-    and if step.lists_before is some(lists) { are_lists(lists, candidates) }
+// What an answer replaced is fit to go back into a problem with this many candidates.
+pub spec fn can_be_restored(answer: RecordedAnswer, candidates: Int) -> Bool {
+  answer.possible_before.size > 0
+    and is_ascending(answer.possible_before)
+    and (every candidate in answer.possible_before { candidate < candidates })
+    and if answer.lists_before is some(lists) { are_lists(lists, candidates) }
 }
 
-// A candidate could have given a step's answer. `outcomes` is for a test that has no lists.
-pub spec fn survives(candidate: Int, step: Step, outcomes: [Text]) -> Bool {
-  lists = step.lists_before else return outcomes.get(candidate) == step.outcome
-  lists.get(candidate) is some(list) and list.has(step.outcome)
+// A candidate could have given this answer. `outcomes` is for a test that has no lists.
+pub spec fn survives(candidate: Int, answer: RecordedAnswer, outcomes: [Text]) -> Bool {
+  lists = answer.lists_before else return outcomes.get(candidate) == answer.outcome
+  lists.get(candidate) is some(list) and list.has(answer.outcome)
 }
 
 // The input that `Problem.new` accepts.

@@ -2,7 +2,7 @@
 
 import ./problem { Problem }
 import ./rules
-import ./search/proofs/lists as lemmas
+import ./proofs/lemmas
 
 // A leaf has the names of the candidates that are left, in the order in which they were given.
 pub type Tree = leaf(List<Text>) | ask(Question)

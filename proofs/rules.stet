@@ -313,59 +313,61 @@ pub proof fn first_shares_fit_at_the_start(
   candidates: [Candidate],
   way_shares: [Int],
   lists: Map<Text, List<List<Text>>>,
-  steps: Map<Text, Step>,
+  answers: Map<Text, RecordedAnswer>,
   tests: [Test],
 ) {
-  require steps.size == 0 and shares_fit(candidates, way_shares, lists, tests)
-  claim first_shares_fit(candidates, way_shares, lists, steps, tests)
+  require answers.size == 0 and shares_fit(candidates, way_shares, lists, tests)
+  claim first_shares_fit(candidates, way_shares, lists, answers, tests)
 
-  prove every at in 0..candidates.size { first_ways(lists, steps, at) == ways(lists, [], at) } by {
+  prove every at in 0..candidates.size {
+    first_ways(lists, answers, at) == ways(lists, [], at)
+  } by {
     lemmas.product_same(
       names_in(lists),
-      name => first_size(lists, steps, name, at),
+      name => first_size(lists, answers, name, at),
       name => ways_for(lists, [], at, name),
     )
   }
 
   sum_le(
     range_list(0, candidates.size),
-    at => first_most_of(candidates, way_shares, lists, steps, at),
+    at => first_most_of(candidates, way_shares, lists, answers, at),
     at => most_of(candidates, way_shares, lists, at),
   )
 }
 
-// Recording an answer or taking it back only moves a test's lists between the problem and a step.
+// Recording an answer or taking it back only moves a test's lists into it or out of it.
 pub proof fn first_shares_still_fit(
   candidates: [Candidate],
   way_shares: [Int],
   old_lists: Map<Text, List<List<Text>>>,
-  old_steps: Map<Text, Step>,
+  old_answers: Map<Text, RecordedAnswer>,
   lists: Map<Text, List<List<Text>>>,
-  steps: Map<Text, Step>,
+  answers: Map<Text, RecordedAnswer>,
   tests: [Test],
 ) {
-  require first_shares_fit(candidates, way_shares, old_lists, old_steps, tests)
+  require first_shares_fit(candidates, way_shares, old_lists, old_answers, tests)
   require names_in(lists) == names_in(old_lists)
   require every name: Text, at: Int {
-    first_size(lists, steps, name, at) == first_size(old_lists, old_steps, name, at)
+    first_size(lists, answers, name, at) == first_size(old_lists, old_answers, name, at)
   }
 
-  claim first_shares_fit(candidates, way_shares, lists, steps, tests)
+  claim first_shares_fit(candidates, way_shares, lists, answers, tests)
 
   prove every at in 0..candidates.size {
-    first_ways(lists, steps, at) == first_ways(old_lists, old_steps, at)
+    first_ways(lists, answers, at) == first_ways(old_lists, old_answers, at)
   } by {
     lemmas.product_same(
       names_in(lists),
-      name => first_size(lists, steps, name, at),
-      name => first_size(old_lists, old_steps, name, at),
+      name => first_size(lists, answers, name, at),
+      name => first_size(old_lists, old_answers, name, at),
     )
   }
 
   sum_le(
     range_list(0, candidates.size),
-    at => first_most_of(candidates, way_shares, lists, steps, at),
-    at => first_most_of(candidates, way_shares, old_lists, old_steps, at),
+    at => first_most_of(candidates, way_shares, lists, answers, at),
+    at => first_most_of(candidates, way_shares, old_lists, old_answers, at),
   )
 }
 
@@ -373,28 +375,30 @@ pub proof fn shares_fit_if_the_first_do(
   candidates: [Candidate],
   way_shares: [Int],
   lists: Map<Text, List<List<Text>>>,
-  steps: Map<Text, Step>,
+  answers: Map<Text, RecordedAnswer>,
   tests: [Test],
 ) {
-  require first_shares_fit(candidates, way_shares, lists, steps, tests)
-  require every name, _ in steps {
+  require first_shares_fit(candidates, way_shares, lists, answers, tests)
+  require every name, _ in answers {
     every at in 0..candidates.size { list_size(lists, name, at) == 1 }
   }
 
   claim shares_fit(candidates, way_shares, lists, tests)
 
-  prove every at in 0..candidates.size { ways(lists, [], at) <= first_ways(lists, steps, at) } by {
+  prove every at in 0..candidates.size {
+    ways(lists, [], at) <= first_ways(lists, answers, at)
+  } by {
     lemmas.product_le(
       names_in(lists),
       name => ways_for(lists, [], at, name),
-      name => first_size(lists, steps, name, at),
+      name => first_size(lists, answers, name, at),
     )
   }
 
   sum_le(
     range_list(0, candidates.size),
     at => most_of(candidates, way_shares, lists, at),
-    at => first_most_of(candidates, way_shares, lists, steps, at),
+    at => first_most_of(candidates, way_shares, lists, answers, at),
   )
 }
 

@@ -7,7 +7,7 @@ import ./costs
 import ./goal { Goal }
 import ./matrix { Group, Matrix, Node }
 import ./nodes
-import ./proofs/lists
+import ../proofs/lemmas
 import ./sets
 import ./splitter { Choice, are_all_choices }
 

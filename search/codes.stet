@@ -1,7 +1,7 @@
 // Prefix codes, which is what the answers along a tree's paths are. These are the limits on how
 // short a code's words can be. None of this is compiled.
 
-import ./proofs/lists
+import ../proofs/lemmas
 import ./sets { never_falls }
 
 pub spec data Leaf { weight: Int, word: List<Int> }
@@ -103,7 +103,7 @@ proof fn leaves_by_branch(leaves: [Leaf], arity: Int, level: Int) {
     prove digits[leaf.word[0]] == leaf.word[0]
   }
 
-  lists.sum_by_key(leaves, leaf => first_digit(leaf), digits, leaf => Int(leaf.word.size <= level))
+  lemmas.sum_by_key(leaves, leaf => first_digit(leaf), digits, leaf => Int(leaf.word.size <= level))
   prove every digit in digits {
     leaves_within(branch(leaves, digit), level - 1)
       == leaves.filter(leaf => first_digit(leaf) == digit).sum(leaf => Int(leaf.word.size <= level))
@@ -158,7 +158,7 @@ proof fn nodes_need_forks(leaves: [Leaf], arity: Int, level: Int) {
     nodes_need_forks(branch(leaves, digit), arity, level - 1)
   }
 
-  lists.sum_inequalities(
+  lemmas.sum_inequalities(
     digits,
     digit => leaves_within(branch(leaves, digit), level - 1),
     digit => forks_above(branch(leaves, digit), arity, level),

@@ -6,7 +6,7 @@ part proofs/combined, proofs/costs, proofs/least
 import ./goal { Goal }
 import ./matrix { Group, Matrix, Node }
 import ./nodes { after, branches_of, helps, is_leaf, is_node, is_useful, parts_of, rank }
-import ./proofs/lists { largest }
+import ../proofs/lemmas { largest }
 import ./sets { price_of }
 
 // What it counts for if this much weight pays a price.

@@ -10,8 +10,8 @@ const lopsided = 8
 // Halving is only worth the time if it saves one part in this many.
 const least_saving = 32
 
-// A tree that halving has improved gets one step for this many of the main search's.
-const steps_per_step = 8
+// A tree that halving has improved gets `max_steps` divided by this.
+const halved_steps_divisor = 8
 
 // Whether the first choice for this many groups is lopsided, and another halves them.
 fn could_halve(choices: [Choice], size: Size) -> Bool {
@@ -49,7 +49,7 @@ fn Search.halved(take self, max_steps: Size) -> Search? {
   }
 
   if search.cost_now(copy search.root) >= greedy - greedy / least_saving { return none }
-  search.run_passes(max_steps / steps_per_step) catch OutOfSteps(_) {}
+  search.run_passes(max_steps / halved_steps_divisor) catch OutOfSteps(_) {}
   search
 }
 

@@ -7,7 +7,7 @@ import ../problem { Problem }
 import ../rules
 import ./goal { Goal }
 import ./nodes
-import ./proofs/lists
+import ../proofs/lemmas
 import ./sets
 
 // Groups are numbered from the lightest. A set of them is a list in that order, so each set has

@@ -4,7 +4,7 @@ part proofs/nodes
 
 import ../rules
 import ./matrix { Column, Group, Matrix, Node }
-import ./proofs/lists
+import ../proofs/lemmas
 import ./sets { is_set, is_subset, outcome_of, split_alike, splits }
 
 // Two lists have the same number if they have the same outcomes.
@@ -216,7 +216,7 @@ pub spec fn ways(columns: [Column], asked: [Size], group: Int) -> Int {
 
   claim result >= 1
 
-  lists.product(range_list(0, columns.size), test => ways_for(columns, asked, group, test))
+  lemmas.product(range_list(0, columns.size), test => ways_for(columns, asked, group, test))
 }
 
 spec fn ways_for(columns: [Column], asked: [Size], group: Int, test: Int) -> Int {

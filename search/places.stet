@@ -9,7 +9,7 @@ import ./costs { charge, combined }
 import ./goal { Goal }
 import ./matrix { Group, Matrix, Node }
 import ./nodes { branch_for, is_among, outcomes_of }
-import ./proofs/lists
+import ../proofs/lemmas
 import ./sets { group_of }
 
 // A place in a tree, in the problem's own terms.

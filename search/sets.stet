@@ -8,7 +8,7 @@ import ../rules
 import ./goal { Goal }
 import ./matrix { Column, Group, Matrix }
 import ./nodes
-import ./proofs/lists
+import ../proofs/lemmas
 
 pub spec fn outcome_of(matrix: Matrix, test: Int, group: Int) -> u32 {
   column = matrix.columns.get(test) else return 0

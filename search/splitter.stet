@@ -6,7 +6,7 @@ import ../overlap
 import ../rules
 import ./matrix { Group, Matrix, Node }
 import ./nodes
-import ./proofs/lists
+import ../proofs/lemmas
 import ./sets
 
 // A test that helps at a node.
@@ -303,7 +303,7 @@ fn overlapping_parts(matrix: Matrix, set: [Group], test: Size) -> List<List<Grou
   spec outcomes = nodes.outcomes_of(matrix, test, set)
   prove every outcome, part in parts { part == nodes.giving(matrix, test, set, outcome) }
   prove parts.values() == keys.map(outcome => nodes.giving(matrix, test, set, outcome))
-  proof lists.same_members_are_a_permutation(keys, outcomes)
+  proof lemmas.same_members_are_a_permutation(keys, outcomes)
   proof permutation_map(keys, outcomes, outcome => nodes.giving(matrix, test, set, outcome))
   parts.values()
 }

@@ -42,7 +42,7 @@ block text 1 | release "README.md's first example"
 {
   block text 2
   echo "Took back bright for Lights."
-} | release "README.md's second example, going back a step"
+} | release "README.md's second example, taking an answer back"
 
 cat >src/main.stet <<'END'
 import local/questions { Candidate, Goal, Problem, Test, UncertainTest, plan }

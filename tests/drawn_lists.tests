@@ -1,7 +1,7 @@
 // Compares plans for drawn tables, whose tests may go either way, with the plain rules.
 
 import questions { Goal, ImpossibleAnswer, UncertainTest, default_max_steps, plan }
-import ./job { Job }
+import ./either_way_model { Job }
 import ./model
 import ./samples { Shape }
 

@@ -4,7 +4,7 @@ import questions {
   Answer, Candidate, Goal, ImpossibleAnswer, NothingToTakeBack, Plan, Problem, Test, UnknownTest,
   plan,
 }
-import ./job { Job }
+import ./either_way_model { Job }
 import ./model { averages }
 import ./samples { Shape, Table, car, table_of }
 
@@ -55,7 +55,7 @@ test "answers are taken back latest first, and the earlier ones stay in force" {
   expect_first_plan(problem)
 }
 
-test "a refused answer isn't a step, and going back at the start is refused" {
+test "a refused answer isn't recorded, and going back at the start is refused" {
   var problem = car().problem()
   expect problem.go_back() fails NothingToTakeBack {}
   problem.record_answer("Volts", "ok")
@@ -66,7 +66,7 @@ test "a refused answer isn't a step, and going back at the start is refused" {
   expect_first_plan(problem)
 }
 
-test "a repeat isn't a step while its answer stands, and is one after it's taken back" {
+test "a repeat isn't recorded while its answer stands, and is after it's taken back" {
   var problem = car().problem()
   problem.record_answer("Volts", "ok")
   problem.record_answer("Lights", "bright")
@@ -93,7 +93,7 @@ test "going back gives a candidate the weight that an answer had shared out" {
   expect plan(problem).tree == :leaf(["A"])
 }
 
-test "a sure answer that rules nobody out is a step" {
+test "a sure answer that rules nobody out is recorded" {
   var problem = Problem.new(
     [
       Candidate { name: "bulb", weight: 7 },
@@ -187,7 +187,7 @@ fn Diary.go_back(edit self, edit problem: Problem, edit plans: List<Plan>, goal:
 // The numbers pick a test and an outcome, which may be impossible.
 type Event = answered(u8, u8) | went_back | broke(u8)
 
-test "after any answers, breakdowns and steps back, it's as if only what stands had been entered" (
+test "after any answers, breakdowns and going back, it's as if only what stands had been entered" (
   shape: Shape,
   goal: Goal,
   events: [Event; 12],
@@ -225,8 +225,8 @@ test "after any answers, breakdowns and steps back, it's as if only what stands 
   }
 
   // This goes back to the start, and then tries once more.
-  steps = diary.answers.size
-  for _ in 0..=steps {
+  standing = diary.answers.size
+  for _ in 0..=standing {
     diary.go_back(edit problem, edit plans, goal)
     diary.expect_agrees(problem, goal)
   }

@@ -3,7 +3,7 @@
 
 import questions { Candidate, Goal, Problem, Test, UncertainTest, default_max_steps, plan }
 import random
-import ./job { Job }
+import ./either_way_model { Job }
 import ./model
 import ./samples { Sample, Table }
 

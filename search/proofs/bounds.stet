@@ -166,7 +166,7 @@ proof fn sure_groups_go_one_way(goal: Goal, matrix: Matrix, node: Node) {
       == sure.filter(group => nodes.list_of(matrix, test, group).has(outcome))
   } by {
     nodes.same_branch(matrix, test, node, set, outcome)
-    lists.filters_commute(
+    lemmas.filters_commute(
       set,
       group => nodes.list_of(matrix, test, group).has(outcome),
       group => matrix.is_sure.get(group) == true,

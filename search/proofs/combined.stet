@@ -50,7 +50,7 @@ pub proof fn combined_of_some<T: Exact>(
   claim combined(goal, some_of.map(f)) == combined(goal, all.map(g))
 
   kept = all.filter(item => some_of.has(item))
-  lists.same_members_are_a_permutation(some_of, kept)
+  lemmas.same_members_are_a_permutation(some_of, kept)
   combined_in_any_order(goal, some_of, kept, f)
   combined_of_filter(goal, all, item => some_of.has(item), f, g)
 }

@@ -165,7 +165,7 @@ proof fn group_weight_adds_up(matrix: Matrix, test: Int, node: Node, group: Grou
     )
   }
 
-  lists.sum_of_equals(
+  lemmas.sum_of_equals(
     list,
     outcome => nodes.weight_at(
       matrix,
@@ -334,7 +334,7 @@ proof fn no_help_changes_nothing(goal: Goal, matrix: Matrix, test: Int, node: No
   only_divides(goal, matrix, node, test, set, parts.size)
   rest_is_the_same(goal, matrix, test, node, set)
   cost = least(goal, matrix, after(matrix, node, test, set))
-  lists.sum_of_equals(parts, part => least(goal, matrix, after(matrix, node, test, part)), cost)
+  lemmas.sum_of_equals(parts, part => least(goal, matrix, after(matrix, node, test, part)), cost)
   largest_of(parts, part => least(goal, matrix, after(matrix, node, test, part)))
 }
 

@@ -167,7 +167,7 @@ proof fn row_shares_evenly(
     members_are_alike(problem, goal, names, numbered, row, one)
 
     nodes.ways_are_a_product(columns, group)
-    lists.products_match(
+    lemmas.products_match(
       names,
       name => rules.list_size(problem.lists, name, one),
       columns,
@@ -359,7 +359,7 @@ proof fn groups_add_up(
     filter_same(items, item => position_in(groups, key(item)) == at, item => key(item) == entry.key)
   }
 
-  lists.sum_by_key(items, item => position_in(groups, key(item)), all, f)
+  lemmas.sum_by_key(items, item => position_in(groups, key(item)), all, f)
   prove entries.map(entry => entry.value.sum(f))
     == all.map(at => items.filter(item => position_in(groups, key(item)) == at).sum(f))
 }

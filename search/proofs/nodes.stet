@@ -74,7 +74,7 @@ pub proof fn numbers_tell_lists(matrix: Matrix, test: Int, a: Group, b: Group) {
 
   matrix.columns[test].numbers_tell_lists(a, b)
   if (every outcome in one { other.has(outcome) }) and every outcome in other { one.has(outcome) } {
-    lists.same_members_are_a_permutation(one, other)
+    lemmas.same_members_are_a_permutation(one, other)
   }
 }
 
@@ -157,7 +157,7 @@ proof fn rank_falls(matrix: Matrix, next: Node, node: Node, test: Int) {
   claim rank(matrix, next) < rank(matrix, node)
 
   all = range_list(0, matrix.columns.size)
-  lists.filter_loses_one(
+  lemmas.filter_loses_one(
     all,
     one => helps(matrix, one, next),
     one => helps(matrix, one, node),
@@ -212,7 +212,7 @@ pub proof fn order_is_forgotten(
 
   claim both == swapped and both == crossed
 
-  lists.filters_commute(node.groups, group => p.has(group), group => q.has(group))
+  lemmas.filters_commute(node.groups, group => p.has(group), group => q.has(group))
   after_two(matrix, node, t, p, u, q)
   after_two(matrix, node, u, q, t, p)
   same_nodes(matrix, both, swapped)
@@ -285,7 +285,7 @@ pub proof fn branch_loses_a_test(
   }
 
   useful_below(matrix, next, node)
-  lists.filter_loses_one(
+  lemmas.filter_loses_one(
     all,
     one => is_useful(matrix, one, next),
     one => is_useful(matrix, one, node),
@@ -371,7 +371,7 @@ pub proof fn parts_count_outcomes(matrix: Matrix, test: Int, set: [Group], group
     outcome => giving(matrix, test, set, outcome).has(group),
     outcome => list.has(outcome),
   )
-  lists.same_members_are_a_permutation(outcomes.filter(outcome => list.has(outcome)), list)
+  lemmas.same_members_are_a_permutation(outcomes.filter(outcome => list.has(outcome)), list)
 }
 
 pub proof fn alike_split_the_same(
@@ -434,7 +434,7 @@ pub proof fn ways_are_shared(
   claim ways(columns, asked, group)
     == columns[test].list_for(group).size * ways(columns, more, group)
 
-  lists.product_loses_one(
+  lemmas.product_loses_one(
     range_list(0, columns.size),
     one => ways_for(columns, asked, group, one),
     one => ways_for(columns, more, group, one),
@@ -465,13 +465,13 @@ pub proof fn weight_only_falls(matrix: Matrix, node: Node, group: Group) {
   claim if node.asked.size == 0 or matrix.is_sure[group] { weight_at(matrix, node, group) == whole }
 
   all = range_list(0, matrix.columns.size)
-  lists.product_le(
+  lemmas.product_le(
     all,
     test => ways_for(matrix.columns, node.asked, group, test),
     test => ways_for(matrix.columns, [], group, test),
   )
   if node.asked.size == 0 or matrix.is_sure[group] {
-    lists.product_same(
+    lemmas.product_same(
       all,
       test => ways_for(matrix.columns, node.asked, group, test),
       test => ways_for(matrix.columns, [], group, test),
@@ -581,9 +581,9 @@ pub proof fn is_the_node_after(
 }
 
 pub proof fn ways_are_a_product(columns: [Column], group: Int) {
-  claim ways(columns, [], group) == lists.product(columns, column => column.list_for(group).size)
+  claim ways(columns, [], group) == lemmas.product(columns, column => column.list_for(group).size)
 
-  lists.products_match(
+  lemmas.products_match(
     range_list(0, columns.size),
     test => ways_for(columns, [], group, test),
     columns,

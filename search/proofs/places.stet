@@ -229,7 +229,7 @@ proof fn candidates_lead_on(
   claim has_the_candidates(matrix, problem, branch, place.answered(problem, name, outcome))
 
   all_have_same_lists(matrix, problem, goal, test, problem.possible)
-  lists.filter_twice(
+  lemmas.filter_twice(
     problem.possible,
     one => node.groups.has(group_of(matrix, one)),
     one => rules.could_give(problem, name, one).has(outcome),
@@ -331,7 +331,7 @@ proof fn same_weight(matrix: Matrix, problem: Problem, node: Node, place: Place)
     place.possible.filter(one => group_of(matrix, one) == group)
       == sets.members(matrix, problem, group)
   } by {
-    lists.filter_twice(
+    lemmas.filter_twice(
       problem.possible,
       one => node.groups.has(group_of(matrix, one)),
       one => group_of(matrix, one) == group,
@@ -339,7 +339,7 @@ proof fn same_weight(matrix: Matrix, problem: Problem, node: Node, place: Place)
     )
   }
 
-  lists.sum_by_key(
+  lemmas.sum_by_key(
     place.possible,
     one => group_of(matrix, one),
     node.groups,

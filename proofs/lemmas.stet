@@ -1,4 +1,4 @@
-// Facts about lists that have nothing to do with the search.
+// General facts about sums, products and filters, which any proof may use.
 
 // A factor below 1 counts as 1.
 pub spec fn product<T: Exact>(items: [T], f: fn(T) -> Int) -> Int {

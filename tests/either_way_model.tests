@@ -1,5 +1,5 @@
-// The rules for tests that go either way, written as plainly as possible. Nothing here calls the
-// package's code.
+// The second model: the rules for tests that go either way, written as plainly as possible.
+// model.tests has those for sure outcomes. Nothing here calls the package's code.
 
 import questions { Goal, Plan, Tree }
 import ./samples { Table }
