@@ -107,6 +107,9 @@ pub type Problem {
   pub readonly way_shares: List<Int>,
   // The answers that stand, by their test's name, in the order in which they were recorded.
   answers: Map<Text, RecordedAnswer>,
+  // The lists before any answer, and what every weight was multiplied by then. These never change.
+  given_lists: ProofOnly<Map<Text, List<List<Text>>>>,
+  scale: ProofOnly<Int>,
 }
   claim @possible.size > 0 and every candidate in @possible { candidate < @candidates.size }
   claim every _, test in @tests { test.outcomes.size == @candidates.size }
@@ -117,14 +120,18 @@ pub type Problem {
   claim every _, test in @tests { test.cost >= 0 }
   claim every _, lists in @lists { rules.are_lists(lists, @candidates.size) }
   claim @way_shares.size == @candidates.size and every share in @way_shares { share >= 1 }
-  claim rules.shares_fit(@candidates, @way_shares, @lists, @tests.values())
-  claim rules.first_shares_fit(@candidates, @way_shares, @lists, @answers, @tests.values())
   claim every name, _ in @answers { @tests.has(name) or @unavailable.has(name) }
   claim every _, answer in @answers { rules.can_be_restored(answer, @candidates.size) }
   claim every name, answer in @answers {
     @lists.has(name) == (answer.lists_before is not none)
       and every list in @lists.get(name) else [] { list == [answer.outcome] }
   }
+
+  // No cost could overflow at the start, and an answer only makes shares smaller.
+  claim @scale >= 1 and rules.costs_fit(@candidates, @tests.values(), @scale)
+  claim rules.are_shares_of(@scale, @way_shares, @given_lists)
+  claim rules.names_in(@lists) == rules.names_in(@given_lists)
+  claim every name: Text { @lists_before_any_answer(name) == @given_lists.get(name) }
 
   // Those that are possible are just those that could give every answer that stands.
   claim @are_left_after(@answers.size, @possible)
@@ -164,14 +171,6 @@ pub fn Problem.new(take candidates: List<Candidate>, take tests: List<Test>) -> 
   lists = Map<Text, List<List<Text>>>()
   answers = Map<Text, RecordedAnswer>()
 
-  proof rules.shares_fit_a_scale(candidates, way_shares, lists, tests_by_name.values(), 1)
-  proof rules.first_shares_fit_at_the_start(
-    candidates,
-    way_shares,
-    lists,
-    answers,
-    tests_by_name.values(),
-  )
   Problem {
     candidates,
     possible,
@@ -180,6 +179,8 @@ pub fn Problem.new(take candidates: List<Candidate>, take tests: List<Test>) -> 
     lists,
     way_shares,
     answers,
+    given_lists: proof_only(lists),
+    scale: proof_only(1),
   }
 }
 
@@ -234,15 +235,7 @@ pub fn Problem.uncertain(take candidates: List<Candidate>, tests: [UncertainTest
   if not costs_fit(sure.candidates, sure.tests, scale) { fail ProblemError.too_large }
   way_shares = ways.map(count => scale / count)
   prove every at, share in way_shares { share >= 1 and share * rules.ways(lists, [], at) == scale }
-  proof rules.shares_fit_a_scale(sure.candidates, way_shares, lists, sure.tests.values(), scale)
-  proof rules.first_shares_fit_at_the_start(
-    sure.candidates,
-    way_shares,
-    lists,
-    sure.answers,
-    sure.tests.values(),
-  )
-  Problem { ..sure, lists, way_shares }
+  Problem { ..sure, lists, way_shares, given_lists: proof_only(lists), scale: proof_only(scale) }
 }
 
 // Rules out the candidates that couldn't have given this outcome. Later plans start from here.
@@ -310,12 +303,9 @@ pub fn Problem.record_answer(edit self, test: Str, outcome: Str)
     answer.lists_before = @lists.put(test, List.filled(@candidates.size, [outcome]))
     prove every at in 0..@candidates.size {
       rules.ways(before, [], at) == rules.list_size(before, test, at) * rules.ways(@lists, [], at)
-        and rules.ways(@lists, [], at) <= rules.ways(before, [], at)
     } by {
       rules.answer_divides_ways(before, @lists, test, at)
     }
-
-    proof rules.fewer_ways_still_fit(@candidates, @way_shares, before, @lists, @tests.values())
   }
 
   @answers[test] = answer
@@ -325,16 +315,6 @@ pub fn Problem.record_answer(edit self, test: Str, outcome: Str)
   prove every at in 0..@answers.size - 1 {
     @are_left_after(at, (old @answers).value_at(at).possible_before)
   }
-
-  proof rules.first_shares_still_fit(
-    @candidates,
-    @way_shares,
-    old @lists,
-    old @answers,
-    @lists,
-    @answers,
-    @tests.values(),
-  )
 }
 
 // Takes back the latest answer that stands, and returns it. Unavailable tests stay unavailable.
@@ -376,22 +356,6 @@ pub fn Problem.go_back(edit self) -> ignorable Answer fails NothingToTakeBack {
   answer = @answers.swap_remove(test) else panic("it's the last key")
   @possible = answer.possible_before
   if take answer.lists_before is some(lists) { @lists[test] = lists }
-  proof rules.first_shares_still_fit(
-    @candidates,
-    @way_shares,
-    old @lists,
-    old @answers,
-    @lists,
-    @answers,
-    @tests.values(),
-  )
-  proof rules.shares_fit_if_the_first_do(
-    @candidates,
-    @way_shares,
-    @lists,
-    @answers,
-    @tests.values(),
-  )
   Answer { test, outcome: answer.outcome }
 }
 
@@ -468,6 +432,14 @@ spec fn Problem.are_left_after(self, count: Int, left: [Size]) -> Bool {
     }
   }
 }
+
+spec fn Problem.lists_before_any_answer(self, name: Text) -> List<List<Text>>? {
+  answer = @answers.get(name) else return @lists.get(name)
+  answer.lists_before
+}
+
+// The share that every candidate has before any answer.
+internal spec fn Problem.whole_share(self) -> Int { @scale }
 
 // It's empty if there's no such test.
 spec fn Problem.outcomes_of(self, name: Str) -> [Text] {

@@ -93,7 +93,11 @@ test "a problem with lists is refused for the same faults as any other" {
 
 test "lists of one are sure outcomes" {
   problem = Problem.uncertain(pets(), [uncertain("barks", ["no"], ["yes"])])
-  expect problem == Problem.new(pets(), [barks()])
+  sure = Problem.new(pets(), [barks()])
+  expect problem.candidates == sure.candidates and problem.possible == sure.possible
+  expect problem.tests == sure.tests and problem.unavailable == sure.unavailable
+  expect problem.lists == sure.lists and problem.way_shares == sure.way_shares
+  expect problem.answers == sure.answers
 }
 
 test "a problem with lists is refused just beyond each limit" {

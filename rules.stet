@@ -263,109 +263,19 @@ pub spec fn most_weight(candidates: [Candidate]) -> Int {
   candidates.sum(candidate => max(candidate.weight, 1))
 }
 
-// Running every test on every candidate costs less than the largest Int.
+// The rule against overflow: running every test on every candidate costs less than the largest Int,
+// with all of the weights multiplied by `scale`.
 pub spec fn costs_fit(candidates: [Candidate], tests: [Test], scale: Int) -> Bool {
   most_weight(candidates) * scale * max(tests.sum(test => test.cost), 1) < Int.max_value()
 }
 
-// The same, for the shares that the candidates have now.
-pub spec fn shares_fit(
-  candidates: [Candidate],
+// Each candidate's ways of answering have equal shares, which add up to `scale`.
+pub spec fn are_shares_of(
+  scale: Int,
   way_shares: [Int],
   lists: Map<Text, List<List<Text>>>,
-  tests: [Test],
 ) -> Bool {
-  most_shared(candidates, way_shares, lists) * max(tests.sum(test => test.cost), 1)
-    < Int.max_value()
-}
-
-pub spec fn most_shared(
-  candidates: [Candidate],
-  way_shares: [Int],
-  lists: Map<Text, List<List<Text>>>,
-) -> Int {
-  opaque
-
-  claim result >= 0
-
-  range_list(0, candidates.size).sum(at => most_of(candidates, way_shares, lists, at))
-}
-
-spec fn most_of(
-  candidates: [Candidate],
-  way_shares: [Int],
-  lists: Map<Text, List<List<Text>>>,
-  at: Int,
-) -> Int {
-  claim result >= 1
-
-  max(candidates.get(at)?.weight else 0, 1)
-    * (max(way_shares.get(at) else 1, 1) * ways(lists, [], at))
-}
-
-// The size of a candidate's list before any answer was recorded.
-pub spec fn first_size(
-  lists: Map<Text, List<List<Text>>>,
-  answers: Map<Text, RecordedAnswer>,
-  name: Text,
-  candidate: Int,
-) -> Int {
-  claim result >= 1
-
-  answer = answers.get(name) else return list_size(lists, name, candidate)
-  of_test = answer.lists_before else return 1
-  max(of_test.get(candidate)?.size else 1, 1)
-}
-
-// The shares also fit as they were before any answer, so going back can't make a cost overflow.
-pub spec fn first_shares_fit(
-  candidates: [Candidate],
-  way_shares: [Int],
-  lists: Map<Text, List<List<Text>>>,
-  answers: Map<Text, RecordedAnswer>,
-  tests: [Test],
-) -> Bool {
-  most_at_first(candidates, way_shares, lists, answers) * max(tests.sum(test => test.cost), 1)
-    < Int.max_value()
-}
-
-pub spec fn most_at_first(
-  candidates: [Candidate],
-  way_shares: [Int],
-  lists: Map<Text, List<List<Text>>>,
-  answers: Map<Text, RecordedAnswer>,
-) -> Int {
-  opaque
-
-  claim result >= 0
-
-  range_list(0, candidates.size)
-    .sum(at => first_most_of(candidates, way_shares, lists, answers, at))
-}
-
-spec fn first_most_of(
-  candidates: [Candidate],
-  way_shares: [Int],
-  lists: Map<Text, List<List<Text>>>,
-  answers: Map<Text, RecordedAnswer>,
-  at: Int,
-) -> Int {
-  claim result >= 1
-
-  max(candidates.get(at)?.weight else 0, 1)
-    * (max(way_shares.get(at) else 1, 1) * first_ways(lists, answers, at))
-}
-
-spec fn first_ways(
-  lists: Map<Text, List<List<Text>>>,
-  answers: Map<Text, RecordedAnswer>,
-  candidate: Int,
-) -> Int {
-  opaque
-
-  claim result >= 1
-
-  product(names_in(lists), name => first_size(lists, answers, name, candidate))
+  every at, share in way_shares { share * ways(lists, [], at) == scale }
 }
 
 // What an answer replaced is fit to go back into a problem with this many candidates.

@@ -1,6 +1,20 @@
-// The rules for going back, which are about more than one call.
+// The rules that hold however many answers have been recorded or taken back.
 
 part of problem
+
+// So the rule against overflow, which is about the start, covers every later plan.
+internal proof fn Problem.shares_only_fall(self, candidate: Size) {
+  require candidate < @candidates.size
+  claim rules.share_of(self, candidate) <= @whole_share()
+
+  rules.ways_are_a_product(@lists, candidate)
+  rules.ways_are_a_product(@given_lists, candidate)
+  lemmas.product_le(
+    rules.names_in(@lists),
+    name => rules.list_size(@lists, name, candidate),
+    name => rules.list_size(@given_lists, name, candidate),
+  )
+}
 
 // Whatever has been recorded or taken back, an answer that stands is all that those left can give.
 pub proof fn answer_is_in_force(problem: Problem, test: Str) {

@@ -269,154 +269,23 @@ pub proof fn tests_divide_weight(problem: Problem, names: [Text], candidate: Int
   }
 }
 
-pub proof fn shares_fit_a_scale(
-  candidates: [Candidate],
-  way_shares: [Int],
-  lists: Map<Text, List<List<Text>>>,
-  tests: [Test],
-  scale: Int,
-) {
-  require costs_fit(candidates, tests, scale) and way_shares.size == candidates.size
-  require every at, share in way_shares { share >= 1 and share * ways(lists, [], at) == scale }
-  claim shares_fit(candidates, way_shares, lists, tests)
-
-  all = range_list(0, candidates.size)
-  sum_scaled(
-    all,
-    scale,
-    at => max(candidates.get(at)?.weight else 0, 1),
-    at => most_of(candidates, way_shares, lists, at),
-  )
-}
-
-pub proof fn fewer_ways_still_fit(
-  candidates: [Candidate],
-  way_shares: [Int],
-  before: Map<Text, List<List<Text>>>,
-  after: Map<Text, List<List<Text>>>,
-  tests: [Test],
-) {
-  require shares_fit(candidates, way_shares, before, tests)
-  require every at in 0..candidates.size { ways(after, [], at) <= ways(before, [], at) }
-  claim shares_fit(candidates, way_shares, after, tests)
-
-  all = range_list(0, candidates.size)
-
-  sum_le(
-    all,
-    at => most_of(candidates, way_shares, after, at),
-    at => most_of(candidates, way_shares, before, at),
-  )
-}
-
-pub proof fn first_shares_fit_at_the_start(
-  candidates: [Candidate],
-  way_shares: [Int],
-  lists: Map<Text, List<List<Text>>>,
-  answers: Map<Text, RecordedAnswer>,
-  tests: [Test],
-) {
-  require answers.size == 0 and shares_fit(candidates, way_shares, lists, tests)
-  claim first_shares_fit(candidates, way_shares, lists, answers, tests)
-
-  prove every at in 0..candidates.size {
-    first_ways(lists, answers, at) == ways(lists, [], at)
-  } by {
-    lemmas.product_same(
-      names_in(lists),
-      name => first_size(lists, answers, name, at),
-      name => ways_for(lists, [], at, name),
-    )
-  }
-
-  sum_le(
-    range_list(0, candidates.size),
-    at => first_most_of(candidates, way_shares, lists, answers, at),
-    at => most_of(candidates, way_shares, lists, at),
-  )
-}
-
-// Recording an answer or taking it back only moves a test's lists into it or out of it.
-pub proof fn first_shares_still_fit(
-  candidates: [Candidate],
-  way_shares: [Int],
-  old_lists: Map<Text, List<List<Text>>>,
-  old_answers: Map<Text, RecordedAnswer>,
-  lists: Map<Text, List<List<Text>>>,
-  answers: Map<Text, RecordedAnswer>,
-  tests: [Test],
-) {
-  require first_shares_fit(candidates, way_shares, old_lists, old_answers, tests)
-  require names_in(lists) == names_in(old_lists)
-  require every name: Text, at: Int {
-    first_size(lists, answers, name, at) == first_size(old_lists, old_answers, name, at)
-  }
-
-  claim first_shares_fit(candidates, way_shares, lists, answers, tests)
-
-  prove every at in 0..candidates.size {
-    first_ways(lists, answers, at) == first_ways(old_lists, old_answers, at)
-  } by {
-    lemmas.product_same(
-      names_in(lists),
-      name => first_size(lists, answers, name, at),
-      name => first_size(old_lists, old_answers, name, at),
-    )
-  }
-
-  sum_le(
-    range_list(0, candidates.size),
-    at => first_most_of(candidates, way_shares, lists, answers, at),
-    at => first_most_of(candidates, way_shares, old_lists, old_answers, at),
-  )
-}
-
-pub proof fn shares_fit_if_the_first_do(
-  candidates: [Candidate],
-  way_shares: [Int],
-  lists: Map<Text, List<List<Text>>>,
-  answers: Map<Text, RecordedAnswer>,
-  tests: [Test],
-) {
-  require first_shares_fit(candidates, way_shares, lists, answers, tests)
-  require every name, _ in answers {
-    every at in 0..candidates.size { list_size(lists, name, at) == 1 }
-  }
-
-  claim shares_fit(candidates, way_shares, lists, tests)
-
-  prove every at in 0..candidates.size {
-    ways(lists, [], at) <= first_ways(lists, answers, at)
-  } by {
-    lemmas.product_le(
-      names_in(lists),
-      name => ways_for(lists, [], at, name),
-      name => first_size(lists, answers, name, at),
-    )
-  }
-
-  sum_le(
-    range_list(0, candidates.size),
-    at => most_of(candidates, way_shares, lists, at),
-    at => first_most_of(candidates, way_shares, lists, answers, at),
-  )
-}
-
 // The most that a candidate weighs in any plan.
 pub spec fn most_for(problem: Problem, candidate: Int) -> Int {
   opaque
 
   claim result >= 1
 
-  most_of(problem.candidates, problem.way_shares, problem.lists, candidate)
+  max(problem.candidates.get(candidate)?.weight else 0, 1) * problem.whole_share()
 }
 
 pub spec fn most_in(problem: Problem) -> Int {
+  opaque
+
   claim result >= 0
     and result * max(total_cost(problem), 1) < Int.max_value()
     and result < Int.max_value()
 
-  most_shared(problem.candidates, problem.way_shares, problem.lists)
+  most_weight(problem.candidates) * problem.whole_share()
 }
 
 pub proof fn weight_fits(problem: Problem, candidate: Size) {
@@ -428,6 +297,7 @@ pub proof fn weight_fits(problem: Problem, candidate: Size) {
     <= share_of(problem, candidate)
     <= most_for(problem, candidate)
 
+  problem.shares_only_fall(candidate)
   subset_is_lighter(problem, [candidate])
 }
 
@@ -436,6 +306,12 @@ pub proof fn subset_is_lighter(problem: Problem, subset: [Size]) {
   claim subset.sum(one => most_for(problem, one)) <= most_in(problem)
 
   lighter_than_the_first(problem, subset, problem.candidates.size)
+  sum_scaled(
+    range_list(0, problem.candidates.size),
+    problem.whole_share(),
+    at => max(problem.candidates.get(at)?.weight else 0, 1),
+    at => most_for(problem, at),
+  )
 }
 
 proof fn lighter_than_the_first(problem: Problem, subset: [Size], end: Int) {

@@ -397,6 +397,8 @@ proof fn groups_are_light(
     rules.subset_is_lighter(problem, candidates)
     prove every one in candidates {
       rules.weight_of(problem, one) <= rules.most_for(problem, one)
+    } by {
+      rules.weight_fits(problem, one)
     }
   }
 }
