@@ -1,7 +1,8 @@
 // What the user knows: the candidates, the tests, and how each candidate responds to each test.
 
-part proofs/problem
+part outcomes, proofs/problem
 
+import ./overlap
 import ./rules
 import ./proofs/lemmas
 
@@ -245,72 +246,41 @@ pub fn Problem.record_answer(edit self, test: Str, outcome: Str)
 
   claim never panics
   claim fails == (agreeing.size == 0)
-  claim if succeeds { @possible == agreeing }
   claim if succeeds {
-    every candidate in @possible {
-      @listed(test, candidate) == [outcome]
-        and rules.share_of(old self, candidate)
-          == (old self).listed(test, candidate).size * rules.share_of(self, candidate)
-    }
+    @possible == agreeing and @has_shared_out(old self, test, outcome)
   }
 
-  claim every other: Text {
-    other == test or @lists.get(other) == (old @lists).get(other)
-  }
+  claim @has_same_other_lists(old self, test)
+  claim identical(self, Problem {
+    ..old self,
+    possible: @possible,
+    lists: @lists,
+    answers: @answers,
+  })
 
-  claim @lists.size == (old @lists).size and rules.names_in(@lists) == rules.names_in(old @lists)
-
-  // A repeat changes nothing, and a new answer becomes the latest.
-  claim if (old @answers).has(test) { identical(self, old self) }
-  claim if succeeds and not (old @answers).has(test) {
-    @answers.size == (old @answers).size + 1
-      and identical(@answers.entry_list()[..@answers.size - 1], (old @answers).entry_list())
-      and @answers.key_at(@answers.size - 1) == test
-      and @answers[test].outcome == outcome
-      and @answers[test].possible_before == old @possible
-      and @answers[test].lists_before == (old @lists).get(test)
-  }
-
-  claim identical(
-    self,
-    if fails {
-      old self
-    } else {
-      Problem { ..old self, possible: @possible, lists: @lists, answers: @answers }
-    },
-  )
-
-  answered = @tests.get(test) else @unavailable.get(test) else fail UnknownTest { test }
-  possible = if @lists.get(test) is some(lists) {
-    @possible.filter(candidate => lists[candidate].has(outcome))
+  // A refusal or a repeat changes nothing, and a new answer becomes the latest.
+  claim if fails or (old @answers).has(test) {
+    identical(self, old self)
   } else {
-    @possible.filter(candidate => answered.outcomes[candidate] == outcome)
+    @has_one_more_answer(old self, test, outcome)
   }
 
+  if not @has_test(test) { fail UnknownTest { test } }
+  possible = @agreeing(test, outcome)
   if possible.is_empty() { fail ImpossibleAnswer { test, outcome } }
   proof if @answers.has(test) { answer_is_in_force(self, test) }
-  prove possible == agreeing
   if @answers.has(test) { return }  // Any other outcome was refused, so this is a repeat.
-  var answer = RecordedAnswer {
-    outcome,
-    possible_before: replace(edit @possible, possible),
-    lists_before: none,
-  }
 
-  // It won't go the other way in this job, so each candidate loses the ways in which it would have.
-  if @lists.has(test) {
-    spec before = @lists
-    answer.lists_before = @lists.put(test, List.filled(@candidates.size, [outcome]))
-    prove every at in 0..@candidates.size {
-      rules.ways(before, [], at) == rules.list_size(before, test, at) * rules.ways(@lists, [], at)
-    } by {
-      rules.answer_divides_ways(before, @lists, test, at)
-    }
-  }
+  possible_before = replace(edit @possible, possible)
+  lists_before = settle(edit @lists, test, outcome, @candidates.size)
+  @answers[test] = RecordedAnswer { outcome, possible_before, lists_before }
 
-  @answers[test] = answer
+  proof rules.answer_divides_ways(old @lists, @lists, test, @candidates.size)
   prove identical(@answers.entry_list()[..@answers.size - 1], (old @answers).entry_list())
-  prove every name: Text { identical(@outcomes_of(name), (old self).outcomes_of(name)) }
+  prove every name: Text {
+    identical(@first_outcomes_of(name), (old self).first_outcomes_of(name))
+  }
+
   prove @are_left_after(@answers.size - 1, old @possible)
   prove every at in 0..@answers.size - 1 {
     @are_left_after(at, (old @answers).value_at(at).possible_before)
@@ -368,7 +338,7 @@ pub fn Problem.mark_unavailable(edit self, test: Str) fails UnknownTest {
     other == test or @tests.get(other) == (old @tests).get(other)
   }
 
-  claim @outcomes_of(test) == (old self).outcomes_of(test)
+  claim @first_outcomes_of(test) == (old self).first_outcomes_of(test)
   claim every other: Text {
     other == test or @unavailable.get(other) == (old @unavailable).get(other)
   }
@@ -380,18 +350,12 @@ pub fn Problem.mark_unavailable(edit self, test: Str) fails UnknownTest {
   if @unavailable.has(test) { return }
   @unavailable[test] = @tests.get(test) else fail UnknownTest { test }
   @tests.retain((name, _) => name != test)  // This keeps the order, which breaks ties.
-  prove every name: Text { identical(@outcomes_of(name), (old self).outcomes_of(name)) }
+  prove every name: Text {
+    identical(@first_outcomes_of(name), (old self).first_outcomes_of(name))
+  }
 }
 
-// The outcomes that an available test could have for a candidate.
-internal fn Problem.could_give(self, test: Str, candidate: Size) -> [Text] {
-  proved require @tests.has(test) and candidate < @candidates.size
-  claim never panics
-  claim result == rules.could_give(self, test, candidate)
-
-  lists = @lists.get(test) else return @tests[test].outcomes[candidate..candidate + 1]
-  lists[candidate]
-}
+fn Problem.has_test(self, test: Str) -> Bool { @tests.has(test) or @unavailable.has(test) }
 
 // The weights that plans use, by position. If only candidates of weight 0 are left, one of them is
 // still the answer, so they count as equally likely.
@@ -419,16 +383,44 @@ internal fn Problem.share_of(self, candidate: Size) -> Int {
 
 // What a candidate could give, whether or not the test is available.
 spec fn Problem.listed(self, name: Str, candidate: Int) -> [Text] {
-  outcome = @outcomes_of(name).get(candidate) else return []
+  outcome = @first_outcomes_of(name).get(candidate) else return []
   lists = @lists.get(name) else return [outcome]
   lists.get(candidate) else []
+}
+
+// Each candidate that's left can only give this outcome, and its share has been divided by the size
+// of the list that it had.
+spec fn Problem.has_shared_out(self, before: Problem, test: Str, outcome: Str) -> Bool {
+  every candidate in @possible {
+    @listed(test, candidate) == [outcome]
+      and rules.share_of(before, candidate)
+        == before.listed(test, candidate).size * rules.share_of(self, candidate)
+  }
+}
+
+spec fn Problem.has_same_other_lists(self, before: Problem, test: Str) -> Bool {
+  @lists.size == before.lists.size
+    and rules.names_in(@lists) == rules.names_in(before.lists)
+    and every other: Text {
+      other == test or @lists.get(other) == before.lists.get(other)
+    }
+}
+
+// This answer follows the earlier ones, and keeps what it replaced.
+spec fn Problem.has_one_more_answer(self, before: Problem, test: Str, outcome: Str) -> Bool {
+  @answers.size == before.answers.size + 1
+    and identical(@answers.entry_list()[..@answers.size - 1], before.answers.entry_list())
+    and @answers.key_at(@answers.size - 1) == test
+    and @answers[test].outcome == outcome
+    and @answers[test].possible_before == before.possible
+    and @answers[test].lists_before == before.lists.get(test)
 }
 
 // These are just the candidates that could give each of the first answers that stand.
 spec fn Problem.are_left_after(self, count: Int, left: [Size]) -> Bool {
   every candidate in 0..@candidates.size {
     left.has(candidate) == every at, entry in @answers.entry_list() {
-      at >= count or rules.survives(candidate, entry.value, @outcomes_of(entry.key))
+      at >= count or rules.survives(candidate, entry.value, @first_outcomes_of(entry.key))
     }
   }
 }
@@ -442,7 +434,7 @@ spec fn Problem.lists_before_any_answer(self, name: Text) -> List<List<Text>>? {
 internal spec fn Problem.whole_share(self) -> Int { @scale }
 
 // It's empty if there's no such test.
-spec fn Problem.outcomes_of(self, name: Str) -> [Text] {
+spec fn Problem.first_outcomes_of(self, name: Str) -> [Text] {
   if @tests.get(name) is some(test) { return test.outcomes }
   if @unavailable.get(name) is some(test) { test.outcomes } else { [] }
 }

@@ -26,7 +26,7 @@ pub proof fn answer_is_in_force(problem: Problem, test: Str) {
   if problem.answers.position(test) is some(at) {
     entry = problem.answers.entry_list()[at]
     prove every candidate in problem.possible {
-      rules.survives(candidate, entry.value, problem.outcomes_of(entry.key))
+      rules.survives(candidate, entry.value, problem.first_outcomes_of(entry.key))
     }
   }
 }

@@ -226,15 +226,16 @@ pub proof fn answer_divides_ways(
   before: Map<Text, List<List<Text>>>,
   after: Map<Text, List<List<Text>>>,
   name: Text,
-  candidate: Int,
+  candidates: Int,
 ) {
-  require names_in(before) == names_in(after) and list_size(after, name, candidate) == 1
+  require names_in(before) == names_in(after)
+  require every at in 0..candidates { list_size(after, name, at) == 1 }
   require every other in names_in(before) { other == name or after.get(other) == before.get(other) }
-  claim ways(before, [], candidate)
-    == list_size(before, name, candidate) * ways(after, [], candidate)
-  claim ways(after, [], candidate) <= ways(before, [], candidate)
-
-  one_less_list(before, [], after, [], name, candidate)
+  claim every at in 0..candidates {
+    ways(before, [], at) == list_size(before, name, at) * ways(after, [], at)
+  } by {
+    one_less_list(before, [], after, [], name, at)
+  }
 }
 
 // Each outcome in a candidate's list gets an equal part of its weight.

@@ -3,7 +3,6 @@
 // A function that has a `proved require` mustn't be `pub`, here or anywhere else in the package.
 // Every program that used the package would have to prove it again, and all that it rests on.
 
-import ../overlap
 import ../problem { Problem }
 import ../rules
 import ../tree { Question, Tree }
@@ -66,7 +65,7 @@ fn grow(
 
   name = matrix.columns[test].name
   proof places.same_tests(matrix, problem, search.goal, node, place, test)
-  parts = partition(problem, name, possible)
+  parts = problem.partition(name, possible)
   var branches = Map<Text, Tree>()
   for outcome, part in parts {
     invariant every done, _ in parts { _rest.has(done) or branches.has(done) }
@@ -88,25 +87,4 @@ fn grow(
   prove rules.has_branches(problem, question, possible)
   proof search.question_is_met(problem, node, place, test, question)
   :ask(question)
-}
-
-// The candidates that could give each outcome, in the order of a question's branches.
-fn partition(problem: Problem, name: Text, possible: [Size]) -> Map<Str, List<Size>> {
-  proved require problem.tests.has(name)
-    and every candidate in possible { candidate < problem.candidates.size }
-  claim never panics
-  claim every candidate in possible {
-    every outcome in rules.could_give(problem, name, candidate) { result.has(outcome) }
-  }
-
-  claim every outcome, part in result {
-    part.size > 0 and part == rules.giving(problem, name, outcome, possible)
-  }
-
-  if problem.lists.get(name) is some(lists) {
-    return overlap.by_outcome(possible, lists, candidate => candidate)
-  }
-
-  outcomes = problem.tests[name].outcomes
-  possible.group_by(candidate => outcomes[candidate][..])
 }

@@ -3,7 +3,7 @@
 
 part proofs/matrix
 
-import ../problem { Problem }
+import ../problem { Problem, is_numbering }
 import ../rules
 import ./goal { Goal }
 import ./nodes
@@ -76,7 +76,7 @@ internal fn Matrix.new(problem: Problem, goal: Goal) -> Matrix {
   claim sets.stands_for(result, problem, goal)
 
   tests = cheapest_first(problem)
-  numbered = tests.map(name => numbered_outcomes(problem, name))
+  numbered = tests.map(name => problem.numbered_outcomes(name))
   rows = lightest_first(problem, goal, numbered)
   group_of = groups_by_candidate(rows)
   proof rows_have_numbers(problem, goal, tests, numbered, rows)
@@ -100,55 +100,6 @@ fn cheapest_first(problem: Problem) -> List<Text> {
     == problem.tests.values().map(test => test.cost)
   proof permutation_sum(names, problem.tests.keys(), name => cost_of(problem, name))
   names
-}
-
-// Every number is less than the count of groups. Candidates that are ruled out are left at 0.
-fn numbered_outcomes(problem: Problem, name: Text) -> List<u32> {
-  proved require problem.tests.has(name)
-  claim never panics
-  claim is_numbering(problem, name, result)
-
-  if problem.lists.get(name) is some(lists) {
-    sorted = lists.map(list => list.sorted())
-    prove every a in problem.possible {
-      every b in problem.possible {
-        (sorted[a] == sorted[b]) == is_permutation(lists[a], lists[b])
-      }
-    }
-
-    return number_entries(problem, sorted)
-  }
-
-  outcomes = problem.tests[name].outcomes
-  prove every a in problem.possible {
-    every b in problem.possible {
-      (outcomes[a] == outcomes[b]) == is_permutation([outcomes[a]], [outcomes[b]])
-    }
-  }
-
-  number_entries(problem, outcomes)
-}
-
-fn number_entries<Entry: Key + Copy>(problem: Problem, entries: [Entry]) -> List<u32> {
-  proved require entries.size == problem.candidates.size
-  claim never panics
-  claim has_no_gaps(problem, result) and every a in problem.possible {
-    every b in problem.possible { (result[a] == result[b]) == (entries[a] == entries[b]) }
-  }
-
-  var numbers = Map<Entry, u32>(), outcomes = List.filled(problem.candidates.size, u32(0))
-  for at, candidate in problem.possible {
-    invariant every i in 0..numbers.size { numbers.value_at(i) == i }
-    invariant every done in problem.possible[..at] { numbers.get(entries[done]) == outcomes[done] }
-
-    invariant every number in 0..numbers.size {
-      any done in problem.possible[..at] { outcomes[done] == number }
-    }
-
-    outcomes[candidate] = numbers.get_or_insert(entries[candidate], u32(numbers.size))
-  }
-
-  outcomes
 }
 
 // Puts candidates that have the same outcomes in one row.
@@ -264,13 +215,14 @@ fn columns_of(problem: Problem, tests: [Text], rows: [Row]) -> List<Column> {
     and are_columns(rows, result)
     and have_lists(problem, rows, result)
 
+  leaders = rows.map(row => row.candidates[0])
   var columns = List<Column>()
   for at, name in tests {
     invariant are_named(problem, tests[..at], columns) and are_columns(rows, columns)
     invariant have_lists(problem, rows, columns)
 
     outcomes = rows.map(row => row.outcomes[at])
-    lists = problem.lists.get(name).map(all => rows.map(row => all[row.candidates[0]])) else []
+    lists = problem.either_way_lists(name, leaders)
     spec could_give = rows.map(row => rules.could_give(problem, name, row.candidates[0]))
     prove every row in rows {
       row.candidates[0] < problem.candidates.size

@@ -12,24 +12,6 @@ spec fn are_names(problem: Problem, names: [Text]) -> Bool {
     and names.sum(name => cost_of(problem, name)) == problem.tests.values().sum(test => test.cost)
 }
 
-// Each list of outcomes has its own number, and no number is skipped.
-spec fn is_numbering(problem: Problem, name: Text, numbers: [u32]) -> Bool {
-  has_no_gaps(problem, numbers) and every a in problem.possible {
-    every b in problem.possible {
-      (numbers[a] == numbers[b])
-        == is_permutation(rules.could_give(problem, name, a), rules.could_give(problem, name, b))
-    }
-  }
-}
-
-spec fn has_no_gaps(problem: Problem, numbers: [u32]) -> Bool {
-  numbers.size == problem.candidates.size and every candidate in problem.possible {
-    every lower in 0..numbers[candidate] {
-      any other in problem.possible { numbers[other] == lower }
-    }
-  }
-}
-
 spec fn are_numbered(problem: Problem, names: [Text], numbered: [List<u32>]) -> Bool {
   numbered.size == names.size and every at, name in names {
     problem.tests.has(name) and is_numbering(problem, name, numbered[at])

@@ -1,0 +1,164 @@
+// The only code that knows how a test's outcomes are stored. `Problem.tests` has one outcome for
+// each candidate, which is all that a sure test needs, and is quicker to read. If a test can go
+// either way, that's just the first of each list, and `Problem.lists` has the whole lists.
+
+part of problem
+
+type Outcomes = sure([Text]) | listed([List<Text>])
+
+// Chooses the shape to believe, whether or not the test is available.
+fn Problem.outcomes(self, test: Str) -> Outcomes {
+  proved require @has_test(test)
+  claim never panics
+  claim match result {
+    :sure(outcomes) => not @lists.has(test) and outcomes == @first_outcomes_of(test)
+    :listed(lists) => @lists.get(test) is some(stored) and lists == stored
+  }
+
+  if @lists.get(test) is some(lists) { return :listed(lists) }
+  if @tests.get(test) is some(available) { return :sure(available.outcomes) }
+  :sure(@unavailable[test].outcomes)
+}
+
+// The outcomes that an available test could have for a candidate.
+internal fn Problem.could_give(self, test: Str, candidate: Size) -> [Text] {
+  proved require @tests.has(test) and candidate < @candidates.size
+  claim never panics
+  claim result == rules.could_give(self, test, candidate)
+
+  match @outcomes(test) {
+    :sure(outcomes) => outcomes[candidate..candidate + 1]
+    :listed(lists) => lists[candidate]
+  }
+}
+
+// The remaining candidates that could give this outcome.
+fn Problem.agreeing(self, test: Str, outcome: Str) -> List<Size> {
+  proved require @has_test(test)
+  claim never panics
+  claim result == @possible.filter(candidate => @listed(test, candidate).has(outcome))
+
+  match @outcomes(test) {
+    :sure(outcomes) => @possible.filter(candidate => outcomes[candidate] == outcome)
+    :listed(lists) => @possible.filter(candidate => lists[candidate].has(outcome))
+  }
+}
+
+// The candidates that could give each outcome, in the order of a question's branches.
+internal fn Problem.partition(self, test: Text, possible: [Size]) -> Map<Str, List<Size>> {
+  proved require @tests.has(test) and every candidate in possible { candidate < @candidates.size }
+  claim never panics
+  claim every candidate in possible {
+    every outcome in rules.could_give(self, test, candidate) { result.has(outcome) }
+  }
+
+  claim every outcome, part in result {
+    part.size > 0 and part == rules.giving(self, test, outcome, possible)
+  }
+
+  match @outcomes(test) {
+    :sure(outcomes) => {
+      prove every one in possible { rules.could_give(self, test, one) == [outcomes[one]] }
+      possible.group_by(candidate => outcomes[candidate][..])
+    }
+    :listed(lists) => {
+      prove every one in possible { rules.could_give(self, test, one) == lists[one] }
+      overlap.by_outcome(possible, lists, candidate => candidate)
+    }
+  }
+}
+
+// Gives remaining candidates the same number if they could give the same outcomes. Those that are
+// ruled out are left at 0.
+internal fn Problem.numbered_outcomes(self, test: Text) -> List<u32> {
+  proved require @tests.has(test)
+  claim never panics
+  claim is_numbering(self, test, result)
+
+  match @outcomes(test) {
+    :sure(outcomes) => {
+      prove every a in @possible {
+        every b in @possible {
+          (outcomes[a] == outcomes[b]) == is_permutation([outcomes[a]], [outcomes[b]])
+        }
+      }
+
+      number_entries(self, outcomes)
+    }
+    :listed(lists) => {
+      sorted = lists.map(list => list.sorted())
+      prove every a in @possible {
+        every b in @possible {
+          (sorted[a] == sorted[b]) == is_permutation(lists[a], lists[b])
+        }
+      }
+
+      number_entries(self, sorted)
+    }
+  }
+}
+
+fn number_entries<Entry: Key + Copy>(problem: Problem, entries: [Entry]) -> List<u32> {
+  proved require entries.size == problem.candidates.size
+  claim never panics
+  claim has_no_gaps(problem, result) and every a in problem.possible {
+    every b in problem.possible { (result[a] == result[b]) == (entries[a] == entries[b]) }
+  }
+
+  var numbers = Map<Entry, u32>(), outcomes = List.filled(problem.candidates.size, u32(0))
+  for at, candidate in problem.possible {
+    invariant every i in 0..numbers.size { numbers.value_at(i) == i }
+    invariant every done in problem.possible[..at] { numbers.get(entries[done]) == outcomes[done] }
+
+    invariant every number in 0..numbers.size {
+      any done in problem.possible[..at] { outcomes[done] == number }
+    }
+
+    outcomes[candidate] = numbers.get_or_insert(entries[candidate], u32(numbers.size))
+  }
+
+  outcomes
+}
+
+// Each list of outcomes has its own number, and no number is skipped.
+internal spec fn is_numbering(problem: Problem, name: Text, numbers: [u32]) -> Bool {
+  has_no_gaps(problem, numbers) and every a in problem.possible {
+    every b in problem.possible {
+      (numbers[a] == numbers[b])
+        == is_permutation(rules.could_give(problem, name, a), rules.could_give(problem, name, b))
+    }
+  }
+}
+
+spec fn has_no_gaps(problem: Problem, numbers: [u32]) -> Bool {
+  numbers.size == problem.candidates.size and every candidate in problem.possible {
+    every lower in 0..numbers[candidate] {
+      any other in problem.possible { numbers[other] == lower }
+    }
+  }
+}
+
+// These candidates' lists for a test. It's empty if the test was given only sure outcomes.
+internal fn Problem.either_way_lists(self, test: Text, candidates: [Size]) -> List<List<Text>> {
+  proved require @tests.has(test) and every candidate in candidates { candidate < @candidates.size }
+  claim never panics
+  claim result == candidates.map(candidate => rules.could_give(self, test, candidate))
+    or (result.size == 0
+      and every candidate in candidates { rules.could_give(self, test, candidate).size == 1 })
+
+  match @outcomes(test) {
+    :sure(_) => []
+    :listed(lists) => candidates.map(candidate => lists[candidate])
+  }
+}
+
+// An answered test won't go the other way in this job, so each candidate loses the ways in which it
+// would have. Returns the lists that this replaces, if the test has any.
+fn settle(
+  edit lists: Map<Text, List<List<Text>>>,
+  test: Str,
+  outcome: Str,
+  candidates: Size,
+) -> List<List<Text>>? {
+  if lists.has(test) { lists.put(test, List.filled(candidates, [outcome])) } else { none }
+}
