@@ -6,6 +6,64 @@ part of problem
 
 type Outcomes = sure([Text]) | listed([List<Text>])
 
+// What `Problem.tests` keeps of a test. One that has an empty list never gets that far.
+fn first_outcomes(test: UncertainTest) -> Test {
+  claim never panics
+  claim has_firsts(result, test)
+
+  var outcomes = List<Text>()
+  outcomes.reserve(test.outcomes.size)
+  for at, list in test.outcomes {
+    invariant outcomes.size <= at and are_firsts(outcomes, test.outcomes[..at])
+
+    if list.first() is some(first) { outcomes.push(first) }
+  }
+
+  Test { name: test.name, cost: test.cost, outcomes }
+}
+
+spec fn has_firsts(kept: Test, given: UncertainTest) -> Bool {
+  kept.name == given.name and kept.cost == given.cost and are_firsts(kept.outcomes, given.outcomes)
+}
+
+spec fn are_firsts(outcomes: [Text], lists: [List<Text>]) -> Bool {
+  if every list in lists { list.size > 0 } {
+    outcomes.size == lists.size and every at, list in lists { outcomes[at] == list[0] }
+  } else {
+    true
+  }
+}
+
+// What `Problem.lists` keeps of the tests.
+fn whole_lists(tests: [UncertainTest]) -> Map<Text, List<List<Text>>> {
+  proved require tests.all_distinct(test => test.name)
+  claim never panics
+  claim every name, lists in result {
+    any test in tests { test.name == name and test.outcomes == lists }
+  }
+
+  claim every test in tests {
+    result.get(test.name) == test.outcomes
+      or (not result.has(test.name) and every list in test.outcomes { list.size <= 1 })
+  }
+
+  var lists = Map<Text, List<List<Text>>>()
+  for at, test in tests {
+    invariant every name, of_test in lists {
+      any done in tests[..at] { done.name == name and done.outcomes == of_test }
+    }
+
+    invariant every done in tests[..at] {
+      lists.get(done.name) == done.outcomes
+        or (not lists.has(done.name) and every list in done.outcomes { list.size <= 1 })
+    }
+
+    if test.outcomes.any(list => list.size > 1) { lists[test.name] = test.outcomes }
+  }
+
+  lists
+}
+
 // Chooses the shape to believe, whether or not the test is available.
 fn Problem.outcomes(self, test: Str) -> Outcomes {
   proved require @has_test(test)

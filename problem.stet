@@ -155,34 +155,19 @@ pub fn Problem.new(take candidates: List<Candidate>, take tests: List<Test>) -> 
   }
 
   check_candidates(candidates)
-  var tests_by_name = Map<Text, Test>()
+  var by_name = Map<Text, Test>()
+  by_name.reserve(tests.size)
   for at, test in take tests {
-    invariant tests_by_name.values() == (old tests)[..at]
-    invariant tests_by_name.keys() == (old tests)[..at].map(done => done.name)
+    invariant by_name.values() == (old tests)[..at]
+    invariant by_name.keys() == (old tests)[..at].map(done => done.name)
 
-    if tests_by_name.has(test.name) { fail ProblemError.duplicate_test(test.name) }
-    if test.cost < 0 { fail ProblemError.negative_cost(test.name) }
-    if test.outcomes.size != candidates.size { fail ProblemError.wrong_outcome_count(test.name) }
-    tests_by_name[test.name] = test
+    check_test(test.name, test.cost, test.outcomes.size, candidates.size, by_name)
+    by_name[test.name] = test
   }
 
-  if not costs_fit(candidates, tests_by_name, 1) { fail ProblemError.too_large }
-  possible = List<Size>.filled_by(candidates.size, candidate => candidate)
+  check_costs(candidates, by_name, 1)
   way_shares = List.filled(candidates.size, 1)
-  lists = Map<Text, List<List<Text>>>()
-  answers = Map<Text, RecordedAnswer>()
-
-  Problem {
-    candidates,
-    possible,
-    tests: tests_by_name,
-    unavailable: Map(),
-    lists,
-    way_shares,
-    answers,
-    given_lists: proof_only(lists),
-    scale: proof_only(1),
-  }
+  Problem.at_the_start(candidates, by_name, Map(), way_shares, proof_only(1))
 }
 
 // The same as `new`, for tests that may go either way for a candidate.
@@ -211,32 +196,60 @@ pub fn Problem.uncertain(take candidates: List<Candidate>, tests: [UncertainTest
     }
   }
 
-  sure = Problem.new(candidates, tests.map(test => first_outcomes(test)))
-  var lists = Map<Text, List<List<Text>>>()
-  prove tests.all_distinct(test => test.name)
-  prove every test in tests { sure.tests.get(test.name) == first_outcomes(test) }
+  check_candidates(candidates)
+  var by_name = Map<Text, Test>()
+  by_name.reserve(tests.size)
   for at, test in tests {
-    invariant every _, of_test in lists { rules.are_lists(of_test, sure.candidates.size) }
-    invariant every name, _ in lists {
-      any done in tests[..at] { done.name == name }
+    invariant by_name.keys() == tests[..at].map(done => done.name)
+    invariant every _, kept in by_name {
+      any done in tests[..at] { has_firsts(kept, done) }
     }
 
     invariant every done in tests[..at] {
-      lists.get(done.name) == done.outcomes
-        or (not lists.has(done.name) and every list in done.outcomes { list.size == 1 })
+      done.cost >= 0
+        and done.outcomes.size == candidates.size
+        and by_name.get(done.name) is some(kept)
+        and has_firsts(kept, done)
     }
 
-    check_lists(test, sure.candidates)
-    if test.outcomes.any(list => list.size > 1) { lists[test.name] = test.outcomes }
+    check_test(test.name, test.cost, test.outcomes.size, candidates.size, by_name)
+    by_name[test.name] = first_outcomes(test)
   }
 
-  if lists.is_empty() { return sure }
-  ways = count_ways(lists, sure.candidates.size)
-  scale = least_common_multiple(ways) else fail ProblemError.too_large
-  if not costs_fit(sure.candidates, sure.tests, scale) { fail ProblemError.too_large }
-  way_shares = ways.map(count => scale / count)
-  prove every at, share in way_shares { share >= 1 and share * rules.ways(lists, [], at) == scale }
-  Problem { ..sure, lists, way_shares, given_lists: proof_only(lists), scale: proof_only(scale) }
+  check_costs(candidates, by_name, 1)  // What `new` would refuse is reported before a bad list.
+  for test in tests { check_lists(test, candidates) }
+  lists = whole_lists(tests)
+  (way_shares, scale) = share_out(lists, candidates.size)
+  if scale > 1 { check_costs(candidates, by_name, scale) }
+  Problem.at_the_start(candidates, by_name, lists, way_shares, proof_only(scale))
+}
+
+// Makes a problem from input that has been checked.
+fn Problem.at_the_start(
+  take candidates: List<Candidate>,
+  take tests: Map<Text, Test>,
+  take lists: Map<Text, List<List<Text>>>,
+  take way_shares: List<Int>,
+  scale: ProofOnly<Int>,
+) -> Problem {
+  proved require rules.are_candidates(candidates)
+  proved require every _, test in tests { test.cost >= 0 and test.outcomes.size == candidates.size }
+  proved require every _, of_test in lists { rules.are_lists(of_test, candidates.size) }
+  proved require way_shares.size == candidates.size and every share in way_shares { share >= 1 }
+  proved require scale >= 1 and rules.costs_fit(candidates, tests.values(), scale)
+  proved require rules.are_shares_of(scale, way_shares, lists)
+
+  Problem {
+    possible: List<Size>.filled_by(candidates.size, candidate => candidate),
+    candidates,
+    tests,
+    unavailable: Map(),
+    given_lists: proof_only(lists),
+    lists,
+    way_shares,
+    answers: Map(),
+    scale,
+  }
 }
 
 // Rules out the candidates that couldn't have given this outcome. Later plans start from here.
@@ -450,13 +463,17 @@ fn check_candidates(candidates: [Candidate]) {
   }
 }
 
-// An empty list is refused later, by `check_lists`.
-fn first_outcomes(test: UncertainTest) -> Test {
-  Test {
-    name: test.name,
-    cost: test.cost,
-    outcomes: test.outcomes.map(list => list.first() else ""),
-  }
+// The checks that both kinds of test get.
+fn check_test(
+  name: Str,
+  cost: Int,
+  outcome_count: Size,
+  candidates: Size,
+  earlier: Map<Text, Test>,
+) {
+  if earlier.has(name) { fail ProblemError.duplicate_test(name) }
+  if cost < 0 { fail ProblemError.negative_cost(name) }
+  if outcome_count != candidates { fail ProblemError.wrong_outcome_count(name) }
 }
 
 fn check_lists(test: UncertainTest, candidates: [Candidate]) {
@@ -484,6 +501,27 @@ fn has_a_repeat(list: [Text]) -> Bool {
   }
 
   false
+}
+
+// Returns what each of a candidate's ways counts for, and the scale that makes all of those whole.
+fn share_out(lists: Map<Text, List<List<Text>>>, candidates: Size) -> (List<Int>, Int) {
+  proved require candidates <= 1 << 48
+    and every _, of_test in lists { rules.are_lists(of_test, candidates) }
+  claim never panics
+  claim if succeeds {
+    (way_shares, scale) = result
+    way_shares.size == candidates
+      and scale >= 1
+      and rules.are_shares_of(scale, way_shares, lists)
+      and every share in way_shares { share >= 1 }
+  }
+
+  if lists.is_empty() { return (List.filled(candidates, 1), 1) }  // `max_ways` doesn't apply.
+  ways = count_ways(lists, candidates)
+  scale = least_common_multiple(ways) else fail ProblemError.too_large
+  way_shares = ways.map(count => scale / count)
+  prove every at, share in way_shares { share >= 1 and share * rules.ways(lists, [], at) == scale }
+  (way_shares, scale)
 }
 
 // How many ways each candidate has of answering all of the tests.
@@ -559,12 +597,13 @@ fn least_common_multiple(numbers: [Int]) -> Int? {
 
 // No tree costs more than running every test on every candidate. If that's below the largest Int,
 // no sum of weights or costs can overflow. A 0 counts as 1, so that neither total hides the other.
-fn costs_fit(candidates: [Candidate], tests: Map<Text, Test>, scale: Int) -> Bool {
+fn check_costs(candidates: [Candidate], tests: Map<Text, Test>, scale: Int) {
   proved require scale >= 1
-  claim result == rules.costs_fit(candidates, tests.values(), scale)
+  claim succeeds == rules.costs_fit(candidates, tests.values(), scale)
 
   total_weight = candidates.sum(candidate => i128(max(candidate.weight, 1)))
   total_cost = tests.map((_, test) => i128(test.cost)).sum()
-  scaled = total_weight.checked_mul(scale) else return false
-  scaled.checked_mul(max(total_cost, 1)) is some(most) and most < Int.max_value()
+  scaled = total_weight.checked_mul(scale) else fail ProblemError.too_large
+  most = scaled.checked_mul(max(total_cost, 1)) else fail ProblemError.too_large
+  if most >= Int.max_value() { fail ProblemError.too_large }
 }
