@@ -66,9 +66,7 @@ fn Search.halve(edit self, node: Node, tests: [Size], heaviest: Int) {
 
   if node.groups.size < lopsided { return }
   test = @test_for(node) else return
-  parts = @splitter.split(@matrix, node, test)
-  proof nodes.branches_are_nodes(@matrix, test, node, parts)
-  proof parts_have_trees(@goal, @matrix, @memo, node)
+  parts = @branches_of(node, test)
   weight = @matrix.weight_of(node)
   should_try = @memo[node].could_halve and weight < heaviest
   if should_try and @try_halving(node, tests) { return }
@@ -161,9 +159,7 @@ fn Search.sizes_down_largest_parts(edit self, start: Node) -> List<Size> {
     decreases nodes.rank(@matrix, node)
 
     sizes.push(node.groups.size)
-    parts = @splitter.split(@matrix, node, test)
-    proof nodes.branches_are_nodes(@matrix, test, node, parts)
-    proof parts_have_trees(@goal, @matrix, @memo, node)
+    parts = @branches_of(node, test)
     node = parts[0]
   }
 
@@ -179,9 +175,7 @@ fn Search.cost_now(edit self, node: Node) -> Int {
   decreases nodes.rank(@matrix, node)
 
   test = @test_for(node) else return 0
-  parts = @splitter.split(@matrix, node, test)
-  proof nodes.branches_are_nodes(@matrix, test, node, parts)
-  proof parts_have_trees(@goal, @matrix, @memo, node)
+  parts = @branches_of(node, test)
   var below = List<Int>()
   for at, part in parts {
     invariant below.size == at

@@ -109,6 +109,24 @@ internal fn Search.test_for(self, node: Node) -> Size? {
   @memo.get(node)?.test
 }
 
+// Where the answers to that test lead, with the most groups first.
+fn Search.branches_of(edit self, node: Node, test: Size) -> List<Node> {
+  proved require nodes.is_node(@matrix, node) and @has_a_tree_for(node) and @asks(node, test)
+  claim never panics
+  claim is_permutation(result, nodes.branches_of(@matrix, test, node))
+  claim every part in result {
+    nodes.is_node(@matrix, part)
+      and nodes.is_within(@matrix, part, node)
+      and nodes.rank(@matrix, part) < nodes.rank(@matrix, node)
+      and @has_a_tree_for(part)
+  }
+
+  parts = @splitter.split(@matrix, node, test)
+  proof nodes.branches_are_nodes(@matrix, test, node, parts)
+  proof parts_have_trees(@goal, @matrix, @memo, node)
+  parts
+}
+
 // Whether the search has shown that no tree is cheaper than its own.
 internal fn Search.is_optimal(self) -> Bool {
   proved require @has_a_tree_for(@root)
@@ -171,9 +189,7 @@ fn Search.find_open(edit self, node: Node, edit open: List<Node>) {
 
   test = @test_for(node) else return
   if not @memo[node].is_solved() { open.push(node) }
-  parts = @splitter.split(@matrix, node, test)
-  proof nodes.branches_are_nodes(@matrix, test, node, parts)
-  proof parts_have_trees(@goal, @matrix, @memo, node)
+  parts = @branches_of(node, test)
   for part in reverse parts {
     // allow(deep-input): each level uses up a test, so n levels take n tests that all help.
     @find_open(part, edit open)
