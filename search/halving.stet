@@ -28,8 +28,10 @@ fn halves(choice: Choice, size: Size) -> Bool {
   not choice.repeats and choice.largest_part <= size - size / 4
 }
 
-// Goes on from the greedy tree, by halving and then by passes. It's none if halving doesn't help.
-fn Search.halved(take self, max_steps: Size) -> Search? {
+fn Search.could_halve(self) -> Bool { @memo.any((_, entry) => entry.could_halve) }
+
+// Goes on from the greedy tree, by halving. It's none if halving doesn't help.
+fn Search.halved(take self) -> Search? {
   proved require not nodes.is_leaf(@matrix, @root)
     and @has_a_tree_for(@root)
     and @steps_left is none
@@ -40,16 +42,13 @@ fn Search.halved(take self, max_steps: Size) -> Search? {
       and search.goal == old @goal
       and search.root == old @root
       and search.has_a_tree_for(search.root)
+      and search.steps_left is none
   }
 
   var search = self
   greedy = search.memo[search.root].best
-  search.halve(copy search.root, search.matrix.all_tests(), Int.max_value()) catch OutOfSteps(_) {
-    panic("it has no limit")
-  }
-
+  search.carry_out(:halving)
   if search.cost_now(copy search.root) >= greedy - greedy / least_saving { return none }
-  search.run_passes(max_steps / halved_steps_divisor) catch OutOfSteps(_) {}
   search
 }
 

@@ -49,6 +49,9 @@ type Memo = Map<Node, Entry>
 
 data OutOfSteps {}
 
+// The first stage makes a tree, and the others improve it. Only the passes have a limit on steps.
+type Stage = greedy | halving | passes(Size)
+
 pub type Search {
   pub readonly goal: Goal,
   pub readonly matrix: Matrix,
@@ -71,33 +74,59 @@ internal fn Search.run(problem: Problem, goal: Goal, max_steps: Size) -> Search 
   claim result.covers(problem, result.root, places.start(problem))
   claim result.goal == goal
 
-  matrix = Matrix.new(problem, goal)
-  root = Node { groups: matrix.groups_of(problem.possible), asked: [] }
-  var search = Search { goal, splitter: Splitter.new(matrix), matrix, root }
-  proof places.root_is_the_start(search.matrix, problem, goal, search.root)
-  tests = search.matrix.all_tests()
-  if search.matrix.is_leaf(search.root, tests) { return search }
-  proof costs.ceiling_fits(goal, search.matrix, search.root)
-  _ = search.solve(copy search.root, tests, unreachable) catch OutOfSteps(_) {
-    panic("it has no limit")
-  }
+  var search = Search.new(problem, goal)
+  if search.matrix.is_leaf(search.root, search.matrix.all_tests()) { return search }
+  search.carry_out(:greedy)
 
   // Halving goes on from a copy, so that it can't slow the passes down on their way to a better
   // tree.
-  greedy: Search? = if search.memo.any((_, entry) => entry.could_halve) {
-    copy search
-  } else {
-    none
-  }
-
-  search.run_passes(max_steps) catch OutOfSteps(_) {}  // The best tree so far is the answer.
+  greedy: Search? = if search.could_halve() { copy search } else { none }
+  search.carry_out(:passes(max_steps))
   if search.is_optimal() { return search }
-  var halved = greedy?.halved(max_steps) else return search
-  if halved.is_optimal() or halved.cost_now(copy halved.root) < search.cost_now(copy search.root) {
-    halved
-  } else {
-    search
-  }
+
+  var halved = greedy?.halved() else return search
+  halved.carry_out(:passes(max_steps / halved_steps_divisor))
+  if halved.beats(edit search) { halved } else { search }
+}
+
+fn Search.new(problem: Problem, goal: Goal) -> Search {
+  claim never panics
+  claim places.is_at(result.matrix, problem, goal, result.root, places.start(problem))
+  claim result.goal == goal and result.steps_left is none
+
+  matrix = Matrix.new(problem, goal)
+  root = Node { groups: matrix.groups_of(problem.possible), asked: [] }
+  proof places.root_is_the_start(matrix, problem, goal, root)
+  Search { goal, splitter: Splitter.new(matrix), matrix, root }
+}
+
+// Every stage leaves a tree for the root. If the steps run out, that's the best one so far.
+fn Search.carry_out(edit self, stage: Stage) {
+  proved require not nodes.is_leaf(@matrix, @root) and @steps_left is none
+  proved require stage is :greedy or @has_a_tree_for(@root)
+  claim never panics except ["deep recursion"]
+  claim terminates
+  claim @has_a_tree_for(@root)
+  claim stage is :passes(_) or @steps_left is none
+
+  tests = @matrix.all_tests()
+  proof costs.ceiling_fits(@goal, @matrix, @root)
+  {
+    match stage {
+      :greedy => _ = @solve(copy @root, tests, unreachable)
+      :halving => @halve(copy @root, tests, Int.max_value())
+      :passes(max_steps) => @run_passes(tests, max_steps)
+    }
+  } catch OutOfSteps(_) {}
+}
+
+// Whether its tree is shown to be optimal, or is cheaper than the other's.
+fn Search.beats(edit self, edit other: Search) -> Bool {
+  proved require @has_a_tree_for(@root) and other.has_a_tree_for(other.root)
+  claim never panics except ["deep recursion"]
+  claim terminates
+
+  @is_optimal() or @cost_now(copy @root) < other.cost_now(copy other.root)
 }
 
 // The test that the search's own tree asks at one of its nodes. It's none at a leaf.
@@ -136,13 +165,13 @@ internal fn Search.is_optimal(self) -> Bool {
   @test_for(@root) is none or @memo[@root].is_solved()
 }
 
-fn Search.run_passes(edit self, max_steps: Size) {
+fn Search.run_passes(edit self, tests: [Size], max_steps: Size) {
+  proved require tests == range_list(0, @matrix.columns.size)
   proved require not nodes.is_leaf(@matrix, @root) and @has_a_tree_for(@root)
   claim never panics except ["deep recursion"]
   claim terminates
   claim best_of(@matrix, @memo, @root) < unreachable
 
-  tests = @matrix.all_tests()
   @steps_left = max_steps
   loop {
     invariant identical(@matrix, old @matrix) and best_of(@matrix, @memo, @root) < unreachable
