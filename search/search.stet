@@ -4,10 +4,10 @@
 //
 // It works in passes, so that it has a good tree whenever it has to stop. A pass only tries each
 // node's `width` most promising tests. The first has a width of 1, which makes the greedy tree, and
-// each of the others is twice as wide as the last. See `put_in_order` and `count_to_try`.
+// each of the others is twice as wide as the last. See ranking.stet.
 // If the steps run out, halving.stet may find a cheaper tree.
 
-part halving, proofs/search, proofs/memo, proofs/optimal
+part halving, ranking, proofs/search, proofs/memo, proofs/optimal
 
 import ../problem { Problem }
 import ../rules
@@ -44,6 +44,14 @@ data Entry {
 }
 
 fn Entry.is_solved(self) -> Bool { @floor >= @best }
+
+// Whether this pass might still find a tree that's cheaper than both `limit` and the best so far.
+fn Entry.could_fall_below(self, limit: Int) -> Bool { @pass_floor < min(limit, @best) }
+
+fn Entry.raise_floors(edit self, floor: Int) {
+  @floor = max(@floor, floor)
+  @pass_floor = max(@pass_floor, @floor)
+}
 
 type Memo = Map<Node, Entry>
 
@@ -237,75 +245,96 @@ fn Search.solve(edit self, node: Node, tests: [Size], limit: Int) -> Int {
   claim improves(@matrix, old @memo, @memo, nodes.rank(@matrix, node))
   claim if succeeds and result < limit { best_of(@matrix, @memo, node) <= result }
   claim if succeeds { costs.is_pass_floor(@goal, @matrix, @width, node, result) }
-  decreases (nodes.rank(@matrix, node), 1)
+  decreases (nodes.rank(@matrix, node), 2)
 
   id = @place_for(node)
   var entry = copy @memo.value_at(id)
-  if entry.pass_floor >= min(limit, entry.best) { return entry.pass_floor }
+  if not entry.could_fall_below(limit) { return entry.pass_floor }
 
   proof nodes.a_test_is_useful(@matrix, node)
   prove nodes.is_among(tests, nodes.useful_tests(@matrix, node)[0])
   @spend(steps_to_rank(@matrix, node, tests))
-  var choices = @splitter.choices(@matrix, node, tests)
+  choices = @splitter.choices(@matrix, node, tests)
   bounds = Bounds.new(@goal, @matrix, node, choices)
-  entry.floor = max(entry.floor, bounds.floor(@matrix, node))
-  entry.pass_floor = max(entry.pass_floor, entry.floor)
+  entry.raise_floors(bounds.floor(@matrix, node))
 
-  if entry.pass_floor < min(limit, entry.best) {
-    // A test that's useless for this node is useless for its parts.
-    useful = choices.map(choice => choice.test)
-    proof nodes.useful_tests_are_enough(@matrix, useful, node)
-
-    spec unsorted = choices
-    proof first_is_no_repeat(@matrix, node, choices)
-    choices.retain(choice => not choice.repeats)
-    prove choices.size > 0 and every choice in choices { is_choice(@matrix, node, choice) }
-    put_in_order(edit choices, entry.test)
-    prove choices.size > 0 and every choice in choices { is_choice(@matrix, node, choice) }
-
-    entry.could_halve = could_halve(choices, node.groups.size)
-    width = @count_to_try(choices)
-    var lowest = entry.best
-    spec is_narrow = costs.is_narrow(@matrix, node, @width)
-    spec var tried = 0
-    for at, choice in choices.first_items(width) {
-      invariant tried == at and has_floors(@goal, @matrix, @width, node, entry)
-      invariant at == 0 or lowest <= costs.ceiling(@goal, @matrix, node)
-      invariant not is_narrow or none_costs_less(@goal, @matrix, node, choices[..at], lowest)
-      invariant improves(@matrix, old @memo, @memo, nodes.rank(@matrix, node))
-        and lowest >= min(limit, entry.best)
-      invariant spends(old @steps_left, @steps_left, false, 1)
-      invariant is_saved(@memo, id, node, entry)
-
-      target = min(limit, entry.best)
-
-      // allow(deep-input): each level uses up a test, so n levels take n tests that all help.
-      cost = @cost_of(choice, node, useful, bounds, target)
-      proof if is_narrow {
-        one_more_choice(@goal, @matrix, node, choices, at, lowest, cost)
-      }
-
-      lowest = min(lowest, cost)
-      spec tried += 1
-      if cost < target {
-        entry = Entry { ..entry, test: choice.test, best: cost }
-        @save(id, entry)  // The steps may run out on the next test.
-        if cost == entry.pass_floor { break }
-      }
-    }
-
-    proof if is_narrow and lowest > entry.pass_floor {
-      choices_give_a_floor(@goal, @matrix, node, unsorted, choices, tried, lowest)
-    }
-
-    entry.pass_floor = max(entry.pass_floor, lowest)
-
-    // No node below has more useful tests than this one, so then the width has hidden nothing.
-    if useful.size <= @width { entry.floor = entry.pass_floor }
+  if entry.could_fall_below(limit) {
+    ranking = Ranking.new(@matrix, node, choices, entry.test)
+    entry.could_halve = could_halve(ranking.choices, node.groups.size)
+    entry = @try_choices(node, id, entry, ranking, bounds, limit)
   }
 
   @save(id, entry)
   entry.pass_floor
+}
+
+// Tries as many of a node's choices as this pass allows, and returns its entry with what they
+// showed.
+fn Search.try_choices(
+  edit self,
+  node: Node,
+  id: Size,
+  known: Entry,
+  ranking: Ranking,
+  bounds: Bounds,
+  limit: Int,
+) -> Entry {
+  proved require nodes.is_node(@matrix, node) and not nodes.is_leaf(@matrix, node)
+  proved require ranking.is_for(@matrix, node) and bounds.hold_for(@goal, @matrix, node)
+  proved require is_saved(@memo, id, node, known)
+    and has_floors(@goal, @matrix, @width, node, known)
+  proved require known.could_fall_below(limit)
+  claim never panics except ["deep recursion"]
+  claim terminates
+  claim spends(old @steps_left, @steps_left, fails, 0)
+  claim improves(@matrix, old @memo, @memo, nodes.rank(@matrix, node))
+  claim if succeeds {
+    is_saved(@memo, id, node, result) and not result.could_fall_below(limit)
+  }
+
+  claim if succeeds { has_floors(@goal, @matrix, @width, node, result) }
+  decreases (nodes.rank(@matrix, node), 1)
+
+  choices = ranking.choices
+  width = @count_to_try(choices)
+  var entry = known, lowest = known.best
+  spec is_narrow = costs.is_narrow(@matrix, node, @width)
+  spec var tried = 0
+  for at, choice in choices.first_items(width) {
+    invariant tried == at and has_floors(@goal, @matrix, @width, node, entry)
+    invariant at == 0 or lowest <= costs.ceiling(@goal, @matrix, node)
+    invariant not is_narrow or none_costs_less(@goal, @matrix, node, choices[..at], lowest)
+    invariant improves(@matrix, old @memo, @memo, nodes.rank(@matrix, node))
+      and lowest >= min(limit, entry.best)
+    invariant spends(old @steps_left, @steps_left, false, 0)
+    invariant is_saved(@memo, id, node, entry)
+
+    target = min(limit, entry.best)
+
+    // allow(deep-input): each level uses up a test, so n levels take n tests that all help.
+    cost = @cost_of(choice, node, ranking.useful, bounds, target)
+    proof if is_narrow {
+      one_more_choice(@goal, @matrix, node, choices, at, lowest, cost)
+    }
+
+    lowest = min(lowest, cost)
+    spec tried += 1
+    if cost < target {
+      entry = Entry { ..entry, test: choice.test, best: cost }
+      @save(id, entry)  // The steps may run out on the next test.
+      if cost == entry.pass_floor { break }
+    }
+  }
+
+  proof if is_narrow and lowest > entry.pass_floor {
+    choices_give_a_floor(@goal, @matrix, node, ranking.unsorted, choices, tried, lowest)
+  }
+
+  entry.pass_floor = max(entry.pass_floor, lowest)
+
+  // No node below has more useful tests than this one, so then the width has hidden nothing.
+  if ranking.useful.size <= @width { entry.floor = entry.pass_floor }
+  entry
 }
 
 fn steps_to_rank(matrix: Matrix, node: Node, tests: [Size]) -> i128 {
@@ -316,37 +345,6 @@ fn steps_to_rank(matrix: Matrix, node: Node, tests: [Size]) -> i128 {
   with_lists = tests.count(test => not matrix.columns[test].lists.is_empty())
   looks = tests.size + (list_factor - 1) * with_lists
   i128(looks) * (node.groups.size + overhead_steps)
-}
-
-// The current test goes first, since its branches may have improved. So another one only replaces
-// it by beating what it costs now. The rest go by rank, except that they're led by the cheapest
-// that finishes, or else by the one with the most parts. It may be too dear to rank well, and yet
-// save every cheap test that would come first.
-fn put_in_order(edit choices: List<Choice>, current: Size?) {
-  proved require choices.size > 0 and every choice in choices { choice.cost >= 0 }
-  claim never panics
-  claim is_permutation(choices, old choices)
-
-  choices.sort_by(choice => (current != choice.test, choice.rank()))
-  leader = choices[1..].find_max_by(choice => {
-    (choice.finishes, if choice.finishes { -choice.cost } else { choice.parts })
-  }) else return
-
-  choice = choices.remove(1 + leader)
-  choices.insert(1, choice)
-}
-
-// How many of a node's choices this pass tries, once they're in order.
-fn Search.count_to_try(self, choices: [Choice]) -> Size {
-  proved require choices.size > 0
-  claim never panics
-  claim result >= @width or (result == 1 and choices[0].cost == 0)
-
-  // Learning something for free can't make the rest cost more.
-  if choices[0].cost == 0 { return 1 }
-
-  // A test that finishes the node leaves nothing to search, so even the greedy pass can afford it.
-  if choices.get(1)?.finishes == true { max(@width, 2) } else { @width }
 }
 
 // Returns the node's position in the memo, which never changes.
