@@ -34,48 +34,57 @@ spec fn are_firsts(outcomes: [Text], lists: [List<Text>]) -> Bool {
   }
 }
 
-// What `Problem.lists` keeps of the tests.
-fn whole_lists(tests: [UncertainTest]) -> Map<Text, List<List<Text>>> {
+// What `Problem.lists` keeps of the tests. It fails at the first bad list.
+fn checked_lists(tests: [UncertainTest], candidates: [Candidate]) -> Map<Text, List<List<Text>>> {
   proved require tests.all_distinct(test => test.name)
+  proved require every test in tests { test.outcomes.size == candidates.size }
   claim never panics
-  claim every name, lists in result {
-    any test in tests { test.name == name and test.outcomes == lists }
-  }
-
-  claim every test in tests {
-    result.get(test.name) == test.outcomes
-      or (not result.has(test.name) and every list in test.outcomes { list.size <= 1 })
-  }
+  claim if succeeds { are_whole_lists(result, tests, candidates.size) }
 
   var lists = Map<Text, List<List<Text>>>()
   for at, test in tests {
-    invariant every name, of_test in lists {
-      any done in tests[..at] { done.name == name and done.outcomes == of_test }
-    }
+    invariant are_whole_lists(lists, tests[..at], candidates.size)
 
-    invariant every done in tests[..at] {
-      lists.get(done.name) == done.outcomes
-        or (not lists.has(done.name) and every list in done.outcomes { list.size <= 1 })
-    }
-
+    check_lists(test, candidates)
     if test.outcomes.any(list => list.size > 1) { lists[test.name] = test.outcomes }
   }
 
   lists
 }
 
-// Chooses the shape to believe, whether or not the test is available.
+spec fn are_whole_lists(
+  kept: Map<Text, List<List<Text>>>,
+  given: [UncertainTest],
+  candidates: Int,
+) -> Bool {
+  (every name, lists in kept {
+    any test in given { test.name == name and test.outcomes == lists }
+  })
+    and every test in given {
+      rules.are_lists(test.outcomes, candidates)
+        and (kept.get(test.name) == test.outcomes
+          or (not kept.has(test.name) and every list in test.outcomes { list.size == 1 }))
+    }
+}
+
+// Chooses the shape to believe, whether or not the test is available. It's none for an unknown
+// test.
+fn Problem.find_outcomes(self, test: Str) -> Outcomes? {
+  if @lists.get(test) is some(lists) { return :listed(lists) }
+  if @tests.get(test) is some(available) { return :sure(available.outcomes) }
+  if @unavailable.get(test) is some(unavailable) { :sure(unavailable.outcomes) } else { none }
+}
+
+// The same, for an available test.
 fn Problem.outcomes(self, test: Str) -> Outcomes {
-  proved require @has_test(test)
+  proved require @tests.has(test)
   claim never panics
   claim match result {
-    :sure(outcomes) => not @lists.has(test) and outcomes == @first_outcomes_of(test)
+    :sure(outcomes) => not @lists.has(test) and outcomes == @tests[test].outcomes
     :listed(lists) => @lists.get(test) is some(stored) and lists == stored
   }
 
-  if @lists.get(test) is some(lists) { return :listed(lists) }
-  if @tests.get(test) is some(available) { return :sure(available.outcomes) }
-  :sure(@unavailable[test].outcomes)
+  @find_outcomes(test) else panic("it's available")
 }
 
 // The outcomes that an available test could have for a candidate.
@@ -90,13 +99,15 @@ internal fn Problem.could_give(self, test: Str, candidate: Size) -> [Text] {
   }
 }
 
-// The remaining candidates that could give this outcome.
-fn Problem.agreeing(self, test: Str, outcome: Str) -> List<Size> {
-  proved require @has_test(test)
+// The remaining candidates that could give this outcome. It's none for an unknown test.
+fn Problem.agreeing(self, test: Str, outcome: Str) -> List<Size>? {
   claim never panics
-  claim result == @possible.filter(candidate => @listed(test, candidate).has(outcome))
+  claim (result is not none) == @has_test(test)
+  claim if result is some(agreeing) {
+    agreeing == @possible.filter(candidate => @listed(test, candidate).has(outcome))
+  }
 
-  match @outcomes(test) {
+  match try @find_outcomes(test) {
     :sure(outcomes) => @possible.filter(candidate => outcomes[candidate] == outcome)
     :listed(lists) => @possible.filter(candidate => lists[candidate].has(outcome))
   }

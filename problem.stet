@@ -119,9 +119,9 @@ pub type Problem {
   claim rules.is_ascending(@possible)
   claim rules.are_candidates(@candidates)
   claim every _, test in @tests { test.cost >= 0 }
-  claim every _, lists in @lists { rules.are_lists(lists, @candidates.size) }
+  claim every name, lists in @lists { @has_test(name) and rules.are_lists(lists, @candidates.size) }
   claim @way_shares.size == @candidates.size and every share in @way_shares { share >= 1 }
-  claim every name, _ in @answers { @tests.has(name) or @unavailable.has(name) }
+  claim every name, _ in @answers { @has_test(name) }
   claim every _, answer in @answers { rules.can_be_restored(answer, @candidates.size) }
   claim every name, answer in @answers {
     @lists.has(name) == (answer.lists_before is not none)
@@ -217,8 +217,7 @@ pub fn Problem.uncertain(take candidates: List<Candidate>, tests: [UncertainTest
   }
 
   check_costs(candidates, by_name, 1)  // What `new` would refuse is reported before a bad list.
-  for test in tests { check_lists(test, candidates) }
-  lists = whole_lists(tests)
+  lists = checked_lists(tests, candidates)
   (way_shares, scale) = share_out(lists, candidates.size)
   if scale > 1 { check_costs(candidates, by_name, scale) }
   Problem.at_the_start(candidates, by_name, lists, way_shares, proof_only(scale))
@@ -234,7 +233,10 @@ fn Problem.at_the_start(
 ) -> Problem {
   proved require rules.are_candidates(candidates)
   proved require every _, test in tests { test.cost >= 0 and test.outcomes.size == candidates.size }
-  proved require every _, of_test in lists { rules.are_lists(of_test, candidates.size) }
+  proved require every name, of_test in lists {
+    tests.has(name) and rules.are_lists(of_test, candidates.size)
+  }
+
   proved require way_shares.size == candidates.size and every share in way_shares { share >= 1 }
   proved require scale >= 1 and rules.costs_fit(candidates, tests.values(), scale)
   proved require rules.are_shares_of(scale, way_shares, lists)
@@ -278,8 +280,7 @@ pub fn Problem.record_answer(edit self, test: Str, outcome: Str)
     @has_one_more_answer(old self, test, outcome)
   }
 
-  if not @has_test(test) { fail UnknownTest { test } }
-  possible = @agreeing(test, outcome)
+  possible = @agreeing(test, outcome) else fail UnknownTest { test }
   if possible.is_empty() { fail ImpossibleAnswer { test, outcome } }
   proof if @answers.has(test) { answer_is_in_force(self, test) }
   if @answers.has(test) { return }  // Any other outcome was refused, so this is a repeat.
@@ -368,8 +369,6 @@ pub fn Problem.mark_unavailable(edit self, test: Str) fails UnknownTest {
   }
 }
 
-fn Problem.has_test(self, test: Str) -> Bool { @tests.has(test) or @unavailable.has(test) }
-
 // The weights that plans use, by position. If only candidates of weight 0 are left, one of them is
 // still the answer, so they count as equally likely.
 internal fn Problem.weights(self) -> List<Int> {
@@ -393,6 +392,8 @@ internal fn Problem.share_of(self, candidate: Size) -> Int {
   proof rules.weight_fits(self, candidate)
   @way_shares[candidate] * (ways_of(@lists, candidate) else panic("its share fits in an Int"))
 }
+
+spec fn Problem.has_test(self, test: Str) -> Bool { @tests.has(test) or @unavailable.has(test) }
 
 // What a candidate could give, whether or not the test is available.
 spec fn Problem.listed(self, name: Str, candidate: Int) -> [Text] {
