@@ -199,7 +199,7 @@ internal spec fn is_numbering(problem: Problem, name: Text, numbers: [u32]) -> B
   }
 }
 
-spec fn has_no_gaps(problem: Problem, numbers: [u32]) -> Bool {
+internal spec fn has_no_gaps(problem: Problem, numbers: [u32]) -> Bool {
   numbers.size == problem.candidates.size and every candidate in problem.possible {
     every lower in 0..numbers[candidate] {
       any other in problem.possible { numbers[other] == lower }

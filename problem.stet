@@ -240,6 +240,7 @@ fn Problem.at_the_start(
   proved require way_shares.size == candidates.size and every share in way_shares { share >= 1 }
   proved require scale >= 1 and rules.costs_fit(candidates, tests.values(), scale)
   proved require rules.are_shares_of(scale, way_shares, lists)
+  claim never panics
 
   Problem {
     possible: List<Size>.filled_by(candidates.size, candidate => candidate),

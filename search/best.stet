@@ -84,6 +84,9 @@ fn grow(
   }
 
   question = Question { test: name, branches }
+
+  // Every outcome that could be given has a part, and so a branch.
+  prove every outcome: Text { not parts.has(outcome) or question.branches.has(outcome) }
   prove rules.has_branches(problem, question, possible)
   proof search.question_is_met(problem, node, place, test, question)
   :ask(question)

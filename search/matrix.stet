@@ -3,7 +3,7 @@
 
 part proofs/matrix
 
-import ../problem { Problem, is_numbering }
+import ../problem { Problem, has_no_gaps, is_numbering }
 import ../rules
 import ./goal { Goal }
 import ./nodes
@@ -145,6 +145,7 @@ fn alike_candidates(problem: Problem, numbered: [List<u32>]) -> Map<List<u32>, L
   var alike = Map<List<u32>, List<Size>>()
   for at, candidate in problem.possible {
     invariant every done in problem.possible[..at] { alike.has(outcomes_for(numbered, done)) }
+    invariant add_up_to(problem, alike, problem.possible[..at])
     invariant every outcomes, candidates in alike {
       candidates.size > 0
         and candidates

@@ -7,6 +7,8 @@ data Ranking {
   choices: List<Choice>,
   // The tests that the node's parts may need. One that's useless for a node is useless for them.
   useful: List<Size>,
+  // The first choice rules out few groups, where another would halve them.
+  could_halve: Bool,
   unsorted: ProofOnly<List<Choice>>,
 }
 
@@ -20,28 +22,28 @@ spec fn Ranking.is_for(self, matrix: Matrix, node: Node) -> Bool {
 }
 
 // `current` is the test that the node's best tree asks, if it has one yet.
-fn Ranking.new(
-  _matrix: Matrix,
-  _node: Node,
-  take choices: List<Choice>,
-  current: Size?,
-) -> Ranking {
-  proved require nodes.is_node(_matrix, _node) and not nodes.is_leaf(_matrix, _node)
-  proved require are_all_choices(_matrix, _node, choices)
+fn Ranking.new(_matrix: Matrix, node: Node, take choices: List<Choice>, current: Size?) -> Ranking {
+  proved require nodes.is_node(_matrix, node) and not nodes.is_leaf(_matrix, node)
+  proved require are_all_choices(_matrix, node, choices)
   claim never panics
-  claim result.is_for(_matrix, _node)
+  claim result.is_for(_matrix, node)
 
   useful = choices.map(choice => choice.test)
-  proof nodes.useful_tests_are_enough(_matrix, useful, _node)
-  proof nodes.a_test_is_useful(_matrix, _node)
-  proof first_is_no_repeat(_matrix, _node, choices)
+  proof nodes.useful_tests_are_enough(_matrix, useful, node)
+  proof nodes.a_test_is_useful(_matrix, node)
+  proof first_is_no_repeat(_matrix, node, choices)
 
   spec unsorted = choices
   choices.retain(choice => not choice.repeats)
-  prove choices.size > 0 and every choice in choices { is_choice(_matrix, _node, choice) }
+  prove choices.size > 0 and every choice in choices { is_choice(_matrix, node, choice) }
   put_in_order(edit choices, current)
-  prove choices.size > 0 and every choice in choices { is_choice(_matrix, _node, choice) }
-  Ranking { choices, useful, unsorted: proof_only(unsorted) }
+  prove choices.size > 0 and every choice in choices { is_choice(_matrix, node, choice) }
+  Ranking {
+    could_halve: could_halve(choices, node.groups.size),
+    choices,
+    useful,
+    unsorted: proof_only(unsorted),
+  }
 }
 
 // The current test goes first, since its branches may have improved. So another one only replaces

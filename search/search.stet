@@ -48,11 +48,6 @@ fn Entry.is_solved(self) -> Bool { @floor >= @best }
 // Whether this pass might still find a tree that's cheaper than both `limit` and the best so far.
 fn Entry.could_fall_below(self, limit: Int) -> Bool { @pass_floor < min(limit, @best) }
 
-fn Entry.raise_floors(edit self, floor: Int) {
-  @floor = max(@floor, floor)
-  @pass_floor = max(@pass_floor, @floor)
-}
-
 type Memo = Map<Node, Entry>
 
 data OutOfSteps {}
@@ -256,11 +251,12 @@ fn Search.solve(edit self, node: Node, tests: [Size], limit: Int) -> Int {
   @spend(steps_to_rank(@matrix, node, tests))
   choices = @splitter.choices(@matrix, node, tests)
   bounds = Bounds.new(@goal, @matrix, node, choices)
-  entry.raise_floors(bounds.floor(@matrix, node))
+  entry.floor = max(entry.floor, bounds.floor(@matrix, node))
+  entry.pass_floor = max(entry.pass_floor, entry.floor)
 
   if entry.could_fall_below(limit) {
     ranking = Ranking.new(@matrix, node, choices, entry.test)
-    entry.could_halve = could_halve(ranking.choices, node.groups.size)
+    entry.could_halve = ranking.could_halve
     entry = @try_choices(node, id, entry, ranking, bounds, limit)
   }
 

@@ -228,7 +228,19 @@ proof fn outcomes_are_small(
   } by {
     prove every candidate in problem.possible { column.outcomes.has(numbered[at][candidate]) }
     prove outcome == numbered[at][rows[group].candidates[0]]
+
+    // A remaining candidate has this number, so others have each lower one.
+    prove problem.possible.has(rows[group].candidates[0]) and has_no_gaps(problem, numbered[at])
+    lower_numbers_occur(problem, numbered[at], column.outcomes, rows[group].candidates[0])
     no_gaps(column.outcomes, outcome)
+  }
+}
+
+proof fn lower_numbers_occur(problem: Problem, numbers: [u32], found: [u32], candidate: Size) {
+  require has_no_gaps(problem, numbers) and problem.possible.has(candidate)
+  require every one in problem.possible { found.has(numbers[one]) }
+  claim every lower in 0..numbers[candidate] {
+    any number in found { number == lower }
   }
 }
 
@@ -313,41 +325,17 @@ spec fn are_alike(
   alike: Map<List<u32>, List<Size>>,
 ) -> Bool {
   (every candidate in problem.possible { alike.has(outcomes_for(numbered, candidate)) })
+    and add_up_to(problem, alike, problem.possible)
     and every outcomes, candidates in alike {
       candidates.size > 0
         and candidates == problem.possible.filter(one => outcomes_for(numbered, one) == outcomes)
     }
 }
 
-proof fn groups_add_up(
-  items: [Size],
-  key: fn(Size) -> [u32],
-  groups: Map<List<u32>, List<Size>>,
-  f: fn(Size) -> Int,
-) {
-  require every item in items { groups.has(key(item)) }
-  require every name, group in groups { group == items.filter(item => key(item) == name) }
-  claim groups.entry_list().sum(entry => entry.value.sum(f)) == items.sum(f)
-
-  entries = groups.entry_list()
-  all = range_list(0, entries.size)
-  prove every item in items { all.has(position_in(groups, key(item))) } by {
-    prove all[position_in(groups, key(item))] == position_in(groups, key(item))
-  }
-
-  prove every at, entry in entries {
-    entry.value == items.filter(item => position_in(groups, key(item)) == at)
-  } by {
-    filter_same(items, item => position_in(groups, key(item)) == at, item => key(item) == entry.key)
-  }
-
-  lemmas.sum_by_key(items, item => position_in(groups, key(item)), all, f)
-  prove entries.map(entry => entry.value.sum(f))
-    == all.map(at => items.filter(item => position_in(groups, key(item)) == at).sum(f))
-}
-
-spec fn position_in(groups: Map<List<u32>, List<Size>>, key: [u32]) -> Int {
-  groups.entry_list().find_where(entry => entry.key == key) else -1
+// The most that the groups weigh is the most that these candidates do.
+spec fn add_up_to(problem: Problem, alike: Map<List<u32>, List<Size>>, candidates: [Size]) -> Bool {
+  alike.entry_list().sum(entry => entry.value.sum(one => rules.most_for(problem, one)))
+    == candidates.sum(one => rules.most_for(problem, one))
 }
 
 proof fn groups_are_light(
@@ -365,12 +353,6 @@ proof fn groups_are_light(
   }
 
   rules.subset_is_lighter(problem, problem.possible)
-  groups_add_up(
-    problem.possible,
-    one => outcomes_for(numbered, one),
-    alike,
-    one => rules.most_for(problem, one),
-  )
   prove every _, candidates in alike {
     0 <= total_weight(problem, candidates) <= candidates.sum(one => rules.most_for(problem, one))
       and 1 <= candidates.sum(one => rules.most_for(problem, one)) <= rules.most_in(problem)
