@@ -266,7 +266,8 @@ fn Search.solve(edit self, node: Node, tests: [Size], limit: Int) -> Int {
 
 // Tries as many of a node's choices as this pass allows, and returns its entry with what they
 // showed.
-fn Search.try_choices(
+// It's inline so that a question takes no more of the stack, which is small in a script.
+inline fn Search.try_choices(
   edit self,
   node: Node,
   id: Size,
