@@ -1,14 +1,12 @@
-import ../problem { Candidate, Test }
+import ../problem { Candidate }
+import ../test/support/problems { checks, with_uneven_costs }
 
 // Each test checks one candidate. The bounds are weak for those, so this takes millions of steps.
 fn one_at_a_time() -> Problem {
   count = 13
   Problem.new(
     List.filled_by(count, at => Candidate { name: "c{at}", weight: 1 + 100 / (at + 1) }),
-    List.filled_by(count, test => {
-      outcomes = List.filled_by(count, at => "{test == at}")
-      Test { name: "t{test}", cost: 1 + test * 7 % 10, outcomes }
-    }),
+    with_uneven_costs(checks(count)),
   )
 }
 

@@ -1,17 +1,11 @@
 // Times a plan as a web page would run it, for README.md. To run it as a script:
 //   stet build slow/page.stet --js tmp && node tmp/page.js
 
-import questions { Candidate, Problem, Test, default_max_steps, plan }
+import questions { Problem, default_max_steps, plan }
+import ../test/support/problems { checks, equally_likely }
 
 fn main() {
-  count = 50
-  problem = Problem.new(
-    List.filled_by(count, at => Candidate { name: "c{at}" }),
-    List.filled_by(count, test => {
-      Test { name: "t{test}", outcomes: List.filled_by(count, at => "{at == test}") }
-    }),
-  )
-
+  problem = Problem.new(equally_likely(50), checks(50))
   for max_steps in [2_000_000, default_max_steps] {
     start = Clock.monotonic()
     found = plan(problem, :average, max_steps)

@@ -1,7 +1,8 @@
 // Plans for parts that each have a cheap check, and that dearer tests can halve. It exits with 1 if
 // a plan costs over a tenth more than halving the best number of times and then checking.
 
-import questions { Candidate, Problem, Test, plan }
+import questions { plan }
+import ./support/problems { checks_and_digits }
 
 // The costs are the most that the default plan for each goal may have.
 data Case { digits: Size, digit_cost: Int, average: F64, worst: Int }
@@ -12,24 +13,10 @@ const cases: List<Case> = [
   Case { digits: 10, digit_cost: 90, average: 339.0, worst: 436 },
 ]
 
-fn Case.problem(self) -> Problem {
-  count = 1 << @digits
-  checks = List.filled_by(count, part => {
-    Test { name: "is {part}", outcomes: List.filled_by(count, at => "{at == part}") }
-  })
-
-  digits = List.filled_by(@digits, digit => {
-    outcomes = List.filled_by(count, at => "{(at >> digit) & 1}")
-    Test { name: "digit {digit}", cost: @digit_cost, outcomes }
-  })
-
-  Problem.new(List.filled_by(count, at => Candidate { name: "c{at}" }), checks + digits)
-}
-
 fn main() -> u8 {
   var all_passed = true
   for case in cases {
-    problem = case.problem()
+    problem = checks_and_digits(case.digits, case.digit_cost)
     (average, worst) = (plan(problem).average_cost(), plan(problem, :worst_case).worst_cost)
     passed = average <= case.average and worst <= case.worst
     all_passed = all_passed and passed

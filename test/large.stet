@@ -4,6 +4,7 @@
 
 import questions { Candidate, Goal, Plan, Problem, Test, Tree, plan }
 import random
+import ./support/problems { checks, with_uneven_costs }
 
 // The costs are the most that a plan for each goal may have, and are what the search finds today.
 // Most of these problems are too large for anything to say what the least is.
@@ -28,13 +29,15 @@ fn candidates(count: Size) -> List<Candidate> {
 }
 
 fn with_tests(count: Size, tests: Size, outcome: fn(Int, Int) -> Text) -> Problem {
-  Problem.new(
-    candidates(count),
-    List.filled_by(tests, test => {
-      outcomes = List.filled_by(count, candidate => outcome(test, candidate))
-      Test { name: "t{test}", cost: 1 + test * 7 % 10, outcomes }
-    }),
-  )
+  made = List.filled_by(tests, test => {
+    Test { name: "t{test}", outcomes: List.filled_by(count, at => outcome(test, at)) }
+  })
+
+  Problem.new(candidates(count), with_uneven_costs(made))
+}
+
+fn one_at_a_time(count: Size) -> Problem {
+  Problem.new(candidates(count), with_uneven_costs(checks(count)))
 }
 
 // Each test reads "normal" for this share of the candidates, and has 3 other outcomes.
@@ -82,13 +85,13 @@ fn cases() -> List<Case> {
     },
     Case {
       title: "40 x 40, one at a time",
-      problem: with_tests(40, 40, (test, at) => "{test == at}"),
+      problem: one_at_a_time(40),
       average: 42.42,
       worst: 210,
     },
     Case {
       title: "1,000 x 1,000, one at a time",
-      problem: with_tests(1_000, 1_000, (test, at) => "{test == at}"),
+      problem: one_at_a_time(1_000),
       average: 638.54,
       worst: 5_490,
     },

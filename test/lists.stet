@@ -4,8 +4,7 @@
 
 import questions { Candidate, Goal, Plan, Problem, Tree, UncertainTest, default_max_steps, plan }
 import random
-
-data Table { candidates: List<Candidate>, tests: List<UncertainTest> }
+import ./support/problems { Table }
 
 // The weights and costs are from 1 to 1,000.
 fn drawn(count: Size, tests: Size, edit rng: random.Rng, lists: [List<List<Text>>]) -> Table {
@@ -117,9 +116,9 @@ fn finds(lists: Map<Text, List<List<Text>>>, tree: Tree, candidate: Size, name: 
   }
 }
 
-fn Table.is_all_found(self, tree: Tree) -> Bool {
-  lists = Map.of(@tests, test => (test.name, test.outcomes))
-  for at, candidate in @candidates {
+fn is_all_found(table: Table, tree: Tree) -> Bool {
+  lists = Map.of(table.tests, test => (test.name, test.outcomes))
+  for at, candidate in table.candidates {
     if not finds(lists, tree, at, candidate.name) { return false }
   }
 
@@ -135,7 +134,7 @@ fn main() -> u8 {
         start = Clock.monotonic()
         found = plan(problem, goal, max_steps)
         took = Clock.monotonic() - start
-        passed = case.table.is_all_found(found.tree)
+        passed = is_all_found(case.table, found.tree)
           and (max_steps == 0 or case.is_good_enough(found, goal))
         all_passed = all_passed and passed
 

@@ -1,33 +1,25 @@
 // Times long jobs that answer every test and then go back to the start. It exits with 1 if the
 // answers don't come back latest first, or if the plan isn't the first one again.
 
-import questions { Answer, Candidate, NothingToTakeBack, Problem, UncertainTest, plan }
+import questions { Answer, NothingToTakeBack, Problem, plan }
+import ./support/problems { Table, with_lists }
 
-data Case { title: Text, problem: Problem }
-
-fn with_lists(count: Size, tests: Size, list: fn(Int, Int) -> List<Text>) -> Problem {
-  Problem.uncertain(
-    List.filled_by(count, at => Candidate { name: "c{at}" }),
-    List.filled_by(tests, test => {
-      UncertainTest { name: "t{test}", outcomes: List.filled_by(count, at => list(test, at)) }
-    }),
-  )
-}
+data Case { title: Text, table: Table }
 
 // The first candidate could say no to every test.
 fn cases() -> List<Case> {
   [
     Case {
       title: "2 x 200,000",
-      problem: with_lists(2, 200_000, (test, at) => if test == at - 1 { ["yes"] } else { ["no"] }),
+      table: with_lists(2, 200_000, (test, at) => if test == at - 1 { ["yes"] } else { ["no"] }),
     },
     Case {
       title: "20,000 x 200, one ruled out at a time",
-      problem: with_lists(20_000, 200, (test, at) => if test == at - 1 { ["yes"] } else { ["no"] }),
+      table: with_lists(20_000, 200, (test, at) => if test == at - 1 { ["yes"] } else { ["no"] }),
     },
     Case {
       title: "3,900 x 40, just within the limit on ways",
-      problem: with_lists(3_900, 40, (test, at) => {
+      table: with_lists(3_900, 40, (test, at) => {
         if (test + at) % 5 == 0 { ["yes", "no"] } else if test == at - 1 { ["yes"] } else { ["no"] }
       }),
     },
@@ -42,7 +34,7 @@ fn is_at_the_start(edit problem: Problem) -> Bool {
 fn main() -> u8 {
   var all_passed = true
   for case in take cases() {
-    var problem = case.problem
+    var problem = case.table.problem()
     (first, tests) = (plan(problem, max_steps: 0), problem.tests.keys())
     start = Clock.monotonic()
     for test in tests { problem.record_answer(test, "no") }

@@ -4,6 +4,7 @@
 import questions { Candidate, Plan, Problem, UncertainTest, default_max_steps, plan }
 import random
 import unix
+import ./support/problems { Sample, Table, checks, equally_likely, with_lists }
 
 data Timed { found: Plan, ms: Int }
 
@@ -25,10 +26,6 @@ fn are_close(one: Timed, other: Timed) -> Bool {
   max(one.ms, other.ms) <= 2 * min(one.ms, other.ms)
 }
 
-fn candidates(count: Size) -> List<Candidate> {
-  List.filled_by(count, at => Candidate { name: "c{at}" })
-}
-
 // The faults are in areas of ten, and each has five symptoms that it may or may not show.
 fn areas(count: Size) -> Problem {
   area = UncertainTest { name: "Area", outcomes: List.filled_by(count, at => ["{at / 10}"]) }
@@ -37,7 +34,7 @@ fn areas(count: Size) -> Problem {
     outcomes: List.filled_by(count, at => if at == test / 5 { ["yes", "no"] } else { ["no"] }),
   })
 
-  Problem.uncertain(candidates(count), [area] + symptoms)
+  Problem.uncertain(equally_likely(count), [area] + symptoms)
 }
 
 fn first_and_last_areas_are_alike(count: Size) -> Bool {
@@ -56,14 +53,10 @@ fn first_and_last_areas_are_alike(count: Size) -> Bool {
   report("first and last areas of {count}", first, last, passed)
 }
 
-data Table { candidates: List<Candidate>, tests: List<UncertainTest> }
-
-fn Table.problem(self) -> Problem { Problem.uncertain(@candidates, @tests) }
-
-fn Table.reversed(self) -> Table {
+fn backward(table: Table) -> Table {
   Table {
-    candidates: @candidates.reversed(),
-    tests: @tests.reversed()
+    candidates: table.candidates.reversed(),
+    tests: table.tests.reversed()
       .map(test => UncertainTest { ..test, outcomes: test.outcomes.reversed() }),
   }
 }
@@ -102,7 +95,7 @@ fn few_among_many(edit rng: random.Rng) -> Table {
 fn order_does_not_matter(seed: Int) -> Bool {
   var rng = random.new(seed)
   table = few_among_many(edit rng)
-  var given = table.problem(), reversed = table.reversed().problem()
+  var given = table.problem(), reversed = backward(table).problem()
   if seed % 2 == 0 {
     given.record_answer("Likely?", "true")
     reversed.record_answer("Likely?", "true")
@@ -112,26 +105,15 @@ fn order_does_not_matter(seed: Int) -> Bool {
   report("drawn problem {seed}, as given and reversed", one, other, are_close(one, other))
 }
 
-// Each test gives yes for just the candidates that this picks, given the test and the candidate.
-fn yes_or_no(count: Size, says_yes: fn(Int, Int) -> Bool) -> Table {
-  tests = List.filled_by(count, test => UncertainTest {
-    name: "t{test}",
-    outcomes: List.filled_by(count, at => if says_yes(test, at) { ["yes"] } else { ["no"] }),
-  })
-
-  Table { candidates: candidates(count), tests }
-}
-
-fn Table.either_way(self, test: Size, candidate: Size) -> Table {
-  var table = copy self
+fn either_way(take table: Table, test: Size, candidate: Size) -> Table {
   table.tests[test].outcomes[candidate] = ["yes", "no"]
   table
 }
 
 fn one_entry_is_cheap_among_checks(count: Size, max_steps: Size) -> Bool {
-  checks = yes_or_no(count, (test, at) => test == at)
-  sure = timed(checks.problem(), max_steps)
-  unsure = timed(checks.either_way(0, count - 1).problem(), max_steps)
+  table = Sample { candidates: equally_likely(count), tests: checks(count) }.table()
+  sure = timed(table.problem(), max_steps)
+  unsure = timed(either_way(table, 0, count - 1).problem(), max_steps)
   passed = unsure.ms <= 3 * sure.ms and unsure.found.average_cost() <= F64(count) / 2.0 + 0.01
   report("{count} checks, {max_steps} steps, sure and not", sure, unsure, passed)
 }
@@ -141,12 +123,15 @@ fn one_entry_is_cheap_among_checks(count: Size, max_steps: Size) -> Bool {
 fn one_entry_is_cheap(seed: Int) -> Bool {
   var rng = random.new(seed)
   (count, reach) = (400 + rng.below(100), 1 + seed % 3)
-  var table = yes_or_no(count, (test, at) => test - reach < at <= test)
+  var table = with_lists(count, count, (test, at) => {
+    if test - reach < at <= test { ["yes"] } else { ["no"] }
+  })
+
   for at, edit test in table.tests { test.cost = 1 + at / (1 + seed * 50) }
   (test, candidate) = (rng.below(reach + 1), count - 1 - rng.below(20))
   max_steps = if seed % 2 == 0 { 0 } else { default_max_steps / 4 }
   sure = timed(table.problem(), max_steps)
-  unsure = timed(table.either_way(test, candidate).problem(), max_steps)
+  unsure = timed(either_way(table, test, candidate).problem(), max_steps)
   report("drawn problem {seed}, sure and not", sure, unsure, unsure.ms <= 3 * sure.ms)
 }
 

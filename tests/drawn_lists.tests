@@ -76,11 +76,7 @@ test "weights don't affect a worst-case tree" (shape: Shape, rarity: Rarity, ste
 
 test "lists of one give the plan that sure outcomes do" (shape: Shape, goal: Goal, steps: u8) {
   sample = shape.sample()
-  var table = shape.table(1)
-  table.tests = sample.tests.map(test => {
-    UncertainTest { name: test.name, cost: test.cost, outcomes: test.outcomes.map(one => [one]) }
-  })
-
+  table = sample.table()
   max_steps = Int(steps) * 20
   expect plan(table.problem(), goal, max_steps) == plan(sample.problem(), goal, max_steps)
 }

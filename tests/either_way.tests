@@ -1,8 +1,9 @@
 // Tests that can go either way for a candidate.
 
 import questions { Goal, ImpossibleAnswer, ListError, Plan, Problem, ProblemError, Test, plan }
+import ../test/support/problems { Table }
 import ./model { averages }
-import ./samples { Table, car, table_of }
+import ./samples { car, table_of }
 
 test "a candidate is in a leaf for each outcome that it could give" {
   found = plan(car().problem())

@@ -2,7 +2,7 @@
 // model.tests has those for sure outcomes. Nothing here calls the package's code.
 
 import questions { Goal, Plan, Tree }
-import ./samples { Table }
+import ../test/support/problems { Table }
 
 // Shares are counted in these units, which six lists of up to 4 divide exactly.
 const whole = 12 * 12 * 12 * 12 * 12 * 12

@@ -4,9 +4,10 @@ import questions {
   Answer, Candidate, Goal, ImpossibleAnswer, NothingToTakeBack, Plan, Problem, Test, UnknownTest,
   plan,
 }
+import ../test/support/problems { Table }
 import ./either_way_model { Job }
 import ./model { averages }
-import ./samples { Shape, Table, car, table_of }
+import ./samples { Shape, car, table_of }
 
 fn expect_first_plan(problem: Problem) {
   found = plan(problem)

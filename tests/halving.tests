@@ -1,11 +1,11 @@
 // Parts that each have a cheap check, and dearer tests that each give a binary digit of their
 // number.
 
-import questions { Candidate, Goal, Problem, Test, UncertainTest, default_max_steps, plan }
+import questions { Candidate, Goal, Test, default_max_steps, plan }
 import random
+import ../test/support/problems { Sample, Table, checks, checks_and_digits, digits }
 import ./either_way_model { Job }
 import ./model
-import ./samples { Sample, Table }
 
 data Kit { candidates: List<Candidate>, checks: List<Test>, digits: List<Test> }
 
@@ -19,17 +19,8 @@ fn drawn_kit(seed: Int, max_parts: Int) -> Kit {
     candidates: List.filled_by(count, at => {
       Candidate { name: "c{at}", weight: 1 + rng.below(max_weight) }
     }),
-    checks: List.filled_by(count, part => {
-      Test {
-        name: "is {part}",
-        cost: check_cost,
-        outcomes: List.filled_by(count, at => "{at == part}"),
-      }
-    }),
-    digits: List.filled_by(7, digit => {
-      outcomes = List.filled_by(count, at => "{(at >> digit) & 1}")
-      Test { name: "digit {digit}", cost: digit_cost, outcomes }
-    }),
+    checks: checks(count, check_cost),
+    digits: digits(count, 7, digit_cost),
   }
 }
 
@@ -80,18 +71,14 @@ test "a plan costs at most a tenth more than halving the best number of times an
 fn untidy_table(seed: Int) -> Table {
   var rng = random.new(seed), kit = drawn_kit(seed, 24)
   for edit check in kit.checks { check.cost += rng.below(check.cost + 1) }
-  sample = kit.sample(seed)
-  var tests = sample.tests.map(test => {
-    UncertainTest { name: test.name, cost: test.cost, outcomes: test.outcomes.map(one => [one]) }
-  })
-
+  var table = kit.sample(seed).table()
   for _ in 0..3 {
-    edit test = tests[rng.below(sample.tests.size)]
-    either: List<Text> = if test.name.starts_with("is") { ["true", "false"] } else { ["0", "1"] }
-    test.outcomes[rng.below(sample.candidates.size)] = either
+    edit test = table.tests[rng.below(table.tests.size)]
+    either: List<Text> = if test.name.starts_with("is") { ["yes", "no"] } else { ["0", "1"] }
+    test.outcomes[rng.below(kit.candidates.size)] = either
   }
 
-  Table { candidates: sample.candidates, tests }
+  table
 }
 
 test "a plan that halves is sound, and more steps never make it worse" {
@@ -114,23 +101,8 @@ test "weights don't affect a worst-case tree that halves" {
     == "{plan(unweighted.problem(), :worst_case, 100_000).tree}"
 }
 
-// Every part weighs 1, and its check costs 1.
-fn even_parts(digit_count: Size, digit_cost: Int) -> Problem {
-  count = 1 << digit_count
-  checks = List.filled_by(count, part => {
-    Test { name: "is {part}", outcomes: List.filled_by(count, at => "{at == part}") }
-  })
-
-  digits = List.filled_by(digit_count, digit => {
-    outcomes = List.filled_by(count, at => "{(at >> digit) & 1}")
-    Test { name: "digit {digit}", cost: digit_cost, outcomes }
-  })
-
-  Problem.new(List.filled_by(count, at => Candidate { name: "c{at}" }), checks + digits)
-}
-
 test "with no steps, each new plan halves as far as the available digits make worthwhile" {
-  var problem = even_parts(6, 9)
+  var problem = checks_and_digits(6, 9)
   expect plan(problem, :worst_case, 0).worst_cost == 33
   problem.record_answer("digit 0", "0")
   expect plan(problem, :worst_case, 0).worst_cost == 24
@@ -144,7 +116,7 @@ test "with no steps, each new plan halves as far as the available digits make wo
 
 test "with the most steps that can be given, a plan that halves is shown to be optimal" {
   set_time_limit(120s)
-  problem = even_parts(4, 3)
+  problem = checks_and_digits(4, 3)
   average = plan(problem, :average, 1 << 56)
   expect average.is_optimal and average.average_cost() == 7.375
   worst_case = plan(problem, :worst_case, 1 << 56)

@@ -1,8 +1,9 @@
 // What `max_steps` does to a search.
 
 import questions { Goal, plan }
+import ../test/support/problems { Sample }
 import ./model
-import ./samples { Sample, Shape, written }
+import ./samples { Shape, written }
 
 // The costs that plans have as the limit rises, until one is optimal. Nothing that the search pays
 // for takes under 30 steps, so this stops it at each place where it can stop.

@@ -1,7 +1,7 @@
 // The spec's rules, written as plainly as possible. Nothing here calls the package's code.
 
 import questions { Goal, Plan, Test, Tree }
-import ./samples { Sample }
+import ../test/support/problems { Sample }
 
 pub fn everyone(sample: Sample) -> List<Int> { List.filled_by(sample.candidates.size, at => at) }
 

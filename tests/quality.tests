@@ -2,8 +2,9 @@
 
 import questions { Candidate, Goal, Test, plan }
 import random
+import ../test/support/problems { Sample, checks, digits }
 import ./model
-import ./samples { Sample, drawn, written }
+import ./samples { drawn, written }
 
 test "the greedy tree checks a likely candidate first" {
   tests = [("high", 1, "nnyy"), ("odd", 1, "nyny"), ("is a", 1, "ynnn")]
@@ -13,16 +14,7 @@ test "the greedy tree checks a likely candidate first" {
 // Checking the 64 one at a time would cost about 32 on average, and halving costs 6 × 2.
 test "the greedy tree pays more for a test that tells much more" {
   var sample = drawn(0, 64, 0, 2, 0, 0)
-  for number in 0..64 {
-    outcomes = List.filled_by(64, at => "{at == number}")
-    sample.tests.push(Test { name: "is {number}", cost: 1, outcomes })
-  }
-
-  for bit in 0..6 {
-    outcomes = List.filled_by(64, at => "{(at >> bit) & 1}")
-    sample.tests.push(Test { name: "bit {bit}", cost: 2, outcomes })
-  }
-
+  sample.tests = checks(64) + digits(64, 6, 2)
   expect plan(sample.problem(), :average, max_steps: 0).average_cost() <= 12.0
 }
 

@@ -1,6 +1,7 @@
 import questions { Goal, ImpossibleAnswer, Problem, UnknownTest, plan }
+import ../test/support/problems { Sample }
 import ./model
-import ./samples { Sample, Shape, written }
+import ./samples { Shape, written }
 
 fn shapes() -> Problem {
   written([1, 1, 1, 1], [("color", 1, "rrgg"), ("size", 1, "slsl"), ("weigh", 5, "1123")]).problem()

@@ -1,11 +1,8 @@
 // Problems for the tests to plan.
 
-import questions { Candidate, Problem, Test, UncertainTest }
+import questions { Candidate, Test, UncertainTest }
 import random
-
-pub data Sample { candidates: List<Candidate>, tests: List<Test> }
-
-pub fn Sample.problem(self) -> Problem { Problem.new(@candidates, @tests) }
+import ../test/support/problems { Sample, Table }
 
 // The candidates are named a, b, c and so on. Each test is its name, its cost, and a character for
 // each candidate's outcome.
@@ -58,11 +55,6 @@ pub fn drawn(
     }),
   }
 }
-
-// A problem whose tests may go either way.
-pub data Table { candidates: List<Candidate>, tests: List<UncertainTest> }
-
-pub fn Table.problem(self) -> Problem { Problem.uncertain(@candidates, @tests) }
 
 // Each test is its name, its cost, and a word such as dim/bright for each candidate's list.
 pub fn table_of(candidates: [(Str, Int)], tests: [(Str, Int, Str)]) -> Table {

@@ -1,4 +1,5 @@
 import questions { Candidate, Goal, Problem, Test, default_max_steps, plan }
+import ../test/support/problems { checks }
 import ./model
 import ./samples { Shape, drawn, written }
 
@@ -110,21 +111,14 @@ test "each branch is the cheapest for its own candidates" (shape: Shape, goal: G
 }
 
 test "of several free tests, the one that tells the most is asked" {
-  singles = List.filled_by(8, at => {
-    Test { name: "is {at}", cost: 0, outcomes: List.filled_by(8, number => "{number == at}") }
-  })
-
   var sample = written([1; 8], [("high", 0, "nnnnyyyy"), ("two", 0, "nnyynnyy")])
-  sample.tests = singles + sample.tests
+  sample.tests = checks(8, cost: 0) + sample.tests
   found = plan(sample.problem(), each(Goal.all))
   expect found.worst_cost == 0 and found.is_optimal and model.depth(found.tree) == 3
 }
 
 test "the orders of free tests aren't searched" {
-  free = List.filled_by(20, at => {
-    Test { name: "is {at}", cost: 0, outcomes: List.filled_by(26, number => "{number == at}") }
-  })
-
+  free = checks(26, cost: 0)[..20]
   var sample = drawn(1, 26, 8, 2, 9, 9)
   sample.tests = free + sample.tests.map(test => Test { ..test, cost: test.cost + 1 })
   expect plan(sample.problem(), each(Goal.all), max_steps: 300_000).is_optimal
