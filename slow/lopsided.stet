@@ -2,31 +2,16 @@
 // run it:
 //   stet build slow/lopsided.stet -o tmp/lopsided && tmp/lopsided
 
-import questions { Candidate, Problem, UncertainTest, default_max_steps, plan }
+import questions { default_max_steps }
 import random
+import ../test/support/cases { timed_plan }
+import ../test/support/problems { yes_or_no }
 
 fn main() {
-  (count, tests) = (3_900, 40)
   var rng = random.new(1)
-  rows = List.filled_by(count, _ => {
-    var row: List<List<Text>> =
-      List.filled_by(tests, at => if at < 8 { ["yes", "no"] } else { ["no"] })
-    rng.shuffle(edit row)
-    row
-  })
-
-  problem = Problem.uncertain(
-    List.filled_by(count, at => Candidate { name: "c{at}" }),
-    List.filled_by(tests, at => UncertainTest {
-      name: "t{at}",
-      outcomes: rows.map(row => row[at]),
-    }),
-  )
-
+  problem = yes_or_no(3_900, 40, 8, 0.0, edit rng).problem()
   for max_steps in [0, default_max_steps] {
-    start = Clock.monotonic()
-    found = plan(problem, :average, max_steps)
-    took = Clock.monotonic() - start
-    Console.print("{max_steps} steps: average {found.average_cost().to_fixed(2)}, {took.ms()} ms")
+    (_, summary) = timed_plan(problem, :average, max_steps)
+    Console.print(summary)
   }
 }

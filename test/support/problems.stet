@@ -2,6 +2,7 @@
 // import one.
 
 import questions { Candidate, Problem, Test, UncertainTest }
+import random
 
 // The input for a problem whose outcomes are all sure.
 pub data Sample { candidates: List<Candidate>, tests: List<Test> }
@@ -34,6 +35,27 @@ pub fn with_lists(count: Size, tests: Size, list: fn(Int, Int) -> List<Text>) ->
       UncertainTest { name: "t{test}", outcomes: List.filled_by(count, at => list(test, at)) }
     }),
   }
+}
+
+// Each candidate can go either way on some of the tests, and is sure of yes on this share of the
+// rest.
+pub fn yes_or_no(
+  count: Size,
+  tests: Size,
+  either_way: Size,
+  yes: F64,
+  edit rng: random.Rng,
+) -> Table {
+  rows = List.filled_by(count, _ => {
+    var row: List<List<Text>> = List.filled_by(tests, at => {
+      if at < either_way { ["yes", "no"] } else if rng.chance(yes) { ["yes"] } else { ["no"] }
+    })
+
+    rng.shuffle(edit row)
+    row
+  })
+
+  with_lists(count, tests, (test, at) => rows[at][test])
 }
 
 // A check for each of this many candidates, which gives yes for its own and no for the others.
