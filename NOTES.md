@@ -22,9 +22,7 @@
 - Tests are independent: which way one goes for a candidate says nothing about another.
 - An answer to an unavailable test is recorded and taken back like any other. Marking a test
   unavailable twice changes nothing.
-- The worst cost is that of the dearest path that any remaining candidate could take.
 - After replanning, the costs are for what's left to ask, among the candidates that are left.
-- A worst-case plan's average cost is still reported by the weights.
 - A candidate of weight 0 still gets its leaves. If all that are left weigh 0, each weighs 1 before
   its answers share that out. With only sure outcomes, `total_weight` is then how many there are.
 - A plan keeps asking until no available test helps, however dear the test or unlikely the candidate.
