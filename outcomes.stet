@@ -13,9 +13,7 @@ fn first_outcomes(test: UncertainTest) -> Test {
 
   var outcomes = List<Text>()
   outcomes.reserve(test.outcomes.size)
-  for at, list in test.outcomes {
-    invariant outcomes.size <= at and are_firsts(outcomes, test.outcomes[..at])
-
+  for list in test.outcomes {
     if list.first() is some(first) { outcomes.push(first) }
   }
 
@@ -42,9 +40,7 @@ fn checked_lists(tests: [UncertainTest], candidates: [Candidate]) -> Map<Text, L
   claim if succeeds { are_whole_lists(result, tests, candidates.size) }
 
   var lists = Map<Text, List<List<Text>>>()
-  for at, test in tests {
-    invariant are_whole_lists(lists, tests[..at], candidates.size)
-
+  for test in tests {
     check_lists(test, candidates)
     if test.outcomes.any(list => list.size > 1) { lists[test.name] = test.outcomes }
   }

@@ -522,7 +522,6 @@ fn share_out(lists: Map<Text, List<List<Text>>>, candidates: Size) -> (List<Int>
   ways = count_ways(lists, candidates)
   scale = least_common_multiple(ways) else fail ProblemError.too_large
   way_shares = ways.map(count => scale / count)
-  prove every at, share in way_shares { share >= 1 and share * rules.ways(lists, [], at) == scale }
   (way_shares, scale)
 }
 

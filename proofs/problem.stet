@@ -8,6 +8,8 @@ internal proof fn Problem.shares_only_fall(self, candidate: Size) {
   claim rules.share_of(self, candidate) <= @whole_share()
 
   rules.ways_are_a_product(@lists, candidate)
+
+  // The ways at the start are a product over the same tests, and no list has grown since.
   rules.ways_are_a_product(@given_lists, candidate)
   lemmas.product_le(
     rules.names_in(@lists),

@@ -299,7 +299,7 @@ pub proof fn weight_fits(problem: Problem, candidate: Size) {
     <= most_for(problem, candidate)
 
   problem.shares_only_fall(candidate)
-  subset_is_lighter(problem, [candidate])
+  subset_is_lighter(problem, [candidate])  // One candidate weighs no more than all of them.
 }
 
 pub proof fn subset_is_lighter(problem: Problem, subset: [Size]) {

@@ -68,6 +68,7 @@ fn grow(
   parts = problem.partition(name, possible)
   var branches = Map<Text, Tree>()
   for outcome, part in parts {
+    // Each part that's done has a branch.
     invariant every done, _ in parts { _rest.has(done) or branches.has(done) }
     invariant every done, next in branches {
       given = rules.giving(problem, name, done, possible)
@@ -87,7 +88,6 @@ fn grow(
 
   // Every outcome that could be given has a part, and so a branch.
   prove every outcome: Text { not parts.has(outcome) or question.branches.has(outcome) }
-  prove rules.has_branches(problem, question, possible)
   proof search.question_is_met(problem, node, place, test, question)
   :ask(question)
 }

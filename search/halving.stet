@@ -72,8 +72,6 @@ fn Search.halve(edit self, node: Node, tests: [Size], heaviest: Int) {
 
   // The next nodes down are much like this one, so the next try waits for half of the weight to go.
   for part in parts {
-    invariant @steps_left is none and improves(@matrix, old @memo, @memo, nodes.rank(@matrix, node))
-
     proof nodes.enough_for_a_branch(@matrix, tests, part, node)
     proof bests_only_fall(@matrix, old @memo, @memo, nodes.rank(@matrix, node))
 

@@ -37,7 +37,6 @@ fn Ranking.new(_matrix: Matrix, node: Node, take choices: List<Choice>, current:
   choices.retain(choice => not choice.repeats)
   prove choices.size > 0 and every choice in choices { is_choice(_matrix, node, choice) }
   put_in_order(edit choices, current)
-  prove choices.size > 0 and every choice in choices { is_choice(_matrix, node, choice) }
   Ranking {
     could_halve: could_halve(choices, node.groups.size),
     choices,

@@ -301,18 +301,16 @@ inline fn Search.try_choices(
     invariant tried == at and has_floors(@goal, @matrix, @width, node, entry)
     invariant at == 0 or lowest <= costs.ceiling(@goal, @matrix, node)
     invariant not is_narrow or none_costs_less(@goal, @matrix, node, choices[..at], lowest)
+    invariant is_saved(@memo, id, node, entry)
+
+    // No tree gets worse, and a choice that beats the target becomes the best.
     invariant improves(@matrix, old @memo, @memo, nodes.rank(@matrix, node))
       and lowest >= min(limit, entry.best)
-    invariant spends(old @steps_left, @steps_left, false, 0)
-    invariant is_saved(@memo, id, node, entry)
 
     target = min(limit, entry.best)
 
     // allow(deep-input): each level uses up a test, so n levels take n tests that all help.
     cost = @cost_of(choice, node, ranking.useful, bounds, target)
-    proof if is_narrow {
-      one_more_choice(@goal, @matrix, node, choices, at, lowest, cost)
-    }
 
     lowest = min(lowest, cost)
     spec tried += 1

@@ -226,9 +226,6 @@ proof fn outcomes_are_small(
   prove every at, column in columns {
     every group, outcome in column.outcomes { outcome < rows.size }
   } by {
-    prove every candidate in problem.possible { column.outcomes.has(numbered[at][candidate]) }
-    prove outcome == numbered[at][rows[group].candidates[0]]
-
     // A remaining candidate has this number, so others have each lower one.
     prove problem.possible.has(rows[group].candidates[0]) and has_no_gaps(problem, numbered[at])
     lower_numbers_occur(problem, numbered[at], column.outcomes, rows[group].candidates[0])

@@ -33,16 +33,11 @@ pub proof fn same_candidates(
   claim sets.is_set_for(matrix, place.possible, node.groups)
   claim every one in place.possible { problem.possible.has(one) and one < problem.candidates.size }
 
-  prove sets.has_the_candidates(matrix, problem)
-
   unfold has_the_candidates(matrix, problem, node, place)
   prove every group in node.groups {
     any one in place.possible { group_of(matrix, one) == group }
   } by {
     prove any one in problem.possible { group_of(matrix, one) == Int(group) }
-    if problem.possible.first_where(one => group_of(matrix, one) == group) is some(one) {
-      prove place.possible.has(one)
-    }
   }
 
   prove node.groups.has(node.groups[0])

@@ -18,20 +18,6 @@ spec fn none_costs_less(
   every choice in choices { costs.is_floor_after(goal, matrix, choice.test, node, floor) }
 }
 
-proof fn one_more_choice(
-  goal: Goal,
-  matrix: Matrix,
-  node: Node,
-  choices: [Choice],
-  at: Int,
-  lowest: Int,
-  cost: Int,
-) {
-  require 0 <= at < choices.size and none_costs_less(goal, matrix, node, choices[..at], lowest)
-  require costs.is_floor_after(goal, matrix, choices[at].test, node, cost)
-  claim none_costs_less(goal, matrix, node, choices[..at + 1], min(lowest, cost))
-}
-
 proof fn first_is_no_repeat(matrix: Matrix, node: Node, choices: [Choice]) {
   require nodes.is_node(matrix, node)
     and are_all_choices(matrix, node, choices)
