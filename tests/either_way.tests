@@ -1,6 +1,6 @@
 // Tests that can go either way for a candidate.
 
-import questions { Goal, ImpossibleAnswer, ListError, Plan, Problem, ProblemError, Test, plan }
+import questions { Goal, ImpossibleAnswer, ListError, Problem, ProblemError, Test, plan }
 import ../test/support/problems { Table }
 import ./model { averages }
 import ./samples { car, table_of }

@@ -21,7 +21,7 @@ pub data Case {
 pub fn Case.run(self, limits: [Size]) -> Bool {
   (problem, table) = match @input {
     :sure(sample) => (sample.problem(), sample.table())
-    :uncertain(given) => (given.problem(), given)
+    :uncertain(given) => (given.problem(), copy given)
   }
 
   var all_passed = true
