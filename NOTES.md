@@ -29,6 +29,8 @@
 - A question's branches are in the order of the first candidate that could give each outcome, and then
   of that candidate's list.
 - Of tests that split the candidates in the same way, the cheapest is asked, or else the first given.
+- The greedy tree heeds weights and how much a test tells, and even a short search tries a dear test
+  that has many outcomes.
 - If the search ends before its steps do, each branch is also the cheapest for its own candidates,
   even one that has no effect on the worst case. For the average, that leaves out a branch whose
   candidates all weigh 0.

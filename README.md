@@ -171,13 +171,10 @@ are the hard ones.
 | Candidates | Tests | Time | Shown to be optimal |
 |-:|-|-:|-|
 | 30 | 20 lopsided | 0.05 s | yes |
-| 150 | 40 even | 0.02 s | yes |
 | 150 | 40 lopsided | 0.9 s | no |
-| 20,000 | 200 even | 1.3 s | no |
 | 1,000 | 1,000 that each check one candidate | 3 s | no |
 | 8 | 8, with lists of 4 to 6 throughout | 0.8 s | yes |
 | 100 | 40, with eight two-way entries for each candidate | 0.5 to 1 s | no |
-| 3,900 | 40 even, with the same, which is just within `max_ways` | 1.5 s | no |
 | 3,900 | 40 lopsided: eight two-way entries each, and no to the rest | 6 s, even with no steps | no |
 
 **`max_steps` doesn't limit the greedy tree or halving.** A greedy tree's time is candidates × tests ×
@@ -236,22 +233,15 @@ takes. Tests check the following:
   worse. However few the steps, no branch costs more at the goal than one test that would finish it.
 - If each candidate has a check, the checks all cost the same, and dearer tests halve the candidates,
   the default plan costs at most a tenth more than halving the best number of times and then checking.
-- The greedy tree heeds weights and how much a test tells, a short search tries a dear test with many
-  outcomes, and the large problems' plans cost no more than they do today.
 - Weights don't affect a worst-case tree, and lists of one give the plan that sure outcomes do.
 - A search stops when its steps are spent, and what it remembers grows no faster than they do.
 - A plan that uses all of its steps takes about as long wherever the remaining candidates and tests
   come in your lists, and with one either-way entry as without it.
-- A program that uses the package can be released.
 
-It's also only tested which problems `Problem.uncertain` accepts, which error a refused call gives,
-and which of several alike tests is asked. So are the order of the branches, `average_cost()`, and the
-text of errors and trees.
+Anything else that this page says is at most tested, such as which problems `Problem.uncertain`
+accepts, which error a refused call gives, `average_cost()`, and the text of errors and trees.
 
 ## Shipping your program
 
-Use `stet release`, as usual. If your program only calls the package, that doesn't prove the package's
-claims again, though `stet prove deps` does. If a claim of your own rests on them, the first release
-proves them too, and takes a couple of minutes.
-
-To change the package itself, start with AGENTS.md.
+Use `stet release`, as usual. If a claim of your own rests on the package's claims, the first release
+proves those again, which takes a couple of minutes. To change the package itself, read AGENTS.md.
